@@ -1,0 +1,48 @@
+// These tests run the real main on a simulated network and clock.
+import server/scenarios { checkpoint, send_sigterm, udp_connect_to, write_bytes }
+
+with scenarios
+
+fn with_server(scenario: fn()) {
+  scenarios.run(main, settings: ["--listen", "127.0.0.1:8090"], scenario)
+}
+
+// Sends one datagram, and returns the reply, or "" if there's none.
+fn send(tool: Str, request: Str) -> Text {
+  udp_connect_to(tool, 8090)
+  write_bytes(tool, request, 100ms).bytes().utf8_lossy()
+}
+
+test "tools share the clocks, and each gets its own reply" {
+  with_server(() => {
+    expect send("a", "a1 clock imu 32768 24") == "a1 ok\n"
+    expect send("b", "b1 clock imu 32768 32") == "b1 error conflict\n"
+  })
+}
+
+test "junk and oversized datagrams are dropped, and the server carries on" {
+  with_server(() => {
+    request = "1 clock imu 32768 24"
+    expect send("a", "hello") == ""
+    expect send("a", request.pad_end(protocol.max_request_size + 1)) == ""
+    expect send("a", request.pad_end(protocol.max_request_size)) == "1 ok\n"
+  })
+}
+
+test "of tools that declare one name differently at the same time, exactly one wins" {
+  with_server(() => {
+    replies = simulate(
+      only: [],
+      () => tasks.map_index(3, i => send("tool-{i}", "1 clock imu 1000 {30 + i}")),
+    )
+    expect replies.sorted() == ["1 error conflict\n", "1 error conflict\n", "1 ok\n"]
+  })
+}
+
+test "SIGTERM stops the server at once" {
+  with_server(() => {
+    since = checkpoint()
+    send_sigterm()
+    expect since.exit_codes() == [0] and checkpoint().at - since.at < 1000
+  })
+}
