@@ -12,22 +12,25 @@ fn is_name(word: Str) -> Bool {
   1 <= word.size <= max_name_size and word.bytes.all(c => name_characters.has(c))
 }
 
-type Verb = clock
+type Verb = clock | translate
 
-type Request = declare(name: Str, counter: Counter)
+type Request =
+  | declare(name: Str, counter: Counter)
+  | translate(from: Str, tick: u64, wraps: Int?, to: Str)
+
+fn parse_counter(hertz: Str, bits: Str) -> Counter? {
+  Counter(try Hertz.of(try hertz.parse_digits(10)), try Width.of(try bits.parse_digits(10)))
+}
+
+fn parse_wraps(word: Str) -> Int? { (try word.strip_prefix("wraps=")).to_int() }
 
 fn parse(verb: Verb, arguments: [Str]) -> Request? {
-  match verb {
-    :clock => {
-      [name, hertz, bits] = arguments else return none
-      if not is_name(name) { return none }
-      counter = Counter {
-        hertz: try Hertz.of(try hertz.parse_digits(10)),
-        bits: try Width.of(try bits.parse_digits(10)),
-      }
-
-      :declare(name, counter)
-    }
+  match (verb, arguments) {
+    (:clock, [name, hertz, bits]) if is_name(name) => :declare(name, try parse_counter(hertz, bits))
+    (:translate, [from, tick, to]) => :translate(from, try tick.to_u64(), none, to)
+    (:translate, [from, tick, to, wraps]) =>
+      :translate(from, try tick.to_u64(), try parse_wraps(wraps), to)
+    else => none
   }
 }
 
@@ -36,6 +39,10 @@ fn run(edit registry: Registry, request: Request) -> Text fails Refusal {
     :declare(name, counter) => {
       registry.declare(name, counter)
       "ok"
+    }
+    :translate(from, tick, wraps, to) => {
+      found = registry.translate(from, tick, wraps, to)
+      "ok tick={found.tick} wraps={found.wraps} error={found.error}"
     }
   }
 }

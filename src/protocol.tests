@@ -47,3 +47,21 @@ test "a datagram that isn't a request gets no reply" {
   expect answer(edit session.registry, datagram) is none
   expect answer(edit session.registry, [0xff, ' ', 0xfe]) is none
 }
+
+test "a tick translates to its own clock exactly" (tick: u64) {
+  var session = Session {}
+  expect session.ask("clock tsc 2994374000 64") == "ok"
+  expect session.ask("translate tsc {tick} tsc").starts_with("ok tick={tick} wraps=0 error=0")
+  expect session.ask("translate tsc {tick} tsc wraps=-3").starts_with("ok tick={tick} wraps=-3 ")
+}
+
+test "a translation needs a known clock, and a tick that it can show" {
+  var session = Session {}
+  expect session.ask("clock imu 32768 24") == "ok"
+  expect session.ask("translate cam 5 cam") == "error unknown_clock"
+  expect session.ask("translate imu 5 cam") == "error unknown_clock"
+  expect session.ask("translate imu 16777216 imu") == "error out_of_range"
+  expect session.ask("translate imu -1 imu") == "error bad_request"
+  expect session.ask("translate imu 18446744073709551616 imu") == "error bad_request"
+  expect session.ask("translate imu 5 imu 2") == "error bad_request"
+}

@@ -3,7 +3,10 @@ import ./counter { Counter }
 
 pub const max_clocks = 256
 
-pub type Refusal = conflict | full
+pub type Refusal = conflict | full | unknown_clock | out_of_range
+
+// `error` is in ticks.
+pub data Translation { tick: u64, wraps: i128, error: i128 }
 
 pub type Registry { clocks: Map<Text, Counter> = Map() }
 
@@ -18,4 +21,13 @@ pub fn Registry.declare(edit self, name: Str, counter: Counter) {
 
   if @clocks.size >= max_clocks { fail Refusal.full }
   @clocks[name] = counter
+}
+
+// Translates a tick on the clock `from` to the clock `to`. `wraps` says which lap of the counter
+// the tick is from.
+pub fn Registry.translate(self, from: Str, tick: u64, wraps: Int?, to: Str) -> Translation {
+  source = @clocks.get(from) else fail Refusal.unknown_clock
+  if from != to { fail Refusal.unknown_clock }
+  if not source.can_show(tick) { fail Refusal.out_of_range }
+  Translation { tick, wraps: wraps else 0, error: 0 }
 }

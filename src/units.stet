@@ -1,0 +1,6 @@
+// Clocks are related in nanoseconds, so that a chain loses nothing by passing through a coarse one.
+
+pub const second = 1_000_000_000
+
+// A time on one clock, since the server first saw it running. This allows 73 years each way.
+pub type Nanos = Int where -(1 << 61) <= it <= 1 << 61
