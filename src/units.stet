@@ -4,3 +4,10 @@ pub const second = 1_000_000_000
 
 // A time on one clock, since the server first saw it running. This allows 73 years each way.
 pub type Nanos = Int where -(1 << 61) <= it <= 1 << 61
+
+// Rates are in parts per trillion, which is a nanosecond in a quarter of an hour.
+pub const trillion = 1_000_000_000_000
+pub const ppm = 1_000_000
+
+// How far a crystal may be from the rate that it was declared with.
+pub const max_rate_error = 1000 * ppm

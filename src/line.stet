@@ -1,0 +1,86 @@
+// The straight line that relates two clocks, and how it's fitted to samples.
+import ./units { Nanos, max_rate_error, trillion }
+
+// Two clocks may be off in opposite directions.
+pub const max_drift = 2 * max_rate_error
+
+// How much faster the target clock runs than the source. Its range keeps every line rising.
+pub type Drift = Int where -max_drift <= it <= max_drift
+
+// Two readings of one event. The target's may have been taken late, but never early.
+pub data Sample { source: Nanos, target: Nanos }
+
+pub data Line { through: Sample, drift: Drift }
+
+// Returns `span * numerator / denominator`, rounded to the nearest nanosecond.
+fn scale(span: Int, numerator: Int, denominator: Int) -> i128 {
+  require 0 < numerator <= 2 * trillion, 0 < denominator
+
+  (i128(span) * numerator + denominator / 2).floor_div(denominator)
+}
+
+pub fn Line.target_at(self, source: Nanos) -> i128 {
+  @through.target + scale(source - @through.source, trillion + @drift, trillion)
+}
+
+pub fn Line.source_at(self, target: Nanos) -> i128 {
+  @through.source + scale(target - @through.target, trillion, trillion + @drift)
+}
+
+// How much later the sample's target was read than the line says. It's negative if it was earlier.
+pub fn Line.delay_of(self, sample: Sample) -> i128 { sample.target - @target_at(sample.source) }
+
+// Whether `middle` is strictly below the segment from `left` to `right`.
+fn is_below(left: Sample, middle: Sample, right: Sample) -> Bool {
+  i128(middle.target - left.target) * (right.source - left.source)
+    < i128(right.target - left.target) * (middle.source - left.source)
+}
+
+fn lower_hull(samples: [Sample]) -> List<Sample> {
+  var hull = List<Sample>()
+  for sample in samples {
+    while hull.size >= 2 and not is_below(hull[hull.size - 2], hull[hull.size - 1], sample) {
+      _ = hull.pop()
+    }
+
+    hull.push(sample)
+  }
+
+  hull
+}
+
+// A slope that no two crystals could have comes from delay, so the nearest possible one is used.
+fn drift_between(left: Sample, right: Sample) -> Drift {
+  run = right.source - left.source
+  if run <= 0 { panic("samples are in order of their source times") }
+  gain = i128(right.target - left.target) - run
+  Int((gain * trillion + run / 2).floor_div(run).clamp(-max_drift, max_drift))
+}
+
+// The best line lies along the edge of the lower hull that's under the samples' mean source time
+// (Moon, Skelly and Towsley, 1999). A single sample shows no drift.
+fn best_drift(samples: [Sample]) -> Drift {
+  total = samples.sum(sample => i128(sample.source))
+  hull = lower_hull(samples)
+  for at in 1..hull.size {
+    if i128(hull[at].source) * samples.size >= total {
+      return drift_between(hull[at - 1], hull[at])
+    }
+  }
+
+  0
+}
+
+// Where a line through the sample crosses the target axis, in trillionths of a nanosecond.
+fn intercept(sample: Sample, drift: Drift) -> i128 {
+  i128(sample.target) * trillion - i128(sample.source) * (trillion + drift)
+}
+
+// Of the lines that leave no sample with a negative delay, returns the one with the least total
+// delay. It rests on the promptest samples, and how late the others were makes no difference.
+// The samples have to be in strictly rising order of source time.
+pub fn fit(samples: [Sample]) -> Line {
+  drift = best_drift(samples)
+  through = samples.min_by(sample => intercept(sample, drift)) else panic("there's a sample")
+  Line { through, drift }
+}
