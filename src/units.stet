@@ -11,3 +11,6 @@ pub const ppm = 1_000_000
 
 // How far a crystal may be from the rate that it was declared with.
 pub const max_rate_error = 1000 * ppm
+
+// The longest that a reading is expected to take from its device to the server, in nanoseconds.
+pub type MaxDelay = Int where second / 1000 <= it <= 60 * second

@@ -1,0 +1,61 @@
+// A fitted line, with an estimate of how wrong it may be.
+import ./line { Line, Sample, max_drift }
+import ./units { MaxDelay, Nanos, ppm, second, trillion }
+
+// With fewer samples than this, their scatter says too little about their delays.
+pub const samples_to_settle = 8
+
+// How far a crystal's rate is assumed to wander from the fitted one, as it warms or cools.
+const wander = 2 * ppm
+
+// The fitted drift and the true one may be at opposite ends of their range.
+const worst_drift_error = 2 * max_drift
+
+// A tick of each of two clocks, in nanoseconds. No sample can be more exact than that.
+pub type Resolution = Int where 1 <= it <= 2 * second
+
+// In nanoseconds. It has room for the distance between any two times.
+pub type Uncertainty = i128 where 0 <= it <= 0x100_0000_0000_0000_0000
+type DriftError = Int where 0 <= it <= worst_drift_error
+
+// The error is least at the source time `center`, and grows by `drift_error` away from it.
+pub type Model {
+  pub readonly line: Line,
+  pub readonly is_settled: Bool,
+  center: Nanos,
+  least_error: i128 where 0 <= it <= 0x2_0000_0000_0000_0000,
+  drift_error: DriftError,
+}
+
+// The samples have to be in strictly rising order of source time.
+pub fn Model.fit(samples: [Sample], resolution: Resolution, max_delay: MaxDelay) -> Model {
+  fitted = line.fit(samples)
+  if samples.size < samples_to_settle {
+    return Model {
+      line: fitted,
+      is_settled: false,
+      center: fitted.through.source,
+      least_error: max_delay + resolution,
+      drift_error: worst_drift_error,
+    }
+  }
+
+  // Medians and quartiles keep a few very late or very old samples from deciding the estimate. The
+  // median delay leaves out the two samples that the line rests on.
+  delays = samples.map(sample => fitted.delay_of(sample)).sorted()
+  least_error = delays[delays.size / 2 + 1] + resolution
+  span = samples[samples.size * 3 / 4].source - samples[samples.size / 4].source
+  if span <= 0 { panic("samples are in order of their source times") }
+  tilt = 2 * least_error * trillion / span
+  Model {
+    line: fitted,
+    is_settled: true,
+    center: samples[samples.size / 2].source,
+    least_error,
+    drift_error: Int(min(tilt + wander, worst_drift_error)),
+  }
+}
+
+pub fn Model.error_at(self, source: Nanos) -> Uncertainty {
+  @least_error + i128(source - @center).abs() * @drift_error / trillion
+}

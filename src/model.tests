@@ -1,0 +1,49 @@
+import random
+
+const max_delay = 250_000_000
+
+// The target gains 30 ppm.
+fn truth(source: Nanos) -> Nanos { source + source / 1_000_000 * 30 }
+
+fn model_of(delays: [Int]) -> Model {
+  samples = List.filled_by(delays.size, n => {
+    Sample { source: n * second, target: truth(n * second) + delays[n] }
+  })
+
+  Model.fit(samples, resolution: 2, max_delay)
+}
+
+fn is_within_error(model: Model, source: Nanos) -> Bool {
+  (model.line.target_at(source) - truth(source)).abs() <= model.error_at(source)
+}
+
+type Delay = Int where 0 <= it <= max_delay
+
+test "until it settles, the error covers any delays" (delays: [Delay; 7], seconds: i16) {
+  model = model_of(List.filled_by(each(1..=7), n => delays[n]))
+  expect not model.is_settled
+  expect is_within_error(model, Int(seconds) * second)
+}
+
+test "exact samples leave only the resolution and the wander" {
+  model = model_of([0, 0, 90_000_000, 0, 0, 0, 5_000_000, 0])
+  expect model.is_settled
+  expect model.error_at(4 * second) == 2
+  expect model.error_at(14 * second) == 20_012
+  expect model.error_at(-6 * second) == 20_012
+}
+
+test "with random delays, the error covers the truth 19 times in 20, without being huge" {
+  count = each(8, 20, 128)
+  var rng = random.new(count), covered = 0, total_error = i128(0)
+  newest = (count - 1) * second
+  for _ in 0..500 {
+    // The delays are exponential, with a mean of 1 ms.
+    model = model_of(List.filled_by(count, _ => (-1e6 * (1.0 - rng.float()).ln()).to_int_clamped()))
+    if is_within_error(model, newest) and is_within_error(model, 3 * newest) { covered += 1 }
+    total_error += model.error_at(newest)
+  }
+
+  expect covered >= 475
+  expect total_error / 500 < 3_000_000
+}
