@@ -40,3 +40,9 @@ pub fn Counter.time_of(self, count: Count, origin: u64) -> Nanos? {
 pub fn Counter.count_at(self, time: Nanos, origin: u64) -> Count {
   origin + (i128(time) * @hertz + second / 2).floor_div(second)
 }
+
+// In nanoseconds, rounded up.
+pub fn Counter.tick_length(self) -> Int { second.ceil_div(@hertz) }
+
+// The time from one wrap to the next, in nanoseconds.
+pub fn Counter.lap_length(self) -> i128 { @period * second / @hertz }

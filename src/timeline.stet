@@ -1,0 +1,57 @@
+// One unbroken run of a counter. The server's own clock says what the counter should show by now,
+// which is how wraps are counted across a silence, and told apart from resets.
+import ./counter { Count, Counter }
+import ./units { MaxDelay, Nanos, max_rate_error, trillion }
+
+// Time 0 is when the counter showed `origin`. The freshest reading so far was `anchor` on this
+// timeline, and arrived at `anchor_arrival` on the server's clock.
+pub type Timeline {
+  pub readonly counter: Counter,
+  pub readonly origin: u64,
+  max_delay: MaxDelay,
+  anchor: Nanos,
+  anchor_arrival: Nanos,
+}
+
+pub fn Timeline.new(counter: Counter, max_delay: MaxDelay, tick: u64, now: Nanos) -> Timeline {
+  Timeline { counter, origin: tick, max_delay, anchor: 0, anchor_arrival: now }
+}
+
+pub fn Timeline.time_of(self, count: Count) -> Nanos? { @counter.time_of(count, @origin) }
+
+pub fn Timeline.count_at(self, time: Nanos) -> Count { @counter.count_at(time, @origin) }
+
+// What a reading that arrives now should say.
+pub fn Timeline.expected(self, now: Nanos) -> Nanos? { Nanos.of(@anchor + now - @anchor_arrival) }
+
+// How far the crystal may have drifted from the server's since the anchor.
+fn Timeline.slack(self, now: Nanos) -> i128 {
+  i128(now - @anchor_arrival).abs() * max_rate_error / trillion
+}
+
+// How far an honest reading may be from the expected one. Either it or the anchor may be late.
+fn Timeline.tolerance(self, now: Nanos) -> i128 {
+  @max_delay + @counter.tick_length() + @slack(now)
+}
+
+// Returns the count nearest to the present at which the counter shows `tick`, or none if the clock
+// has been silent for so long that its wraps can't be counted.
+pub fn Timeline.unwrap(self, tick: u64, now: Nanos) -> Count? {
+  if 2 * @tolerance(now) >= @counter.lap_length() { return none }
+  @counter.unwrap(tick, @count_at(try @expected(now)))
+}
+
+// Returns the time of a reading that has just arrived, or none if it isn't from this run.
+pub fn Timeline.follow(edit self, tick: u64, now: Nanos) -> Nanos? {
+  time = try @time_of(try @unwrap(tick, now))
+  lag = try @expected(now) - time
+  if lag.abs() > @tolerance(now) { return none }
+
+  // A staler reading mustn't become the anchor, or a stopped counter could be followed forever.
+  if lag <= @slack(now) {
+    @anchor = time
+    @anchor_arrival = now
+  }
+
+  time
+}
