@@ -1,0 +1,60 @@
+// A declared clock, which notices when it has been reset.
+import ./counter { Counter }
+import ./timeline { Timeline }
+import ./units { MaxDelay, Nanos }
+
+const readings_to_confirm = 3
+
+// `epoch` goes up at each reset, so times with different epochs can't be compared.
+pub data Reading { epoch: Int, time: Nanos }
+
+pub type Verdict =
+  | steady(Reading)  // It's where the clock should be.
+  | reset(Reading)   // It confirms a reset, and is the first of the new epoch.
+  | suspect          // It's very late or follows a reset, and only later readings can tell which.
+
+// A run of readings that agree with each other, but not with the clock's timeline.
+type Rival { timeline: Timeline, since: Nanos, readings: Int }
+
+pub type DeviceClock {
+  pub readonly counter: Counter,
+  pub readonly epoch: Int = 0,
+  pub readonly timeline: Timeline? = none,
+  max_delay: MaxDelay,
+  rival: Rival? = none,
+}
+
+pub fn DeviceClock.new(counter: Counter, max_delay: MaxDelay) -> DeviceClock {
+  DeviceClock { counter, max_delay }
+}
+
+pub fn DeviceClock.may_have_reset(self) -> Bool { @rival is not none }
+
+// Judges a reading that has just arrived.
+pub fn DeviceClock.read(edit self, tick: u64, now: Nanos) -> Verdict {
+  edit timeline = @timeline else {
+    @timeline = Timeline(@counter, @max_delay, tick, now)
+    return :steady(Reading { epoch: @epoch, time: 0 })
+  }
+
+  time = timeline.follow(tick, now) else return @read_stray(tick, now)
+  @rival = none
+  :steady(Reading { epoch: @epoch, time })
+}
+
+// A rival has to last for longer than the longest delay. So a stalled queue that empties all at
+// once isn't taken for a reset, and readings from before a real one have all arrived when it's
+// confirmed.
+fn DeviceClock.read_stray(edit self, tick: u64, now: Nanos) -> Verdict {
+  if edit @rival is some(rival) and rival.timeline.follow(tick, now) is some(time) {
+    rival.readings += 1
+    if rival.readings < readings_to_confirm or now - rival.since <= @max_delay { return :suspect }
+    @timeline = rival.timeline
+    @rival = none
+    @epoch += 1
+    return :reset(Reading { epoch: @epoch, time })
+  }
+
+  @rival = Rival { timeline: Timeline(@counter, @max_delay, tick, now), since: now, readings: 1 }
+  :suspect
+}
