@@ -13,6 +13,13 @@ pub type Verdict =
   | reset(Reading)   // It confirms a reset, and is the first of the new epoch.
   | suspect          // It's very late or follows a reset, and only later readings can tell which.
 
+pub fn Verdict.reading(self) -> Reading? {
+  match self {
+    :steady(reading) | :reset(reading) => reading
+    :suspect => none
+  }
+}
+
 // A run of readings that agree with each other, but not with the clock's timeline.
 type Rival { timeline: Timeline, since: Nanos, readings: Int }
 

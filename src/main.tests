@@ -1,5 +1,5 @@
 // These tests run the real main on a simulated network and clock.
-import server/scenarios { checkpoint, send_sigterm, udp_connect_to, write_bytes }
+import server/scenarios { checkpoint, send_sigterm, udp_connect_to, wait, write_bytes }
 
 with scenarios
 
@@ -44,5 +44,17 @@ test "SIGTERM stops the server at once" {
     since = checkpoint()
     send_sigterm()
     expect since.exit_codes() == [0] and checkpoint().at - since.at < 1000
+  })
+}
+
+test "the server's own clock counts the wraps in a silence" {
+  with_server(() => {
+    expect send("a", "1 clock imu 1000 12") == "1 ok\n"
+    expect send("a", "2 clock host 1000 64") == "2 ok\n"
+    start = checkpoint().at
+    expect send("a", "3 sample imu 0 host 0") == "3 ok sample=kept source=steady target=steady\n"
+    wait(60s)
+    elapsed = checkpoint().at - start
+    expect send("b", "4 translate imu {elapsed % 4096} host").starts_with("4 ok tick={elapsed} ")
   })
 }

@@ -1,6 +1,8 @@
 // Turns one datagram into its reply. README.md describes the requests.
 import ./counter { Counter, Hertz, Width }
-import ./registry { Refusal, Registry }
+import ./device_clock { Verdict }
+import ./registry { Receipt, Refusal, Registry, Stamp, Translation }
+import ./units { Nanos }
 
 pub const max_request_size = 512
 
@@ -12,50 +14,69 @@ fn is_name(word: Str) -> Bool {
   1 <= word.size <= max_name_size and word.bytes.all(c => name_characters.has(c))
 }
 
-type Verb = clock | translate
+type Verb = clock | sample | translate
 
 type Request =
   | declare(name: Str, counter: Counter)
-  | translate(from: Str, tick: u64, wraps: Int?, to: Str)
+  | sample(source: Stamp, target: Stamp)
+  | translate(stamp: Stamp, wraps: Int?, to: Str)
 
 fn parse_counter(hertz: Str, bits: Str) -> Counter? {
   Counter(try Hertz.of(try hertz.parse_digits(10)), try Width.of(try bits.parse_digits(10)))
 }
+
+fn parse_stamp(clock: Str, tick: Str) -> Stamp? { Stamp { clock, tick: try tick.to_u64() } }
 
 fn parse_wraps(word: Str) -> Int? { (try word.strip_prefix("wraps=")).to_int() }
 
 fn parse(verb: Verb, arguments: [Str]) -> Request? {
   match (verb, arguments) {
     (:clock, [name, hertz, bits]) if is_name(name) => :declare(name, try parse_counter(hertz, bits))
-    (:translate, [from, tick, to]) => :translate(from, try tick.to_u64(), none, to)
+    (:sample, [source, source_tick, target, target_tick]) =>
+      :sample(try parse_stamp(source, source_tick), try parse_stamp(target, target_tick))
+    (:translate, [from, tick, to]) => :translate(try parse_stamp(from, tick), none, to)
     (:translate, [from, tick, to, wraps]) =>
-      :translate(from, try tick.to_u64(), try parse_wraps(wraps), to)
+      :translate(try parse_stamp(from, tick), try parse_wraps(wraps), to)
     else => none
   }
 }
 
-fn run(edit registry: Registry, request: Request) -> Text fails Refusal {
+table verdict_word(verdict: Verdict) -> Str {
+  :steady(_) => "steady"
+  :reset(_)  => "reset"
+  :suspect   => "suspect"
+}
+
+fn receipt_text(receipt: Receipt) -> Text {
+  fate = if receipt.outcome is some(outcome) { outcome.name } else { "dropped" }
+  "ok sample={fate} source={verdict_word(receipt.source)} target={verdict_word(receipt.target)}"
+}
+
+fn translation_text(found: Translation) -> Text {
+  wraps = if found.wraps is some(count) { "{count}" } else { "unknown" }
+  "ok tick={found.tick} wraps={wraps} error={found.error} hops={found.hops} model={found.model.hex(16)}"
+}
+
+fn run(edit registry: Registry, request: Request, now: Nanos) -> Text fails Refusal {
   match request {
     :declare(name, counter) => {
       registry.declare(name, counter)
       "ok"
     }
-    :translate(from, tick, wraps, to) => {
-      found = registry.translate(from, tick, wraps, to)
-      "ok tick={found.tick} wraps={found.wraps} error={found.error}"
-    }
+    :sample(source, target) => receipt_text(registry.submit(source, target, now))
+    :translate(stamp, wraps, to) => translation_text(registry.translate(stamp, wraps, to, now))
   }
 }
 
 // Returns none for a datagram that doesn't begin with an id and a verb. No reply has a verb there,
 // so a forged sender can't make two servers answer each other forever.
-pub fn answer(edit registry: Registry, datagram: [u8]) -> Text? {
+pub fn answer(edit registry: Registry, datagram: [u8], now: Nanos) -> Text? {
   words = (try datagram.utf8()).words().list()
   [id, verb_name, ..] = words[..] else return none
   verb = try Verb.from_name(verb_name)
   if not is_name(id) { return none }
 
   request = parse(verb, words[2..]) else return "{id} error bad_request\n"
-  outcome = run(edit registry, request) catch refusal { "error {refusal.name}" }
+  outcome = run(edit registry, request, now) catch refusal { "error {refusal.name}" }
   "{id} {outcome}\n"
 }

@@ -1,10 +1,12 @@
-import ./registry { max_clocks }
+import ./registry { max_clocks, max_links }
 
-type Session { registry: Registry = Registry.new() }
+const ms = 1_000_000
+
+type Session { registry: Registry = Registry.new(250 * ms), now_ms: Int = 0 }
 
 // Sends a request under a fixed id, and returns its reply without the id.
 fn Session.ask(edit self, request: Str) -> Text {
-  reply = answer(edit @registry, "7 {request}") else return "no reply"
+  reply = answer(edit @registry, "7 {request}", @now_ms * ms) else return "no reply"
   expect reply.starts_with("7 ") and reply.ends_with("\n")
   reply[2..reply.size - 1]
 }
@@ -44,14 +46,14 @@ test "there's room for only so many clocks" {
 test "a datagram that isn't a request gets no reply" {
   var session = Session {}
   datagram = each("", "7", "7 ok", "7 error full", "? clock imu 1000 32", "GET / HTTP/1.1")
-  expect answer(edit session.registry, datagram) is none
-  expect answer(edit session.registry, [0xff, ' ', 0xfe]) is none
+  expect answer(edit session.registry, datagram, now: 0) is none
+  expect answer(edit session.registry, [0xff, ' ', 0xfe], now: 0) is none
 }
 
 test "a tick translates to its own clock exactly" (tick: u64) {
   var session = Session {}
   expect session.ask("clock tsc 2994374000 64") == "ok"
-  expect session.ask("translate tsc {tick} tsc").starts_with("ok tick={tick} wraps=0 error=0")
+  expect session.ask("translate tsc {tick} tsc").starts_with("ok tick={tick} wraps=unknown error=0")
   expect session.ask("translate tsc {tick} tsc wraps=-3").starts_with("ok tick={tick} wraps=-3 ")
 }
 
@@ -64,4 +66,90 @@ test "a translation needs a known clock, and a tick that it can show" {
   expect session.ask("translate imu -1 imu") == "error bad_request"
   expect session.ask("translate imu 18446744073709551616 imu") == "error bad_request"
   expect session.ask("translate imu 5 imu 2") == "error bad_request"
+}
+
+// The camera counts milliseconds in 16 bits, and wraps at 5.536 s. The host counts microseconds,
+// and gains 100 ppm. They're sampled once a second for ten seconds, and every third sample is
+// delayed.
+fn learned_session() -> Session {
+  var session = Session {}
+  expect session.ask("clock cam 1000 16") == "ok"
+  expect session.ask("clock host 1000000 64") == "ok"
+  for n in 0..10 {
+    session.now_ms = n * 1000
+    delay = if n % 3 == 1 { 500 * n } else { 0 }
+    expect session.ask("sample cam {(60_000 + n * 1000) % 65_536} host {n * 1_000_100 + delay}")
+      == "ok sample=kept source=steady target=steady"
+  }
+
+  session
+}
+
+test "ticks on both sides of a wrap are translated by the prompt samples" {
+  var session = learned_session()
+  expect session.ask("translate cam 65000 host").starts_with("ok tick=5000500 wraps=0 error=1001 ")
+  expect session.ask("translate cam 4464 host").starts_with("ok tick=10001000 wraps=0 ")
+  expect session.ask("translate cam 4464 host wraps=2").starts_with("ok tick=75543554 wraps=0 ")
+  expect session.ask("translate cam 4464 cam").starts_with("ok tick=4464 wraps=1 error=0 ")
+  expect session.ask("translate cam 0 host wraps=99999999999") == "error out_of_range"
+}
+
+test "the model's id changes only when the fit does" {
+  var session = learned_session()
+  before = session.ask("translate cam 4464 host").last_bytes(22)
+  expect session.ask("translate cam 9 host").ends_with(before)
+  expect session.ask("sample cam 3464 host 9000800").starts_with("ok sample=kept")
+  expect not session.ask("translate cam 4464 host").ends_with(before)
+}
+
+test "after a reset, the old model is never used" {
+  var session = learned_session()
+  for n in 0..2 {
+    session.now_ms = 10_000 + n * 200
+    expect session.ask("sample cam {n * 200} host {10_000_000 + n * 200_000}")
+      == "ok sample=dropped source=suspect target=steady"
+    expect session.ask("translate cam 0 host") == "error reset_suspected"
+    expect session.ask("translate cam 0 cam").starts_with("ok tick=0 wraps=unknown error=0 ")
+  }
+
+  session.now_ms = 10_400
+  expect session.ask("sample cam 400 host 10400000") == "ok sample=kept source=reset target=steady"
+  expect session.ask("translate cam 400 host").starts_with("ok tick=10400000 wraps=0 error=251001 ")
+}
+
+test "after a long silence, a tick needs its wraps" {
+  var session = learned_session()
+  session.now_ms = 40_000_000
+  expect session.ask("translate cam 65000 host") == "error wraps_unknown"
+  expect session.ask("translate cam 65000 host wraps=0").starts_with("ok tick=5000500 ")
+}
+
+test "a sample that's refused changes nothing" {
+  var session = learned_session()
+  (arguments, reason) = each(
+    ("cam 9 gps 9", "unknown_clock"),
+    ("host 9 cam 65536", "out_of_range"),
+    ("cam 9 cam 9", "same_clock"),
+    ("cam 9 host", "bad_request"),
+  )
+  expect session.ask("sample {arguments}") == "error {reason}"
+  expect session.registry == learned_session().registry
+}
+
+test "a counter that wraps too fast for the longest delay is refused" {
+  var session = Session {}
+  expect session.ask("clock imu 32768 15") == "error wraps_too_fast"
+  expect session.ask("clock imu 32768 16") == "ok"
+}
+
+test "there's room for only so many links" {
+  var session = Session {}
+  for n in 0..65 { expect session.ask("clock c{n} 1000 32") == "ok" }
+  for n in 0..max_links {
+    expect session.ask("sample c{n / 32} 0 c{32 + n % 32} 0").starts_with("ok")
+  }
+
+  expect session.ask("sample c0 0 c64 0") == "error full"
+  expect session.ask("sample c0 0 c32 0").starts_with("ok")
+  expect session.ask("translate c0 0 c64") == "error no_route"
 }

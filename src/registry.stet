@@ -1,33 +1,146 @@
 // All that the server knows, and what clients can do with it.
-import ./counter { Counter }
+import ./counter { Count, Counter }
+import ./device_clock { DeviceClock, Verdict }
+import ./link { Link, Outcome, Pair }
+import ./route { Hop, Route }
+import ./timeline { Timeline }
+import ./units { MaxDelay, Nanos }
 
 pub const max_clocks = 256
+pub const max_links = 1024
 
-pub type Refusal = conflict | full | unknown_clock | out_of_range
+pub type Refusal =
+  | conflict
+  | full
+  | wraps_too_fast
+  | unknown_clock
+  | same_clock
+  | out_of_range
+  | no_route
+  | reset_suspected
+  | wraps_unknown
 
-// `error` is in ticks.
-pub data Translation { tick: u64, wraps: i128, error: i128 }
+// A value that the named clock's counter showed.
+pub data Stamp { clock: Str, tick: u64 }
 
-pub type Registry { clocks: Map<Text, Counter> = Map() }
+// There's no outcome if either reading was set aside.
+pub data Receipt { source: Verdict, target: Verdict, outcome: Outcome? }
 
-pub fn Registry.new() -> Registry { Registry {} }
+// `error` is in ticks. `wraps` is none only for a tick on its own clock, if they can't be counted.
+pub data Translation { tick: u64, wraps: i128?, error: i128, hops: Int, model: u64 }
+
+data LinkName { source: Text, target: Text }
+
+pub type Registry {
+  max_delay: MaxDelay,
+  clocks: Map<Text, DeviceClock> = Map(),
+  links: Map<LinkName, Link> = Map(),
+}
+
+pub fn Registry.new(max_delay: MaxDelay) -> Registry { Registry { max_delay } }
 
 // Declaring a clock again changes nothing, so every tool can declare the clocks that it uses.
 pub fn Registry.declare(edit self, name: Str, counter: Counter) {
   if @clocks.get(name) is some(known) {
-    if known != counter { fail Refusal.conflict }
+    if known.counter != counter { fail Refusal.conflict }
     return
   }
 
+  // A late reading has to stay well within half a lap, or it could be put in the wrong one.
+  if counter.lap_length() < 4 * (@max_delay + counter.tick_length()) { fail Refusal.wraps_too_fast }
   if @clocks.size >= max_clocks { fail Refusal.full }
-  @clocks[name] = counter
+  @clocks[name] = DeviceClock(counter, @max_delay)
 }
 
-// Translates a tick on the clock `from` to the clock `to`. `wraps` says which lap of the counter
-// the tick is from.
-pub fn Registry.translate(self, from: Str, tick: u64, wraps: Int?, to: Str) -> Translation {
-  source = @clocks.get(from) else fail Refusal.unknown_clock
-  if from != to { fail Refusal.unknown_clock }
-  if not source.can_show(tick) { fail Refusal.out_of_range }
-  Translation { tick, wraps: wraps else 0, error: 0 }
+fn Registry.clock_of(self, stamp: Stamp) -> read DeviceClock {
+  clock = @clocks.get(stamp.clock) else fail Refusal.unknown_clock
+  if not clock.counter.can_show(stamp.tick) { fail Refusal.out_of_range }
+  clock
+}
+
+fn Registry.read(edit self, stamp: Stamp, now: Nanos) -> Verdict {
+  edit clock = @clocks.get(stamp.clock) else panic("the caller has found the clock")
+  clock.read(stamp.tick, now)
+}
+
+// Learns from two readings of one event. A sample that's refused changes nothing.
+pub fn Registry.submit(edit self, source: Stamp, target: Stamp, now: Nanos) -> Receipt {
+  resolution = @clock_of(source).counter.tick_length() + @clock_of(target).counter.tick_length()
+  if source.clock == target.clock { fail Refusal.same_clock }
+  name = LinkName { source: source.clock, target: target.clock }
+  if @links.size >= max_links and not @links.has(name) { fail Refusal.full }
+
+  var receipt = Receipt { source: @read(source, now), target: @read(target, now), outcome: none }
+  pair = Pair {
+    source: receipt.source.reading() else return receipt,
+    target: receipt.target.reading() else return receipt,
+  }
+
+  if edit @links.get(name) is some(known) {
+    receipt.outcome = known.add(pair)
+  } else {
+    @links[name] = Link(pair, resolution, @max_delay)
+    receipt.outcome = :kept
+  }
+
+  receipt
+}
+
+// Translates a tick to the clock `to`. `wraps` says which lap of its counter the tick is from, and
+// without that, it's the lap that puts it nearest to the present.
+pub fn Registry.translate(self, stamp: Stamp, wraps: Int?, to: Str, now: Nanos) -> Translation {
+  clock = @clock_of(stamp)
+  if stamp.clock == to {
+    own_wraps = if wraps is some(given) {
+      i128(given)
+    } else {
+      current_wraps(clock, stamp.tick, now)
+    }
+
+    return Translation { tick: stamp.tick, wraps: own_wraps, error: 0, hops: 0, model: 0 }
+  }
+
+  path = @route(stamp.clock, to)
+  estimate =
+    path.translate(count_of(path.from, stamp.tick, wraps, now)) else fail Refusal.out_of_range
+  Translation {
+    tick: path.to.counter.tick_of(estimate.count),
+    wraps: path.to.counter.wraps_of(estimate.count),
+    error: estimate.error,
+    hops: path.hops.size,
+    model: path.fingerprint(),
+  }
+}
+
+fn current_wraps(clock: DeviceClock, tick: u64, now: Nanos) -> i128? {
+  if clock.may_have_reset() { return none }
+  clock.counter.wraps_of(try (try clock.timeline).unwrap(tick, now))
+}
+
+fn count_of(timeline: Timeline, tick: u64, wraps: Int?, now: Nanos) -> Count {
+  given = wraps else return (timeline.unwrap(tick, now) else fail Refusal.wraps_unknown)
+  timeline.counter.count_of(tick, given) else fail Refusal.out_of_range
+}
+
+fn Registry.timeline_of(self, name: Str) -> Timeline {
+  clock = @clocks.get(name) else fail Refusal.unknown_clock
+  if clock.may_have_reset() { fail Refusal.reset_suspected }
+  clock.timeline else fail Refusal.no_route
+}
+
+// A link says nothing about a clock that has been reset since its last sample.
+fn Registry.is_current(self, name: LinkName, link: Link) -> Bool {
+  source = @clocks.get(name.source) else panic("a link's clocks are declared")
+  target = @clocks.get(name.target) else panic("a link's clocks are declared")
+  link.is_between(source.epoch, target.epoch)
+}
+
+fn Registry.route(self, from: Str, to: Str) -> Route {
+  if not @clocks.has(to) { fail Refusal.unknown_clock }
+  start = @timeline_of(from)
+  end = @timeline_of(to)
+  name = LinkName { source: from, target: to }
+  direct = @links.get(name) else fail Refusal.no_route
+  if not @is_current(name, direct) { fail Refusal.no_route }
+  Route { from: start, hops: [Hop { model: direct.model, is_forward: true }], to: end }
 }
