@@ -1,7 +1,9 @@
 // All that the server knows, and what clients can do with it.
+import graph { Network }
 import ./counter { Count, Counter }
 import ./device_clock { DeviceClock, Verdict }
 import ./link { Link, Outcome, Pair }
+import ./model { Model }
 import ./route { Hop, Route }
 import ./timeline { Timeline }
 import ./units { MaxDelay, Nanos }
@@ -100,7 +102,7 @@ pub fn Registry.translate(self, stamp: Stamp, wraps: Int?, to: Str, now: Nanos) 
     return Translation { tick: stamp.tick, wraps: own_wraps, error: 0, hops: 0, model: 0 }
   }
 
-  path = @route(stamp.clock, to)
+  path = @route(stamp.clock, to, now)
   estimate =
     path.translate(count_of(path.from, stamp.tick, wraps, now)) else fail Refusal.out_of_range
   Translation {
@@ -128,19 +130,42 @@ fn Registry.timeline_of(self, name: Str) -> Timeline {
   clock.timeline else fail Refusal.no_route
 }
 
-// A link says nothing about a clock that has been reset since its last sample.
-fn Registry.is_current(self, name: LinkName, link: Link) -> Bool {
-  source = @clocks.get(name.source) else panic("a link's clocks are declared")
-  target = @clocks.get(name.target) else panic("a link's clocks are declared")
-  link.is_between(source.epoch, target.epoch)
+// What a link adds to the error of a tick from the present, in microseconds, or none if it can't be
+// used because one of its clocks has been reset since its last sample.
+fn cost_of(link: Link, source: DeviceClock, target: DeviceClock, now: Nanos) -> u32? {
+  if not link.is_between(source.epoch, target.epoch) { return none }
+  error = link.model.error_at(try (try source.timeline).expected(now))
+
+  // Links that are over an hour wrong needn't be ranked among themselves.
+  u32(min(error / 1000 + 1, u32.max_value()))
 }
 
-fn Registry.route(self, from: Str, to: Str) -> Route {
+fn Registry.node_of(self, name: Str) -> Size {
+  @clocks.position(name) else panic("the clock is declared")
+}
+
+// Finds the chain of links with the least error. The choice doesn't depend on the tick that's being
+// translated, or a later tick could take another chain and come out earlier.
+fn Registry.route(self, from: Str, to: Str, now: Nanos) -> Route {
   if not @clocks.has(to) { fail Refusal.unknown_clock }
   start = @timeline_of(from)
   end = @timeline_of(to)
-  name = LinkName { source: from, target: to }
-  direct = @links.get(name) else fail Refusal.no_route
-  if not @is_current(name, direct) { fail Refusal.no_route }
-  Route { from: start, hops: [Hop { model: direct.model, is_forward: true }], to: end }
+
+  var edges = List<(Int, Int)>(), costs = List<u32>(), models = List<Model>()
+  for name, link in @links {
+    source = @node_of(name.source)
+    target = @node_of(name.target)
+    costs.push(cost_of(link, @clocks.value_at(source), @clocks.value_at(target), now) else continue)
+    edges.push((source, target))
+    models.push(link.model)
+  }
+
+  network = Network.undirected(@clocks.size, edges) else panic("every edge is between two clocks")
+  path = network.shortest_path(@node_of(from), @node_of(to), costs) else fail Refusal.no_route
+  var hops = List<Hop>()
+  for at, edge in path.edges {
+    hops.push(Hop { model: models[edge], is_forward: edges[edge].0 == path.nodes[at] })
+  }
+
+  Route { from: start, hops, to: end }
 }

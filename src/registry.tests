@@ -1,0 +1,135 @@
+import random
+
+const ms = 1_000_000
+
+// A simulated crystal. It showed `start` at the true time `booted`, in nanoseconds.
+data Device { name: Text, hertz: Int, bits: Int, ppm: Int, start: u64, booted: Int = 0 }
+
+fn Device.counter(self) -> Counter { Counter(@hertz, @bits) }
+
+fn Device.stamp(self, time: Int) -> Stamp {
+  ticks = i128(time - @booted) * @hertz * (1_000_000 + @ppm) / 1_000_000_000_000_000
+  Stamp { clock: @name, tick: u64((@start + ticks) % @counter().period) }
+}
+
+const cam = Device { name: "cam", hertz: 1_000_000, bits: 32, ppm: 45, start: 4_290_000_000 }
+const imu = Device { name: "imu", hertz: 32_768, bits: 16, ppm: -120, start: 9 }
+const host = Device { name: "host", hertz: 1_000_000_000, bits: 64, ppm: 3, start: 1 << 63 }
+const rig = Device { name: "rig", hertz: 19_200_000, bits: 28, ppm: -20, start: 77 }
+
+fn declared() -> Registry {
+  var registry = Registry.new(250 * ms)
+  for device in [cam, imu, host, rig] { registry.declare(device.name, device.counter()) }
+  registry
+}
+
+fn Registry.sample(
+  edit self,
+  source: Device,
+  target: Device,
+  time: Int,
+  delay: Int = 0,
+) -> Receipt {
+  @submit(source.stamp(time), target.stamp(time + delay), now: time + delay)
+}
+
+// Samples each pair 50 times a second. Half of the samples are delayed, by up to `longest_delay`.
+fn Registry.feed(
+  edit self,
+  pairs: [(Device, Device)],
+  from_ms: Int,
+  to_ms: Int,
+  longest_delay: Int = 19 * ms,
+) {
+  var rng = random.new(from_ms)
+  for step in 0..(to_ms - from_ms) / 20 {
+    for (source, target) in pairs {
+      delay = if rng.chance(0.5) { rng.below(longest_delay) } else { 0 }
+      _ = @sample(source, target, (from_ms + step * 20) * ms, delay)
+    }
+  }
+}
+
+// Translates the present, and expects the truth to be within the estimated error, and that to be
+// within `limit_us`. Returns the number of hops.
+fn Registry.check(self, from: Device, to: Device, now_ms: Int, limit_us: Int) -> Int {
+  found = @translate(from.stamp(now_ms * ms), none, to.name, now_ms * ms)
+  expect (i128(found.tick) - to.stamp(now_ms * ms).tick).abs() <= found.error
+  expect found.error * 1_000_000 / to.hertz <= limit_us
+  found.hops
+}
+
+test "every clock translates to every other, along links in either direction" {
+  var registry = declared()
+  registry.feed([(cam, host), (imu, host), (rig, cam)], 0, 40_000)
+  for from in [cam, imu, host, rig] {
+    for to in [cam, imu, host, rig] { _ = registry.check(from, to, 40_000, limit_us: 300) }
+  }
+
+  expect registry.check(host, cam, 40_000, limit_us: 50) == 1
+  expect registry.check(imu, rig, 40_000, limit_us: 300) == 3
+}
+
+test "clocks that no chain joins aren't translated" {
+  var registry = declared()
+  registry.feed([(cam, host), (imu, rig)], 0, 3000)
+  expect registry.translate(cam.stamp(0), none, "imu", 3000 * ms) fails :no_route
+}
+
+test "a chain that's exact is preferred to a direct link that's noisy" {
+  var registry = declared()
+  for n in 0..40 {
+    _ = registry.sample(cam, host, n * 250 * ms)
+    _ = registry.sample(rig, host, n * 250 * ms)
+    _ = registry.sample(cam, rig, n * 250 * ms, delay: n * 7 % 11 * ms)
+  }
+
+  expect registry.check(cam, rig, 10_000, limit_us: 50) == 2
+}
+
+test "a chain that's fresh is preferred to a direct link that's stale" {
+  var registry = declared()
+  registry.feed([(cam, host), (rig, host), (cam, rig)], 0, 10_000)
+  expect registry.check(cam, rig, 10_000, limit_us: 50) == 1
+  registry.feed([(cam, host), (rig, host)], 10_000, 100_000)
+  expect registry.check(cam, rig, 100_000, limit_us: 100) == 2
+}
+
+test "a reset that's seen on one link retires the clock's other links" {
+  var registry = declared()
+  registry.feed([(cam, host), (rig, cam)], 0, 10_000)
+  rebooted = Device { ..cam, start: 0, booted: 11_000 * ms }
+  registry.feed([(rebooted, host)], 12_000, 16_000)
+  expect registry.check(rebooted, host, 16_000, limit_us: 50) == 1
+  expect registry.translate(rig.stamp(0), none, "host", 16_000 * ms) fails :no_route
+
+  registry.feed([(rig, rebooted)], 16_000, 20_000)
+  expect registry.check(rig, host, 20_000, limit_us: 50) == 2
+}
+
+test "two devices that restart together are both noticed" {
+  var registry = declared()
+  first_cam = Device { ..cam, start: 0 }
+  registry.feed([(first_cam, rig)], 0, 5000)
+  second_cam = Device { ..first_cam, booted: 6000 * ms }
+  second_rig = Device { ..rig, booted: 6000 * ms - 300_000 }
+  registry.feed([(second_cam, second_rig)], 6100, 10_000)
+  expect registry.clocks["cam"].epoch == 1 and registry.clocks["rig"].epoch == 1
+  expect registry.check(second_cam, second_rig, 10_000, limit_us: 50) == 1
+}
+
+test "a later tick is never translated to an earlier one, across wraps and along a chain" {
+  var registry = declared()
+  registry.feed([(cam, host), (imu, host), (rig, cam)], 0, 10_000)
+  (from, to) = each((imu, rig), (rig, imu), (cam, imu))
+  period = from.counter().period
+  var last = (i128.min_value(), u64(0))
+  for step in -2000..2000 {
+    count = period + step
+    stamp = Stamp { clock: from.name, tick: u64(count % period) }
+    found = registry.translate(stamp, Int(count / period), to.name, 10_000 * ms)
+    position = (found.wraps else panic("two clocks' wraps are known"), found.tick)
+    expect position >= last
+    last = position
+  }
+}
