@@ -1,14 +1,21 @@
 // What's known about one ordered pair of clocks: its recent samples, and the model fitted to them.
 import ./device_clock { Reading }
 import ./line { Sample }
-import ./model { Model, Resolution }
-import ./units { MaxDelay, second }
+import ./model { Model, Resolution, Uncertainty }
+import ./units { MaxDelay, Nanos, second }
 
 // Only the least delayed sample in each slot of source time is kept, so a fast sensor's samples
 // cover as long a time as a slow one's. Old ones are dropped, since drift changes with temperature.
 const slot_length = second / 4
 const max_samples = 128
 const max_age = 600 * second
+
+// A sample is out of line if it misses the model by this much more than twice its error.
+const least_jump = second / 1000
+
+// How many slots in a row have to be late before the error is widened, and before it's a jump.
+const late_slots_to_doubt = 3
+const late_slots_to_jump = 16
 
 pub data Pair { source: Reading, target: Reading }
 
@@ -19,13 +26,19 @@ fn Pair.slot(self) -> Int { @source.time.floor_div(slot_length) }
 pub type Outcome =
   | kept     // It's part of the fit.
   | skipped  // Its slot has one that's at least as prompt.
+  | late     // It's too delayed to be fitted, or is from before the link started over.
+  | jump     // One of the clocks has jumped, so the link has started over from this sample.
 
-// `pairs` is in order of slot, and they're all from these two epochs.
+// `pairs` is in order of slot, and they're all from these two epochs. `late` has the promptest
+// sample from each slot since the last one that was in line. Samples whose source time is before
+// `starts_at` are from before a jump.
 pub type Link {
   pub readonly source_epoch: Int,
   pub readonly target_epoch: Int,
   pub readonly model: Model,
   pairs: List<Pair>,
+  late: List<Pair> = [],
+  starts_at: Nanos? = none,
   resolution: Resolution,
   max_delay: MaxDelay,
 }
@@ -55,10 +68,45 @@ pub fn Link.add(edit self, pair: Pair) -> Outcome {
     return :kept
   }
 
+  if @starts_at is some(start) and pair.source.time < start { return :late }
+
+  // A reset can leave a counter so near to where it would have been that only the model can tell.
+  if @model.is_settled {
+    delay = @model.line.delay_of(pair.sample())
+    limit = 2 * @model.error_at(pair.source.time) + least_jump
+    if delay < -limit { return @start_over(pair) }  // Nothing arrives before it was sent.
+    if delay > limit { return @add_late(pair, limit) }
+  }
+
+  @late.clear()
   if not keep_promptest(edit @pairs, pair, @model) { return :skipped }
   drop_oldest(edit @pairs)
   @model = fit_pairs(@pairs, @resolution, @max_delay)
   :kept
+}
+
+// Congestion delays samples by varying amounts, but a jump makes them all late by the same.
+fn Link.add_late(edit self, pair: Pair, limit: i128) -> Outcome {
+  _ = keep_promptest(edit @late, pair, @model)
+  if @late.size > late_slots_to_jump { _ = @late.remove(0) }
+  if @late.size < late_slots_to_jump { return :late }
+  delays = @late_delays().sorted()
+  if delays[delays.size / 2] - delays[0] > limit / 2 { :late } else { @start_over(pair) }
+}
+
+fn Link.late_delays(self) -> List<i128> { @late.map(pair => @model.line.delay_of(pair.sample())) }
+
+// The late samples go too, since the first few may be from before the jump.
+fn Link.start_over(edit self, pair: Pair) -> Outcome {
+  self = Link { ..Link(pair, @resolution, @max_delay), starts_at: pair.source.time }
+  :jump
+}
+
+// How much more the model may be wrong by, if the latest samples are late because of a jump. Only
+// the newest slots count, since a sample from before the jump would understate it.
+pub fn Link.doubt(self) -> Uncertainty {
+  if @late.size < late_slots_to_doubt { return 0 }
+  @late_delays().last_items(late_slots_to_doubt).min() else panic("there are late samples")
 }
 
 // Puts the pair in its slot, unless the one that's there is at least as prompt.

@@ -52,3 +52,33 @@ test "a reset of either clock discards every earlier sample" {
   expect link.pairs == [pair] and link.model.line.through == pair.sample()
   expect link.is_between(pair.source.epoch, pair.target.epoch)
 }
+
+test "a sample that's too early for the model starts the link over, without its stragglers" {
+  var link = settled_link()
+  jumped = pair_at(10_000, delay: -2 * ms)
+  expect link.add(jumped) == :jump
+  expect link.add(pair_at(9900)) == :late
+  expect link.pairs == [jumped]
+}
+
+test "samples that stay late by the same amount raise doubt, and then start the link over" {
+  var link = settled_link()
+  for n in 1..16 {
+    expect link.add(pair_at(10_000 + n * 250, delay: 2 * ms)) == :late
+    expect link.doubt() == if n < 3 { 0 } else { 2 * ms }
+  }
+
+  jumped = pair_at(14_000, delay: 2 * ms)
+  expect link.add(jumped) == :jump
+  expect link.pairs == [jumped] and link.doubt() == 0
+}
+
+test "a minute of congestion costs the model nothing" {
+  var link = settled_link()
+  for n in 0..240 {
+    expect link.add(pair_at(10_000 + n * 250, (20 + n * 37 % 200) * ms)) == :late
+  }
+
+  expect link.add(pair_at(70_000)) == :kept
+  expect link.miss_at(70_000) == 0 and link.doubt() == 0
+}

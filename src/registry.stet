@@ -3,7 +3,6 @@ import graph { Network }
 import ./counter { Count, Counter }
 import ./device_clock { DeviceClock, Verdict }
 import ./link { Link, Outcome, Pair }
-import ./model { Model }
 import ./route { Hop, Route }
 import ./timeline { Timeline }
 import ./units { MaxDelay, Nanos }
@@ -134,7 +133,7 @@ fn Registry.timeline_of(self, name: Str) -> Timeline {
 // used because one of its clocks has been reset since its last sample.
 fn cost_of(link: Link, source: DeviceClock, target: DeviceClock, now: Nanos) -> u32? {
   if not link.is_between(source.epoch, target.epoch) { return none }
-  error = link.model.error_at(try (try source.timeline).expected(now))
+  error = link.doubt() + link.model.error_at(try (try source.timeline).expected(now))
 
   // Links that are over an hour wrong needn't be ranked among themselves.
   u32(min(error / 1000 + 1, u32.max_value()))
@@ -151,20 +150,20 @@ fn Registry.route(self, from: Str, to: Str, now: Nanos) -> Route {
   start = @timeline_of(from)
   end = @timeline_of(to)
 
-  var edges = List<(Int, Int)>(), costs = List<u32>(), models = List<Model>()
+  var edges = List<(Int, Int)>(), costs = List<u32>(), hops_forward = List<Hop>()
   for name, link in @links {
     source = @node_of(name.source)
     target = @node_of(name.target)
     costs.push(cost_of(link, @clocks.value_at(source), @clocks.value_at(target), now) else continue)
     edges.push((source, target))
-    models.push(link.model)
+    hops_forward.push(Hop { model: link.model, doubt: link.doubt(), is_forward: true })
   }
 
   network = Network.undirected(@clocks.size, edges) else panic("every edge is between two clocks")
   path = network.shortest_path(@node_of(from), @node_of(to), costs) else fail Refusal.no_route
   var hops = List<Hop>()
   for at, edge in path.edges {
-    hops.push(Hop { model: models[edge], is_forward: edges[edge].0 == path.nodes[at] })
+    hops.push(Hop { ..hops_forward[edge], is_forward: edges[edge].0 == path.nodes[at] })
   }
 
   Route { from: start, hops, to: end }

@@ -133,3 +133,16 @@ test "a later tick is never translated to an earlier one, across wraps and along
     last = position
   }
 }
+
+test "a reset that lands near where the counter would have been is noticed by the link" {
+  var registry = declared()
+  registry.feed([(imu, host)], 0, 10_000)
+  shift = each(-100, -5, 5, 100) * ms
+  rebooted = Device { ..imu, booted: shift }
+
+  registry.feed([(rebooted, host)], 10_000, 11_000)
+  _ = registry.check(rebooted, host, 11_000, limit_us: 260_000)
+  registry.feed([(rebooted, host)], 11_000, 18_000)
+  expect registry.clocks["imu"].epoch == 0
+  _ = registry.check(rebooted, host, 18_000, limit_us: 150)
+}

@@ -1,12 +1,12 @@
 // Carries a tick from one clock to another, through the fitted models between them.
 import fnv
 import ./counter { Count }
-import ./model { Model }
+import ./model { Model, Uncertainty }
 import ./timeline { Timeline }
 import ./units { Nanos, second }
 
-// A model is used backward to go from its target to its source.
-pub data Hop { model: Model, is_forward: Bool }
+// A model is used backward to go from its target to its source. `doubt` adds to its error.
+pub data Hop { model: Model, doubt: Uncertainty, is_forward: Bool }
 
 fn Hop.carry(self, time: Nanos) -> Nanos? {
   Nanos.of(if @is_forward { @model.line.target_at(time) } else { @model.line.source_at(time) })
@@ -22,7 +22,7 @@ pub fn Route.translate(self, count: Count) -> Estimate? {
   var time = try @from.time_of(count), error = i128(0)
   for hop in @hops {
     next = try hop.carry(time)
-    error += hop.model.error_at(if hop.is_forward { time } else { next })
+    error += hop.doubt + hop.model.error_at(if hop.is_forward { time } else { next })
     time = next
   }
 
