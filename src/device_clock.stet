@@ -12,11 +12,12 @@ pub type Verdict =
   | steady(Reading)  // It's where the clock should be.
   | reset(Reading)   // It confirms a reset, and is the first of the new epoch.
   | suspect          // It's very late or follows a reset, and only later readings can tell which.
+  | ignored          // It may have been on its way when a reset was announced.
 
 pub fn Verdict.reading(self) -> Reading? {
   match self {
     :steady(reading) | :reset(reading) => reading
-    :suspect => none
+    :suspect | :ignored => none
   }
 }
 
@@ -29,6 +30,7 @@ pub type DeviceClock {
   pub readonly timeline: Timeline? = none,
   max_delay: MaxDelay,
   rival: Rival? = none,
+  announced_at: Nanos? = none,
 }
 
 pub fn DeviceClock.new(counter: Counter, max_delay: MaxDelay) -> DeviceClock {
@@ -37,8 +39,18 @@ pub fn DeviceClock.new(counter: Counter, max_delay: MaxDelay) -> DeviceClock {
 
 pub fn DeviceClock.may_have_reset(self) -> Bool { @rival is not none }
 
+// For a reset that a tool knows of, which then doesn't have to be noticed.
+pub fn DeviceClock.announce_reset(edit self, now: Nanos) {
+  @epoch += 1
+  @timeline = none
+  @rival = none
+  @announced_at = now
+}
+
 // Judges a reading that has just arrived.
 pub fn DeviceClock.read(edit self, tick: u64, now: Nanos) -> Verdict {
+  if @announced_at is some(then) and now - then <= @max_delay { return :ignored }
+
   edit timeline = @timeline else {
     @timeline = Timeline(@counter, @max_delay, tick, now)
     return :steady(Reading { epoch: @epoch, time: 0 })

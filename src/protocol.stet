@@ -14,12 +14,14 @@ fn is_name(word: Str) -> Bool {
   1 <= word.size <= max_name_size and word.bytes.all(c => name_characters.has(c))
 }
 
-type Verb = clock | sample | translate
+type Verb = clock | sample | translate | reset | forget
 
 type Request =
   | declare(name: Str, counter: Counter)
   | sample(source: Stamp, target: Stamp)
   | translate(stamp: Stamp, wraps: Int?, to: Str)
+  | reset(name: Str)
+  | forget(name: Str)
 
 fn parse_counter(hertz: Str, bits: Str) -> Counter? {
   Counter(try Hertz.of(try hertz.parse_digits(10)), try Width.of(try bits.parse_digits(10)))
@@ -37,6 +39,8 @@ fn parse(verb: Verb, arguments: [Str]) -> Request? {
     (:translate, [from, tick, to]) => :translate(try parse_stamp(from, tick), none, to)
     (:translate, [from, tick, to, wraps]) =>
       :translate(try parse_stamp(from, tick), try parse_wraps(wraps), to)
+    (:reset, [name]) => :reset(name)
+    (:forget, [name]) => :forget(name)
     else => none
   }
 }
@@ -45,6 +49,7 @@ table verdict_word(verdict: Verdict) -> Str {
   :steady(_) => "steady"
   :reset(_)  => "reset"
   :suspect   => "suspect"
+  :ignored   => "ignored"
 }
 
 fn receipt_text(receipt: Receipt) -> Text {
@@ -65,6 +70,14 @@ fn run(edit registry: Registry, request: Request, now: Nanos) -> Text fails Refu
     }
     :sample(source, target) => receipt_text(registry.submit(source, target, now))
     :translate(stamp, wraps, to) => translation_text(registry.translate(stamp, wraps, to, now))
+    :reset(name) => {
+      registry.announce_reset(name, now)
+      "ok"
+    }
+    :forget(name) => {
+      registry.forget(name)
+      "ok"
+    }
   }
 }
 

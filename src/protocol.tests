@@ -153,3 +153,29 @@ test "there's room for only so many links" {
   expect session.ask("sample c0 0 c32 0").starts_with("ok")
   expect session.ask("translate c0 0 c64") == "error no_route"
 }
+
+test "an announced reset counts though the counter looks the same, and stragglers are ignored" {
+  var session = learned_session()
+  expect session.ask("reset gps") == "error unknown_clock"
+  expect session.ask("reset cam") == "ok"
+  expect session.ask("translate cam 3464 host") == "error no_route"
+
+  session.now_ms = 9250
+  expect session.ask("sample cam 3464 host 9250900")
+    == "ok sample=dropped source=ignored target=steady"
+
+  session.now_ms = 9251
+  expect session.ask("sample cam 3715 host 9251500").starts_with("ok sample=kept")
+  expect session.ask("translate cam 3715 host").starts_with("ok tick=9251500 wraps=0 error=251001 ")
+}
+
+test "a forgotten clock can be declared anew, and keeps nothing" {
+  var session = learned_session()
+  name = each("cam", "host")
+  for _ in 0..2 { expect session.ask("forget {name}") == "ok" }
+  expect session.ask("translate cam 5 host") == "error unknown_clock"
+  expect session.ask("clock {name} 2000 32") == "ok"
+  expect session.ask("clock rig 2000 32") == "ok"
+  expect session.ask("sample rig 0 {name} 0").starts_with("ok sample=kept")
+  expect session.ask("translate cam 5 host") == "error no_route"
+}

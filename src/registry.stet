@@ -53,6 +53,17 @@ pub fn Registry.declare(edit self, name: Str, counter: Counter) {
   @clocks[name] = DeviceClock(counter, @max_delay)
 }
 
+pub fn Registry.announce_reset(edit self, name: Str, now: Nanos) {
+  edit clock = @clocks.get(name) else fail Refusal.unknown_clock
+  clock.announce_reset(now)
+}
+
+// Frees the name and its links. It succeeds for an unknown name too, so that it can be retried.
+pub fn Registry.forget(edit self, name: Str) {
+  _ = @clocks.swap_remove(name)
+  @links.retain((ends, _) => ends.source != name and ends.target != name)
+}
+
 fn Registry.clock_of(self, stamp: Stamp) -> read DeviceClock {
   clock = @clocks.get(stamp.clock) else fail Refusal.unknown_clock
   if not clock.counter.can_show(stamp.tick) { fail Refusal.out_of_range }
