@@ -57,13 +57,13 @@ fn drift_between(left: Sample, right: Sample) -> Drift {
   Int((gain * trillion + run / 2).floor_div(run).clamp(-max_drift, max_drift))
 }
 
-// The best line lies along the edge of the lower hull that's under the samples' mean source time
-// (Moon, Skelly and Towsley, 1999). A single sample shows no drift.
+// The slope of the lower hull's edge that's under the middle of the samples. Moon, Skelly and
+// Towsley (1999) use their mean time, but one stray sample can pull that into a silence. A single
+// sample shows no drift.
 fn best_drift(samples: [Sample]) -> Drift {
-  total = samples.sum(sample => i128(sample.source))
   hull = lower_hull(samples)
   for at in 1..hull.size {
-    if i128(hull[at].source) * samples.size >= total {
+    if hull[at].source >= samples[samples.size / 2].source {
       return drift_between(hull[at - 1], hull[at])
     }
   }
@@ -76,9 +76,9 @@ fn intercept(sample: Sample, drift: Drift) -> i128 {
   i128(sample.target) * trillion - i128(sample.source) * (trillion + drift)
 }
 
-// Of the lines that leave no sample with a negative delay, returns the one with the least total
-// delay. It rests on the promptest samples, and how late the others were makes no difference.
-// The samples have to be in strictly rising order of source time.
+// Of the lines that leave no sample with a negative delay, returns the one that's highest in the
+// middle. It rests on the promptest samples, and how late the others were makes no difference. The
+// samples have to be in strictly rising order of source time.
 pub fn fit(samples: [Sample]) -> Line {
   drift = best_drift(samples)
   through = samples.min_by(sample => intercept(sample, drift)) else panic("there's a sample")

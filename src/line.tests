@@ -25,15 +25,18 @@ test "a delay doesn't pass for an impossible drift" {
   expect fit(samples_with([200_000_000, 0])).through.source == second
 }
 
+test "a delayed sample from before a long silence doesn't tilt the fit" {
+  stray = Sample { source: -200 * second, target: -195 * second + 90_000_000 }
+  expect fit([stray] + samples_with([0; 12])).drift == 40 * ppm
+}
+
 type Delay = Int where 0 <= it <= 1_000_000
 
 test "delaying a delayed sample further changes nothing" (delays: [Delay; 9], extra: Delay) {
   before = samples_with(List.filled_by(9, n => delays[n]))
   line = fit(before)
-
-  // The middle sample is at the mean, where two edges can tie, so leave those cases out.
   after = before.map(sample => {
-    is_delayed = line.delay_of(sample) > 1 and line.delay_of(before[4]) > 1
+    is_delayed = line.delay_of(sample) > 1
     Sample { ..sample, target: sample.target + if is_delayed { extra } else { 0 } }
   })
 
@@ -41,25 +44,25 @@ test "delaying a delayed sample further changes nothing" (delays: [Delay; 9], ex
 }
 
 // The plain version tries the line through every two samples, in floats.
-fn least_total_delay(samples: [Sample]) -> F64 {
-  var least = F64.infinity()
+fn greatest_height(samples: [Sample], source: Int) -> F64 {
+  var greatest = -F64.infinity()
   for at, a in samples {
     for b in samples[at + 1..] {
       slope = F64(b.target - a.target) / F64(b.source - a.source)
-      delays = samples.map(s => F64(s.target - a.target) - slope * F64(s.source - a.source))
-      if delays.all(delay => delay > -0.001) { least = min(least, delays.sum()) }
+      if samples.all(s => F64(s.target - a.target) - slope * F64(s.source - a.source) > -0.001) {
+        greatest = max(greatest, F64(a.target) + slope * F64(source - a.source))
+      }
     }
   }
 
-  least
+  greatest
 }
 
-test "the fit has the least total delay of any line under the samples" (delays: [Delay; 12]) {
+test "in the middle, the fit is the highest of any line under the samples" (delays: [Delay; 12]) {
   samples = samples_with(List.filled_by(each(2, 3, 7, 12), n => delays[n]))
   line = fit(samples)
   expect samples.all(sample => line.delay_of(sample) >= 0)
 
-  // Each delay is rounded to a nanosecond.
-  total = F64(Int(samples.sum(sample => line.delay_of(sample))))
-  expect (total - least_total_delay(samples)).abs() <= F64(samples.size)
+  middle = samples.size / 2 * second - second / 2
+  expect (F64(Int(line.target_at(middle))) - greatest_height(samples, middle)).abs() <= 1.0
 }

@@ -58,3 +58,15 @@ test "the server's own clock counts the wraps in a silence" {
     expect send("b", "4 translate imu {elapsed % 4096} host").starts_with("4 ok tick={elapsed} ")
   })
 }
+
+test "tools that submit at the same time all add to one graph" {
+  with_server(() => {
+    for n in 0..4 { expect send("a", "1 clock c{n} 1000000 32") == "1 ok\n" }
+    replies = simulate(
+      only: [],
+      () => tasks.map_index(3, n => send("tool-{n}", "1 sample c{n} {n}000 c{n + 1} {n + 1}000")),
+    )
+    expect replies.all(reply => reply == "1 ok sample=kept source=steady target=steady\n")
+    expect send("a", "2 translate c0 5 c3").starts_with("2 ok tick=3005 ")
+  })
+}

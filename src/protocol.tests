@@ -179,3 +179,41 @@ test "a forgotten clock can be declared anew, and keeps nothing" {
   expect session.ask("sample rig 0 {name} 0").starts_with("ok sample=kept")
   expect session.ask("translate cam 5 host") == "error no_route"
 }
+
+type Name = a | b | c
+
+type Step =
+  | declare(Name, Hertz, Width)
+  | sample(Name, u64, Name, u64)
+  | translate(Name, u64, Name, Int?)
+  | reset(Name)
+  | forget(Name)
+  | wait(ms: u32)
+  | junk(List<u8>)
+
+test "every request gets one short reply, whatever its numbers and order" (steps: [Step]) {
+  var session = Session {}
+  for name in ["a 1 64", "b 10000000000 64", "c 1000 12"] { _ = session.ask("clock {name}") }
+  for step in steps {
+    request = match step {
+      :declare(name, hertz, bits) => "clock {name.name} {hertz} {bits}"
+      :sample(source, x, target, y) => "sample {source.name} {x} {target.name} {y}"
+      :translate(from, tick, to, wraps) =>
+        "translate {from.name} {tick} {to.name} {wraps.map(n => "wraps={n}") else ""}"
+      :reset(name) => "reset {name.name}"
+      :forget(name) => "forget {name.name}"
+      :wait(pause) => {
+        session.now_ms += pause
+        continue
+      }
+      :junk(bytes) => {
+        _ = answer(edit session.registry, concat(["7 sample ", bytes]), session.now_ms * ms)
+        continue
+      }
+    }
+
+    reply = session.ask(request)
+    expect (reply.starts_with("ok") or reply.starts_with("error ")) and reply.size < 160
+    expect answer(edit session.registry, "7 {reply}\n", session.now_ms * ms) is none
+  }
+}

@@ -146,3 +146,62 @@ test "a reset that lands near where the counter would have been is noticed by th
   expect registry.clocks["imu"].epoch == 0
   _ = registry.check(rebooted, host, 18_000, limit_us: 150)
 }
+
+type RunMs = Int where 0 <= it <= 3000
+type SilenceMs = Int where 0 <= it <= 100_000
+
+// A jump of over twice the longest delay is always seen by the server's own clock.
+type DownMs = Int where 600 <= it <= 5000
+
+type Event = run(RunMs) | silence(SilenceMs) | reboot(is_cam: Bool, DownMs)
+
+data Datagram { source: Device, target: Device, taken: Int, delay: Int, arrival: Int }
+
+// The test knows every true time, and uses none of the server's rules. Datagrams are delayed, lost,
+// duplicated and reordered. Half of the readings are prompt.
+test "over a bad network, no fit spans a reboot" (events: [Event; 8], seed: u16) {
+  var rng = random.new(seed), time = 0, datagrams = List<Datagram>()
+  var source = Device { ..cam, start: 0 }, target = Device { ..rig, bits: 40, start: 0 }
+  for event in events[..] + [Event.run(3000), Event.run(3000)] {
+    match event {
+      :silence(length) => time += length * ms
+      :reboot(is_cam, down_ms) => {
+        time += down_ms * ms
+        if is_cam { source.booted = time } else { target.booted = time }
+      }
+      :run(length) => {
+        for _ in 0..length / 20 {
+          time += 20 * ms
+          delay = if rng.chance(0.5) { rng.below(100 * ms) } else { 0 }
+          for _ in 0..rng.below(3) {
+            arrival = time + delay + rng.below(150 * ms)
+            datagrams.push(Datagram { source, target, taken: time, delay, arrival })
+          }
+        }
+      }
+    }
+  }
+
+  var registry = Registry.new(250 * ms), boots = Map<(Int, Int), (Int, Int)>()
+  for device in [source, target] { registry.declare(device.name, device.counter()) }
+  for sent in datagrams.sorted_by(each => each.arrival) {
+    receipt = registry.submit(
+      sent.source.stamp(sent.taken),
+      sent.target.stamp(sent.taken + sent.delay),
+      sent.arrival,
+    )
+    if receipt.outcome is none { continue }
+
+    // All the samples that reach the link under the same epochs are from the same boots.
+    epochs = (registry.clocks["cam"].epoch, registry.clocks["rig"].epoch)
+    booted = (sent.source.booted, sent.target.booted)
+    expect boots.get_or_insert(epochs, booted) == booted
+  }
+
+  // No reset was made up, and six seconds after the last event, the answer is good again.
+  expect registry.clocks["cam"].epoch <= events.count(event => event is :reboot(true, _))
+  expect registry.clocks["rig"].epoch <= events.count(event => event is :reboot(false, _))
+  found = registry.translate(source.stamp(time), none, "rig", time + 250 * ms)
+  miss = (i128(found.tick) - target.stamp(time).tick).abs()
+  expect miss <= found.error and miss <= target.hertz / 1000
+}

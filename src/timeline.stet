@@ -48,7 +48,8 @@ pub fn Timeline.follow(edit self, tick: u64, now: Nanos) -> Nanos? {
   if lag.abs() > @tolerance(now) { return none }
 
   // A staler reading mustn't become the anchor, or a stopped counter could be followed forever.
-  if lag <= @slack(now) {
+  // With twice the slack, even the slowest crystal catches up with the allowance.
+  if lag <= 2 * @slack(now) {
     @anchor = time
     @anchor_arrival = now
   }

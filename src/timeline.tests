@@ -35,6 +35,15 @@ test "a counter that has stopped isn't followed" {
   }
 }
 
+test "a crystal that's as slow as it may be is followed for days" {
+  var timeline = started_at(0)
+  for n in 1..=200 {
+    now_ms = n * 1_000_000 + 1
+    ticks = now_ms * 999 / 1000
+    expect timeline.follow(u64(ticks % 65_536), now_ms * ms) == ticks * ms
+  }
+}
+
 type Gap = Int where 0 <= it <= 1_000_000
 type Delay = Int where 0 <= it <= 250
 type Ppm = Int where -1000 <= it <= 1000
