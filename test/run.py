@@ -1,0 +1,115 @@
+#!/usr/bin/env python3
+"""Runs the built server over real sockets: with live clocks, and then at its largest size."""
+import contextlib
+import os
+import random
+import socket
+import subprocess
+import time
+
+PORT = int(os.environ["PORT"])
+
+
+@contextlib.contextmanager
+def server(max_delay):
+    """Starts the server, and yields a function that sends a request and returns the reply."""
+    command = [os.environ["PROGRAM"], "--listen", f"127.0.0.1:{PORT}", "--max-delay", max_delay]
+    with subprocess.Popen(command, stdout=subprocess.PIPE) as process:
+        try:
+            assert process.stdout.readline().startswith(b"listening on")
+            with socket.socket(socket.AF_INET, socket.SOCK_DGRAM) as tool:
+                tool.settimeout(20)
+                tool.connect(("127.0.0.1", PORT))
+
+                def ask(request):
+                    tool.send(f"id {request}".encode())
+                    return tool.recv(512).decode().removeprefix("id ").strip()
+
+                yield ask
+        finally:
+            process.terminate()
+    assert process.returncode == 0
+
+
+def fields(reply):
+    assert reply.startswith("ok"), reply
+    return dict(word.split("=") for word in reply.split()[1:])
+
+
+class Device:
+    def __init__(self, name, hertz, bits, ppm, start):
+        self.name, self.hertz, self.bits, self.ppm = name, hertz, bits, ppm
+        self.start, self.booted = start, time.monotonic_ns()
+
+    def tick(self, now):
+        ticks = (now - self.booted) * self.hertz * (10**6 + self.ppm) // 10**15
+        return (self.start + ticks) % 2**self.bits
+
+
+def live_clocks():
+    cam = Device("cam", 10**6, 32, 45, 2**32 - 10**6)  # It wraps after a second.
+    imu = Device("imu", 32768, 24, -120, 5_000_000)
+    host = Device("host", 10**9, 64, 0, 2**63)
+    rng = random.Random(1)
+
+    def feed(seconds):
+        replies, end = [], time.monotonic() + seconds
+        while time.monotonic() < end:
+            for device in (cam, imu):
+                now = time.monotonic_ns()
+                sent = now - rng.choice([0, rng.randrange(30_000_000)])
+                replies.append(ask(f"sample {device.name} {device.tick(sent)} host {host.tick(now)}"))
+            time.sleep(0.01)
+        return sum("=reset" in reply for reply in replies)
+
+    def check():
+        now = time.monotonic_ns()
+        found = fields(ask(f"translate imu {imu.tick(now)} cam"))
+        assert abs(int(found["tick"]) - cam.tick(now)) <= int(found["error"]) < 1000, found
+        assert (found["wraps"], found["hops"]) == ("1", "2"), found
+
+    with server("2s") as ask:
+        for device in (cam, imu, host):
+            assert ask(f"clock {device.name} {device.hertz} {device.bits}") == "ok"
+        assert feed(4) == 0
+        check()
+        imu.start, imu.booted = 0, time.monotonic_ns()
+        assert feed(6) == 1
+        check()
+
+
+def largest_size():
+    # A line of 256 clocks, and enough other links to make 1,024. Each gets a full window.
+    links = [(n, n + 1) for n in range(255)]
+    links += [(n, 255 - n % 7) for n in range(240)] + [(n, (n + 50) % 256) for n in range(256)]
+    links += [(n + 1, n) for n in range(255)] + [(n, n + 2) for n in range(30)]
+    links = list(dict.fromkeys(links))[:1024]
+    assert len(links) == 1024
+
+    with server("60s") as ask:
+        for n in range(256):
+            assert ask(f"clock c{n} 1000000 32") == "ok"
+        assert ask("clock extra 1000000 32") == "error full"
+
+        for a, b in links[:255]:
+            fields(ask(f"sample c{a} {a} c{b} {b}"))
+        found = fields(ask("translate c0 7 c255"))
+        assert (found["tick"], found["hops"]) == ("262", "255"), found
+
+        started = time.monotonic()
+        for slot in range(1, 131):
+            for a, b in links:
+                reply = ask(f"sample c{a} {slot * 250_000 + a} c{b} {slot * 250_000 + b}")
+                assert reply == "ok sample=kept source=steady target=steady", reply
+        print(f"{130 * 1024 / (time.monotonic() - started):.0f} samples a second")
+        assert ask("sample c200 0 c3 0") == "error full"
+
+        started = time.monotonic()
+        for n in range(1024):
+            found = fields(ask(f"translate c0 32000000 c{n % 256}"))
+            assert int(found["tick"]) == 32_000_000 + n % 256, found
+        print(f"{1024 / (time.monotonic() - started):.0f} translations a second")
+
+
+live_clocks()
+largest_size()
