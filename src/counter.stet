@@ -31,6 +31,14 @@ pub fn Counter.unwrap(self, tick: u64, expected: Count) -> Count? {
   Count.of(expected + (tick - expected + half).floor_mod(@period) - half)
 }
 
+// However often the counter has wrapped, its tick gives back its count, if that was expected to
+// within half a lap.
+pub proof fn wraps_lose_nothing(counter: Counter, count: Count, expected: Count) {
+  require expected - count < counter.period / 2, count - expected < counter.period / 2
+
+  claim counter.unwrap(counter.tick_of(count), expected) == count
+}
+
 // How long it takes to count from `origin` to `count`, rounded down.
 pub fn Counter.time_of(self, count: Count, origin: u64) -> Nanos? {
   Nanos.of(((count - origin) * second).floor_div(@hertz))

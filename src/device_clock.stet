@@ -41,6 +41,8 @@ pub fn DeviceClock.may_have_reset(self) -> Bool { @rival is not none }
 
 // For a reset that a tool knows of, which then doesn't have to be noticed.
 pub fn DeviceClock.announce_reset(edit self, now: Nanos) {
+  claim @epoch > old @epoch
+
   @epoch += 1
   @timeline = none
   @rival = none
@@ -49,6 +51,12 @@ pub fn DeviceClock.announce_reset(edit self, now: Nanos) {
 
 // Judges a reading that has just arrived.
 pub fn DeviceClock.read(edit self, tick: u64, now: Nanos) -> Verdict {
+  claim @epoch == old @epoch + if result is :reset(_) { 1 } else { 0 }
+  claim if result.reading() is some(reading) { reading.epoch == @epoch }
+
+  // A reading that doesn't fit the timeline never gets that timeline's epoch.
+  claim if result is :steady(_) and old @timeline is some(before) { before.fits(tick, now) }
+
   if @announced_at is some(then) and now - then <= @max_delay { return :ignored }
 
   edit timeline = @timeline else {

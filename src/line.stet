@@ -27,6 +27,13 @@ pub fn Line.source_at(self, target: Nanos) -> i128 {
   @through.source + scale(target - @through.target, trillion, trillion + @drift)
 }
 
+pub proof fn lines_rise(line: Line, earlier: Nanos, later: Nanos) {
+  require earlier <= later
+
+  claim line.target_at(earlier) <= line.target_at(later)
+  claim line.source_at(earlier) <= line.source_at(later)
+}
+
 // How much later the sample's target was read than the line says. It's negative if it was earlier.
 pub fn Line.delay_of(self, sample: Sample) -> i128 { sample.target - @target_at(sample.source) }
 
@@ -80,6 +87,9 @@ fn intercept(sample: Sample, drift: Drift) -> i128 {
 // middle. It rests on the promptest samples, and how late the others were makes no difference. The
 // samples have to be in strictly rising order of source time.
 pub fn fit(samples: [Sample]) -> Line {
+  claim samples.has(result.through) and result.delay_of(result.through) == 0
+  claim every sample in samples { result.delay_of(sample) >= 0 }
+
   drift = best_drift(samples)
   through = samples.min_by(sample => intercept(sample, drift)) else panic("there's a sample")
   Line { through, drift }

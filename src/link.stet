@@ -42,8 +42,17 @@ pub type Link {
   resolution: Resolution,
   max_delay: MaxDelay,
 }
+  claim every pair in @pairs {
+    pair.source.epoch == @source_epoch and pair.target.epoch == @target_epoch
+  }
+  claim @model == fit_pairs(@pairs, @resolution, @max_delay)
 
 fn fit_pairs(pairs: [Pair], resolution: Resolution, max_delay: MaxDelay) -> Model {
+  // Samples from opposite sides of a reset are never fitted together.
+  proved require every pair in pairs {
+    pair.source.epoch == pairs[0].source.epoch and pair.target.epoch == pairs[0].target.epoch
+  }
+
   Model.fit(pairs.map(pair => pair.sample()), resolution, max_delay)
 }
 
@@ -63,6 +72,9 @@ pub fn Link.is_between(self, source_epoch: Int, target_epoch: Int) -> Bool {
 }
 
 pub fn Link.add(edit self, pair: Pair) -> Outcome {
+  claim @is_between(pair.source.epoch, pair.target.epoch)
+  claim if result is :jump { @pairs == [pair] }
+
   if not @is_between(pair.source.epoch, pair.target.epoch) {
     self = Link(pair, @resolution, @max_delay)
     return :kept
@@ -106,7 +118,8 @@ fn Link.start_over(edit self, pair: Pair) -> Outcome {
 // the newest slots count, since a sample from before the jump would understate it.
 pub fn Link.doubt(self) -> Uncertainty {
   if @late.size < late_slots_to_doubt { return 0 }
-  @late_delays().last_items(late_slots_to_doubt).min() else panic("there are late samples")
+  least = @late_delays().last_items(late_slots_to_doubt).min() else panic("there are late samples")
+  Uncertainty.of(least) else panic("a late sample's delay is positive")
 }
 
 // Puts the pair in its slot, unless the one that's there is at least as prompt.

@@ -2,6 +2,8 @@
 //
 // A UDP server that translates timestamps between drifting device clocks.
 
+must only panic explicitly
+
 import cli
 import io
 import net

@@ -101,6 +101,20 @@ pub fn Registry.submit(edit self, source: Stamp, target: Stamp, now: Nanos) -> R
 // Translates a tick to the clock `to`. `wraps` says which lap of its counter the tick is from, and
 // without that, it's the lap that puts it nearest to the present.
 pub fn Registry.translate(self, stamp: Stamp, wraps: Int?, to: Str, now: Nanos) -> Translation {
+  // A tick translates to its own clock exactly, whatever has or hasn't been learned.
+  claim if stamp.clock == to and @clocks.get(to) is some(own) and stamp.tick < own.counter.period {
+    succeeds and result.tick == stamp.tick and result.error == 0
+  }
+
+  // Any other answer is the route's, which `later_is_never_earlier` is about.
+  claim if succeeds and stamp.clock != to {
+    @route(stamp.clock, to, now) returns path
+      and path.translate(count_of(path.from, stamp.tick, wraps, now)) is some(estimate)
+      and result.wraps is some(laps)
+      and laps * path.to.counter.period + result.tick == estimate.count
+      and result.tick < path.to.counter.period
+  }
+
   clock = @clock_of(stamp)
   if stamp.clock == to {
     own_wraps = if wraps is some(given) {
@@ -130,6 +144,8 @@ fn current_wraps(clock: DeviceClock, tick: u64, now: Nanos) -> i128? {
 }
 
 fn count_of(timeline: Timeline, tick: u64, wraps: Int?, now: Nanos) -> Count {
+  claim if succeeds and wraps is some(laps) { result == laps * timeline.counter.period + tick }
+
   given = wraps else return (timeline.unwrap(tick, now) else fail Refusal.wraps_unknown)
   timeline.counter.count_of(tick, given) else fail Refusal.out_of_range
 }
@@ -163,6 +179,8 @@ fn Registry.route(self, from: Str, to: Str, now: Nanos) -> Route {
 
   var edges = List<(Int, Int)>(), costs = List<u32>(), hops_forward = List<Hop>()
   for name, link in @links {
+    invariant costs.size == edges.size and hops_forward.size == edges.size
+
     source = @node_of(name.source)
     target = @node_of(name.target)
     costs.push(cost_of(link, @clocks.value_at(source), @clocks.value_at(target), now) else continue)
@@ -172,9 +190,11 @@ fn Registry.route(self, from: Str, to: Str, now: Nanos) -> Route {
 
   network = Network.undirected(@clocks.size, edges) else panic("every edge is between two clocks")
   path = network.shortest_path(@node_of(from), @node_of(to), costs) else fail Refusal.no_route
-  var hops = List<Hop>()
-  for at, edge in path.edges {
-    hops.push(Hop { ..hops_forward[edge], is_forward: edges[edge].0 == path.nodes[at] })
+  var hops = List<Hop>(), node: Int = @node_of(from)
+  for edge in path.edges {
+    (source, target) = edges[edge]
+    hops.push(Hop { ..hops_forward[edge], is_forward: node == source })
+    node = if node == source { target } else { source }
   }
 
   Route { from: start, hops, to: end }

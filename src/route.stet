@@ -1,6 +1,7 @@
 // Carries a tick from one clock to another, through the fitted models between them.
 import fnv
 import ./counter { Count }
+import ./line
 import ./model { Model, Uncertainty }
 import ./timeline { Timeline }
 import ./units { Nanos, second }
@@ -17,16 +18,58 @@ pub data Route { from: Timeline, hops: List<Hop>, to: Timeline }
 // `error` is in ticks.
 pub data Estimate { count: Count, error: i128 }
 
+spec fn carried(hops: [Hop], time: Nanos) -> Nanos? {
+  last = hops.last() else return time
+  last.carry(try carried(hops[..hops.size - 1], time))
+}
+
 // Returns none for a tick that's decades away.
 pub fn Route.translate(self, count: Count) -> Estimate? {
-  var time = try @from.time_of(count), error = i128(0)
-  for hop in @hops {
+  claim if result is some(found) {
+    @from.time_of(count) is some(start)
+      and carried(@hops, start) is some(end)
+      and found.count == @to.count_at(end)
+  }
+
+  start = try @from.time_of(count)
+  var time = start, error: Uncertainty = 0
+  for at, hop in @hops {
+    invariant carried(@hops[..at], start) == time
+
     next = try hop.carry(time)
-    error += hop.doubt + hop.model.error_at(if hop.is_forward { time } else { next })
+    added = hop.doubt + hop.model.error_at(if hop.is_forward { time } else { next })
+    error = try Uncertainty.of(error + added)
     time = next
   }
 
   Estimate { count: @to.count_at(time), error: (error * @to.counter.hertz + second - 1) / second }
+}
+
+proof fn hops_rise(hops: [Hop], earlier: Nanos, later: Nanos) {
+  require earlier <= later
+
+  claim if carried(hops, earlier) is some(a) and carried(hops, later) is some(b) { a <= b }
+
+  if hops.last() is some(last) {
+    rest = hops[..hops.size - 1]
+    hops_rise(rest, earlier, later)
+    if carried(rest, earlier) is some(a) and carried(rest, later) is some(b) {
+      line.lines_rise(last.model.line, a, b)
+    }
+  }
+}
+
+// Along one route, however long, a later tick never translates to an earlier one.
+pub proof fn later_is_never_earlier(route: Route, earlier: Count, later: Count) {
+  require earlier <= later
+
+  claim if route.translate(earlier) is some(a) and route.translate(later) is some(b) {
+    a.count <= b.count
+  }
+
+  if route.from.time_of(earlier) is some(a) and route.from.time_of(later) is some(b) {
+    hops_rise(route.hops, a, b)
+  }
 }
 
 // A hash of all that decides a translated tick, so a client can tell which replies share a model.

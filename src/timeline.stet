@@ -41,8 +41,18 @@ pub fn Timeline.unwrap(self, tick: u64, now: Nanos) -> Count? {
   @counter.unwrap(tick, @count_at(try @expected(now)))
 }
 
+// The reading is as near to the expected one as delay and drift allow.
+pub spec fn Timeline.fits(self, tick: u64, now: Nanos) -> Bool {
+  @unwrap(tick, now) is some(count)
+    and @time_of(count) is some(time)
+    and @expected(now) is some(due)
+    and -@tolerance(now) <= due - time <= @tolerance(now)
+}
+
 // Returns the time of a reading that has just arrived, or none if it isn't from this run.
 pub fn Timeline.follow(edit self, tick: u64, now: Nanos) -> Nanos? {
+  claim (result is not none) == (old self).fits(tick, now)
+
   time = try @time_of(try @unwrap(tick, now))
   lag = try @expected(now) - time
   if lag.abs() > @tolerance(now) { return none }
