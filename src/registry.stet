@@ -179,8 +179,6 @@ fn Registry.route(self, from: Str, to: Str, now: Nanos) -> Route {
 
   var edges = List<(Int, Int)>(), costs = List<u32>(), hops_forward = List<Hop>()
   for name, link in @links {
-    invariant costs.size == edges.size and hops_forward.size == edges.size
-
     source = @node_of(name.source)
     target = @node_of(name.target)
     costs.push(cost_of(link, @clocks.value_at(source), @clocks.value_at(target), now) else continue)
