@@ -49,7 +49,8 @@ fn main() -> u8 {
     return io.report(1, "clockbridge: {e}")
   }
 
-  Console.line("listening on {listen}")
+  port = net.LocalPort.of_socket(socket) else panic("an open UDP socket has a port")
+  Console.line("listening on {listen.line_with_port(port)}")
   was_told_to_stop = tasks.cancel_when(
     () => serve(socket, max_delay.micros() * 1000),
     () => { _ = Signal.wait_for_term() },

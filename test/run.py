@@ -25,6 +25,7 @@ def server(max_delay):
                     tool.send(f"id {request}".encode())
                     return tool.recv(512).decode().removeprefix("id ").strip()
 
+                tool.send(b"x" * 65_000)  # It's dropped without a reply.
                 yield ask
         finally:
             process.terminate()
@@ -89,6 +90,7 @@ def largest_size():
     with server("60s") as ask:
         for n in range(256):
             assert ask(f"clock c{n} 1000000 32") == "ok"
+        assert ask("clock c0 1000000 32".ljust(509)) == "ok"  # With its id, that's 512 bytes.
         assert ask("clock extra 1000000 32") == "error full"
 
         for a, b in links[:255]:
