@@ -6,6 +6,10 @@
 - **Do tools submit samples live?** They're assumed to. The server's own clock is the only witness
   that can count wraps across a silence, or notice two devices that restart together. So a recording
   has to be replayed at its real pace.
+- **What about a reset that can't be seen?** A narrow counter may restart at about the value that it
+  would have had anyway. If it lands within about `--max-delay`, only a fit with eight samples can
+  notice, and if it lands within 1 ms plus twice that fit's error, nothing can. Rule 2 then depends on
+  a tool sending `reset`.
 - **Does anyone need ticks from before a reset, or from before the server restarted?** It's assumed
   not. A tick is always read as one from the device's current run, and nothing is saved.
 
@@ -16,3 +20,18 @@
 4. A wrap is not a reset: it loses nothing that the server has learned.
 5. A delayed sample never drags the fit away from the prompt ones.
 6. No datagram, however malformed, stops the server.
+
+## Other rules that a user would notice
+- A crystal has to be within 1,000 ppm of its declared rate.
+- A reading is `suspect` if it's further from what the server's clock predicts than `--max-delay`,
+  one tick, and 1,000 ppm of the time since the clock's freshest reading.
+- Three suspect readings that agree, arrive over more than `--max-delay` and have no steady one
+  among them confirm a reset. So a lasting delay of over `--max-delay` counts as one too.
+- A silence of about 500 laps loses a counter's wraps. Its next readings are treated as a reset.
+- A pair's fit uses the promptest sample of each quarter second: at most 128, within ten minutes of
+  the newest. Without new samples a fit stays in use, and its error grows.
+- Until a fit has eight samples, its error is at least `--max-delay`, and it can't notice a jump.
+- A sample that misses the fit by more than 1 ms plus twice its error is a `jump` if it's early. If
+  it's late, three such quarter seconds in a row widen the error, and 16 that are late by about the
+  same amount are a `jump`.
+- A tick on its own clock has `wraps=unknown` if they weren't given and can't be counted.
