@@ -15,7 +15,9 @@ const worst_drift_error = 2 * max_drift
 pub type Resolution = Int where 1 <= it <= 2 * second
 
 // In nanoseconds. It has room for the distance between any two times.
-pub type Uncertainty = i128 where 0 <= it <= 0x100_0000_0000_0000_0000
+pub type Uncertainty = i128 where 0 <= it <= max_uncertainty
+pub const max_uncertainty: i128 = 0x100_0000_0000_0000_0000
+
 type DriftError = Int where 0 <= it <= worst_drift_error
 
 // The error is least at the source time `center`, and grows by `drift_error` away from it.

@@ -2,7 +2,7 @@
 import fnv
 import ./counter { Count }
 import ./line
-import ./model { Model, Uncertainty }
+import ./model { Model, Uncertainty, max_uncertainty }
 import ./timeline { Timeline }
 import ./units { Nanos, second }
 
@@ -23,19 +23,38 @@ spec fn carried(hops: [Hop], time: Nanos) -> Nanos? {
   last.carry(try carried(hops[..hops.size - 1], time))
 }
 
+// The errors of all the hops, in nanoseconds. A model's error is a function of its source's time,
+// which a backward hop only knows once it has been taken.
+spec fn total_error(hops: [Hop], time: Nanos) -> Int {
+  claim result >= 0
+
+  last = hops.last() else return 0
+  rest = hops[..hops.size - 1]
+  source_time = carried(if last.is_forward { rest } else { hops }, time) else return 0
+  total_error(rest, time) + last.doubt + last.model.error_at(source_time)
+}
+
 // Returns none for a tick that's decades away.
 pub fn Route.translate(self, count: Count) -> Estimate? {
   claim if result is some(found) {
     @from.time_of(count) is some(start)
       and carried(@hops, start) is some(end)
       and found.count == @to.count_at(end)
+      and found.error == (total_error(@hops, start) * @to.counter.hertz).ceil_div(second)
+  }
+
+  // A tick is only refused if one of its times, or its error, is out of range.
+  claim if @from.time_of(count) is some(start) and carried(@hops, start) is not none {
+    result is not none or total_error(@hops, start) > max_uncertainty
   }
 
   start = try @from.time_of(count)
   var time = start, error: Uncertainty = 0
   for at, hop in @hops {
     invariant carried(@hops[..at], start) == time
+    invariant total_error(@hops[..at], start) == error
 
+    proof losses_add_up(@hops, at + 1, start)
     next = try hop.carry(time)
     added = hop.doubt + hop.model.error_at(if hop.is_forward { time } else { next })
     error = try Uncertainty.of(error + added)
@@ -43,6 +62,18 @@ pub fn Route.translate(self, count: Count) -> Estimate? {
   }
 
   Estimate { count: @to.count_at(time), error: (error * @to.counter.hertz + second - 1) / second }
+}
+
+// What the first hops lose, the later ones can't win back.
+proof fn losses_add_up(hops: [Hop], taken: Int, time: Nanos) {
+  require 0 <= taken <= hops.size
+
+  claim if carried(hops, time) is not none {
+    carried(hops[..taken], time) is not none
+      and total_error(hops[..taken], time) <= total_error(hops, time)
+  }
+
+  if taken < hops.size { losses_add_up(hops[..hops.size - 1], taken, time) }
 }
 
 proof fn hops_rise(hops: [Hop], earlier: Nanos, later: Nanos) {
