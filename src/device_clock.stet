@@ -32,6 +32,8 @@ pub type DeviceClock {
   rival: Rival? = none,
   announced_at: Nanos? = none,
 }
+  claim if @timeline is some(current) { current.counter == @counter }
+  claim if @rival is some(rival) { rival.timeline.counter == @counter }
 
 pub fn DeviceClock.new(counter: Counter, max_delay: MaxDelay) -> DeviceClock {
   DeviceClock { counter, max_delay }

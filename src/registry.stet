@@ -1,4 +1,6 @@
 // All that the server knows, and what clients can do with it.
+part proofs/reply_order
+
 import graph { Network }
 import ./counter { Count, Counter }
 import ./device_clock { DeviceClock, Verdict }
@@ -103,16 +105,22 @@ pub fn Registry.submit(edit self, source: Stamp, target: Stamp, now: Nanos) -> R
 pub fn Registry.translate(self, stamp: Stamp, wraps: Int?, to: Str, now: Nanos) -> Translation {
   // A tick translates to its own clock exactly, whatever has or hasn't been learned.
   claim if stamp.clock == to and @clocks.get(to) is some(own) and stamp.tick < own.counter.period {
-    succeeds and result.tick == stamp.tick and result.error == 0
+    succeeds
+      and result.tick == stamp.tick
+      and result.error == 0
+      and if wraps is some(given) { result.wraps == i128(given) }
   }
 
-  // Any other answer is the route's, which `later_is_never_earlier` is about.
+  // Any other answer is the route's, under that route's fingerprint.
   claim if succeeds and stamp.clock != to {
     @route(stamp.clock, to, now) returns path
       and path.translate(count_of(path.from, stamp.tick, wraps, now)) is some(estimate)
       and result.wraps is some(laps)
       and laps * path.to.counter.period + result.tick == estimate.count
       and result.tick < path.to.counter.period
+      and result.error == estimate.error
+      and result.hops == path.hops.size
+      and result.model == path.fingerprint()
   }
 
   clock = @clock_of(stamp)

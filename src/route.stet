@@ -76,34 +76,50 @@ proof fn losses_add_up(hops: [Hop], taken: Int, time: Nanos) {
   if taken < hops.size { losses_add_up(hops[..hops.size - 1], taken, time) }
 }
 
-proof fn hops_rise(hops: [Hop], earlier: Nanos, later: Nanos) {
-  require earlier <= later
+spec fn are_alike(a: [Hop], b: [Hop]) -> Bool {
+  a.size == b.size and every at in 0..a.size {
+    a[at].model.line == b[at].model.line and a[at].is_forward == b[at].is_forward
+  }
+}
 
-  claim if carried(hops, earlier) is some(a) and carried(hops, later) is some(b) { a <= b }
+// This is what "one fitted model" means. The routes' errors may differ, and so may the readings
+// that their timelines last saw.
+pub spec fn Route.has_model_of(self, other: Route) -> Bool {
+  @from.counter == other.from.counter
+    and @from.origin == other.from.origin
+    and @to.counter == other.to.counter
+    and @to.origin == other.to.origin
+    and are_alike(@hops, other.hops)
+}
 
-  if hops.last() is some(last) {
-    rest = hops[..hops.size - 1]
-    hops_rise(rest, earlier, later)
-    if carried(rest, earlier) is some(a) and carried(rest, later) is some(b) {
+proof fn hops_rise(one: [Hop], other: [Hop], earlier: Nanos, later: Nanos) {
+  require earlier <= later, are_alike(one, other)
+
+  claim if carried(one, earlier) is some(a) and carried(other, later) is some(b) { a <= b }
+
+  if one.last() is some(last) {
+    size = one.size - 1
+    hops_rise(one[..size], other[..size], earlier, later)
+    if carried(one[..size], earlier) is some(a) and carried(other[..size], later) is some(b) {
       line.lines_rise(last.model.line, a, b)
     }
   }
 }
 
-// Along one route, however long, a later tick never translates to an earlier one.
-pub proof fn later_is_never_earlier(route: Route, earlier: Count, later: Count) {
-  require earlier <= later
+// Within one model, however long its chain, a later tick never translates to an earlier one.
+pub proof fn later_is_never_earlier(one: Route, other: Route, earlier: Count, later: Count) {
+  require earlier <= later, one.has_model_of(other)
 
-  claim if route.translate(earlier) is some(a) and route.translate(later) is some(b) {
+  claim if one.translate(earlier) is some(a) and other.translate(later) is some(b) {
     a.count <= b.count
   }
 
-  if route.from.time_of(earlier) is some(a) and route.from.time_of(later) is some(b) {
-    hops_rise(route.hops, a, b)
+  if one.from.time_of(earlier) is some(a) and other.from.time_of(later) is some(b) {
+    hops_rise(one.hops, other.hops, a, b)
   }
 }
 
-// A hash of all that decides a translated tick, so a client can tell which replies share a model.
+// A hash of all that `has_model_of` compares, so a client can tell which replies share a model.
 pub fn Route.fingerprint(self) -> u64 {
   var text = ""
   for end in [@from, @to] { text.add("{end.counter} {end.origin} ") }

@@ -44,3 +44,49 @@ test "a tick that leaves the range of times partway along is refused" {
   expect route.translate(0) is some(found) and found.count == 0
   expect route.translate(1) is none
 }
+
+fn three_hops() -> Route {
+  route_of(List.filled_by(3, n => hop_through(n * second, (n + 7) * second, is_forward: true)))
+}
+
+test "the fingerprint changes with either end's rate, width or origin" {
+  var route = three_hops()
+  changed = each(timeline_of(1001), timeline_of(1000, bits: 31), timeline_of(1000, origin: 1))
+  if each(true, false) { route.from = changed } else { route.to = changed }
+  expect route.fingerprint() != three_hops().fingerprint()
+}
+
+test "the fingerprint changes with any hop's offset, drift or direction" {
+  var route = three_hops()
+  at = each(0..3)
+  through = route.hops[at].model.line.through
+  faster = Sample { source: through.source + second, target: through.target + second + 1 }
+  tilted = Model.fit([through, faster], resolution: ms, max_delay: 9 * ms)
+  expect tilted.line.through == through
+
+  route.hops[at] = each(
+    hop_through(through.source + 1, through.target, is_forward: true),
+    hop_through(through.source, through.target + 1, is_forward: true),
+    hop_through(through.source, through.target, is_forward: false),
+    Hop { ..route.hops[at], model: tilted },
+  )
+  expect route.fingerprint() != three_hops().fingerprint()
+}
+
+test "the fingerprint changes with the order of the hops and of the ends" {
+  route = Route { ..three_hops(), to: timeline_of(30) }
+  changed = each(
+    Route { ..route, hops: route.hops.reversed() },
+    Route { ..route, from: route.to, to: route.from },
+  )
+  expect changed.fingerprint() != route.fingerprint()
+}
+
+test "the fingerprint ignores errors and new readings, which move no tick" {
+  var route = three_hops()
+  route.hops[1].doubt = ms
+  route.hops[2].model = Model.fit([route.hops[2].model.line.through], ms, max_delay: 50 * ms)
+  expect route.from.follow(5000, now: 5 * second) is not none
+  expect route.to.follow(6000, now: 6 * second) is not none
+  expect route.fingerprint() == three_hops().fingerprint()
+}
