@@ -54,3 +54,23 @@ pub fn Counter.tick_length(self) -> Int { second.ceil_div(@hertz) }
 
 // The time from one wrap to the next, in nanoseconds.
 pub fn Counter.lap_length(self) -> i128 { @period * second / @hertz }
+
+pub proof fn Counter.near_times_are_near_counts(
+  self,
+  count: Count,
+  origin: u64,
+  due: Nanos,
+  allowance: Int,
+) {
+  require @time_of(count, origin) is some(time) and due - allowance <= time <= due + allowance
+  require 2 * (allowance + 2 * @tick_length()) <= @lap_length()
+
+  claim @count_at(due, origin) - count < @period / 2
+  claim count - @count_at(due, origin) < @period / 2
+
+  prove @tick_length() * @hertz >= second and @tick_length() >= 1
+  prove 2 * (allowance + 2 * @tick_length()) * @hertz <= @period * second
+  prove 2 * (allowance + 1) * @hertz + 2 * second <= @period * second
+  prove (due - allowance) * @hertz <= (count - origin) * second
+  prove (count - origin) * second < (due + allowance + 1) * @hertz
+}

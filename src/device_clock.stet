@@ -35,6 +35,19 @@ pub type DeviceClock {
   claim if @timeline is some(current) { current.counter == @counter }
   claim if @rival is some(rival) { rival.timeline.counter == @counter }
 
+  // Suspect readings never outlive the timeline that they disagreed with.
+  claim if @timeline is none { @rival is none }
+  claim every method { @follows(old self) }
+
+// An epoch never comes back, and all of its times are measured from one origin.
+pub spec fn DeviceClock.follows(self, before: DeviceClock) -> Bool {
+  @counter == before.counter
+    and @epoch >= before.epoch
+    and if @epoch == before.epoch and before.timeline is some(earlier) {
+      @timeline is some(later) and later.origin == earlier.origin
+    }
+}
+
 pub fn DeviceClock.new(counter: Counter, max_delay: MaxDelay) -> DeviceClock {
   DeviceClock { counter, max_delay }
 }
@@ -44,6 +57,7 @@ pub fn DeviceClock.may_have_reset(self) -> Bool { @rival is not none }
 // For a reset that a tool knows of, which then doesn't have to be noticed.
 pub fn DeviceClock.announce_reset(edit self, now: Nanos) {
   claim @epoch > old @epoch
+  claim @timeline is none and not @may_have_reset() and @announced_at == now
 
   @epoch += 1
   @timeline = none
@@ -58,6 +72,35 @@ pub fn DeviceClock.read(edit self, tick: u64, now: Nanos) -> Verdict {
 
   // A reading that doesn't fit the timeline never gets that timeline's epoch.
   claim if result is :steady(_) and old @timeline is some(before) { before.fits(tick, now) }
+
+  // What may have been on its way when a reset was announced is ignored, and nothing else is.
+  claim (result is :ignored) == (old @announced_at is some(then) and now <= then + old @max_delay)
+  claim @announced_at == old @announced_at and @max_delay == old @max_delay
+  claim if result is :ignored {
+    self == old self
+  } else {
+    @may_have_reset() == (result is :suspect)
+  }
+
+  // A reading that fits is taken at its time on the timeline, in whichever lap that is.
+  claim if result is not :ignored and old @timeline is some(before) and before.fits(tick, now) {
+    result is :steady(reading) and reading.time == before.time_of_tick(tick, now)
+  }
+
+  // A reset is confirmed by the third reading of a rival that has outlasted the longest delay.
+  claim if result is :suspect | :reset(_) {
+    (result is :reset(_))
+      == (old @rival is some(rival)
+        and rival.timeline.fits(tick, now)
+        and rival.readings >= 2
+        and now > rival.since + @max_delay)
+  }
+
+  claim if result is :reset(reading) and old @rival is some(rival) {
+    reading.time == rival.timeline.time_of_tick(tick, now)
+      and @timeline is some(after)
+      and after.origin == rival.timeline.origin
+  }
 
   if @announced_at is some(then) and now - then <= @max_delay { return :ignored }
 
@@ -75,6 +118,8 @@ pub fn DeviceClock.read(edit self, tick: u64, now: Nanos) -> Verdict {
 // once isn't taken for a reset, and readings from before a real one have all arrived when it's
 // confirmed.
 fn DeviceClock.read_stray(edit self, tick: u64, now: Nanos) -> Verdict {
+  proved require @timeline is not none
+
   if edit @rival is some(rival) and rival.timeline.follow(tick, now) is some(time) {
     rival.readings += 1
     if rival.readings < readings_to_confirm or now - rival.since <= @max_delay { return :suspect }

@@ -63,3 +63,25 @@ test "a clock whose wraps could no longer be counted starts a new epoch" {
 
   expect verdicts == [:suspect, :suspect, :reset(Reading { epoch: 1, time: 400 * ms })]
 }
+
+test "suspect readings don't outlive an announced reset" {
+  var clock = running_clock()
+  expect clock.read(0, now: 1000 * ms) == :suspect
+  expect clock.read(300, now: 1300 * ms) == :suspect
+  clock.announce_reset(now: 1310 * ms)
+  expect not clock.may_have_reset()
+
+  // A straggler that agrees with them would otherwise be their third, and confirm a reset.
+  expect clock.read(7, now: 1600 * ms) == :steady(Reading { epoch: 1, time: 0 })
+  expect not clock.may_have_reset()
+  expect clock.read(1000, now: 2000 * ms) == :suspect
+}
+
+test "three suspect readings confirm a reset only once they've outlasted the longest delay" {
+  var clock = running_clock()
+  for n in 0..=2 {
+    expect clock.read(u64(n * 125), now: (1000 + n * 125) * ms) == :suspect
+  }
+
+  expect clock.read(250, now: 1250 * ms + 1) == :reset(Reading { epoch: 1, time: 250 * ms })
+}

@@ -1,6 +1,6 @@
 // One unbroken run of a counter. The server's own clock says what the counter should show by now,
 // which is how wraps are counted across a silence, and told apart from resets.
-import ./counter { Count, Counter }
+import ./counter { Count, Counter, wraps_lose_nothing }
 import ./units { MaxDelay, Nanos, max_rate_error, trillion }
 
 // Time 0 is when the counter showed `origin`. The freshest reading so far was `anchor` on this
@@ -41,10 +41,13 @@ pub fn Timeline.unwrap(self, tick: u64, now: Nanos) -> Count? {
   @counter.unwrap(tick, @count_at(try @expected(now)))
 }
 
+pub spec fn Timeline.time_of_tick(self, tick: u64, now: Nanos) -> Nanos? {
+  @time_of(try @unwrap(tick, now))
+}
+
 // The reading is as near to the expected one as delay and drift allow.
 pub spec fn Timeline.fits(self, tick: u64, now: Nanos) -> Bool {
-  @unwrap(tick, now) is some(count)
-    and @time_of(count) is some(time)
+  @time_of_tick(tick, now) is some(time)
     and @expected(now) is some(due)
     and -@tolerance(now) <= due - time <= @tolerance(now)
 }
@@ -52,6 +55,8 @@ pub spec fn Timeline.fits(self, tick: u64, now: Nanos) -> Bool {
 // Returns the time of a reading that has just arrived, or none if it isn't from this run.
 pub fn Timeline.follow(edit self, tick: u64, now: Nanos) -> Nanos? {
   claim (result is not none) == (old self).fits(tick, now)
+  claim if result is not none { result == (old self).time_of_tick(tick, now) }
+  claim @counter == old @counter and @origin == old @origin
 
   time = try @time_of(try @unwrap(tick, now))
   lag = try @expected(now) - time
@@ -65,4 +70,23 @@ pub fn Timeline.follow(edit self, tick: u64, now: Nanos) -> Nanos? {
   }
 
   time
+}
+
+// A reading that's off by no more than the longest delay, a tick and 1,000 ppm gets its true time,
+// however often the counter has wrapped, unless that allowance has grown to about half a lap.
+pub proof fn a_wrap_is_not_a_reset(timeline: Timeline, count: Count, time: Nanos, now: Nanos) {
+  spec counter = timeline.counter
+  spec silence = now - timeline.anchor_arrival
+  spec due = timeline.anchor + silence
+  spec allowance = timeline.max_delay + counter.tick_length() + silence / 1000
+
+  require timeline.time_of(count) == time, silence >= 0, due <= 1 << 61
+  require due - allowance <= time <= due + allowance
+  require 2 * (allowance + 2 * counter.tick_length()) <= counter.lap_length()
+
+  claim timeline.fits(counter.tick_of(count), now)
+  claim timeline.time_of_tick(counter.tick_of(count), now) == time
+
+  counter.near_times_are_near_counts(count, timeline.origin, due, allowance)
+  wraps_lose_nothing(counter, count, timeline.count_at(due))
 }
