@@ -39,11 +39,49 @@ pub type Registry {
   clocks: Map<Text, DeviceClock> = Map(),
   links: Map<LinkName, Link> = Map(),
 }
+  // No link is ahead of its clocks. As epochs only rise, one that a reset has retired stays
+  // retired.
+  claim every name, link in @links {
+    @clocks.get(name.source) is some(source)
+      and @clocks.get(name.target) is some(target)
+      and link.source_epoch <= source.epoch
+      and link.target_epoch <= target.epoch
+  }
+  claim every method {
+    every name, before in old @clocks {
+      if @clocks.get(name) is some(after) { after.follows(before) }
+    }
+  }
+
+// Neither of the link's clocks has been reset since its samples were taken.
+spec fn Registry.is_current(self, name: LinkName, link: Link) -> Bool {
+  @clocks.get(name.source) is some(source)
+    and @clocks.get(name.target) is some(target)
+    and link.source_epoch == source.epoch
+    and link.target_epoch == target.epoch
+}
+
+// The hop has the fit and the doubt of a link that's current.
+spec fn Registry.may_use(self, hop: Hop) -> Bool {
+  any name, link in @links {
+    @is_current(name, link) and hop.model == link.model and hop.doubt == link.doubt()
+  }
+}
+
+// This is the clock's present run, and nothing suggests that it has ended.
+spec fn Registry.is_running(self, name: Str, timeline: Timeline) -> Bool {
+  @clocks.get(name) is some(clock) and clock.timeline == timeline and not clock.may_have_reset()
+}
 
 pub fn Registry.new(max_delay: MaxDelay) -> Registry { Registry { max_delay } }
 
 // Declaring a clock again changes nothing, so every tool can declare the clocks that it uses.
 pub fn Registry.declare(edit self, name: Str, counter: Counter) {
+  claim if fails or (old @clocks).has(name) { identical(self, old self) }
+  claim if succeeds {
+    @clocks.get(name) is some(clock) and clock.counter == counter
+  }
+
   if @clocks.get(name) is some(known) {
     if known.counter != counter { fail Refusal.conflict }
     return
@@ -56,12 +94,20 @@ pub fn Registry.declare(edit self, name: Str, counter: Counter) {
 }
 
 pub fn Registry.announce_reset(edit self, name: Str, now: Nanos) {
+  // It retires every link of the clock.
+  claim succeeds == @clocks.has(name)
+  claim every ends, link in @links {
+    if ends.source == name or ends.target == name { not @is_current(ends, link) }
+  }
+
   edit clock = @clocks.get(name) else fail Refusal.unknown_clock
   clock.announce_reset(now)
 }
 
 // Frees the name and its links. It succeeds for an unknown name too, so that it can be retried.
 pub fn Registry.forget(edit self, name: Str) {
+  claim not @clocks.has(name)
+
   _ = @clocks.swap_remove(name)
   @links.retain((ends, _) => ends.source != name and ends.target != name)
 }
@@ -79,6 +125,25 @@ fn Registry.read(edit self, stamp: Stamp, now: Nanos) -> Verdict {
 
 // Learns from two readings of one event. A sample that's refused changes nothing.
 pub fn Registry.submit(edit self, source: Stamp, target: Stamp, now: Nanos) -> Receipt {
+  claim if fails { identical(self, old self) }
+
+  // A sample reaches its link just when both readings are taken, and does so under the epochs that
+  // they've left the clocks in. It touches no other link.
+  spec ends = LinkName { source: source.clock, target: target.clock }
+  claim if succeeds {
+    (result.outcome is none) == (result.source.reading() is none or result.target.reading() is none)
+  }
+
+  claim if succeeds and result.outcome is not none {
+    @links.get(ends) is some(link) and @is_current(ends, link)
+  } else {
+    identical(@links, old @links)
+  }
+
+  claim every other: LinkName {
+    other == ends or @links.get(other) == (old @links).get(other)
+  }
+
   resolution = @clock_of(source).counter.tick_length() + @clock_of(target).counter.tick_length()
   if source.clock == target.clock { fail Refusal.same_clock }
   name = LinkName { source: source.clock, target: target.clock }
@@ -181,12 +246,23 @@ fn Registry.node_of(self, name: Str) -> Size {
 // Finds the chain of links with the least error. The choice doesn't depend on the tick that's being
 // translated, or a later tick could take another chain and come out earlier.
 fn Registry.route(self, from: Str, to: Str, now: Nanos) -> Route {
+  // A route never rests on samples from before a reset, or ends at a clock that may have had one.
+  claim if succeeds {
+    @is_running(from, result.from) and @is_running(to, result.to)
+  }
+
+  claim if succeeds {
+    every hop in result.hops { @may_use(hop) }
+  }
+
   if not @clocks.has(to) { fail Refusal.unknown_clock }
   start = @timeline_of(from)
   end = @timeline_of(to)
 
   var edges = List<(Int, Int)>(), costs = List<u32>(), hops_forward = List<Hop>()
   for name, link in @links {
+    invariant every hop in hops_forward { @may_use(hop) }
+
     source = @node_of(name.source)
     target = @node_of(name.target)
     costs.push(cost_of(link, @clocks.value_at(source), @clocks.value_at(target), now) else continue)
@@ -198,6 +274,8 @@ fn Registry.route(self, from: Str, to: Str, now: Nanos) -> Route {
   path = network.shortest_path(@node_of(from), @node_of(to), costs) else fail Refusal.no_route
   var hops = List<Hop>(), node: Int = @node_of(from)
   for edge in path.edges {
+    invariant every hop in hops { @may_use(hop) }
+
     (source, target) = edges[edge]
     hops.push(Hop { ..hops_forward[edge], is_forward: node == source })
     node = if node == source { target } else { source }

@@ -107,6 +107,40 @@ test "a reset that's seen on one link retires the clock's other links" {
   expect registry.check(rig, host, 20_000, limit_us: 50) == 2
 }
 
+test "a link whose source or target has been reset is left out of chains, in both directions" {
+  var registry = declared()
+  old_link = each((cam, rig), (rig, cam))
+  registry.feed([(cam, host), old_link], 0, 10_000)
+  if each(true, false) { registry.announce_reset("cam", 11_000 * ms) }
+  rebooted = Device { ..cam, start: 0, booted: 11_000 * ms }
+  registry.feed([(rebooted, host)], 12_000, 16_000)
+
+  (from, to) = each((rig, host), (host, rig), (rig, rebooted), (rebooted, rig))
+  expect registry.translate(from.stamp(16_000 * ms), none, to.name, 16_000 * ms) fails :no_route
+}
+
+test "a clock that may have been reset can't be either end of a chain, but can be inside one" {
+  var registry = declared()
+  registry.feed([(cam, host), (rig, cam)], 0, 10_000)
+  now = 10_000 * ms
+  expect registry.sample(Device { ..cam, start: 0, booted: now }, host, now).source == :suspect
+
+  (from, to) = each((cam, host), (host, cam), (rig, cam), (cam, rig))
+  expect registry.translate(from.stamp(now), each(none, 0), to.name, now) fails :reset_suspected
+  expect registry.check(rig, host, 10_000, limit_us: 100) == 2
+}
+
+test "a sound chain is preferred to a link that may have jumped" {
+  var registry = declared()
+  registry.feed([(cam, host), (rig, host), (cam, rig)], 0, 10_000)
+  expect registry.check(cam, rig, 10_000, limit_us: 50) == 1
+  for n in 0..3 {
+    expect registry.sample(cam, rig, (10_000 + n * 250) * ms, delay: 20 * ms).outcome == :late
+  }
+
+  expect registry.check(cam, rig, 10_600, limit_us: 50) == 2
+}
+
 test "two devices that restart together are both noticed" {
   var registry = declared()
   first_cam = Device { ..cam, start: 0 }
