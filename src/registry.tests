@@ -239,3 +239,116 @@ test "over a bad network, no fit spans a reboot" (events: [Event; 8], seed: u16)
   miss = (i128(found.tick) - target.stamp(time).tick).abs()
   expect miss <= found.error and miss <= target.hertz / 1000
 }
+
+const first_devices: List<Device> = [cam, imu, host, rig]
+
+type Node = Int where 0 <= it <= 3
+type Slots = Int where 1 <= it <= 12
+
+type Action =
+  | sample(source: Node, target: Node, Slots)
+  | congest(source: Node, target: Node)
+  | wait(SilenceMs)
+  | announce(Node)
+  | reboot(Node, witness: Node)
+  | forget(Node)
+
+// A registry, beside the truth: its devices, and the pairs that were sampled in their present runs.
+type World {
+  registry: Registry = declared(),
+  devices: List<Device> = first_devices,
+  sampled: List<(Node, Node)> = [],
+  now: Int = 0,
+}
+
+fn World.sample(edit self, source: Node, target: Node, slots: Int, delay: Int = 0) {
+  if source == target { return }
+  for _ in 0..slots {
+    _ = @registry.sample(@devices[source], @devices[target], @now, delay)
+    @now += 250 * ms
+  }
+
+  @sampled.push_unique((source, target))
+}
+
+// The counter comes back a second behind where it would have been.
+fn World.restart(edit self, node: Node) {
+  @devices[node].start = @devices[node].stamp(@now).tick
+  @now += 1000 * ms
+  @devices[node].booted = @now
+  @sampled.retain(((source, target)) => source != node and target != node)
+}
+
+fn World.act(edit self, action: Action) {
+  match action {
+    :sample(source, target, slots) => @sample(source, target, slots)
+    :congest(source, target) => {
+      @sample(source, target, slots: 12)
+      @sample(source, target, slots: 3, delay: 100 * ms)
+    }
+    :wait(length) => @now += length / 10 * ms
+    :announce(node) => {
+      @registry.announce_reset(@devices[node].name, @now)
+      @restart(node)
+    }
+    :reboot(node, witness) => if node != witness {
+      @restart(node)
+      @sample(node, witness, slots: 3)
+    }
+    :forget(node) => {
+      @registry.forget(@devices[node].name)
+      @restart(node)
+      @registry.declare(@devices[node].name, @devices[node].counter())
+    }
+  }
+}
+
+// Tries every chain of up to `hops` sampled pairs, and returns the least error in nanoseconds.
+fn World.least_error(self, from: Node, to: Node, hops: Int) -> i128? {
+  if from == to { return 0 }
+  if hops == 0 { return none }
+  errors = @sampled.filter_map(((source, target)) => {
+    next = if source == from { target } else if target == from { source } else { return none }
+    device = @devices[source]
+    link = @registry.links[LinkName { source: device.name, target: @devices[target].name }]
+    timeline = try @registry.clocks[device.name].timeline
+    time = try timeline.time_of_present(device.stamp(@now).tick, @now)
+    link.doubt() + link.model.error_at(time) + try @least_error(next, to, hops - 1)
+  })
+
+  errors.min()
+}
+
+fn Timeline.time_of_present(self, tick: u64, now: Int) -> Int? { @time_of(try @unwrap(tick, now)) }
+
+test "whatever has happened, the chain with the least error gives the true tick" (
+  actions: [Action; 12],
+) {
+  var world = World {}, results = Map<u64, (i128?, u64)>()
+  for action in actions {
+    world.act(action)
+    for a, from in world.devices {
+      for b, to in world.devices {
+        if a == b { continue }
+        stamp = from.stamp(world.now)
+        least = world.least_error(a, b, hops: 3) else {
+          expect world.registry.translate(stamp, none, to.name, world.now) fails :no_route
+          continue
+        }
+
+        found = world.registry.translate(stamp, none, to.name, world.now)
+        miss = (i128(found.tick) - to.stamp(world.now).tick).abs()
+        expect min(miss, to.counter().period - miss) <= found.error
+
+        // Chains are ranked in whole microseconds, at the server's estimate of the present.
+        excess = found.error * 1_000_000_000 / to.hertz - least
+        expect excess.abs() <= least / 100 + 3000 + to.counter().tick_length()
+
+        // Replies that name one model agree, here on a tick that's the same throughout the test.
+        probe = world.registry.translate(first_devices[a].stamp(0), 0, to.name, world.now)
+        position = (probe.wraps, probe.tick)
+        expect results.get_or_insert(probe.model, position) == position
+      }
+    }
+  }
+}
