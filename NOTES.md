@@ -8,7 +8,8 @@
   has to be replayed at its real pace.
 - **What about a reset that can't be seen?** A narrow counter may restart at about the value that it
   would have had anyway. If it lands within about `--max-delay`, only a fit with eight samples can
-  notice, and if it lands within 1 ms plus twice that fit's error, nothing can. Rule 2 then depends on
+  notice, and if it lands within 1 ms plus twice that fit's error, nothing can. A jump of a few
+  times that can slip by too, if the next samples' delays happen to cancel it. Rule 2 then depends on
   a tool sending `reset`.
 - **Does anyone need ticks from before a reset, or from before the server restarted?** It's assumed
   not. A tick is always read as one from the device's current run, and nothing is saved.
@@ -34,4 +35,6 @@
 - A sample that misses the fit by more than 1 ms plus twice its error is a `jump` if it's early. If
   it's late, three such quarter seconds in a row widen the error, and 16 that are late by about the
   same amount are a `jump`.
+- After a `jump`, samples are `late` until the source has run on for `--max-delay`, or for up to
+  twice that after a larger jump. Until then they could be stragglers from before it.
 - A tick on its own clock has `wraps=unknown` if they weren't given and can't be counted.

@@ -26,19 +26,19 @@ fn Pair.slot(self) -> Int { @source.time.floor_div(slot_length) }
 pub type Outcome =
   | kept     // It's part of the fit.
   | skipped  // Its slot has one that's at least as prompt.
-  | late     // It's too delayed to be fitted, or is from before the link started over.
+  | late     // It's too delayed to be fitted, or may be from before the link started over.
   | jump     // One of the clocks has jumped, so the link has started over from this sample.
 
 // `pairs` is in order of slot, and they're all from these two epochs. `late` has the promptest
 // sample from each slot since the last one that was in line. Samples whose source time is before
-// `starts_at` are from before a jump.
+// `starts_at` may be from before a jump.
 pub type Link {
   pub readonly source_epoch: Int,
   pub readonly target_epoch: Int,
   pub readonly model: Model,
   pairs: List<Pair>,
   late: List<Pair> = [],
-  starts_at: Nanos? = none,
+  starts_at: i128? = none,
   resolution: Resolution,
   max_delay: MaxDelay,
 }
@@ -75,6 +75,16 @@ pub fn Link.add(edit self, pair: Pair) -> Outcome {
   claim @is_between(pair.source.epoch, pair.target.epoch)
   claim if result is :jump { @pairs == [pair] }
 
+  // After a jump, nothing is fitted that could still have been on its way from before it.
+  claim if result is :jump {
+    @starts_at is some(start) and @max_delay <= start - pair.source.time <= 2 * @max_delay
+  }
+
+  claim if (old self).is_between(pair.source.epoch, pair.target.epoch)
+      and old @starts_at is some(start) {
+    @starts_at is some(next) and next >= start and if pair.source.time < start { self == old self }
+  }
+
   if not @is_between(pair.source.epoch, pair.target.epoch) {
     self = Link(pair, @resolution, @max_delay)
     return :kept
@@ -108,9 +118,13 @@ fn Link.add_late(edit self, pair: Pair, limit: i128) -> Outcome {
 
 fn Link.late_delays(self) -> List<i128> { @late.map(pair => @model.line.delay_of(pair.sample())) }
 
-// The late samples go too, since the first few may be from before the jump.
+// The late samples go too, since the first few may be from before the jump. Stragglers from before
+// it can have later source times than this pair: by its delay if the target jumped while it was on
+// its way, and by the size of the jump if the source went back. If it went back by over twice the
+// longest delay, its clock finds the stragglers suspect, so the link needn't wait any longer.
 fn Link.start_over(edit self, pair: Pair) -> Outcome {
-  self = Link { ..Link(pair, @resolution, @max_delay), starts_at: pair.source.time }
+  overlap = @model.line.delay_of(pair.sample()).clamp(@max_delay, 2 * @max_delay)
+  self = Link { ..Link(pair, @resolution, @max_delay), starts_at: pair.source.time + overlap }
   :jump
 }
 

@@ -11,8 +11,8 @@ fn pair_at(source_ms: Int, delay: Int = 0) -> Pair {
 }
 
 // It has an exact sample from each of the first ten seconds.
-fn settled_link() -> Link {
-  var link = Link(pair_at(0), resolution: 2, max_delay: 250 * ms)
+fn settled_link(max_delay: MaxDelay = 250 * ms) -> Link {
+  var link = Link(pair_at(0), resolution: 2, max_delay)
   for n in 1..10 { expect link.add(pair_at(n * 1000)) == :kept }
   link
 }
@@ -81,4 +81,80 @@ test "a minute of congestion costs the model nothing" {
 
   expect link.add(pair_at(70_000)) == :kept
   expect link.miss_at(70_000) == 0 and link.doubt() == 0
+}
+
+// The target steps back by 150 ms at 10,020 ms. The first sample to show it was on its way by then.
+test "a straggler from before a jump isn't fitted, though its source is newer than the jump's" {
+  var link = settled_link()
+  jumped = pair_at(9990, delay: 40 * ms - 150 * ms)
+  expect link.add(jumped) == :jump
+  expect link.add(pair_at(10_010)) == :late
+  expect link.pairs == [jumped]
+
+  expect link.add(pair_at(10_239, delay: -150 * ms)) == :late
+  expect link.add(pair_at(10_240, delay: -150 * ms)) == :kept
+}
+
+// The source steps back by 10 s at 30 s, and shows 20 s again. Its clock only allows that because
+// the readings before it were 4 s late.
+test "a straggler from before a jump isn't fitted, though the source has yet to catch up with it" {
+  var link = settled_link(max_delay: 6 * second)
+  outcomes = List.filled_by(16, n => link.add(pair_at(20_000 + n * 250, delay: 10 * second)))
+  expect outcomes.last() == :jump
+  expect link.add(pair_at(29_900)) == :late
+  expect link.pairs.size == 1
+}
+
+test "a huge jump after a long silence doesn't keep the link waiting" {
+  var link = settled_link()
+  outcomes = List.filled_by(18, n => link.add(pair_at(900_000_000 + n * 250, delay: 600 * second)))
+  expect outcomes[15..] == [:jump, :late, :kept]
+}
+
+type JumpMs = Int where 5 <= it.abs() <= 200
+type LegMs = Int where 0 <= it <= 120
+
+// One clock jumps at 10 s. A pair is taken every 40 ms, and is delayed both before its target is
+// read and after that. The test knows which side of the jump each is from.
+test "once a jump is noticed, the fit has nothing from before it" (
+  is_source: Bool,
+  jump: JumpMs,
+  legs: [(LegMs, LegMs); 12],
+) {
+  var arrivals = List<(Int, Pair, Bool)>(), is_masked = false
+  for n in 0..200 {
+    taken = 9760 + n * 40
+    (first_leg, second_leg) = legs.get(n) else (0, 0)
+    is_after = taken + (if is_source { 0 } else { first_leg }) >= 10_000
+    shift = if is_after { jump * ms } else { 0 }
+    var pair = pair_at(taken, first_leg * ms)
+    if is_source { pair.source.time += shift } else { pair.target.time += shift }
+    miss = pair.target.time - truth(pair.source.time / ms)
+    if is_after and miss.abs() < 2 * ms { is_masked = true }
+    arrivals.push((taken + first_leg + second_leg, pair, is_after))
+  }
+
+  var link = settled_link(), is_noticed = false
+  for (_, pair, is_after) in arrivals.sorted_by(arrival => arrival.0) {
+    outcome = link.add(pair)
+    if outcome is :jump { is_noticed = true }
+    if is_noticed and outcome is :jump | :kept { expect is_after }
+  }
+
+  // A sample whose delay cancels the jump can't be told from one that's in line.
+  expect is_noticed or is_masked
+}
+
+// The source steps ahead by 5 ms, and the next two delays let the fit follow it by small steps.
+test "a small jump that delays hide from the link stays within its error" {
+  var link = settled_link()
+  for n in 0..200 {
+    taken = 10_000 + n * 250
+    var pair = pair_at(taken, delay: ([4, 1].get(n) else 0) * ms)
+    pair.source.time += 5 * ms
+    expect link.add(pair) == :kept
+
+    miss = link.model.line.target_at(pair.source.time) - truth(taken)
+    if n > 0 { expect miss.abs() <= link.model.error_at(pair.source.time) }
+  }
 }
