@@ -46,6 +46,15 @@ pub type Link {
     pair.source.epoch == @source_epoch and pair.target.epoch == @target_epoch
   }
   claim @model == fit_pairs(@pairs, @resolution, @max_delay)
+  claim 1 <= @pairs.size <= max_samples and is_in_slot_order(@pairs)
+  claim @late.size <= late_slots_to_jump
+  claim every pair in @late { @model.line.delay_of(pair.sample()) > 0 }
+
+spec fn is_in_slot_order(pairs: [Pair]) -> Bool {
+  every a in 0..pairs.size {
+    every b in a + 1..pairs.size { pairs[a].slot() < pairs[b].slot() }
+  }
+}
 
 fn fit_pairs(pairs: [Pair], resolution: Resolution, max_delay: MaxDelay) -> Model {
   // Samples from opposite sides of a reset are never fitted together.
@@ -71,6 +80,14 @@ pub fn Link.is_between(self, source_epoch: Int, target_epoch: Int) -> Bool {
   @source_epoch == source_epoch and @target_epoch == target_epoch
 }
 
+spec fn Link.is_improved_by(self, pair: Pair) -> Bool {
+  delay = @model.line.delay_of(pair.sample())
+  is_in_line = delay.abs() <= second / 1000 + 2 * @model.error_at(pair.source.time)
+  (is_in_line or not @model.is_settled) and every other in @pairs {
+    other.slot() != pair.slot() or delay < @model.line.delay_of(other.sample())
+  }
+}
+
 pub fn Link.add(edit self, pair: Pair) -> Outcome {
   claim @is_between(pair.source.epoch, pair.target.epoch)
   claim if result is :jump { @pairs == [pair] }
@@ -83,6 +100,15 @@ pub fn Link.add(edit self, pair: Pair) -> Outcome {
   claim if (old self).is_between(pair.source.epoch, pair.target.epoch)
       and old @starts_at is some(start) {
     @starts_at is some(next) and next >= start and if pair.source.time < start { self == old self }
+  }
+
+  // A sample that's set aside doesn't move the fit, and one that's said to be kept is part of it.
+  claim if result is :late | :skipped { @pairs == old @pairs and @model == old @model }
+  claim if result is :kept { @pairs.has(pair) }
+
+  // A sample never displaces a prompter one, or joins a settled fit that it's out of line with.
+  claim if result is :kept and (old self).is_between(pair.source.epoch, pair.target.epoch) {
+    (old self).is_improved_by(pair)
   }
 
   if not @is_between(pair.source.epoch, pair.target.epoch) {
@@ -100,6 +126,7 @@ pub fn Link.add(edit self, pair: Pair) -> Outcome {
     if delay > limit { return @add_late(pair, limit) }
   }
 
+  if is_too_old(pair, @pairs) { return :late }
   @late.clear()
   if not keep_promptest(edit @pairs, pair, @model) { return :skipped }
   drop_oldest(edit @pairs)
@@ -109,6 +136,8 @@ pub fn Link.add(edit self, pair: Pair) -> Outcome {
 
 // Congestion delays samples by varying amounts, but a jump makes them all late by the same.
 fn Link.add_late(edit self, pair: Pair, limit: i128) -> Outcome {
+  proved require @model.line.delay_of(pair.sample()) > limit > 0
+
   _ = keep_promptest(edit @late, pair, @model)
   if @late.size > late_slots_to_jump { _ = @late.remove(0) }
   if @late.size < late_slots_to_jump { return :late }
@@ -148,6 +177,14 @@ fn keep_promptest(edit pairs: List<Pair>, pair: Pair, model: Model) -> Bool {
   }
 
   true
+}
+
+// Whether `drop_oldest` would remove it as soon as it was added.
+fn is_too_old(pair: Pair, pairs: [Pair]) -> Bool {
+  require not pairs.is_empty()
+
+  (pairs.size >= max_samples and pair.slot() < pairs[0].slot())
+    or pairs[pairs.size - 1].source.time - pair.source.time > max_age
 }
 
 fn drop_oldest(edit pairs: List<Pair>) {

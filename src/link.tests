@@ -158,3 +158,16 @@ test "a small jump that delays hide from the link stays within its error" {
     if n > 0 { expect miss.abs() <= link.model.error_at(pair.source.time) }
   }
 }
+
+test "a sample that's older than the window isn't said to be kept" {
+  var link = settled_link(max_delay: 60 * second)
+  for n in 0..max_samples { _ = link.add(pair_at(10_000 + n * 250)) }
+  before = copy link
+  expect link.add(pair_at(9900)) == :late
+  expect link == before
+
+  link = settled_link()
+  expect link.add(pair_at(605_500)) == :kept
+  expect link.add(pair_at(5499)) == :late
+  expect link.add(pair_at(5500)) == :kept
+}
