@@ -22,7 +22,7 @@ pub fn Verdict.reading(self) -> Reading? {
 }
 
 // A run of readings that agree with each other, but not with the clock's timeline.
-type Rival { timeline: Timeline, since: Nanos, readings: Int }
+type Rival { timeline: Timeline, since: Nanos, readings: Int where 1 <= it <= readings_to_confirm }
 
 pub type DeviceClock {
   pub readonly counter: Counter,
@@ -54,12 +54,17 @@ pub fn DeviceClock.new(counter: Counter, max_delay: MaxDelay) -> DeviceClock {
 
 pub fn DeviceClock.may_have_reset(self) -> Bool { @rival is not none }
 
+// At a million resets a second, this would panic after 290,000 years.
+pub fn next_epoch(epoch: Int) -> Int {
+  epoch.checked_add(1) else panic("there are under 2^63 resets")
+}
+
 // For a reset that a tool knows of, which then doesn't have to be noticed.
 pub fn DeviceClock.announce_reset(edit self, now: Nanos) {
   claim @epoch > old @epoch
   claim @timeline is none and not @may_have_reset() and @announced_at == now
 
-  @epoch += 1
+  @epoch = next_epoch(@epoch)
   @timeline = none
   @rival = none
   @announced_at = now
@@ -121,11 +126,11 @@ fn DeviceClock.read_stray(edit self, tick: u64, now: Nanos) -> Verdict {
   proved require @timeline is not none
 
   if edit @rival is some(rival) and rival.timeline.follow(tick, now) is some(time) {
-    rival.readings += 1
+    rival.readings = min(rival.readings + 1, readings_to_confirm)
     if rival.readings < readings_to_confirm or now - rival.since <= @max_delay { return :suspect }
     @timeline = rival.timeline
     @rival = none
-    @epoch += 1
+    @epoch = next_epoch(@epoch)
     return :reset(Reading { epoch: @epoch, time })
   }
 

@@ -10,6 +10,12 @@ pub type Drift = Int where -max_drift <= it <= max_drift
 // Two readings of one event. The target's may have been taken late, but never early.
 pub data Sample { source: Nanos, target: Nanos }
 
+pub spec fn are_in_order(samples: [Sample]) -> Bool {
+  every a in 0..samples.size {
+    every b in a + 1..samples.size { samples[a].source < samples[b].source }
+  }
+}
+
 pub data Line { through: Sample, drift: Drift }
 
 // Returns `span * numerator / denominator`, rounded to the nearest nanosecond.
@@ -44,9 +50,18 @@ fn is_below(left: Sample, middle: Sample, right: Sample) -> Bool {
 }
 
 fn lower_hull(samples: [Sample]) -> List<Sample> {
+  proved require are_in_order(samples)
+  claim are_in_order(result)
+
   var hull = List<Sample>()
-  for sample in samples {
+  for at, sample in samples {
+    invariant hull.size <= at and are_in_order(hull)
+    invariant every corner in hull { samples[..at].has(corner) }
+
     while hull.size >= 2 and not is_below(hull[hull.size - 2], hull[hull.size - 1], sample) {
+      invariant hull.size <= at and are_in_order(hull)
+      invariant every corner in hull { samples[..at].has(corner) }
+
       _ = hull.pop()
     }
 
@@ -68,6 +83,8 @@ fn drift_between(left: Sample, right: Sample) -> Drift {
 // Towsley (1999) use their mean time, but one stray sample can pull that into a silence. A single
 // sample shows no drift.
 fn best_drift(samples: [Sample]) -> Drift {
+  proved require are_in_order(samples)
+
   hull = lower_hull(samples)
   for at in 1..hull.size {
     if hull[at].source >= samples[samples.size / 2].source {
@@ -84,9 +101,9 @@ fn intercept(sample: Sample, drift: Drift) -> i128 {
 }
 
 // Of the lines that leave no sample with a negative delay, returns the one that's highest in the
-// middle. It rests on the promptest samples, and how late the others were makes no difference. The
-// samples have to be in strictly rising order of source time.
+// middle. It rests on the promptest samples, and how late the others were makes no difference.
 pub fn fit(samples: [Sample]) -> Line {
+  proved require not samples.is_empty() and are_in_order(samples)
   claim samples.has(result.through) and result.delay_of(result.through) == 0
   claim every sample in samples { result.delay_of(sample) >= 0 }
 

@@ -45,8 +45,8 @@ pub type Link {
   claim every pair in @pairs {
     pair.source.epoch == @source_epoch and pair.target.epoch == @target_epoch
   }
-  claim @model == fit_pairs(@pairs, @resolution, @max_delay)
   claim 1 <= @pairs.size <= max_samples and is_in_slot_order(@pairs)
+  claim @model == fit_pairs(@pairs, @resolution, @max_delay)
   claim @late.size <= late_slots_to_jump
   claim every pair in @late { @model.line.delay_of(pair.sample()) > 0 }
 
@@ -61,6 +61,8 @@ fn fit_pairs(pairs: [Pair], resolution: Resolution, max_delay: MaxDelay) -> Mode
   proved require every pair in pairs {
     pair.source.epoch == pairs[0].source.epoch and pair.target.epoch == pairs[0].target.epoch
   }
+
+  proved require not pairs.is_empty() and is_in_slot_order(pairs)
 
   Model.fit(pairs.map(pair => pair.sample()), resolution, max_delay)
 }

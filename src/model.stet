@@ -29,8 +29,9 @@ pub type Model {
   drift_error: DriftError,
 }
 
-// The samples have to be in strictly rising order of source time.
 pub fn Model.fit(samples: [Sample], resolution: Resolution, max_delay: MaxDelay) -> Model {
+  proved require not samples.is_empty() and line.are_in_order(samples)
+
   fitted = line.fit(samples)
   if samples.size < samples_to_settle {
     return Model {

@@ -84,6 +84,11 @@ fn run(edit registry: Registry, request: Request, now: Nanos) -> Text fails Refu
 // Returns none for a datagram that doesn't begin with an id and a verb. No reply has a verb there,
 // so a forged sender can't make two servers answer each other forever.
 pub fn answer(edit registry: Registry, datagram: [u8], now: Nanos) -> Text? {
+  // No datagram stops the server, or keeps it busy forever.
+  claim never panics except [device_clock.next_epoch]
+  claim terminates
+
+  if datagram.size > max_request_size { return none }
   words = (try datagram.utf8()).words().list()
   [id, verb_name, ..] = words[..] else return none
   verb = try Verb.from_name(verb_name)

@@ -50,6 +50,13 @@ test "a datagram that isn't a request gets no reply" {
   expect answer(edit session.registry, [0xff, ' ', 0xfe], now: 0) is none
 }
 
+test "a request can have up to 512 bytes" {
+  var session = Session {}
+  request = "7 clock imu 32768 24"
+  expect answer(edit session.registry, request.pad_end(513), now: 0) is none
+  expect answer(edit session.registry, request.pad_end(512), now: 0) == "7 ok\n"
+}
+
 test "a tick translates to its own clock exactly" (tick: u64) {
   var session = Session {}
   expect session.ask("clock tsc 2994374000 64") == "ok"

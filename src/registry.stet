@@ -39,6 +39,8 @@ pub type Registry {
   clocks: Map<Text, DeviceClock> = Map(),
   links: Map<LinkName, Link> = Map(),
 }
+  claim @clocks.size <= max_clocks and @links.size <= max_links
+
   // No link is ahead of its clocks. As epochs only rise, one that a reset has retired stays
   // retired.
   claim every name, link in @links {
@@ -119,6 +121,8 @@ fn Registry.clock_of(self, stamp: Stamp) -> read DeviceClock {
 }
 
 fn Registry.read(edit self, stamp: Stamp, now: Nanos) -> Verdict {
+  proved require @clocks.has(stamp.clock)
+
   edit clock = @clocks.get(stamp.clock) else panic("the caller has found the clock")
   clock.read(stamp.tick, now)
 }
@@ -240,6 +244,8 @@ fn cost_of(link: Link, source: DeviceClock, target: DeviceClock, now: Nanos) -> 
 }
 
 fn Registry.node_of(self, name: Str) -> Size {
+  proved require @clocks.has(name)
+
   @clocks.position(name) else panic("the clock is declared")
 }
 
@@ -255,6 +261,8 @@ fn Registry.route(self, from: Str, to: Str, now: Nanos) -> Route {
     every hop in result.hops { @may_use(hop) }
   }
 
+  claim never panics
+
   if not @clocks.has(to) { fail Refusal.unknown_clock }
   start = @timeline_of(from)
   end = @timeline_of(to)
@@ -262,6 +270,8 @@ fn Registry.route(self, from: Str, to: Str, now: Nanos) -> Route {
   var edges = List<(Int, Int)>(), costs = List<u32>(), hops_forward = List<Hop>()
   for name, link in @links {
     invariant every hop in hops_forward { @may_use(hop) }
+    invariant every edge in edges { 0 <= edge.0 < @clocks.size and 0 <= edge.1 < @clocks.size }
+    invariant edges.size + _rest.size() <= max_links
 
     source = @node_of(name.source)
     target = @node_of(name.target)
@@ -270,10 +280,10 @@ fn Registry.route(self, from: Str, to: Str, now: Nanos) -> Route {
     hops_forward.push(Hop { model: link.model, doubt: link.doubt(), is_forward: true })
   }
 
-  network = Network.undirected(@clocks.size, edges) else panic("every edge is between two clocks")
-  path = network.shortest_path(@node_of(from), @node_of(to), costs) else fail Refusal.no_route
+  path = cheapest_path(@clocks.size, edges, costs, @node_of(from), @node_of(to))
+    else fail Refusal.no_route
   var hops = List<Hop>(), node: Int = @node_of(from)
-  for edge in path.edges {
+  for edge in path {
     invariant every hop in hops { @may_use(hop) }
 
     (source, target) = edges[edge]
@@ -282,4 +292,28 @@ fn Registry.route(self, from: Str, to: Str, now: Nanos) -> Route {
   }
 
   Route { from: start, hops, to: end }
+}
+
+// Returns the edges to follow, each of which may be taken in either direction.
+fn cheapest_path(
+  nodes: Size,
+  edges: [(Int, Int)],
+  costs: [u32],
+  from: Size,
+  to: Size,
+) -> List<u32>? {
+  require from < nodes,
+    to < nodes,
+    nodes <= max_clocks,
+    costs.size == edges.size,
+    edges.size <= max_links
+  proved require every edge in edges { 0 <= edge.0 < nodes and 0 <= edge.1 < nodes }
+  claim if result is some(path) {
+    every edge in path { edge < edges.size }
+  }
+
+  claim never panics
+
+  network = Network.undirected(nodes, edges) else panic("every edge is between two clocks")
+  network.shortest_path(from, to, costs)?.edges
 }
