@@ -1,5 +1,7 @@
 // The straight line that relates two clocks, and how it's fitted to samples.
-import ./units { Nanos, max_rate_error, trillion }
+part proofs/lower_hull
+
+import ./units { Nanos, max_rate_error, second, trillion }
 
 // Two clocks may be off in opposite directions.
 pub const max_drift = 2 * max_rate_error
@@ -14,6 +16,33 @@ pub spec fn are_in_order(samples: [Sample]) -> Bool {
   every a in 0..samples.size {
     every b in a + 1..samples.size { samples[a].source < samples[b].source }
   }
+}
+
+// It's positive if the sample is above the line through `left` and `right`, and 0 if it's on it.
+spec fn height(left: Sample, right: Sample, sample: Sample) -> Int {
+  (right.source - left.source) * (sample.target - left.target)
+    - (right.target - left.target) * (sample.source - left.source)
+}
+
+// No sample is below the line through these two, so none was prompter by its reckoning.
+spec fn are_promptest(left: Sample, right: Sample, samples: [Sample]) -> Bool {
+  every sample in samples { height(left, right, sample) >= 0 }
+}
+
+// Two of the promptest samples, one on each side of the middle.
+spec fn straddle(left: Sample, right: Sample, samples: [Sample]) -> Bool {
+  samples.has(left)
+    and samples.has(right)
+    and left.source < samples[samples.size / 2].source <= right.source
+    and are_promptest(left, right, samples)
+}
+
+// Of all the possible drifts, this is the nearest to that from `left` to `right`.
+spec fn is_drift_of(drift: Int, left: Sample, right: Sample) -> Bool {
+  run = right.source - left.source
+  gain = (right.target - left.target - run) * trillion
+  (drift == max_drift or 2 * gain < (2 * drift + 1) * run)
+    and (drift == -max_drift or 2 * gain >= (2 * drift - 1) * run)
 }
 
 pub data Line { through: Sample, drift: Drift }
@@ -51,21 +80,25 @@ fn is_below(left: Sample, middle: Sample, right: Sample) -> Bool {
 
 fn lower_hull(samples: [Sample]) -> List<Sample> {
   proved require are_in_order(samples)
-  claim are_in_order(result)
+  claim is_under(result, samples)
+  claim result.last() == samples.last()
 
   var hull = List<Sample>()
   for at, sample in samples {
-    invariant hull.size <= at and are_in_order(hull)
-    invariant every corner in hull { samples[..at].has(corner) }
+    invariant hull.size <= at and is_under(hull, samples[..at])
+    invariant hull.last() == samples[..at].last()
 
     while hull.size >= 2 and not is_below(hull[hull.size - 2], hull[hull.size - 1], sample) {
-      invariant hull.size <= at and are_in_order(hull)
-      invariant every corner in hull { samples[..at].has(corner) }
+      invariant hull.size <= at and is_under(hull, samples[..at])
+      invariant if hull.last() is some(top) { clears_the_rest(top, sample, samples[..at]) }
 
+      proof corner_can_go(hull, samples[..at], sample)
       _ = hull.pop()
     }
 
+    proof corner_can_join(hull, samples[..at], sample)
     hull.push(sample)
+    prove samples[..at + 1] == samples[..at] + [sample]
   }
 
   hull
@@ -73,6 +106,8 @@ fn lower_hull(samples: [Sample]) -> List<Sample> {
 
 // A slope that no two crystals could have comes from delay, so the nearest possible one is used.
 fn drift_between(left: Sample, right: Sample) -> Drift {
+  claim is_drift_of(result, left, right)
+
   run = right.source - left.source
   if run <= 0 { panic("samples are in order of their source times") }
   gain = i128(right.target - left.target) - run
@@ -83,11 +118,19 @@ fn drift_between(left: Sample, right: Sample) -> Drift {
 // Towsley (1999) use their mean time, but one stray sample can pull that into a silence. A single
 // sample shows no drift.
 fn best_drift(samples: [Sample]) -> Drift {
-  proved require are_in_order(samples)
+  proved require not samples.is_empty() and are_in_order(samples)
+  claim every left in samples {
+    every right in samples {
+      if straddle(left, right, samples) { is_drift_of(result, left, right) }
+    }
+  }
 
   hull = lower_hull(samples)
   for at in 1..hull.size {
+    invariant samples.size == 1 or hull[at - 1].source < samples[samples.size / 2].source
+
     if hull[at].source >= samples[samples.size / 2].source {
+      proof promptest_agree(hull[at - 1], hull[at], samples, drift_between(hull[at - 1], hull[at]))
       return drift_between(hull[at - 1], hull[at])
     }
   }
@@ -106,8 +149,30 @@ pub fn fit(samples: [Sample]) -> Line {
   proved require not samples.is_empty() and are_in_order(samples)
   claim samples.has(result.through) and result.delay_of(result.through) == 0
   claim every sample in samples { result.delay_of(sample) >= 0 }
+  claim every left in samples {
+    every right in samples {
+      if straddle(left, right, samples) { is_drift_of(result.drift, left, right) }
+    }
+  }
 
   drift = best_drift(samples)
   through = samples.min_by(sample => intercept(sample, drift)) else panic("there's a sample")
   Line { through, drift }
+}
+
+// If two prompt samples are on opposite sides of the middle, the fit goes exactly through both,
+// however many of the others were delayed, and by however much.
+pub proof fn delays_dont_drag_the_fit(samples: [Sample], left: Sample, right: Sample) {
+  require are_in_order(samples), straddle(left, right, samples)
+  require samples[samples.size - 1].source - samples[0].source <= 600 * second
+
+  // Their crystals are within their limits.
+  spec run = right.source - left.source
+
+  require (right.target - left.target - run).abs() * trillion <= max_drift * run
+
+  claim fit(samples).delay_of(left) == 0 and fit(samples).delay_of(right) == 0
+
+  rests_on(fit(samples), left, right, left)
+  rests_on(fit(samples), left, right, right)
 }

@@ -46,6 +46,7 @@ pub type Link {
     pair.source.epoch == @source_epoch and pair.target.epoch == @target_epoch
   }
   claim 1 <= @pairs.size <= max_samples and is_in_slot_order(@pairs)
+  claim span_of(@pairs) <= 600 * second
   claim @model == fit_pairs(@pairs, @resolution, @max_delay)
   claim @late.size <= late_slots_to_jump
   claim every pair in @late { @model.line.delay_of(pair.sample()) > 0 }

@@ -31,6 +31,7 @@ pub type Model {
 
 pub fn Model.fit(samples: [Sample], resolution: Resolution, max_delay: MaxDelay) -> Model {
   proved require not samples.is_empty() and line.are_in_order(samples)
+  claim result.line == line.fit(samples)
 
   fitted = line.fit(samples)
   if samples.size < samples_to_settle {
