@@ -73,6 +73,22 @@ test "samples that stay late by the same amount raise doubt, and then start the 
   expect link.pairs == [jumped] and link.doubt() == 0
 }
 
+test "late samples are only a jump if half are within half of the limit of the promptest" {
+  var link = settled_link()
+  (spread, expected) = each((450_000, Outcome.jump), (600_000, Outcome.late))
+  outcomes = List.filled_by(16, n => {
+    link.add(pair_at(10_000 + n * 250, delay: 5 * ms + if n < 8 { 0 } else { spread }))
+  })
+
+  expect outcomes.last() == expected
+}
+
+test "the doubt is the least delay in the last three late slots" {
+  var link = settled_link()
+  for n, delay_ms in [2, 9, 5, 7] { _ = link.add(pair_at(10_000 + n * 250, delay_ms * ms)) }
+  expect link.doubt() == 5 * ms
+}
+
 test "a minute of congestion costs the model nothing" {
   var link = settled_link()
   for n in 0..240 {

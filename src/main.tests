@@ -39,6 +39,21 @@ test "of tools that declare one name differently at the same time, exactly one w
   })
 }
 
+test "--max-delay, or else 250 ms, is how long readings are ignored after a reset" {
+  (flag, limit_ms) = each(("", 250), ("--max-delay 2s", 2000))
+  settings = "--listen 127.0.0.1:8090 {flag}".words().map(word => Text(word))
+  scenarios.run(main, settings: settings, () => {
+    for name in ["a", "b"] { expect send("a", "1 clock {name} 1000 32") == "1 ok\n" }
+    start = checkpoint().at
+    expect send("a", "2 reset a") == "2 ok\n"
+    while checkpoint().at - start < limit_ms + 200 {
+      elapsed = checkpoint().at - start
+      reply = send("a", "3 sample a {elapsed} b {elapsed}")
+      expect reply.contains("source=ignored") == (elapsed <= limit_ms)
+    }
+  })
+}
+
 test "SIGTERM stops the server at once" {
   with_server(() => {
     since = checkpoint()

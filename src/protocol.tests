@@ -187,6 +187,50 @@ test "a forgotten clock can be declared anew, and keeps nothing" {
   expect session.ask("translate cam 5 host") == "error no_route"
 }
 
+test "every word of a reply is the registry's" {
+  var session = learned_session()
+  expect session.ask("clock rig 1000 32") == "ok"
+  expect session.ask("sample rig 70 host 9000900").starts_with("ok sample=kept")
+  found = session.registry.translate(Stamp { clock: "cam", tick: 3464 }, none, "rig", 9000 * ms)
+  expect session.ask("translate cam 3464 rig")
+    == "ok tick=70 wraps=0 error={found.error} hops=2 model={found.model.hex(16)}"
+
+  expect session.ask("sample cam 3464 host 5") == "ok sample=dropped source=steady target=suspect"
+  expect session.ask("translate cam 3464 host") == "error reset_suspected"
+}
+
+test "a tick translates to its own clock exactly, whatever state that's in" (tick: u16) {
+  var session = learned_session()
+  match each(0..4) {
+    0 => expect session.ask("reset cam") == "ok"
+    1 => expect session.ask("sample cam 0 host 9000900").contains("source=suspect")
+    2 => session.now_ms = 40_000_000
+    else => {}
+  }
+
+  reply = session.ask("translate cam {tick} cam")
+  expect reply.starts_with("ok tick={tick} ") and reply.contains(" error=0 hops=0 ")
+}
+
+test "the longest delay is the same for timelines, rivals and fits" {
+  var session = Session { registry: Registry.new(2000 * ms) }
+  for name in ["a", "b"] { expect session.ask("clock {name} 1000 32") == "ok" }
+  expect session.ask("sample a 50000 b 0").starts_with("ok sample=kept")
+  expect session.ask("translate a 50000 b").starts_with("ok tick=0 wraps=0 error=2002 ")
+
+  // The first of these is 2 s late, and so is the third, which is from after a reset.
+  steps = [
+    (3000, 51_000, "steady"),
+    (4000, 0, "suspect"),
+    (6000, 0, "suspect"),
+    (6001, 2001, "reset"),
+  ]
+  for (now_ms, tick, verdict) in steps {
+    session.now_ms = now_ms
+    expect session.ask("sample a {tick} b {now_ms}").contains(" source={verdict} ")
+  }
+}
+
 type Name = a | b | c
 
 type Step =

@@ -95,6 +95,20 @@ test "a chain that's fresh is preferred to a direct link that's stale" {
   expect registry.check(cam, rig, 100_000, limit_us: 100) == 2
 }
 
+test "a link whose error is too large to rank is still worse than a fresh chain" {
+  var registry = declared()
+  _ = registry.sample(host, cam, 0)
+
+  // Its error is now just over 2^32 microseconds.
+  later_ms = 1_073_690_000
+  for source in [cam, host] {
+    expect registry.sample(source, rig, later_ms * ms).outcome == :kept
+  }
+
+  expect registry.clocks["cam"].epoch == 0
+  expect registry.check(host, cam, later_ms, limit_us: 501_000) == 2
+}
+
 test "a reset that's seen on one link retires the clock's other links" {
   var registry = declared()
   registry.feed([(cam, host), (rig, cam)], 0, 10_000)

@@ -1,5 +1,5 @@
 #!/usr/bin/env python3
-"""Runs the built server over real sockets: with live clocks, and then at its largest size."""
+"""Runs the built server over real sockets: with live clocks, junk, and its largest size."""
 import contextlib
 import os
 import random
@@ -79,6 +79,19 @@ def live_clocks():
         check()
 
 
+def hostile_datagrams():
+    rng = random.Random(2)
+    junk = [b"", b"\0", b"\xff" * 512, b" " * 512, b"1 " * 256, b"1 sample " + b"9" * 503]
+    junk += [b"1 translate " + rng.randbytes(rng.randrange(600)) for _ in range(500)]
+    with server("250ms") as ask:
+        assert ask("clock a 1000 32") == "ok"
+        for datagram in junk + [b"1 translate a 7 a"]:
+            # The sender has gone by the time that any reply comes.
+            with socket.socket(socket.AF_INET, socket.SOCK_DGRAM) as stranger:
+                stranger.sendto(datagram, ("127.0.0.1", PORT))
+            assert ask("translate a 7 a").startswith("ok tick=7 "), datagram
+
+
 def largest_size():
     # A line of 256 clocks, and enough other links to make 1,024. Each gets a full window.
     links = [(n, n + 1) for n in range(255)]
@@ -114,4 +127,5 @@ def largest_size():
 
 
 live_clocks()
+hostile_datagrams()
 largest_size()
