@@ -55,6 +55,7 @@ pub fn Counter.tick_length(self) -> Int { second.ceil_div(@hertz) }
 // The time from one wrap to the next, in nanoseconds.
 pub fn Counter.lap_length(self) -> i128 { @period * second / @hertz }
 
+// The two extra ticks cover the rounding between counts and nanoseconds.
 pub proof fn Counter.near_times_are_near_counts(
   self,
   count: Count,
@@ -68,9 +69,5 @@ pub proof fn Counter.near_times_are_near_counts(
   claim @count_at(due, origin) - count < @period / 2
   claim count - @count_at(due, origin) < @period / 2
 
-  prove @tick_length() * @hertz >= second and @tick_length() >= 1
-  prove 2 * (allowance + 2 * @tick_length()) * @hertz <= @period * second
-  prove 2 * (allowance + 1) * @hertz + 2 * second <= @period * second
   prove (due - allowance) * @hertz <= (count - origin) * second
-  prove (count - origin) * second < (due + allowance + 1) * @hertz
 }

@@ -85,11 +85,12 @@ fn lower_hull(samples: [Sample]) -> List<Sample> {
 
   var hull = List<Sample>()
   for at, sample in samples {
-    invariant hull.size <= at and is_under(hull, samples[..at])
+    // This is the hull of the samples so far.
+    invariant is_under(hull, samples[..at])
     invariant hull.last() == samples[..at].last()
 
     while hull.size >= 2 and not is_below(hull[hull.size - 2], hull[hull.size - 1], sample) {
-      invariant hull.size <= at and is_under(hull, samples[..at])
+      // The corners that have gone are all above the edge that will replace them.
       invariant if hull.last() is some(top) { clears_the_rest(top, sample, samples[..at]) }
 
       proof corner_can_go(hull, samples[..at], sample)
@@ -98,7 +99,6 @@ fn lower_hull(samples: [Sample]) -> List<Sample> {
 
     proof corner_can_join(hull, samples[..at], sample)
     hull.push(sample)
-    prove samples[..at + 1] == samples[..at] + [sample]
   }
 
   hull
@@ -127,8 +127,6 @@ fn best_drift(samples: [Sample]) -> Drift {
 
   hull = lower_hull(samples)
   for at in 1..hull.size {
-    invariant samples.size == 1 or hull[at - 1].source < samples[samples.size / 2].source
-
     if hull[at].source >= samples[samples.size / 2].source {
       proof promptest_agree(hull[at - 1], hull[at], samples, drift_between(hull[at - 1], hull[at]))
       return drift_between(hull[at - 1], hull[at])

@@ -270,8 +270,6 @@ fn Registry.route(self, from: Str, to: Str, now: Nanos) -> Route {
   var edges = List<(Int, Int)>(), costs = List<u32>(), hops_forward = List<Hop>()
   for name, link in @links {
     invariant every hop in hops_forward { @may_use(hop) }
-    invariant every edge in edges { 0 <= edge.0 < @clocks.size and 0 <= edge.1 < @clocks.size }
-    invariant edges.size + _rest.size() <= max_links
 
     source = @node_of(name.source)
     target = @node_of(name.target)

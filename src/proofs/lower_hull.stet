@@ -27,8 +27,6 @@ proof fn turn_down(left: Sample, right: Sample, next: Sample, sample: Sample) {
   prove height(left, next, sample) * (right.source - left.source)
     == height(left, right, sample) * (next.source - left.source)
       - height(left, right, next) * (sample.source - left.source)
-  prove height(left, right, sample) * (next.source - left.source) >= 0
-  prove height(left, right, next) * (sample.source - left.source) <= 0
 }
 
 // Turning an edge up about its right end leaves the samples to the left above it.
@@ -41,11 +39,9 @@ proof fn turn_up(left: Sample, right: Sample, next: Sample, sample: Sample) {
   prove height(right, next, sample) * (right.source - left.source)
     == height(left, right, sample) * (next.source - right.source)
       + height(left, right, next) * (right.source - sample.source)
-  prove height(left, right, sample) * (next.source - right.source) >= 0
-  prove height(left, right, next) * (right.source - sample.source) >= 0
 }
 
-// If the line from `top` to `next` passes under `right`, then `next` is above the earlier edge too.
+// If the line from `top` to `next` passes under `right`, `next` is above the earlier edge too.
 proof fn stays_above(left: Sample, right: Sample, top: Sample, next: Sample) {
   require left.source < right.source < top.source < next.source
   require height(left, right, top) >= 0, height(top, next, right) >= 0
@@ -55,8 +51,6 @@ proof fn stays_above(left: Sample, right: Sample, top: Sample, next: Sample) {
   prove height(left, right, next) * (top.source - right.source)
     == height(left, right, top) * (next.source - right.source)
       + height(top, next, right) * (right.source - left.source)
-  prove height(left, right, top) * (next.source - right.source) >= 0
-  prove height(top, next, right) * (right.source - left.source) >= 0
 }
 
 proof fn corner_can_go(hull: [Sample], samples: [Sample], next: Sample) {
@@ -69,7 +63,6 @@ proof fn corner_can_go(hull: [Sample], samples: [Sample], next: Sample) {
 
   left = hull[hull.size - 2]
   top = hull[hull.size - 1]
-  prove are_promptest(left, top, samples)
   prove every sample in samples {
     if sample.source >= left.source { height(left, next, sample) >= 0 }
   } by {
@@ -88,21 +81,17 @@ proof fn corner_can_join(hull: [Sample], samples: [Sample], next: Sample) {
   if hull.last() is some(top) {
     prove every sample in samples { height(top, next, sample) >= 0 } by {
       if hull.size >= 2 and sample.source < top.source {
-        prove are_promptest(hull[hull.size - 2], top, samples)
         turn_up(hull[hull.size - 2], top, next, sample)
       }
     }
 
-    prove are_promptest(top, next, samples + [next])
     prove every at in 1..hull.size { are_promptest(hull[at - 1], hull[at], samples + [next]) } by {
-      prove are_promptest(hull[at - 1], hull[at], samples)
-      prove samples.has(top) and samples.has(hull[at])
       if at < hull.size - 1 { stays_above(hull[at - 1], hull[at], top, next) }
-      prove height(hull[at - 1], hull[at], next) >= 0
     }
   }
 }
 
+// Two edges that overlap, with neither below the other's line, lie along one line.
 proof fn slopes_agree(a: Sample, b: Sample, left: Sample, right: Sample) {
   require a.source < right.source, left.source < b.source
   require a.source < b.source, left.source < right.source
@@ -119,18 +108,12 @@ proof fn slopes_agree(a: Sample, b: Sample, left: Sample, right: Sample) {
     == run * height(a, b, right) + edge_run * height(left, right, a)
   prove excess * (left.source - b.source)
     == run * height(a, b, left) + edge_run * height(left, right, b)
-  prove run * height(a, b, right) + edge_run * height(left, right, a) >= 0
-  prove run * height(a, b, left) + edge_run * height(left, right, b) >= 0
-  prove excess >= 0
-  prove excess <= 0
 }
 
 proof fn ratios_agree(gain: Int, run: Int, other_gain: Int, other_run: Int, bound: Int) {
   require run > 0, other_run > 0, gain * other_run == other_gain * run
 
   claim (gain < bound * run) == (other_gain < bound * other_run)
-
-  prove (bound * run - gain) * other_run == (bound * other_run - other_gain) * run
 }
 
 proof fn drifts_agree(a: Sample, b: Sample, left: Sample, right: Sample, drift: Drift) {
@@ -181,15 +164,7 @@ proof fn rests_on(line: Line, left: Sample, right: Sample, sample: Sample) {
   rise = sample.target - line.through.target
   rounding = (right.target - left.target) * trillion - (trillion + line.drift) * run
   prove -run <= 2 * rounding <= run
-  prove rise * run <= (right.target - left.target) * span
-  prove (rise * trillion - (trillion + line.drift) * span) * run <= rounding * span
-  if span >= 0 {
-    prove (run - 2 * rounding) * span >= 0
-  } else {
-    prove (run + 2 * rounding) * span <= 0
-  }
 
   prove run * (600 * second - span) >= 0 and run * (600 * second + span) >= 0
-  prove rounding * span <= 300 * second * run
   cancel_run(rise * trillion - (trillion + line.drift) * span, 300 * second, run)
 }
