@@ -11,6 +11,9 @@
   notice, and if it lands within 1 ms plus twice that fit's error, nothing can. A jump of a few
   times that can slip by too, if the next samples' delays happen to cancel it. Rule 2 then depends on
   a tool sending `reset`.
+- **Which clock made a `jump`?** A pair can't tell, so only that pair starts over. Each of the clock's
+  other pairs stays in use until its own samples show the jump, and a chain through one is wrong by
+  the jump, which its error leaves out. A tool that knows should send `reset`.
 - **What if only the earlier, or only the later, samples are prompt?** A delay that lasts for half of
   a pair's samples looks just like drift, and tilts the fit unless it's large enough to be `late`. So
   rule 5 needs a prompt sample in each half.

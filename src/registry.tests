@@ -195,6 +195,20 @@ test "a reset that lands near where the counter would have been is noticed by th
   _ = registry.check(rebooted, host, 18_000, limit_us: 150)
 }
 
+// NOTES.md has this as an open question.
+test "a jump starts over only the link that saw it, until a tool announces the reset" {
+  var registry = declared()
+  registry.feed([(cam, host), (rig, cam)], 0, 10_000)
+  rebooted = Device { ..cam, booted: -100 * ms }
+  expect registry.sample(rebooted, host, 10_000 * ms).outcome == :jump
+  registry.feed([(rebooted, host)], 10_000, 14_000)
+  now = 14_000 * ms
+  expect registry.translate(rig.stamp(now), none, "host", now).hops == 2
+
+  registry.announce_reset("cam", now)
+  expect registry.translate(rig.stamp(now), none, "host", now) fails :no_route
+}
+
 type RunMs = Int where 0 <= it <= 3000
 type SilenceMs = Int where 0 <= it <= 100_000
 
