@@ -209,6 +209,33 @@ test "a jump starts over only the link that saw it, until a tool announces the r
   expect registry.translate(rig.stamp(now), none, "host", now) fails :no_route
 }
 
+test "after a jump, a pair that hasn't been sampled since gives no answer that looks exact" {
+  var registry = declared()
+  registry.feed([(cam, host), (rig, cam)], 0, 10_000)
+  rebooted = Device { ..cam, booted: -100 * ms }
+  expect registry.sample(rebooted, host, 10_000 * ms).outcome == :jump
+  registry.feed([(rebooted, host)], 10_000, 14_000)
+  expect registry.check(rig, host, 14_000, limit_us: 360_000) == 2
+}
+
+test "after a jump, the pair that saw it is preferred to one from before it" {
+  var registry = declared()
+  registry.feed([(cam, host), (host, cam)], 0, 10_000)
+  rebooted = Device { ..cam, booted: -100 * ms }
+  expect registry.sample(rebooted, host, 10_000 * ms).outcome == :jump
+  found = registry.translate(rebooted.stamp(10_000 * ms), none, "host", 10_000 * ms)
+  expect found.tick == host.stamp(10_000 * ms).tick
+}
+
+test "a pair that's too new to notice a jump isn't fitted across one that another pair saw" {
+  var registry = declared()
+  registry.feed([(cam, host)], 0, 9000)
+  registry.feed([(cam, host), (rig, cam)], 9000, 10_000)
+  rebooted = Device { ..cam, booted: -100 * ms }
+  registry.feed([(rebooted, host), (rig, rebooted)], 10_000, 14_000)
+  expect registry.check(rig, rebooted, 14_000, limit_us: 50) == 1
+}
+
 type RunMs = Int where 0 <= it <= 3000
 type SilenceMs = Int where 0 <= it <= 100_000
 
