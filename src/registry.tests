@@ -407,3 +407,67 @@ test "whatever has happened, the chain with the least error gives the true tick"
     }
   }
 }
+
+// Expects every translation of the present to be within its error of the truth. Returns the largest
+// of those errors, in nanoseconds.
+fn World.check_all(self) -> i128 {
+  var largest = i128(0)
+  for from in @devices {
+    for to in @devices {
+      found = @registry.translate(from.stamp(@now), none, to.name, @now) catch :no_route {
+        continue
+      }
+
+      miss = (i128(found.tick) - to.stamp(@now).tick).abs()
+      expect min(miss, to.counter().period - miss) <= found.error
+      largest = max(largest, found.error * 1_000_000_000 / to.hertz)
+    }
+  }
+
+  largest
+}
+
+type Burst = (Node, Node, Slots)
+type JumpMs = Int where 20 <= it.abs() <= 200
+type Percent = Int where 0 <= it <= 70
+
+// Either clock of one pair jumps, either way. A delay hides part of that from the next sample.
+test "once a jump is noticed, no answer is wrong by more than its error, and sampling mends that" (
+  before: [Burst; 5],
+  source: Node,
+  target: Node,
+  is_source: Bool,
+  jump: JumpMs,
+  hidden: Percent,
+  after: [Burst; 5],
+) {
+  if source == target { return }
+  var world = World {}
+  for (a, b, slots) in before { world.sample(a, b, slots) }
+  world.sample(source, target, slots: 12)
+
+  world.devices[if is_source { source } else { target }].booted += jump * ms
+  var delay = jump.abs() * ms * hidden / 100
+  for slot in 1..=20 {
+    receipt = world.registry.sample(world.devices[source], world.devices[target], world.now, delay)
+    world.now += 250 * ms
+    if receipt.outcome is some(:jump) { break }
+    expect slot < 20
+    delay = 0
+  }
+
+  _ = world.check_all()
+  for (a, b, slots) in after {
+    for _ in 0..slots {
+      world.sample(a, b, slots: 1)
+      _ = world.check_all()
+    }
+  }
+
+  // The first round lets each pair notice the jump for itself.
+  for slots in [20, 10] {
+    for (a, b) in copy world.sampled { world.sample(a, b, slots) }
+  }
+
+  expect world.check_all() < 10 * ms
+}
