@@ -11,9 +11,10 @@
   notice, and if it lands within 1 ms plus twice that fit's error, nothing can. A jump of a few
   times that can slip by too, if the next samples' delays happen to cancel it. Rule 2 then depends on
   a tool sending `reset`.
-- **Which clock made a `jump`?** A pair can't tell, so only that pair starts over. Each of the clock's
-  other pairs stays in use until its own samples show the jump, and a chain through one is wrong by
-  the jump, which its error leaves out. A tool that knows should send `reset`.
+- **Which clock made a `jump`?** A pair can't tell, so the other pairs of both clocks are put in
+  doubt. One camera's jump thus widens the error of every pair with the host, until each is sampled
+  again. Those pairs could be refused instead, or cleared when a third device vouches for the host.
+  A tool that knows should send `reset`.
 - **What if only the earlier, or only the later, samples are prompt?** A delay that lasts for half of
   a pair's samples looks just like drift, and tilts the fit unless it's large enough to be `late`. So
   rule 5 needs a prompt sample in each half.
@@ -43,4 +44,7 @@
   same amount are a `jump`.
 - After a `jump`, samples are `late` until the source has run on for `--max-delay`, or for up to
   twice that after a larger jump. Until then they could be stragglers from before it.
+- A `jump` adds its size and `--max-delay` to the error of both clocks' other pairs. That lasts until
+  a pair has a sample that's in line, and arrives over `--max-delay` later. A pair whose fit has under
+  eight samples calls those before then `late`, and starts over with the next.
 - A tick on its own clock has `wraps=unknown` if they weren't given and can't be counted.

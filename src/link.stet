@@ -1,7 +1,7 @@
 // What's known about one ordered pair of clocks: its recent samples, and the model fitted to them.
 import ./device_clock { Reading }
 import ./line { Sample }
-import ./model { Model, Resolution, Uncertainty }
+import ./model { Model, Resolution, Uncertainty, max_uncertainty }
 import ./units { MaxDelay, Nanos, second }
 
 // Only the least delayed sample in each slot of source time is kept, so a fast sensor's samples
@@ -17,7 +17,8 @@ const least_jump = second / 1000
 const late_slots_to_doubt = 3
 const late_slots_to_jump = 16
 
-pub data Pair { source: Reading, target: Reading }
+// `arrival` is on the server's clock.
+pub data Pair { source: Reading, target: Reading, arrival: Nanos }
 
 fn Pair.sample(self) -> Sample { Sample { source: @source.time, target: @target.time } }
 
@@ -29,6 +30,10 @@ pub type Outcome =
   | late     // It's too delayed to be fitted, or may be from before the link started over.
   | jump     // One of the clocks has jumped, so the link has started over from this sample.
 
+// Another link has seen a jump, which may have been made by a clock that it shares with this one.
+// Samples that arrive by `until` may be from before it.
+type Warning { size: Uncertainty, until: Int }
+
 // `pairs` is in order of slot, and they're all from these two epochs. `late` has the promptest
 // sample from each slot since the last one that was in line. Samples whose source time is before
 // `starts_at` may be from before a jump.
@@ -36,11 +41,12 @@ pub type Link {
   pub readonly source_epoch: Int,
   pub readonly target_epoch: Int,
   pub readonly model: Model,
+  pub readonly max_delay: MaxDelay,
   pairs: List<Pair>,
   late: List<Pair> = [],
   starts_at: i128? = none,
+  warning: Warning? = none,
   resolution: Resolution,
-  max_delay: MaxDelay,
 }
   claim every pair in @pairs {
     pair.source.epoch == @source_epoch and pair.target.epoch == @target_epoch
@@ -92,7 +98,7 @@ spec fn Link.is_improved_by(self, pair: Pair) -> Bool {
 }
 
 pub fn Link.add(edit self, pair: Pair) -> Outcome {
-  claim @is_between(pair.source.epoch, pair.target.epoch)
+  claim @is_between(pair.source.epoch, pair.target.epoch) and @max_delay == old @max_delay
   claim if result is :jump { @pairs == [pair] }
 
   // After a jump, nothing is fitted that could still have been on its way from before it.
@@ -110,8 +116,20 @@ pub fn Link.add(edit self, pair: Pair) -> Outcome {
   claim if result is :kept { @pairs.has(pair) }
 
   // A sample never displaces a prompter one, or joins a settled fit that it's out of line with.
+  // But after a warning, nothing joins a fit that's too new to tell.
   claim if result is :kept and (old self).is_between(pair.source.epoch, pair.target.epoch) {
-    (old self).is_improved_by(pair)
+    if old @warning is some(warning) and not old @model.is_settled {
+      @pairs == [pair] and pair.arrival > warning.until
+    } else {
+      (old self).is_improved_by(pair)
+    }
+  }
+
+  // A warning outlasts late samples, and any that may be from before the jump.
+  claim if old @warning is some(warning)
+      and (old self).is_between(pair.source.epoch, pair.target.epoch)
+      and (result is :late or (result is not :jump and pair.arrival <= warning.until)) {
+    @warning == warning
   }
 
   if not @is_between(pair.source.epoch, pair.target.epoch) {
@@ -127,9 +145,15 @@ pub fn Link.add(edit self, pair: Pair) -> Outcome {
     limit = 2 * @model.error_at(pair.source.time) + least_jump
     if delay < -limit { return @start_over(pair) }  // Nothing arrives before it was sent.
     if delay > limit { return @add_late(pair, limit) }
+  } else if @warning is some(warning) {
+    // This fit can't tell whether the jump was one of its own clocks', so it has to assume so.
+    if pair.arrival <= warning.until { return :late }
+    self = Link { ..Link(pair, @resolution, @max_delay), starts_at: @starts_at }
+    return :kept
   }
 
   if is_too_old(pair, @pairs) { return :late }
+  if @warning is some(warning) and pair.arrival > warning.until { @warning = none }
   @late.clear()
   if not keep_promptest(edit @pairs, pair, @model) { return :skipped }
   drop_oldest(edit @pairs)
@@ -160,9 +184,28 @@ fn Link.start_over(edit self, pair: Pair) -> Outcome {
   :jump
 }
 
-// How much more the model may be wrong by, if the latest samples are late because of a jump. Only
-// the newest slots count, since a sample from before the jump would understate it.
-pub fn Link.doubt(self) -> Uncertainty {
+// The largest jump that could explain the pair, whose own delay may hide part of it.
+pub fn Link.largest_jump(self, pair: Pair) -> Uncertainty {
+  miss = @model.line.delay_of(pair.sample()).abs()
+  min(miss + @model.error_at(pair.source.time) + @max_delay, max_uncertainty)
+}
+
+// Says that one of the link's clocks may just have jumped, by up to `size`.
+pub fn Link.warn(edit self, size: Uncertainty, now: Nanos) {
+  claim @warning is some(warning) and warning.size >= size and warning.until == now + @max_delay
+  claim self == Link { ..old self, warning: @warning }
+
+  @warning = Warning { size: min(@warned_size() + size, max_uncertainty), until: now + @max_delay }
+}
+
+fn Link.warned_size(self) -> Uncertainty { @warning?.size else 0 }
+
+// How much more the model may be wrong by, because of a jump that it hasn't followed.
+pub fn Link.doubt(self) -> Uncertainty { min(@warned_size() + @lateness(), max_uncertainty) }
+
+// The size of the jump, if that's why the latest samples are late. Only the newest slots count,
+// since a sample from before the jump would understate it.
+fn Link.lateness(self) -> Uncertainty {
   if @late.size < late_slots_to_doubt { return 0 }
   least = @late_delays().last_items(late_slots_to_doubt).min() else panic("there are late samples")
   Uncertainty.of(least) else panic("a late sample's delay is positive")

@@ -7,6 +7,7 @@ fn pair_at(source_ms: Int, delay: Int = 0) -> Pair {
   Pair {
     source: Reading { epoch: 0, time: source_ms * ms },
     target: Reading { epoch: 0, time: truth(source_ms) + delay },
+    arrival: source_ms * ms,
   }
 }
 
@@ -173,6 +174,26 @@ test "a small jump that delays hide from the link stays within its error" {
     miss = link.model.line.target_at(pair.source.time) - truth(taken)
     if n > 0 { expect miss.abs() <= link.model.error_at(pair.source.time) }
   }
+}
+
+test "warnings add up, and last until a sample from after the latest one is in line" {
+  var link = settled_link()
+  link.warn(300 * ms, now: 9900 * ms)
+  link.warn(400 * ms, now: 10_000 * ms)
+  expect link.add(pair_at(10_250)) == :kept
+  expect link.add(pair_at(10_300, delay: 50 * ms)) == :late
+  expect link.doubt() == 700 * ms
+
+  expect link.add(pair_at(10_400)) == :skipped
+  expect link.doubt() == 0 and link.pairs.size == 11
+}
+
+test "a fit that's too new to check a warning starts over, without its stragglers" {
+  var link = Link(pair_at(0), resolution: 2, max_delay: 250 * ms)
+  link.warn(300 * ms, now: 1000 * ms)
+  expect link.add(pair_at(1250)) == :late
+  expect link.add(pair_at(1251)) == :kept
+  expect link.pairs == [pair_at(1251)] and link.doubt() == 0
 }
 
 test "a sample that's older than the window isn't said to be kept" {

@@ -5,6 +5,7 @@ import graph { Network }
 import ./counter { Count, Counter }
 import ./device_clock { DeviceClock, Verdict }
 import ./link { Link, Outcome, Pair }
+import ./model { Uncertainty }
 import ./route { Hop, Route }
 import ./timeline { Timeline }
 import ./units { MaxDelay, Nanos }
@@ -34,12 +35,19 @@ pub data Translation { tick: u64, wraps: i128?, error: i128, hops: Int, model: u
 
 data LinkName { source: Text, target: Text }
 
+fn LinkName.has(self, clock: Str) -> Bool { @source == clock or @target == clock }
+
+fn LinkName.is_next_to(self, other: LinkName) -> Bool {
+  self != other and (@has(other.source) or @has(other.target))
+}
+
 pub type Registry {
   max_delay: MaxDelay,
   clocks: Map<Text, DeviceClock> = Map(),
   links: Map<LinkName, Link> = Map(),
 }
   claim @clocks.size <= max_clocks and @links.size <= max_links
+  claim every _name, link in @links { link.max_delay == @max_delay }
 
   // No link is ahead of its clocks. As epochs only rise, one that a reset has retired stays
   // retired.
@@ -111,7 +119,7 @@ pub fn Registry.forget(edit self, name: Str) {
   claim not @clocks.has(name)
 
   _ = @clocks.swap_remove(name)
-  @links.retain((ends, _) => ends.source != name and ends.target != name)
+  @links.retain((ends, _) => not ends.has(name))
 }
 
 fn Registry.clock_of(self, stamp: Stamp) -> read DeviceClock {
@@ -132,7 +140,7 @@ pub fn Registry.submit(edit self, source: Stamp, target: Stamp, now: Nanos) -> R
   claim if fails { identical(self, old self) }
 
   // A sample reaches its link just when both readings are taken, and does so under the epochs that
-  // they've left the clocks in. It touches no other link.
+  // they've left the clocks in.
   spec ends = LinkName { source: source.clock, target: target.clock }
   claim if succeeds {
     (result.outcome is none) == (result.source.reading() is none or result.target.reading() is none)
@@ -144,8 +152,16 @@ pub fn Registry.submit(edit self, source: Stamp, target: Stamp, now: Nanos) -> R
     identical(@links, old @links)
   }
 
+  // A jump puts the other links of both clocks in doubt. Otherwise a sample touches no other link.
   claim every other: LinkName {
-    other == ends or @links.get(other) == (old @links).get(other)
+    if succeeds and result.outcome is some(:jump) and other.is_next_to(ends) {
+      @links.has(other) == (old @links).has(other)
+        and if @links.get(other) is some(link) and (old @links).get(other) is some(before) {
+          link.model == before.model and link.doubt() >= @max_delay
+        }
+    } else {
+      other == ends or @links.get(other) == (old @links).get(other)
+    }
   }
 
   resolution = @clock_of(source).counter.tick_length() + @clock_of(target).counter.tick_length()
@@ -157,16 +173,43 @@ pub fn Registry.submit(edit self, source: Stamp, target: Stamp, now: Nanos) -> R
   pair = Pair {
     source: receipt.source.reading() else return receipt,
     target: receipt.target.reading() else return receipt,
+    arrival: now,
   }
 
   if edit @links.get(name) is some(known) {
+    size = known.largest_jump(pair)
     receipt.outcome = known.add(pair)
+    if receipt.outcome is some(:jump) { warn_neighbors(edit @links, name, size, now) }
   } else {
     @links[name] = Link(pair, resolution, @max_delay)
     receipt.outcome = :kept
   }
 
   receipt
+}
+
+// A link can't tell which of its clocks jumped, so the other links of both may now be wrong.
+fn warn_neighbors(
+  edit links: Map<LinkName, Link>,
+  jumped: LinkName,
+  size: Uncertainty,
+  now: Nanos,
+) {
+  claim every name: LinkName {
+    if name.is_next_to(jumped) and (old links).get(name) is some(before) {
+      links.get(name) is some(link)
+        and link.is_between(before.source_epoch, before.target_epoch)
+        and link.model == before.model
+        and link.max_delay == before.max_delay
+        and link.doubt() >= size
+    } else {
+      links.get(name) == (old links).get(name)
+    }
+  }
+
+  for name, edit link in links {
+    if name.is_next_to(jumped) { link.warn(size, now) }
+  }
 }
 
 // Translates a tick to the clock `to`. `wraps` says which lap of its counter the tick is from, and

@@ -195,8 +195,7 @@ test "a reset that lands near where the counter would have been is noticed by th
   _ = registry.check(rebooted, host, 18_000, limit_us: 150)
 }
 
-// NOTES.md has this as an open question.
-test "a jump starts over only the link that saw it, until a tool announces the reset" {
+test "a jump leaves the clock's other links in use, until a tool announces the reset" {
   var registry = declared()
   registry.feed([(cam, host), (rig, cam)], 0, 10_000)
   rebooted = Device { ..cam, booted: -100 * ms }
@@ -234,6 +233,16 @@ test "a pair that's too new to notice a jump isn't fitted across one that anothe
   rebooted = Device { ..cam, booted: -100 * ms }
   registry.feed([(rebooted, host), (rig, rebooted)], 10_000, 14_000)
   expect registry.check(rig, rebooted, 14_000, limit_us: 50) == 1
+}
+
+test "one device's jump costs another's fit nothing, once it has been sampled again" {
+  var registry = declared()
+  registry.feed([(cam, host), (imu, host), (rig, imu)], 0, 10_000)
+  rebooted = Device { ..cam, booted: -100 * ms }
+  expect registry.sample(rebooted, host, 10_000 * ms).outcome == :jump
+  expect registry.check(rig, imu, 10_000, limit_us: 150) == 1
+  registry.feed([(imu, host)], 10_000, 10_400)
+  expect registry.check(imu, host, 10_400, limit_us: 150) == 1
 }
 
 type RunMs = Int where 0 <= it <= 3000
