@@ -47,3 +47,15 @@ test "with random delays, the error covers the truth 19 times in 20, without bei
   expect covered >= 475
   expect total_error / 500 < 3_000_000
 }
+
+// Only the first sample of the second burst is prompt, which tilts the fit. The first burst can't
+// stop that, since the line passes under it.
+test "a drift that rests on one burst of samples doesn't get the error of two" {
+  sources = List.filled_by(12, n => (n + if n < 4 { 0 } else { 300 }) * second)
+  samples = List.filled_by(12, n => {
+    Sample { source: sources[n], target: truth(sources[n]) + if n > 4 { 1_000_000 } else { 0 } }
+  })
+
+  model = Model.fit(samples, resolution: 2, max_delay)
+  expect is_within_error(model, each(0, 400) * second)
+}
