@@ -17,6 +17,9 @@ fn is_within_error(model: Model, source: Nanos) -> Bool {
   (model.line.target_at(source) - truth(source)).abs() <= model.error_at(source)
 }
 
+// It's exponential, with a mean of 1 ms.
+fn random_delay(edit rng: random.Rng) -> Int { (-1e6 * (1.0 - rng.float()).ln()).to_int_clamped() }
+
 type Delay = Int where 0 <= it <= max_delay
 
 test "until it settles, the error covers any delays" (delays: [Delay; 7], seconds: i16) {
@@ -38,8 +41,7 @@ test "with random delays, the error covers the truth 19 times in 20, without bei
   var rng = random.new(count), covered = 0, total_error = i128(0)
   newest = (count - 1) * second
   for _ in 0..500 {
-    // The delays are exponential, with a mean of 1 ms.
-    model = model_of(List.filled_by(count, _ => (-1e6 * (1.0 - rng.float()).ln()).to_int_clamped()))
+    model = model_of(List.filled_by(count, _ => random_delay(edit rng)))
     if is_within_error(model, newest) and is_within_error(model, 3 * newest) { covered += 1 }
     total_error += model.error_at(newest)
   }
@@ -58,4 +60,28 @@ test "a drift that rests on one burst of samples doesn't get the error of two" {
 
   model = Model.fit(samples, resolution: 2, max_delay)
   expect is_within_error(model, each(0, 400) * second)
+}
+
+// The samples are a quarter of a second apart, except for two silences. Each begins after some
+// tenths of them, so there are one, two or three bursts, of any sizes.
+test "however the samples are bunched, the error covers the truth 19 times in 20" {
+  count = each(8, 15, 40)
+  silences = [(each(0..10), 300 * second), (each(0, 3, 7), 20 * second)]
+  sources = List.filled_by(count, n => {
+    n * second / 4
+      + silences.sum(((tenths, length)) => if n * 10 >= count * tenths { length } else { 0 })
+  })
+
+  newest = sources[count - 1]
+  var rng = random.new(count), covered = 0
+  for _ in 0..500 {
+    samples =
+      sources.map(source => Sample { source, target: truth(source) + random_delay(edit rng) })
+    model = Model.fit(samples, resolution: 2, max_delay)
+    if [sources[0], newest, newest + 60 * second].all(source => is_within_error(model, source)) {
+      covered += 1
+    }
+  }
+
+  expect covered >= 475
 }
