@@ -48,13 +48,18 @@ pub fn Model.fit(samples: [Sample], resolution: Resolution, max_delay: MaxDelay)
   // median delay leaves out the two samples that the line rests on.
   delays = samples.map(sample => fitted.delay_of(sample)).sorted()
   least_error = delays[delays.size / 2 + 1] + resolution
-  span = samples[samples.size * 3 / 4].source - samples[samples.size / 4].source
-  if span <= 0 { panic("samples are in order of their source times") }
-  tilt = 2 * least_error * trillion / span
+
+  // A sample only stops the line from rising, so each side of the center limits just one way that
+  // it could tilt. The shorter side decides, however far the other reaches across a silence.
+  center = samples[samples.size / 2].source
+  reach =
+    min(center - samples[samples.size / 4].source, samples[samples.size * 3 / 4].source - center)
+  if reach <= 0 { panic("samples are in order of their source times") }
+  tilt = least_error * trillion / reach
   Model {
     line: fitted,
     is_settled: true,
-    center: samples[samples.size / 2].source,
+    center,
     least_error,
     drift_error: Int(min(tilt + wander, worst_drift_error)),
   }
