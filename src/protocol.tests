@@ -124,6 +124,19 @@ test "after a reset, the old model is never used" {
   expect session.ask("translate cam 400 host").starts_with("ok tick=10400000 wraps=0 error=251001 ")
 }
 
+test "a sample that's sent again and again isn't taken for a reset" {
+  var session = learned_session()
+  for n in 1..=12 {
+    session.now_ms = 9000 + n * 251 / 5
+    expect not session.ask("sample cam 3464 host 9000900").contains("=reset")
+  }
+
+  session.now_ms = 10_000
+  expect session.ask("sample cam 4464 host 10001000")
+    == "ok sample=kept source=steady target=steady"
+  expect session.ask("translate cam 65000 host").starts_with("ok tick=5000500 wraps=0 ")
+}
+
 test "after a long silence, a tick needs its wraps" {
   var session = learned_session()
   session.now_ms = 40_000_000
