@@ -85,3 +85,18 @@ test "three suspect readings confirm a reset only once they've outlasted the lon
 
   expect clock.read(250, now: 1250 * ms + 1) == :reset(Reading { epoch: 1, time: 250 * ms })
 }
+
+type GapMs = Int where 0 <= it <= 300
+
+// That covers a tool that sends its samples again, and a counter that has stopped.
+test "two readings never confirm a reset, however often and late they arrive" (
+  ticks: (u8, u8),
+  arrivals: [(GapMs, Bool)],
+) {
+  var clock = DeviceClock(Counter(each(1, 30, 1000), 16), 250 * ms), now = 0
+  _ = clock.read(0, now)
+  for (gap, is_first) in arrivals {
+    now += gap * ms
+    expect clock.read(if is_first { ticks.0 } else { ticks.1 }, now) is not :reset(_)
+  }
+}
