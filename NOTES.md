@@ -33,8 +33,9 @@
 - A crystal has to be within 1,000 ppm of its declared rate.
 - A reading is `suspect` if it's further from what the server's clock predicts than `--max-delay`,
   one tick, and 1,000 ppm of the time since the clock's freshest reading.
-- Three suspect readings that agree, arrive over more than `--max-delay` and have no steady one
-  among them confirm a reset. So a lasting delay of over `--max-delay` counts as one too.
+- Three suspect readings that agree, each with a later tick than the last, confirm a reset if they
+  arrive over more than `--max-delay` with no steady one among them. So a lasting delay of over
+  `--max-delay` counts as one too. A counter that has stopped stays `suspect`.
 - A silence of about 500 laps loses a counter's wraps. Its next readings are treated as a reset.
 - A pair's fit uses the promptest sample of each quarter second: at most 128, within ten minutes of
   the newest. Without new samples a fit stays in use, and its error grows.

@@ -21,8 +21,14 @@ pub fn Verdict.reading(self) -> Reading? {
   }
 }
 
-// A run of readings that agree with each other, but not with the clock's timeline.
-type Rival { timeline: Timeline, since: Nanos, readings: Int where 1 <= it <= readings_to_confirm }
+// A run of readings that agree with each other, but not with the clock's timeline. A reading only
+// counts if it's past the `latest`, so that copies of one sample are no evidence.
+type Rival {
+  timeline: Timeline,
+  since: Nanos,
+  latest: Nanos = 0,
+  readings: Int where 1 <= it <= readings_to_confirm = 1,
+}
 
 pub type DeviceClock {
   pub readonly counter: Counter,
@@ -92,11 +98,13 @@ pub fn DeviceClock.read(edit self, tick: u64, now: Nanos) -> Verdict {
     result is :steady(reading) and reading.time == before.time_of_tick(tick, now)
   }
 
-  // A reset is confirmed by the third reading of a rival that has outlasted the longest delay.
+  // A reset is confirmed by the third new reading of a rival that has outlasted the longest delay.
   claim if result is :suspect | :reset(_) {
     (result is :reset(_))
       == (old @rival is some(rival)
         and rival.timeline.fits(tick, now)
+        and rival.timeline.time_of_tick(tick, now) is some(time)
+        and time > rival.latest
         and rival.readings >= 2
         and now > rival.since + @max_delay)
   }
@@ -126,6 +134,8 @@ fn DeviceClock.read_stray(edit self, tick: u64, now: Nanos) -> Verdict {
   proved require @timeline is not none
 
   if edit @rival is some(rival) and rival.timeline.follow(tick, now) is some(time) {
+    if time <= rival.latest { return :suspect }
+    rival.latest = time
     rival.readings = min(rival.readings + 1, readings_to_confirm)
     if rival.readings < readings_to_confirm or now - rival.since <= @max_delay { return :suspect }
     @timeline = rival.timeline
@@ -134,6 +144,6 @@ fn DeviceClock.read_stray(edit self, tick: u64, now: Nanos) -> Verdict {
     return :reset(Reading { epoch: @epoch, time })
   }
 
-  @rival = Rival { timeline: Timeline(@counter, @max_delay, tick, now), since: now, readings: 1 }
+  @rival = Rival { timeline: Timeline(@counter, @max_delay, tick, now), since: now }
   :suspect
 }

@@ -83,7 +83,7 @@ test "three suspect readings confirm a reset only once they've outlasted the lon
     expect clock.read(u64(n * 125), now: (1000 + n * 125) * ms) == :suspect
   }
 
-  expect clock.read(250, now: 1250 * ms + 1) == :reset(Reading { epoch: 1, time: 250 * ms })
+  expect clock.read(251, now: 1250 * ms + 1) == :reset(Reading { epoch: 1, time: 251 * ms })
 }
 
 type GapMs = Int where 0 <= it <= 300

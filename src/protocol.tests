@@ -231,11 +231,11 @@ test "the longest delay is the same for timelines, rivals and fits" {
   expect session.ask("sample a 50000 b 0").starts_with("ok sample=kept")
   expect session.ask("translate a 50000 b").starts_with("ok tick=0 wraps=0 error=2002 ")
 
-  // The first of these is 2 s late, and so is the third, which is from after a reset.
+  // The first of these is 2 s late, and the third nearly so, which is from after a reset.
   steps = [
     (3000, 51_000, "steady"),
     (4000, 0, "suspect"),
-    (6000, 0, "suspect"),
+    (6000, 1, "suspect"),
     (6001, 2001, "reset"),
   ]
   for (now_ms, tick, verdict) in steps {
