@@ -44,6 +44,12 @@ test "a crystal that's as slow as it may be is followed for days" {
   }
 }
 
+test "a crystal that's as fast as it may be is followed after a reading as late as it may be" {
+  var timeline = started_at(0)
+  expect timeline.follow(87_871 % 65_536, now: (87_784 + 250) * ms) == 87_871 * ms
+  expect timeline.follow(801_801 % 65_536, now: 801_000 * ms) == 801_801 * ms
+}
+
 type Gap = Int where 0 <= it <= 1_000_000
 type Delay = Int where 0 <= it <= 250
 type Ppm = Int where -1000 <= it <= 1000
