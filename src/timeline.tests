@@ -63,3 +63,16 @@ test "every honest reading gets its true time" (start: u16, error: Ppm, steps: [
     expect timeline.follow(u64((start + ticks) % 65_536), now: arrival_ms * ms) == ticks * ms
   }
 }
+
+// The worst cases are at the limits, which the test above seldom draws together.
+test "every reading at the limits of rate and delay gets its true time" (steps: [(Gap, Bool)]) {
+  error = each(-1000, 1000)
+  hertz = each(1000, 1_000_000)
+  var timeline = Timeline(Counter(hertz, 32), 250 * ms, 0, now: 0), taken_ms = 0, arrival_ms = 0
+  for (gap, is_late) in steps {
+    taken_ms += gap
+    arrival_ms = max(arrival_ms, taken_ms + if is_late { 250 } else { 0 })
+    ticks = taken_ms * (hertz / 1000) * (1_000_000 + error) / 1_000_000
+    expect timeline.follow(u64(ticks % (1 << 32)), now: arrival_ms * ms) == ticks * (second / hertz)
+  }
+}
