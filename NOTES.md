@@ -41,7 +41,7 @@
 ## Other rules that a user would notice
 - A crystal has to be within 1,000 ppm of its declared rate.
 - A reading is `suspect` if it's further from what the server's clock predicts than `--max-delay`,
-  one tick, and 1,000 ppm of the time since the clock's freshest reading.
+  one tick, and 1,000 ppm of the time since the clock's freshest reading could have been taken.
 - Three suspect readings that agree, each with a later tick than the last, confirm a reset if they
   arrive over more than `--max-delay` with no steady one among them. So a lasting delay of over
   `--max-delay` counts as one too. A counter that has stopped stays `suspect`.

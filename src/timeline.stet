@@ -29,9 +29,11 @@ fn Timeline.slack(self, now: Nanos) -> i128 {
   i128(now - @anchor_arrival).abs() * max_rate_error / trillion
 }
 
-// How far an honest reading may be from the expected one. Either it or the anchor may be late.
+// How far an honest reading may be from the expected one. Either it or the anchor may be late, and
+// the crystal drifted while it was on its way too.
 fn Timeline.tolerance(self, now: Nanos) -> i128 {
-  @max_delay + @counter.tick_length() + @slack(now)
+  longest_lag = @max_delay + @max_delay.ceil_div(trillion / max_rate_error)
+  longest_lag + @counter.tick_length() + @slack(now)
 }
 
 // Returns the count nearest to the present at which the counter shows `tick`, or none if the clock
@@ -78,7 +80,8 @@ pub proof fn a_wrap_is_not_a_reset(timeline: Timeline, count: Count, time: Nanos
   spec counter = timeline.counter
   spec silence = now - timeline.anchor_arrival
   spec due = timeline.anchor + silence
-  spec allowance = timeline.max_delay + counter.tick_length() + silence / 1000
+  spec drift = silence / 1000 + timeline.max_delay.ceil_div(1000)
+  spec allowance = timeline.max_delay + counter.tick_length() + drift
 
   require timeline.time_of(count) == time, silence >= 0, due <= 1 << 61
   require due - allowance <= time <= due + allowance
