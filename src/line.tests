@@ -30,7 +30,7 @@ test "a delayed sample from before a long silence doesn't tilt the fit" {
   expect fit([stray] + samples_with([0; 12])).drift == 40 * ppm
 }
 
-// NOTES.md has this as an open question.
+// README.md has this as a limit.
 test "when every later sample is delayed, that can't be told from drift" {
   line = fit(samples_with([0, 0, 0, 0, 100_000, 200_000, 300_000, 400_000]))
   expect line.drift == 140 * ppm
