@@ -17,9 +17,11 @@ const imu = Device { name: "imu", hertz: 32_768, bits: 16, ppm: -120, start: 9 }
 const host = Device { name: "host", hertz: 1_000_000_000, bits: 64, ppm: 3, start: 1 << 63 }
 const rig = Device { name: "rig", hertz: 19_200_000, bits: 28, ppm: -20, start: 77 }
 
-fn declared() -> Registry {
+const first_devices: List<Device> = [cam, imu, host, rig]
+
+fn declared(devices: [Device] = first_devices) -> Registry {
   var registry = Registry.new(250 * ms)
-  for device in [cam, imu, host, rig] { registry.declare(device.name, device.counter()) }
+  for device in devices { registry.declare(device.name, device.counter()) }
   registry
 }
 
@@ -245,6 +247,63 @@ test "one device's jump costs another's fit nothing, once it has been sampled ag
   expect registry.check(imu, host, 10_400, limit_us: 150) == 1
 }
 
+const wide_rig = Device { ..rig, bits: 40 }
+
+// Samples each pair 30 times a second, with the target's readings late by `delay`.
+fn Registry.stream(edit self, pairs: [(Device, Device)], from_ms: Int, to_ms: Int, delay: Int = 0) {
+  for frame in from_ms * 30 / 1000..to_ms * 30 / 1000 {
+    for (source, target) in pairs { _ = @sample(source, target, frame * 1000 * ms / 30, delay) }
+  }
+}
+
+data Answer { miss_us: i128, error_us: i128, hops: Int }
+
+// Translates the present.
+fn Registry.ask(self, from: Device, to: Device, now_ms: Int) -> Answer {
+  found = @translate(from.stamp(now_ms * ms), none, to.name, now_ms * ms)
+  Answer {
+    miss_us: (i128(found.tick) - to.stamp(now_ms * ms).tick).abs() * 1_000_000 / to.hertz,
+    error_us: found.error * 1_000_000 / to.hertz,
+    hops: found.hops,
+  }
+}
+
+test "while a step back is only late, the clock's older pair gives no answer that looks exact" {
+  var registry = declared([cam, wide_rig, host])
+  registry.stream([(cam, host), (cam, wide_rig), (wide_rig, host)], 0, 10_000)
+  stepped = Device { ..cam, booted: 100 * ms }
+  for now_ms in 10_100..=13_000 by 100 {
+    registry.stream([(stepped, host), (wide_rig, host)], now_ms - 100, now_ms)
+    if now_ms < 11_000 { continue }
+    for to in [host, wide_rig] { expect registry.ask(stepped, to, now_ms).error_us >= 99_000 }
+    expect registry.check(wide_rig, host, now_ms, limit_us: 999) == 1
+  }
+}
+
+test "congestion on one pair widens the error of another until it ends" {
+  var registry = declared([cam, wide_rig, host])
+  registry.stream([(cam, host), (wide_rig, host)], 0, 10_000)
+  registry.stream([(cam, host)], 10_000, 11_500, delay: 20 * ms)
+  during = registry.ask(wide_rig, host, 11_500)
+  expect during.miss_us < 1000 and during.error_us >= 19_000
+
+  registry.stream([(cam, host)], 11_500, 12_000, delay: 20 * ms)
+  registry.stream([(cam, host)], 12_000, 12_500)
+  _ = registry.check(wide_rig, host, 12_500, limit_us: 999)
+}
+
+test "congestion on one pair spares another that goes on being sampled" {
+  var registry = declared([cam, wide_rig, host])
+  registry.stream([(cam, host), (wide_rig, host)], 0, 10_000)
+  for now_ms in 10_100..=12_000 by 100 {
+    registry.stream([(wide_rig, host)], now_ms - 100, now_ms)
+    registry.stream([(cam, host)], now_ms - 100, now_ms, delay: 20 * ms)
+    if now_ms < 11_000 { continue }
+    _ = registry.check(wide_rig, host, now_ms, limit_us: 999)
+    expect registry.ask(cam, host, now_ms).error_us >= 19_000
+  }
+}
+
 type RunMs = Int where 0 <= it <= 3000
 type SilenceMs = Int where 0 <= it <= 100_000
 
@@ -303,8 +362,6 @@ test "over a bad network, no fit spans a reboot" (events: [Event; 8], seed: u16)
   miss = (i128(found.tick) - target.stamp(time).tick).abs()
   expect miss <= found.error and miss <= target.hertz / 1000
 }
-
-const first_devices: List<Device> = [cam, imu, host, rig]
 
 type Node = Int where 0 <= it <= 3
 type Slots = Int where 1 <= it <= 12
