@@ -365,31 +365,71 @@ test "over a bad network, no fit spans a reboot" (events: [Event; 8], seed: u16)
 
 type Node = Int where 0 <= it <= 3
 type Slots = Int where 1 <= it <= 12
+type CongestionMs = Int where 40 <= it <= 100
 
 type Action =
   | sample(source: Node, target: Node, Slots)
-  | congest(source: Node, target: Node)
+  | congest(source: Node, target: Node, CongestionMs)
   | wait(SilenceMs)
   | announce(Node)
   | reboot(Node, witness: Node)
   | forget(Node)
+
+// A sample that a pair has taken. It may be neither late nor in line, if the fit is too new to
+// tell.
+data Heard { pair: (Node, Node), arrival: Int, delay: Int, is_late: Bool, is_in_line: Bool }
 
 // A registry, beside the truth: its devices, and the pairs that were sampled in their present runs.
 type World {
   registry: Registry = declared(),
   devices: List<Device> = first_devices,
   sampled: List<(Node, Node)> = [],
+  heard: List<Heard> = [],
   now: Int = 0,
 }
 
 fn World.sample(edit self, source: Node, target: Node, slots: Int, delay: Int = 0) {
   if source == target { return }
   for _ in 0..slots {
-    _ = @registry.sample(@devices[source], @devices[target], @now, delay)
+    @sample_once(source, target, delay)
     @now += 250 * ms
   }
 
   @sampled.push_unique((source, target))
+}
+
+fn World.sample_once(edit self, source: Node, target: Node, delay: Int) {
+  (from, to) = (@devices[source], @devices[target])
+  before = copy @registry.links.get(LinkName { source: from.name, target: to.name })
+  receipt = @registry.sample(from, to, @now, delay)
+  a = receipt.source.reading() else return
+  b = receipt.target.reading() else return
+
+  is_late = receipt.outcome is some(:late)
+  var is_in_line = not is_late
+  if before is some(link) and link.is_between(a.epoch, b.epoch) and not link.model.is_settled {
+    ticks = from.counter().tick_length() + to.counter().tick_length()
+    is_in_line = (b.time - link.model.line.target_at(a.time)).abs() <= ms + 2 * ticks
+  }
+
+  @heard.push(Heard { pair: (source, target), arrival: @now + delay, delay, is_late, is_in_line })
+}
+
+// How far the pair's error should be widened for lateness, whether that's its own or a neighbor's.
+fn World.widening(self, pair: (Node, Node)) -> Int {
+  amounts = @sampled.filter_map(other => {
+    if not [other.0, other.1].any(node => node == pair.0 or node == pair.1) { return none }
+    samples = @heard.filter(each => each.pair == other)
+    late = samples[(try samples.find_last_where(each => not each.is_late)) + 1..]
+    if late.size < 3 { return none }
+    is_spared = @heard.any(each => {
+      each.pair == pair and each.is_in_line and each.arrival > late[0].arrival + 250 * ms
+    })
+
+    if is_spared { none } else { late.last_items(3).map(each => each.delay).min() }
+  })
+
+  amounts.max() else 0
 }
 
 // The counter comes back a second behind where it would have been.
@@ -403,9 +443,9 @@ fn World.restart(edit self, node: Node) {
 fn World.act(edit self, action: Action) {
   match action {
     :sample(source, target, slots) => @sample(source, target, slots)
-    :congest(source, target) => {
+    :congest(source, target, delay_ms) => {
       @sample(source, target, slots: 12)
-      @sample(source, target, slots: 3, delay: 100 * ms)
+      @sample(source, target, slots: 3, delay: delay_ms * ms)
     }
     :wait(length) => @now += length / 10 * ms
     :announce(node) => {
@@ -434,7 +474,7 @@ fn World.least_error(self, from: Node, to: Node, hops: Int) -> i128? {
     link = @registry.links[LinkName { source: device.name, target: @devices[target].name }]
     timeline = try @registry.clocks[device.name].timeline
     time = try timeline.time_of_present(device.stamp(@now).tick, @now)
-    link.doubt() + link.model.error_at(time) + try @least_error(next, to, hops - 1)
+    @widening((source, target)) + link.model.error_at(time) + try @least_error(next, to, hops - 1)
   })
 
   errors.min()
@@ -536,4 +576,37 @@ test "once a jump is noticed, no answer is wrong by more than its error, and sam
   }
 
   expect world.check_all() < 10 * ms
+}
+
+type StepMs = Int where 20 <= it <= 200
+
+// The source steps back or the target steps ahead, which looks like delay. Other pairs may be of
+// any age, and may be sampled again or not.
+test "once a step has been late three times, no answer is wrong by more than its error" (
+  before: [Burst; 5],
+  source: Node,
+  target: Node,
+  is_source: Bool,
+  step: StepMs,
+  after: [Burst; 5],
+) {
+  if source == target { return }
+  var world = World {}
+  for (a, b, slots) in before { world.sample(a, b, slots) }
+  world.sample(source, target, slots: 12)
+
+  if is_source {
+    world.devices[source].booted += step * ms
+  } else {
+    world.devices[target].booted -= step * ms
+  }
+
+  world.sample(source, target, slots: 3)
+  _ = world.check_all()
+  for (a, b, slots) in after {
+    for _ in 0..slots {
+      world.sample(a, b, slots: 1)
+      _ = world.check_all()
+    }
+  }
 }
