@@ -1,6 +1,14 @@
 # Notes
 
 ## Open questions
+- **When is a sample in line with a fit of under eight samples?** That fit's error is wide enough to
+  hide a step, and its eighth sample would then make a wrong answer look exact. So here such a pair is
+  spared only by its first sample, or one that misses its line by at most 1 ms and two ticks of each
+  clock.
+- **Should such a fit start over when a pair next to it turns late?** It doesn't, so if it reaches
+  eight samples before the `jump`, it keeps some from each side of the step. Until the later ones are
+  the majority, it can miss by more than its error (6.5 ms against 6.2, after a step of 20 ms).
+  Starting over would cost every new pair two more seconds whenever a neighbor is congested.
 - **Should a clock that's over 1,000 ppm off be refused?** Nothing tells its tool. One that's 1% slow
   is wrong by more than its error, and is taken to reset about every half minute.
 
@@ -14,6 +22,10 @@
    half of the fit. Rule 2 outranks this one: sixteen quarter seconds of steady delay are a `jump`,
    and a lasting delay over `--max-delay` is a reset.
 6. No datagram, however malformed, stops the server.
+7. While one pair's error is widened for lateness, every pair of its clocks that hasn't been spared
+   has at least that much error.
+8. Lateness on one pair, short of a `jump`, never widens the error of a pair that has since been
+   spared.
 
 ## Other rules that a user would notice
 - A crystal has to be within 1,000 ppm of its declared rate.
@@ -27,11 +39,12 @@
   the newest. Without new samples a fit stays in use, and its error grows.
 - Until a fit has eight samples, its error is at least `--max-delay`, and it can't notice a jump.
 - A sample that misses the fit by more than 1 ms plus twice its error is a `jump` if it's early. If
-  it's late, three such quarter seconds in a row widen the error, and 16 that are late by about the
-  same amount are a `jump`.
+  it's late, three such quarter seconds in a row widen the error by the least delay in the last three,
+  and 16 that are late by about the same amount are a `jump`.
 - After a `jump`, samples are `late` until the source has run on for `--max-delay`, or for up to
   twice that after a larger jump. Until then they could be stragglers from before it.
-- A `jump` adds its size and `--max-delay` to the error of both clocks' other pairs. That lasts until
-  a pair has a sample that's in line, and arrives over `--max-delay` later. A pair whose fit has under
-  eight samples calls those before then `late`, and starts over with the next.
+- A `jump` adds its size and `--max-delay` to the error of both clocks' other pairs, on top of any
+  widening for lateness. That lasts until a pair has a sample that's in line, and arrives over
+  `--max-delay` later. A pair whose fit has under eight samples calls those before then `late`, and
+  starts over with the next.
 - A tick on its own clock has `wraps=unknown` if they weren't given and can't be counted.

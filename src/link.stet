@@ -30,20 +30,23 @@ pub type Outcome =
   | late     // It's too delayed to be fitted, or may be from before the link started over.
   | jump     // One of the clocks has jumped, so the link has started over from this sample.
 
-// Another link has seen a jump, which may have been made by a clock that it shares with this one.
-// Samples that arrive by `until` may be from before it.
-type Warning { size: Uncertainty, until: Int }
+// A link has seen what may be a jump of one of its clocks, by up to `size`. Samples that arrive by
+// `until` may be from before it.
+pub data Warning { size: Uncertainty, until: Int }
 
 // `pairs` is in order of slot, and they're all from these two epochs. `late` has the promptest
-// sample from each slot since the last one that was in line. Samples whose source time is before
-// `starts_at` may be from before a jump.
+// sample from each slot since the last one that was in line, and the first late one arrived at
+// `late_since`. `confirmed_at` is when the latest sample that bore out the model arrived. Samples
+// whose source time is before `starts_at` may be from before a jump.
 pub type Link {
   pub readonly source_epoch: Int,
   pub readonly target_epoch: Int,
   pub readonly model: Model,
   pub readonly max_delay: MaxDelay,
+  pub readonly confirmed_at: Nanos,
   pairs: List<Pair>,
   late: List<Pair> = [],
+  late_since: Nanos = 0,
   starts_at: i128? = none,
   warning: Warning? = none,
   resolution: Resolution,
@@ -79,6 +82,7 @@ pub fn Link.new(first: Pair, resolution: Resolution, max_delay: MaxDelay) -> Lin
     source_epoch: first.source.epoch,
     target_epoch: first.target.epoch,
     model: fit_pairs([first], resolution, max_delay),
+    confirmed_at: first.arrival,
     pairs: [first],
     resolution,
     max_delay,
@@ -132,6 +136,23 @@ pub fn Link.add(edit self, pair: Pair) -> Outcome {
     @warning == warning
   }
 
+  // Any sample that a settled fit finds in line confirms it, and a late one never does.
+  claim @confirmed_at == old @confirmed_at or @confirmed_at == pair.arrival
+  claim if result is :late {
+    @confirmed_at == old @confirmed_at
+  } else if old @model.is_settled {
+    @confirmed_at == pair.arrival
+  }
+
+  // Lateness dates from the first late sample, and ends with any that isn't late.
+  claim if result is not :late {
+    @late.is_empty()
+  } else if (old @late).is_empty() {
+    @late.is_empty() or @late_since == pair.arrival
+  } else {
+    @late_since == old @late_since and @late.size >= (old @late).size
+  }
+
   if not @is_between(pair.source.epoch, pair.target.epoch) {
     self = Link(pair, @resolution, @max_delay)
     return :kept
@@ -154,6 +175,7 @@ pub fn Link.add(edit self, pair: Pair) -> Outcome {
 
   if is_too_old(pair, @pairs) { return :late }
   if @warning is some(warning) and pair.arrival > warning.until { @warning = none }
+  if @model.is_settled or @is_on_the_line(pair) { @confirmed_at = pair.arrival }
   @late.clear()
   if not keep_promptest(edit @pairs, pair, @model) { return :skipped }
   drop_oldest(edit @pairs)
@@ -161,10 +183,17 @@ pub fn Link.add(edit self, pair: Pair) -> Outcome {
   :kept
 }
 
+// A new fit's error is wide enough to hide a jump, so only a sample that needs none of it shows
+// that there hasn't been one.
+fn Link.is_on_the_line(self, pair: Pair) -> Bool {
+  @model.line.delay_of(pair.sample()).abs() <= 2 * @resolution + least_jump
+}
+
 // Congestion delays samples by varying amounts, but a jump makes them all late by the same.
 fn Link.add_late(edit self, pair: Pair, limit: i128) -> Outcome {
   proved require @model.line.delay_of(pair.sample()) > limit > 0
 
+  if @late.is_empty() { @late_since = pair.arrival }
   _ = keep_promptest(edit @late, pair, @model)
   if @late.size > late_slots_to_jump { _ = @late.remove(0) }
   if @late.size < late_slots_to_jump { return :late }
@@ -200,15 +229,24 @@ pub fn Link.warn(edit self, size: Uncertainty, now: Nanos) {
 
 fn Link.warned_size(self) -> Uncertainty { @warning?.size else 0 }
 
-// How much more the model may be wrong by, because of a jump that it hasn't followed.
-pub fn Link.doubt(self) -> Uncertainty { min(@warned_size() + @lateness(), max_uncertainty) }
+// How much more the model may be wrong by, because of a jump that it hasn't followed. `nearby` is
+// the lateness of another link that may be this one's too. One jump could explain both.
+pub fn Link.doubt(self, nearby: Uncertainty = 0) -> Uncertainty {
+  claim result >= nearby and result >= @warned_size()
 
-// The size of the jump, if that's why the latest samples are late. Only the newest slots count,
-// since a sample from before the jump would understate it.
-fn Link.lateness(self) -> Uncertainty {
-  if @late.size < late_slots_to_doubt { return 0 }
+  min(@warned_size() + max(@lateness()?.size else 0, nearby), max_uncertainty)
+}
+
+// The jump that would explain why the latest samples are late, once enough of them are. Only the
+// newest slots give its size, since a sample from before the jump would understate it.
+pub fn Link.lateness(self) -> Warning? {
+  claim (result is not none) == (@late.size >= 3)
+  claim if result is some(found) { found.until == @late_since + @max_delay }
+
+  if @late.size < late_slots_to_doubt { return none }
   least = @late_delays().last_items(late_slots_to_doubt).min() else panic("there are late samples")
-  Uncertainty.of(least) else panic("a late sample's delay is positive")
+  size = Uncertainty.of(least) else panic("a late sample's delay is positive")
+  Warning { size, until: @late_since + @max_delay }
 }
 
 // Puts the pair in its slot, unless the one that's there is at least as prompt.

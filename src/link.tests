@@ -188,6 +188,13 @@ test "warnings add up, and last until a sample from after the latest one is in l
   expect link.doubt() == 0 and link.pairs.size == 11
 }
 
+test "a warning adds to the larger of a link's own lateness and its neighbors'" {
+  var link = settled_link()
+  link.warn(300 * ms, now: 9900 * ms)
+  for n in 0..3 { _ = link.add(pair_at(10_000 + n * 250, delay: 20 * ms)) }
+  expect link.doubt(nearby: 5 * ms) == 320 * ms and link.doubt(nearby: 50 * ms) == 350 * ms
+}
+
 test "a fit that's too new to check a warning starts over, without its stragglers" {
   var link = Link(pair_at(0), resolution: 2, max_delay: 250 * ms)
   link.warn(300 * ms, now: 1000 * ms)

@@ -4,7 +4,7 @@ part proofs/reply_order
 import graph { Network }
 import ./counter { Count, Counter }
 import ./device_clock { DeviceClock, Verdict }
-import ./link { Link, Outcome, Pair }
+import ./link { Link, Outcome, Pair, Warning }
 import ./model { Uncertainty }
 import ./route { Hop, Route }
 import ./timeline { Timeline }
@@ -71,10 +71,34 @@ spec fn Registry.is_current(self, name: LinkName, link: Link) -> Bool {
     and link.target_epoch == target.epoch
 }
 
+// How far lateness on `other` widens the error of `link`. It doesn't once that has been spared.
+spec fn Registry.widening(
+  self,
+  name: LinkName,
+  link: Link,
+  ends: LinkName,
+  other: Link,
+) -> Uncertainty {
+  if not @is_current(ends, other) or not (ends.has(name.source) or ends.has(name.target)) {
+    return 0
+  }
+
+  late = other.lateness() else return 0
+  if link.confirmed_at > late.until { 0 } else { late.size }
+}
+
+// The amount is the largest by which any link's lateness widens this one's error.
+spec fn Registry.is_widened_by(self, name: LinkName, link: Link, amount: Uncertainty) -> Bool {
+  (every ends, other in @links { @widening(name, link, ends, other) <= amount })
+    and (amount == 0 or any ends, other in @links { @widening(name, link, ends, other) == amount })
+}
+
 // The hop has the fit and the doubt of a link that's current.
 spec fn Registry.may_use(self, hop: Hop) -> Bool {
   any name, link in @links {
-    @is_current(name, link) and hop.model == link.model and hop.doubt == link.doubt()
+    @is_current(name, link) and hop.model == link.model and any amount: Uncertainty {
+      @is_widened_by(name, link, amount) and hop.doubt == link.doubt(amount)
+    }
   }
 }
 
@@ -276,11 +300,73 @@ fn Registry.timeline_of(self, name: Str) -> Timeline {
   clock.timeline else fail Refusal.no_route
 }
 
-// What a link adds to the error of a tick from the present, in microseconds, or none if it can't be
-// used because one of its clocks has been reset since its last sample.
-fn cost_of(link: Link, source: DeviceClock, target: DeviceClock, now: Nanos) -> u32? {
-  if not link.is_between(source.epoch, target.epoch) { return none }
-  error = link.doubt() + link.model.error_at(try (try source.timeline).expected(now))
+// If the link is current and late, both of its clocks have its lateness.
+spec fn Registry.is_listed(
+  self,
+  name: LinkName,
+  link: Link,
+  lateness: Map<Text, List<Warning>>,
+) -> Bool {
+  if @is_current(name, link) and link.lateness() is some(late) {
+    lateness.get(name.source) is some(at_source)
+      and at_source.has(late)
+      and lateness.get(name.target) is some(at_target)
+      and at_target.has(late)
+  }
+}
+
+// Each lateness is that of one of the clock's current links.
+spec fn Registry.are_real(self, lateness: Map<Text, List<Warning>>) -> Bool {
+  every clock, all in lateness {
+    every late in all {
+      any name, link in @links {
+        name.has(clock) and @is_current(name, link) and link.lateness() == late
+      }
+    }
+  }
+}
+
+// The lateness of each clock's links. It's worked out for each route, so it can't outlast its
+// cause.
+fn Registry.lateness_by_clock(self) -> Map<Text, List<Warning>> {
+  claim every name, link in @links { @is_listed(name, link, result) }
+  claim @are_real(result)
+
+  var found = Map<Text, List<Warning>>()
+  for name, link in @links {
+    invariant every ends, other in @links { _rest.has(ends) or @is_listed(ends, other, found) }
+    invariant @are_real(found)
+
+    late = link.lateness() else continue
+    if not link.is_between(@clocks[name.source].epoch, @clocks[name.target].epoch) { continue }
+    found.get_or_insert(name.source, []).push(late)
+    found.get_or_insert(name.target, []).push(late)
+  }
+
+  found
+}
+
+// The largest lateness at the clock that the link hasn't been spared.
+fn lateness_at(lateness: Map<Text, List<Warning>>, clock: Str, link: Link) -> Uncertainty {
+  claim if lateness.get(clock) is some(all) {
+    (every late in all { link.confirmed_at > late.until or late.size <= result })
+      and (result == 0
+        or any late in all { link.confirmed_at <= late.until and late.size == result })
+  } else {
+    result == 0
+  }
+
+  var largest: Uncertainty = 0
+  for late in lateness.get(clock) else return 0 {
+    if link.confirmed_at <= late.until { largest = max(largest, late.size) }
+  }
+
+  largest
+}
+
+// What a hop adds to the error of a tick from the present, in microseconds.
+fn cost_of(hop: Hop, source: DeviceClock, now: Nanos) -> u32? {
+  error = hop.doubt + hop.model.error_at(try (try source.timeline).expected(now))
 
   // Links that are over an hour wrong needn't be ranked among themselves.
   u32(min(error / 1000 + 1, u32.max_value()))
@@ -310,15 +396,23 @@ fn Registry.route(self, from: Str, to: Str, now: Nanos) -> Route {
   start = @timeline_of(from)
   end = @timeline_of(to)
 
+  lateness = @lateness_by_clock()
   var edges = List<(Int, Int)>(), costs = List<u32>(), hops_forward = List<Hop>()
   for name, link in @links {
     invariant every hop in hops_forward { @may_use(hop) }
 
     source = @node_of(name.source)
     target = @node_of(name.target)
-    costs.push(cost_of(link, @clocks.value_at(source), @clocks.value_at(target), now) else continue)
+    if not link.is_between(@clocks.value_at(source).epoch, @clocks.value_at(target).epoch) {
+      continue
+    }
+
+    nearby = max(lateness_at(lateness, name.source, link), lateness_at(lateness, name.target, link))
+    prove @is_widened_by(name, link, nearby)
+    hop = Hop { model: link.model, doubt: link.doubt(nearby), is_forward: true }
+    costs.push(cost_of(hop, @clocks.value_at(source), now) else continue)
     edges.push((source, target))
-    hops_forward.push(Hop { model: link.model, doubt: link.doubt(), is_forward: true })
+    hops_forward.push(hop)
   }
 
   path = cheapest_path(@clocks.size, edges, costs, @node_of(from), @node_of(to))

@@ -154,6 +154,9 @@ test "a sound chain is preferred to a link that may have jumped" {
     expect registry.sample(cam, rig, (10_000 + n * 250) * ms, delay: 20 * ms).outcome == :late
   }
 
+  // The chain shares the link's clocks, so it's only known to be sound once it has been sampled.
+  expect registry.check(cam, rig, 10_600, limit_us: 20_050) == 1
+  for source in [cam, rig] { _ = registry.sample(source, host, 10_600 * ms) }
   expect registry.check(cam, rig, 10_600, limit_us: 50) == 2
 }
 
@@ -304,6 +307,76 @@ test "congestion on one pair spares another that goes on being sampled" {
   }
 }
 
+// Makes the pair late in three slots, whose first sample arrives at `from_ms` plus the delay.
+fn Registry.congest(edit self, source: Device, target: Device, from_ms: Int, delay: Int) {
+  for n in 0..3 {
+    expect @sample(source, target, (from_ms + n * 250) * ms, delay).outcome == :late
+  }
+}
+
+test "of several late pairs, a pair's own included, only the largest amount counts, and only next to it" {
+  var registry = declared()
+  registry.stream([(cam, host), (imu, host), (rig, imu)], 0, 10_000)
+  registry.congest(cam, host, 10_000, delay: 50 * ms)
+  expect registry.ask(rig, imu, 10_600).error_us < 1000
+
+  registry.congest(imu, host, 10_600, delay: 20 * ms)
+  expect registry.ask(cam, host, 11_200).error_us / 1000 == 50
+  expect registry.ask(imu, host, 11_200).error_us / 1000 == 50
+  expect registry.ask(rig, imu, 11_200).error_us / 1000 == 20
+}
+
+test "a pair is spared by a sample that arrives over the longest delay after the first late one" {
+  var registry = declared()
+  registry.stream([(cam, host), (rig, host)], 0, 10_000)
+  expect registry.sample(cam, host, 10_000 * ms, delay: 20 * ms).outcome == :late
+  expect registry.sample(cam, host, 10_100 * ms, delay: 10 * ms).outcome == :late
+  (arrival, is_spared) = each((10_270 * ms, false), (10_270 * ms + 1, true))
+  _ = registry.sample(rig, host, arrival)
+
+  // The delays vary, so the run outlasts the sixteen slots that the pair remembers.
+  for n in 0..10 {
+    from_ms = 10_500 + n * 750
+    registry.congest(cam, host, from_ms, delay: (20 + n * 5) * ms)
+    expect (registry.ask(rig, host, from_ms + 700).error_us < 1000) == is_spared
+  }
+}
+
+test "lateness widens nothing once the late pair is discarded" {
+  var registry = declared()
+  registry.stream([(cam, host), (rig, host)], 0, 10_000)
+  registry.congest(cam, host, 10_000, delay: 20 * ms)
+  expect registry.ask(rig, host, 10_600).error_us >= 20_000
+
+  rebooted = Device { ..cam, start: 0, booted: 10_600 * ms }
+  match each(0..3) {
+    0 => registry.forget("cam")
+    1 => registry.announce_reset("cam", 10_600 * ms)
+    else => registry.stream([(rebooted, imu)], 10_600, 11_000)
+  }
+
+  _ = registry.check(rig, host, 11_000, limit_us: 50)
+}
+
+test "a pair that's too new to notice a step isn't spared by a sample that's off its line" {
+  var registry = declared()
+  registry.stream([(cam, host)], 0, 10_000)
+  for n in 0..7 { _ = registry.sample(cam, rig, (10_000 + n * 250) * ms) }
+  stepped = Device { ..cam, booted: 100 * ms }
+  registry.congest(stepped, host, 12_000, delay: 0)
+  expect registry.sample(stepped, rig, 12_600 * ms).outcome == :kept
+  _ = registry.check(stepped, rig, 12_600, limit_us: 101_000)
+}
+
+test "a new pair is spared by its first sample, or by one that's on its line" {
+  var registry = declared()
+  registry.stream([(cam, host)], 0, 10_000)
+  if each(true, false) { _ = registry.sample(rig, host, 10_000 * ms) }
+  registry.congest(cam, host, 10_000, delay: 20 * ms)
+  _ = registry.sample(rig, host, 10_600 * ms)
+  _ = registry.check(rig, host, 10_600, limit_us: 255_000)
+}
+
 type RunMs = Int where 0 <= it <= 3000
 type SilenceMs = Int where 0 <= it <= 100_000
 
@@ -377,7 +450,14 @@ type Action =
 
 // A sample that a pair has taken. It may be neither late nor in line, if the fit is too new to
 // tell.
-data Heard { pair: (Node, Node), arrival: Int, delay: Int, is_late: Bool, is_in_line: Bool }
+data Heard {
+  pair: (Node, Node),
+  slot: Int,
+  arrival: Int,
+  delay: Int,
+  is_late: Bool,
+  is_in_line: Bool,
+}
 
 // A registry, beside the truth: its devices, and the pairs that were sampled in their present runs.
 type World {
@@ -398,6 +478,10 @@ fn World.sample(edit self, source: Node, target: Node, slots: Int, delay: Int = 
   @sampled.push_unique((source, target))
 }
 
+fn World.link_of(self, pair: (Node, Node)) -> Link {
+  @registry.links[LinkName { source: @devices[pair.0].name, target: @devices[pair.1].name }]
+}
+
 fn World.sample_once(edit self, source: Node, target: Node, delay: Int) {
   (from, to) = (@devices[source], @devices[target])
   before = copy @registry.links.get(LinkName { source: from.name, target: to.name })
@@ -412,15 +496,32 @@ fn World.sample_once(edit self, source: Node, target: Node, delay: Int) {
     is_in_line = (b.time - link.model.line.target_at(a.time)).abs() <= ms + 2 * ticks
   }
 
-  @heard.push(Heard { pair: (source, target), arrival: @now + delay, delay, is_late, is_in_line })
+  slot = a.time.floor_div(250 * ms)
+  @heard.push(Heard {
+    pair: (source, target),
+    slot,
+    arrival: @now + delay,
+    delay,
+    is_late,
+    is_in_line,
+  })
+}
+
+// The first sample of each quarter second, since the pair's last one that wasn't late.
+fn World.late_run(self, pair: (Node, Node)) -> List<Heard> {
+  var run = List<Heard>()
+  for each in @heard.filter(each => each.pair == pair) {
+    if not each.is_late { run.clear() } else if run.last()?.slot != each.slot { run.push(each) }
+  }
+
+  run
 }
 
 // How far the pair's error should be widened for lateness, whether that's its own or a neighbor's.
 fn World.widening(self, pair: (Node, Node)) -> Int {
   amounts = @sampled.filter_map(other => {
     if not [other.0, other.1].any(node => node == pair.0 or node == pair.1) { return none }
-    samples = @heard.filter(each => each.pair == other)
-    late = samples[(try samples.find_last_where(each => not each.is_late)) + 1..]
+    late = @late_run(other)
     if late.size < 3 { return none }
     is_spared = @heard.any(each => {
       each.pair == pair and each.is_in_line and each.arrival > late[0].arrival + 250 * ms
@@ -471,7 +572,7 @@ fn World.least_error(self, from: Node, to: Node, hops: Int) -> i128? {
   errors = @sampled.filter_map(((source, target)) => {
     next = if source == from { target } else if target == from { source } else { return none }
     device = @devices[source]
-    link = @registry.links[LinkName { source: device.name, target: @devices[target].name }]
+    link = @link_of((source, target))
     timeline = try @registry.clocks[device.name].timeline
     time = try timeline.time_of_present(device.stamp(@now).tick, @now)
     @widening((source, target)) + link.model.error_at(time) + try @least_error(next, to, hops - 1)
@@ -514,9 +615,9 @@ test "whatever has happened, the chain with the least error gives the true tick"
   }
 }
 
-// Expects every translation of the present to be within its error of the truth. Returns the largest
-// of those errors, in nanoseconds.
-fn World.check_all(self) -> i128 {
+// Expects every translation of the present to be within its error, and `slack` nanoseconds, of the
+// truth. Returns the largest of those errors, in nanoseconds.
+fn World.check_all(self, slack: i128 = 0) -> i128 {
   var largest = i128(0)
   for from in @devices {
     for to in @devices {
@@ -525,7 +626,7 @@ fn World.check_all(self) -> i128 {
       }
 
       miss = (i128(found.tick) - to.stamp(@now).tick).abs()
-      expect min(miss, to.counter().period - miss) <= found.error
+      expect min(miss, to.counter().period - miss) <= found.error + slack * to.hertz / (1000 * ms)
       largest = max(largest, found.error * 1_000_000_000 / to.hertz)
     }
   }
@@ -582,7 +683,7 @@ type StepMs = Int where 20 <= it <= 200
 
 // The source steps back or the target steps ahead, which looks like delay. Other pairs may be of
 // any age, and may be sampled again or not.
-test "once a step has been late three times, no answer is wrong by more than its error" (
+test "after a step's third late quarter second, no answer is wrong by more than its error" (
   before: [Burst; 5],
   source: Node,
   target: Node,
@@ -595,18 +696,32 @@ test "once a step has been late three times, no answer is wrong by more than its
   for (a, b, slots) in before { world.sample(a, b, slots) }
   world.sample(source, target, slots: 12)
 
-  if is_source {
-    world.devices[source].booted += step * ms
-  } else {
-    world.devices[target].booted -= step * ms
-  }
+  (stepped, stepped_at) = (if is_source { source } else { target }, world.now)
+  world.devices[stepped].booted += if is_source { step * ms } else { -step * ms }
+  too_new = world.sampled.filter(pair => {
+    (pair.0 == stepped or pair.1 == stepped) and not world.link_of(pair).model.is_settled
+  })
 
+  // The step is measured on one clock and the miss on another, and they're up to 165 ppm apart.
+  // Nor can it be measured more exactly than the late pair's fit allows.
+  fit = world.link_of((source, target)).model
+  started = world.now - world.heard[world.heard.size - 1].slot * 250 * ms
   world.sample(source, target, slots: 3)
-  _ = world.check_all()
+
+  // A slow crystal can put two of those in one of its quarter seconds.
+  if world.late_run((source, target)).size == 2 { world.sample(source, target, slots: 1) }
+  _ = world.check_all(slack: step * 165 + fit.error_at(world.now - started))
   for (a, b, slots) in after {
     for _ in 0..slots {
       world.sample(a, b, slots: 1)
-      _ = world.check_all()
+
+      // A fit that has settled across the step can't see it, so from there it takes a `reset`.
+      if too_new.has((a, b)) {
+        link = world.link_of((a, b))
+        if link.model.is_settled and link.confirmed_at >= stepped_at { return }
+      }
+
+      _ = world.check_all(slack: step * 165 + fit.error_at(world.now - started))
     }
   }
 }
