@@ -380,7 +380,8 @@ test "a new pair is spared by its first sample, or by one that's on its line" {
 type RunMs = Int where 0 <= it <= 3000
 type SilenceMs = Int where 0 <= it <= 100_000
 
-// A jump of over twice the longest delay is always seen by the server's own clock.
+// The server's own clock always sees a jump of over twice the longest delay, plus 1,000 ppm of any
+// silence. A smaller one may need a `reset` request.
 type DownMs = Int where 600 <= it <= 5000
 
 type Event = run(RunMs) | silence(SilenceMs) | reboot(is_cam: Bool, DownMs)
@@ -392,11 +393,12 @@ data Datagram { source: Device, target: Device, taken: Int, delay: Int, arrival:
 test "over a bad network, no fit spans a reboot" (events: [Event; 8], seed: u16) {
   var rng = random.new(seed), time = 0, datagrams = List<Datagram>()
   var source = Device { ..cam, start: 0 }, target = Device { ..rig, bits: 40, start: 0 }
+  silent_ms = events.sum(event => if event is :silence(length) { Int(length) } else { 0 })
   for event in events[..] + [Event.run(3000), Event.run(3000)] {
     match event {
       :silence(length) => time += length * ms
       :reboot(is_cam, down_ms) => {
-        time += down_ms * ms
+        time += down_ms * ms + silent_ms * ms / 1000
         if is_cam { source.booted = time } else { target.booted = time }
       }
       :run(length) => {
