@@ -377,6 +377,64 @@ test "a new pair is spared by its first sample, or by one that's on its line" {
   _ = registry.check(rig, host, 10_600, limit_us: 255_000)
 }
 
+const wide_imu = Device { ..imu, bits: 24, ppm: 0 }
+
+// The first word of the reply to a translation of the present, or its reason if it's refused.
+fn Registry.verdict(self, from: Device, to: Device, now_ms: Int) -> Text {
+  _ = @translate(from.stamp(now_ms * ms), none, to.name, now_ms * ms) catch refusal {
+    return refusal.name
+  }
+
+  "ok"
+}
+
+test "a clock that's declared at the wrong rate is refused, until it's declared at the right one" {
+  fifth = Device { ..cam, name: "fifth" }
+  var registry = declared([cam, wide_rig, wide_imu, host, fifth])
+  real = Device { ..wide_imu, hertz: 32_000 }
+  registry.stream([(real, host), (cam, host), (wide_rig, fifth)], 0, 4000)
+  for (from, to) in [(real, host), (host, real), (real, cam)] {
+    expect registry.verdict(from, to, 4000) == "off_rate"
+  }
+
+  expect registry.verdict(real, wide_rig, 4000) == "no_route"
+  own = registry.translate(Stamp { clock: "imu", tick: 12_345 }, none, "imu", 4000 * ms)
+  expect own.tick == 12_345 and own.error == 0
+  _ = registry.check(cam, host, 4000, limit_us: 999)
+
+  registry.forget("imu")
+  registry.declare("imu", real.counter())
+  registry.stream([(real, host)], 4000, 8000)
+  _ = registry.check(real, host, 8000, limit_us: 999)
+}
+
+test "a clock that's 1% off is refused, and one that's 1,500 ppm off is followed" {
+  var registry = declared([wide_imu, host])
+  real = Device { ..wide_imu, ppm: each(10_000, -10_000, 1500, -1500) }
+  registry.stream([(real, host)], 0, 4000)
+  if real.ppm.abs() == 1500 {
+    _ = registry.check(real, host, 4000, limit_us: 999)
+  } else {
+    expect registry.verdict(real, host, 4000) == "off_rate"
+  }
+}
+
+test "in 95 runs of 100, random delays are never taken for a wrong rate" {
+  var rng = random.new(7), clean_runs = 0
+  for _ in 0..100 {
+    var registry = declared([cam, host]), is_clean = true
+    for now_ms in 0..25_000 by 250 {
+      delay = (-5e6 * (1.0 - rng.float()).ln()).to_int_clamped()
+      _ = registry.sample(cam, host, now_ms * ms, delay)
+      if registry.verdict(cam, host, now_ms + delay.ceil_div(ms)) == "off_rate" { is_clean = false }
+    }
+
+    if is_clean { clean_runs += 1 }
+  }
+
+  expect clean_runs >= 95
+}
+
 type RunMs = Int where 0 <= it <= 3000
 type SilenceMs = Int where 0 <= it <= 100_000
 
