@@ -435,6 +435,29 @@ test "in 95 runs of 100, random delays are never taken for a wrong rate" {
   expect clean_runs >= 95
 }
 
+type RatePpm = Int where -40_000 <= it <= 40_000
+
+// The odd clock is either end of its pair. A slow one falls behind until it's taken to have reset.
+test "whatever a clock's rate, an answer is refused or within its error" (
+  rate: RatePpm,
+  is_source: Bool,
+  is_coarse: Bool,
+) {
+  sheet = if is_coarse { wide_imu } else { wide_rig }
+  odd = Device { ..sheet, ppm: rate }
+  var registry = declared([cam, sheet, host])
+  pairs = [if is_source { (odd, host) } else { (host, odd) }, (cam, host)]
+  for now_ms in 200..=14_000 by 200 {
+    registry.stream(pairs, now_ms - 200, now_ms)
+    for (from, to) in [(odd, host), (cam, odd)] {
+      verdict = registry.verdict(from, to, now_ms)
+      if verdict == "ok" { _ = registry.check(from, to, now_ms, limit_us: 600_000) }
+      if rate.abs() <= 1990 { expect verdict == "ok" }
+      if rate.abs() >= 2200 and now_ms == 4000 { expect verdict == "off_rate" }
+    }
+  }
+}
+
 type RunMs = Int where 0 <= it <= 3000
 type SilenceMs = Int where 0 <= it <= 100_000
 
