@@ -9,8 +9,6 @@
   eight samples before the `jump`, it keeps some from each side of the step. Until the later ones are
   the majority, it can miss by more than its error (6.5 ms against 6.2, after a step of 20 ms).
   Starting over would cost every new pair two more seconds whenever a neighbor is congested.
-- **Should a clock that's over 1,000 ppm off be refused?** Nothing tells its tool. One that's 1% slow
-  is wrong by more than its error, and is taken to reset about every half minute.
 
 ## Rules that must always hold
 1. Within one fitted model, a later tick never translates to an earlier one.
@@ -26,6 +24,8 @@
    has at least that much error.
 8. Lateness on one pair, short of a `jump`, never widens the error of a pair that has since been
    spared.
+9. No translation goes through an off-rate pair, and no pair that meets rule 5's conditions is off
+   rate.
 
 ## Other rules that a user would notice
 - A crystal has to be within 1,000 ppm of its declared rate.

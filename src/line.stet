@@ -37,6 +37,19 @@ spec fn straddle(left: Sample, right: Sample, samples: [Sample]) -> Bool {
     and are_promptest(left, right, samples)
 }
 
+// Two of the promptest samples straddle the middle, and two crystals could have their drift.
+pub spec fn has_prompt_halves(samples: [Sample]) -> Bool {
+  any left in samples {
+    any right in samples { straddle(left, right, samples) and is_possible(left, right) }
+  }
+}
+
+// Their crystals are within their limits.
+spec fn is_possible(left: Sample, right: Sample) -> Bool {
+  run = right.source - left.source
+  (right.target - left.target - run).abs() * trillion <= max_drift * run
+}
+
 // Of all the possible drifts, this is the nearest to that from `left` to `right`.
 spec fn is_drift_of(drift: Int, left: Sample, right: Sample) -> Bool {
   run = right.source - left.source
@@ -114,9 +127,25 @@ fn drift_between(left: Sample, right: Sample) -> Drift {
   Int((gain * trillion + run / 2).floor_div(run).clamp(-max_drift, max_drift))
 }
 
-// The slope of the lower hull's edge that's under the middle of the samples. Moon, Skelly and
-// Towsley (1999) use their mean time, but one stray sample can pull that into a silence. A single
-// sample shows no drift.
+// The lower hull's edge that's under the middle of the samples. Moon, Skelly and Towsley (1999) use
+// their mean time, but one stray sample can pull that into a silence.
+fn middle_edge(samples: [Sample]) -> (Sample, Sample)? {
+  proved require not samples.is_empty() and are_in_order(samples)
+  claim if result is some((left, right)) {
+    straddle(left, right, samples)
+  } else {
+    samples.size == 1
+  }
+
+  hull = lower_hull(samples)
+  for at in 1..hull.size {
+    if hull[at].source >= samples[samples.size / 2].source { return (hull[at - 1], hull[at]) }
+  }
+
+  none
+}
+
+// A single sample shows no drift.
 fn best_drift(samples: [Sample]) -> Drift {
   proved require not samples.is_empty() and are_in_order(samples)
   claim every left in samples {
@@ -125,15 +154,32 @@ fn best_drift(samples: [Sample]) -> Drift {
     }
   }
 
-  hull = lower_hull(samples)
-  for at in 1..hull.size {
-    if hull[at].source >= samples[samples.size / 2].source {
-      proof promptest_agree(hull[at - 1], hull[at], samples, drift_between(hull[at - 1], hull[at]))
-      return drift_between(hull[at - 1], hull[at])
-    }
-  }
+  (left, right) = middle_edge(samples) else return 0
+  proof promptest_agree(left, right, samples, drift_between(left, right))
+  drift_between(left, right)
+}
 
-  0
+// Whether the samples' drift is beyond `max_drift` by so much that, within `reach`, the excess adds
+// up to more than their scatter and `resolution`. The scatter is measured from a line that has all
+// of that drift, since the fitted one would count the excess as delay.
+pub fn is_too_steep(samples: [Sample], reach: Int, resolution: Int) -> Bool {
+  proved require samples.size >= 3 and are_in_order(samples) and reach > 0 and resolution > 0
+  claim if has_prompt_halves(samples) { not result }
+  claim never panics
+
+  (left, right) = middle_edge(samples) else panic("there are two samples")
+  run = right.source - left.source
+  rise = i128(right.target - left.target)
+  excess = (rise - run).abs() - i128(run) * max_drift / trillion
+  proof possible_agree(left, right, samples)
+  if excess <= 0 { return false }
+
+  // The excess is over `run`, so the delays are multiplied by that too.
+  delays = samples.map(sample => {
+    i128(sample.target - left.target) * run - rise * (sample.source - left.source)
+  })
+
+  excess * reach - i128(resolution) * run > delays.sorted()[samples.size / 2 + 1]
 }
 
 // Where a line through the sample crosses the target axis, in trillionths of a nanosecond.
@@ -164,10 +210,7 @@ pub proof fn delays_dont_drag_the_fit(samples: [Sample], left: Sample, right: Sa
   require are_in_order(samples), straddle(left, right, samples)
   require samples[samples.size - 1].source - samples[0].source <= 600 * second
 
-  // Their crystals are within their limits.
-  spec run = right.source - left.source
-
-  require (right.target - left.target - run).abs() * trillion <= max_drift * run
+  require is_possible(left, right)
 
   claim fit(samples).delay_of(left) == 0 and fit(samples).delay_of(right) == 0
 

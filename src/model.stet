@@ -20,10 +20,12 @@ pub const max_uncertainty: i128 = 0x100_0000_0000_0000_0000
 
 type DriftError = Int where 0 <= it <= worst_drift_error
 
-// The error is least at the source time `center`, and grows by `drift_error` away from it.
+// The error is least at the source time `center`, and grows by `drift_error` away from it. It means
+// nothing if the model is off rate, since the line can't then follow its samples.
 pub type Model {
   pub readonly line: Line,
   pub readonly is_settled: Bool,
+  pub readonly is_off_rate: Bool,
   center: Nanos,
   least_error: i128 where 0 <= it <= 0x2_0000_0000_0000_0000,
   drift_error: DriftError,
@@ -32,12 +34,14 @@ pub type Model {
 pub fn Model.fit(samples: [Sample], resolution: Resolution, max_delay: MaxDelay) -> Model {
   proved require not samples.is_empty() and line.are_in_order(samples)
   claim result.line == line.fit(samples)
+  claim if samples.size < 8 or line.has_prompt_halves(samples) { not result.is_off_rate }
 
   fitted = line.fit(samples)
   if samples.size < samples_to_settle {
     return Model {
       line: fitted,
       is_settled: false,
+      is_off_rate: false,
       center: fitted.through.source,
       least_error: max_delay + resolution,
       drift_error: worst_drift_error,
@@ -59,6 +63,7 @@ pub fn Model.fit(samples: [Sample], resolution: Resolution, max_delay: MaxDelay)
   Model {
     line: fitted,
     is_settled: true,
+    is_off_rate: fitted.drift.abs() == max_drift and line.is_too_steep(samples, reach, resolution),
     center,
     least_error,
     drift_error: Int(min(tilt + wander, worst_drift_error)),

@@ -85,3 +85,42 @@ test "however the samples are bunched, the error covers the truth 19 times in 20
 
   expect covered >= 475
 }
+
+// The samples are a second apart, so with eight of them the reach is two seconds.
+fn model_at_rate(gain_ppm: Int, delays: [Int], resolution: Resolution) -> Model {
+  samples = List.filled_by(delays.size, n => {
+    Sample { source: n * second, target: n * (second + gain_ppm * 1000) + delays[n] }
+  })
+
+  Model.fit(samples, resolution, max_delay)
+}
+
+test "a fit is off rate just when its excess drift adds up to more than its scatter and ticks" {
+  (scatter, resolution) = each((0, 1_000_000), (999_999, 1), (600_000, 400_000))
+  delays = [0, scatter, scatter, 90_000_000, scatter, scatter, 90_000_000, 0]
+  sign = each(1, -1)
+  expect not model_at_rate(sign * 2500, delays, resolution).is_off_rate
+  expect model_at_rate(sign * 2501, delays, resolution).is_off_rate
+}
+
+test "a fit isn't off rate until it has eight samples" {
+  expect not model_at_rate(100_000, [0; 7], resolution: 2).is_off_rate
+  expect model_at_rate(100_000, [0; 8], resolution: 2).is_off_rate
+}
+
+type GainPpm = Int where -2000 <= it <= 2000
+type TickLength = Int where 1 <= it <= second / 10
+
+test "ticks of any length never make two sound crystals look off rate" (
+  gain: GainPpm,
+  source_tick: TickLength,
+  target_tick: TickLength,
+  phase: Delay,
+) {
+  samples = List.filled_by(each(8, 9, 20), n => {
+    (source, target) = (n * second / 4 + phase, n * (second + gain * 1000) / 4)
+    Sample { source: source - source % source_tick, target: target - target % target_tick }
+  })
+
+  expect not Model.fit(samples, source_tick + target_tick, max_delay).is_off_rate
+}

@@ -137,6 +137,17 @@ test "a sample that's sent again and again isn't taken for a reset" {
   expect session.ask("translate cam 65000 host").starts_with("ok tick=5000500 wraps=0 ")
 }
 
+test "a pair whose rates are 1% apart takes samples, but is refused from its eighth" {
+  var session = Session {}
+  for name in ["a", "b"] { expect session.ask("clock {name} 1000000 32") == "ok" }
+  for n in 0..10 {
+    session.now_ms = n * 250
+    expect session.ask("sample a {n * 252_500} b {n * 250_000}")
+      == "ok sample=kept source=steady target=steady"
+    expect (session.ask("translate a 0 b") == "error off_rate") == (n >= 7)
+  }
+}
+
 test "after a long silence, a tick needs its wraps" {
   var session = learned_session()
   session.now_ms = 40_000_000

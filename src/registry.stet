@@ -21,6 +21,7 @@ pub type Refusal =
   | same_clock
   | out_of_range
   | no_route
+  | off_rate
   | reset_suspected
   | wraps_unknown
 
@@ -387,7 +388,7 @@ fn Registry.route(self, from: Str, to: Str, now: Nanos) -> Route {
   }
 
   claim if succeeds {
-    every hop in result.hops { @may_use(hop) }
+    every hop in result.hops { @may_use(hop) and not hop.model.is_off_rate }
   }
 
   claim never panics
@@ -398,12 +399,19 @@ fn Registry.route(self, from: Str, to: Str, now: Nanos) -> Route {
 
   lateness = @lateness_by_clock()
   var edges = List<(Int, Int)>(), costs = List<u32>(), hops_forward = List<Hop>()
+  var off_rate_edges = List<(Int, Int)>()
   for name, link in @links {
-    invariant every hop in hops_forward { @may_use(hop) }
+    invariant every hop in hops_forward { @may_use(hop) and not hop.model.is_off_rate }
+    invariant edges.size + off_rate_edges.size + _rest.size() <= @links.size
 
     source = @node_of(name.source)
     target = @node_of(name.target)
     if not link.is_between(@clocks.value_at(source).epoch, @clocks.value_at(target).epoch) {
+      continue
+    }
+
+    if link.model.is_off_rate {
+      off_rate_edges.push((source, target))
       continue
     }
 
@@ -415,11 +423,17 @@ fn Registry.route(self, from: Str, to: Str, now: Nanos) -> Route {
     hops_forward.push(hop)
   }
 
-  path = cheapest_path(@clocks.size, edges, costs, @node_of(from), @node_of(to))
-    else fail Refusal.no_route
+  path = cheapest_path(@clocks.size, edges, costs, @node_of(from), @node_of(to)) else {
+    if off_rate_edges.is_empty() { fail Refusal.no_route }
+    edges.append(off_rate_edges)
+    costs.grow_to(edges.size, 1)
+    detour = cheapest_path(@clocks.size, edges, costs, @node_of(from), @node_of(to))
+    fail if detour is none { Refusal.no_route } else { Refusal.off_rate }
+  }
+
   var hops = List<Hop>(), node: Int = @node_of(from)
   for edge in path {
-    invariant every hop in hops { @may_use(hop) }
+    invariant every hop in hops { @may_use(hop) and not hop.model.is_off_rate }
 
     (source, target) = edges[edge]
     hops.push(Hop { ..hops_forward[edge], is_forward: node == source })

@@ -435,6 +435,37 @@ test "in 95 runs of 100, random delays are never taken for a wrong rate" {
   expect clean_runs >= 95
 }
 
+test "a chain goes round a pair that's off rate, though that has less error" {
+  var registry = declared([cam, wide_rig, host])
+  _ = registry.sample(cam, wide_rig, 0)
+  for n in 0..16 { _ = registry.sample(cam, host, n * 250 * ms, delay: n * ms) }
+  expect registry.verdict(cam, host, 4000) == "off_rate"
+  _ = registry.sample(wide_rig, host, 4000 * ms)
+  expect registry.check(cam, host, 4000, limit_us: 520_000) == 2
+}
+
+test "a pair is used again once its samples no longer show a wrong rate" {
+  var registry = declared([cam, host])
+  for n in 0..16 { _ = registry.sample(cam, host, n * 250 * ms, delay: n * ms) }
+  expect registry.verdict(cam, host, 4000) == "off_rate"
+  expect registry.sample(cam, host, 4000 * ms).outcome == :kept
+  _ = registry.check(cam, host, 4000, limit_us: 30_000)
+}
+
+test "a suspected reset comes before a wrong rate, and a real one discards the pair" {
+  var registry = declared([cam, wide_imu, host])
+  real = Device { ..wide_imu, ppm: 10_000 }
+  registry.stream([(real, host)], 0, 4000)
+  rebooted = Device { ..real, booted: 4000 * ms }
+  _ = registry.sample(rebooted, host, 4000 * ms)
+  expect registry.verdict(rebooted, host, 4000) == "reset_suspected"
+
+  registry.stream([(rebooted, cam)], 4000, 5000)
+  expect registry.verdict(rebooted, host, 5000) == "no_route"
+  registry.stream([(rebooted, host)], 5000, 6000)
+  _ = registry.check(rebooted, host, 6000, limit_us: 260_000)
+}
+
 type RatePpm = Int where -40_000 <= it <= 40_000
 
 // The odd clock is either end of its pair. A slow one falls behind until it's taken to have reset.

@@ -144,6 +144,20 @@ proof fn promptest_agree(a: Sample, b: Sample, samples: [Sample], drift: Drift) 
   }
 }
 
+proof fn possible_agree(a: Sample, b: Sample, samples: [Sample]) {
+  require straddle(a, b, samples)
+
+  claim if has_prompt_halves(samples) { is_possible(a, b) }
+
+  prove every left in samples {
+    every right in samples {
+      if straddle(left, right, samples) and is_possible(left, right) { is_possible(a, b) }
+    }
+  } by {
+    slopes_agree(a, b, left, right)
+  }
+}
+
 proof fn cancel_run(low: Int, high: Int, run: Int) {
   require run > 0, low * run <= high * run
 
