@@ -231,6 +231,16 @@ test "after a jump, the pair that saw it is preferred to one from before it" {
   expect found.tick == host.stamp(10_000 * ms).tick
 }
 
+test "a jump adds its size, as well as the longest delay, to the error of another pair" {
+  var registry = declared([cam, wide_rig, host])
+  registry.stream([(cam, host), (cam, wide_rig)], 0, 4000)
+  stepped = Device { ..cam, booted: -400 * ms }
+  receipt = registry.submit(stepped.stamp(4000 * ms), host.stamp(4000 * ms), now: 4200 * ms)
+  expect receipt.outcome == :jump
+  found = registry.ask(stepped, wide_rig, 4200)
+  expect (found.miss_us - 400_000).abs() < 100 and found.error_us >= 650_000
+}
+
 test "a pair that's too new to notice a jump isn't fitted across one that another pair saw" {
   var registry = declared()
   registry.feed([(cam, host)], 0, 9000)
