@@ -5,7 +5,7 @@ import graph { Network }
 import ./counter { Count, Counter }
 import ./device_clock { DeviceClock, Verdict }
 import ./link { Link, Outcome, Pair, Warning }
-import ./model { Uncertainty }
+import ./model { Uncertainty, max_uncertainty }
 import ./route { Hop, Route }
 import ./timeline { Timeline }
 import ./units { MaxDelay, Nanos }
@@ -187,6 +187,21 @@ pub fn Registry.submit(edit self, source: Stamp, target: Stamp, now: Nanos) -> R
     } else {
       other == ends or @links.get(other) == (old @links).get(other)
     }
+  }
+
+  // That doubt covers how far the sample missed the old fit, and a delay that may have hidden more.
+  claim if succeeds and result.outcome is some(:jump) {
+    (old @links).get(ends) is some(jumped)
+      and result.source.reading() is some(sent)
+      and result.target.reading() is some(seen)
+      and every other: LinkName {
+        if other.is_next_to(ends) and @links.get(other) is some(link) {
+          link.doubt() >= min(
+            (seen.time - jumped.model.line.target_at(sent.time)).abs() + @max_delay,
+            max_uncertainty,
+          )
+        }
+      }
   }
 
   resolution = @clock_of(source).counter.tick_length() + @clock_of(target).counter.tick_length()
