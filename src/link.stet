@@ -233,6 +233,7 @@ fn Link.warned_size(self) -> Uncertainty { @warning?.size else 0 }
 // the lateness of another link that may be this one's too. One jump could explain both.
 pub fn Link.doubt(self, nearby: Uncertainty = 0) -> Uncertainty {
   claim result >= nearby and result >= @warned_size()
+  claim result - @warned_size() <= max(@lateness()?.size else 0, nearby)
 
   min(@warned_size() + max(@lateness()?.size else 0, nearby), max_uncertainty)
 }
