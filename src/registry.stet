@@ -372,6 +372,7 @@ fn lateness_at(lateness: Map<Text, List<Warning>>, clock: Str, link: Link) -> Un
     result == 0
   }
 
+  if lateness.is_empty() { return 0 }  // It usually is, and then the name needn't be hashed.
   var largest: Uncertainty = 0
   for late in lateness.get(clock) else return 0 {
     if link.confirmed_at <= late.until { largest = max(largest, late.size) }
