@@ -125,6 +125,16 @@ def largest_size():
             assert int(found["tick"]) == 32_000_000 + n % 256, found
         print(f"{1024 / (time.monotonic() - started):.0f} translations a second")
 
+        # Every link turns late. The one that's latest by far widens the others at its two clocks.
+        for slot in range(131, 146):
+            for a, b in links:
+                delay = 900_000 if (a, b) == (0, 1) else 20_000
+                reply = ask(f"sample c{a} {slot * 250_000 + a} c{b} {slot * 250_000 + b + delay}")
+                assert reply.startswith("ok sample=late "), reply
+        for start, end, error_ms in [(0, 50, 900), (100, 101, 20)]:
+            found = fields(ask(f"translate c{start} 32000000 c{end}"))
+            assert (int(found["error"]) // 1000, found["hops"]) == (error_ms, "1"), found
+
 
 live_clocks()
 hostile_datagrams()
