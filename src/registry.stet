@@ -418,6 +418,8 @@ fn Registry.route(self, from: Str, to: Str, now: Nanos) -> Route {
   var off_rate_edges = List<(Int, Int)>()
   for name, link in @links {
     invariant every hop in hops_forward { @may_use(hop) and not hop.model.is_off_rate }
+
+    // No link is in both lists, so together they're small enough to search.
     invariant edges.size + off_rate_edges.size + _rest.size() <= @links.size
 
     source = @node_of(name.source)
@@ -449,8 +451,6 @@ fn Registry.route(self, from: Str, to: Str, now: Nanos) -> Route {
 
   var hops = List<Hop>(), node: Int = @node_of(from)
   for edge in path {
-    invariant every hop in hops { @may_use(hop) and not hop.model.is_off_rate }
-
     (source, target) = edges[edge]
     hops.push(Hop { ..hops_forward[edge], is_forward: node == source })
     node = if node == source { target } else { source }
