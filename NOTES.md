@@ -6,9 +6,9 @@
   spared only by its first sample, or one that misses its line by at most 1 ms and two ticks of each
   clock.
 - **Should such a fit start over when a pair next to it turns late?** It doesn't, so if it reaches
-  eight samples before the `jump`, it keeps some from each side of the step. Until the later ones are
-  the majority, it can miss by more than its error (6.5 ms against 6.2, after a step of 20 ms).
-  Starting over would cost every new pair two more seconds whenever a neighbor is congested.
+  eight samples before the `jump`, it keeps some from each side of the step. While it does, it can be
+  off rate, or miss by more than its error (6.5 ms against 6.2, after a step of 20 ms). Starting over
+  would cost a new pair two more seconds whenever a neighbor is congested.
 
 ## Rules that must always hold
 1. Within one fitted model, a later tick never translates to an earlier one.

@@ -462,6 +462,20 @@ test "a pair is used again once its samples no longer show a wrong rate" {
   _ = registry.check(cam, host, 4000, limit_us: 30_000)
 }
 
+test "a new fit that spans a step is refused while that looks like a wrong rate" {
+  var registry = declared([cam, rig])
+  for now_ms in [0, 500, 750, 1000] { _ = registry.sample(rig, cam, now_ms * ms) }
+  stepped = Device { ..rig, booted: 20 * ms }
+  for now_ms in [5250, 6250, 6500, 6750] { _ = registry.sample(stepped, cam, now_ms * ms) }
+  expect registry.verdict(stepped, cam, 7000) == "off_rate"
+
+  // The fit rests on the samples from before the step until they leave it.
+  registry.stream([(stepped, cam)], 7000, 12_000)
+  _ = registry.check(stepped, cam, 12_000, limit_us: 20_000)
+  registry.stream([(stepped, cam)], 12_000, 40_000)
+  _ = registry.check(stepped, cam, 40_000, limit_us: 50)
+}
+
 test "a suspected reset comes before a wrong rate, and a real one discards the pair" {
   var registry = declared([cam, wide_imu, host])
   real = Device { ..wide_imu, ppm: 10_000 }
@@ -740,12 +754,17 @@ test "whatever has happened, the chain with the least error gives the true tick"
 }
 
 // Expects every translation of the present to be within its error, and `slack` nanoseconds, of the
-// truth. Returns the largest of those errors, in nanoseconds.
-fn World.check_all(self, slack: i128 = 0) -> i128 {
+// truth. Only the `mixed` pairs, whose fits may span a step, can be refused for their rate. Returns
+// the largest of the errors, in nanoseconds.
+fn World.check_all(self, slack: i128 = 0, mixed: [(Node, Node)] = []) -> i128 {
+  off_rate = @sampled.filter(pair => @link_of(pair).model.is_off_rate)
+  expect off_rate.all(pair => mixed.has(pair))
+
   var largest = i128(0)
   for from in @devices {
     for to in @devices {
-      found = @registry.translate(from.stamp(@now), none, to.name, @now) catch :no_route {
+      found = @registry.translate(from.stamp(@now), none, to.name, @now) catch refusal {
+        expect refusal is :no_route or (refusal is :off_rate and not off_rate.is_empty())
         continue
       }
 
@@ -845,7 +864,7 @@ test "after a step's third late quarter second, no answer is wrong by more than 
         if link.model.is_settled and link.confirmed_at >= stepped_at { return }
       }
 
-      _ = world.check_all(slack: step * 165 + fit.error_at(world.now - started))
+      _ = world.check_all(slack: step * 165 + fit.error_at(world.now - started), mixed: too_new)
     }
   }
 }
