@@ -1,17 +1,10 @@
 # Notes
 
 ## Open questions
-- **When is a sample in line with a fit of under eight samples?** That fit's error is wide enough to
-  hide a step, and its eighth sample would then make a wrong answer look exact. So here such a pair is
-  spared only by its first sample, or one that misses its line by at most 1 ms and two ticks of each
-  clock.
-- **Should such a fit start over when a pair next to it turns late?** It doesn't, so if it reaches
-  eight samples before the `jump`, it keeps some from each side of the step. While it does, it can be
-  off rate, or miss by more than its error (6.5 ms against 6.2, after a step of 20 ms). Starting over
-  would cost a new pair two more seconds whenever a neighbor is congested.
+None.
 
 ## Rules that must always hold
-1. Within one fitted model, a later tick never translates to an earlier one.
+1. Within one `model`, a later tick never translates to an earlier one, with trips or without.
 2. Samples from opposite sides of a reset are never fitted together. A reset or jump that can't be
    seen needs a `reset` request.
 3. Translating a tick to its own clock returns exactly that tick.
@@ -26,6 +19,9 @@
    spared.
 9. No translation goes through an off-rate pair, and no pair that meets rule 5's conditions is off
    rate.
+10. While clocks keep steady rates within their limits and readings are true, a `bounded` answer is
+    within its error of the truth, whatever the delays on either leg.
+11. A trip from before a reset or `jump` that discards its pair's fit never affects an answer after it.
 
 ## Other rules that a user would notice
 - A crystal has to be within 1,000 ppm of its declared rate.
@@ -41,6 +37,15 @@
 - A sample that misses the fit by more than 1 ms plus twice its error is a `jump` if it's early. If
   it's late, three such quarter seconds in a row widen the error by the least delay in the last three,
   and 16 that are late by about the same amount are a `jump`.
+- A trip that would be that late even with SENT in place of RECEIVED is a `jump` at once. A trip
+  that's a `jump` starts the new fit as a sample, but doesn't count toward bounding it.
+- A fit of under eight samples has an error that's wide enough to hide a step. So its pair is spared
+  only by its first sample, or one that misses its line by at most 1 ms and two ticks of each clock.
+- Of each quarter second's trips, a pair remembers the one with the least gap, as the fit stood when
+  it came.
+- A bounded pair's error allows for rates a little over 2,000 ppm apart, since two crystals that are
+  each 1,000 ppm off can be 2,002 ppm apart. For the same reason, a bounded hop adds about 0.2% to the
+  error of the hops before it. Chains are ranked without that.
 - After a `jump`, samples are `late` until the source has run on for `--max-delay`, or for up to
   twice that after a larger jump. Until then they could be stragglers from before it.
 - A `jump` adds its size and `--max-delay` to the error of both clocks' other pairs, on top of any
