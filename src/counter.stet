@@ -49,6 +49,12 @@ pub fn Counter.count_at(self, time: Nanos, origin: u64) -> Count {
   origin + (i128(time) * @hertz + second / 2).floor_div(second)
 }
 
+// How long it takes to count forward from one tick to another, through a wrap if need be. It's in
+// nanoseconds, rounded up.
+pub fn Counter.time_between(self, from: u64, to: u64) -> i128 {
+  ((i128(to) - from).floor_mod(@period) * second + @hertz - 1) / @hertz
+}
+
 // In nanoseconds, rounded up.
 pub fn Counter.tick_length(self) -> Int { second.ceil_div(@hertz) }
 

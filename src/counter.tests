@@ -24,3 +24,8 @@ test "no tick of a clock up to 500 MHz is lost in nanoseconds" (ticks: i32, orig
 }
 
 expect Counter(1, 64).time_of(u64.max_value(), origin: 0) is none
+
+expect Counter(1000, 16).time_between(65_530, 4) == 10 * second / 1000
+expect Counter(1000, 16).time_between(4, 4) == 0
+expect Counter(3, 16).time_between(4, 5) == 333_333_334
+expect Counter(1, 64).time_between(1, 0) == i128(u64.max_value()) * second

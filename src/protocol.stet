@@ -14,11 +14,12 @@ fn is_name(word: Str) -> Bool {
   1 <= word.size <= max_name_size and word.bytes.all(c => name_characters.has(c))
 }
 
-type Verb = clock | sample | translate | reset | forget
+type Verb = clock | sample | trip | translate | reset | forget
 
 type Request =
   | declare(name: Str, counter: Counter)
   | sample(source: Stamp, target: Stamp)
+  | trip(source: Stamp, sent: u64, received: Stamp)
   | translate(stamp: Stamp, wraps: Int?, to: Str)
   | reset(name: Str)
   | forget(name: Str)
@@ -36,6 +37,8 @@ fn parse(verb: Verb, arguments: [Str]) -> Request? {
     (:clock, [name, hertz, bits]) if is_name(name) => :declare(name, try parse_counter(hertz, bits))
     (:sample, [source, source_tick, target, target_tick]) =>
       :sample(try parse_stamp(source, source_tick), try parse_stamp(target, target_tick))
+    (:trip, [source, tick, target, sent, received]) =>
+      :trip(try parse_stamp(source, tick), try sent.to_u64(), try parse_stamp(target, received))
     (:translate, [from, tick, to]) => :translate(try parse_stamp(from, tick), none, to)
     (:translate, [from, tick, to, wraps]) =>
       :translate(try parse_stamp(from, tick), try parse_wraps(wraps), to)
@@ -69,6 +72,7 @@ fn run(edit registry: Registry, request: Request, now: Nanos) -> Text fails Refu
       "ok"
     }
     :sample(source, target) => receipt_text(registry.submit(source, target, now))
+    :trip(source, sent, received) => receipt_text(registry.submit(source, received, now, sent))
     :translate(stamp, wraps, to) => translation_text(registry.translate(stamp, wraps, to, now))
     :reset(name) => {
       registry.announce_reset(name, now)

@@ -167,6 +167,33 @@ test "a sample that's refused changes nothing" {
   expect session.registry == learned_session().registry
 }
 
+test "a trip is refused as its sample would be, or else for being slow, and changes nothing" {
+  var session = learned_session()
+  (arguments, reason) = each(
+    ("cam 9 gps 9 8", "unknown_clock"),
+    ("cam 65536 host 9 8", "out_of_range"),
+    ("host 9 cam 0 65536", "out_of_range"),
+    ("host 9 cam 65536 0", "out_of_range"),
+    ("cam 9 cam 65536 0", "out_of_range"),
+    ("cam 9 cam 9 8", "same_clock"),
+    ("cam 9 host 9", "bad_request"),
+    ("cam 9 host -1 9", "bad_request"),
+    ("cam 9 host 9 8", "slow_trip"),
+    ("cam 9 host 0 250001", "slow_trip"),
+    ("host 9 cam 65535 250", "slow_trip"),
+  )
+  expect session.ask("trip {arguments}") == "error {reason}"
+  expect session.registry == learned_session().registry
+}
+
+test "a trip of no length, or of the longest delay, is answered as its sample would be" {
+  var session = learned_session(), twin = learned_session()
+  (tick, received) = each((3464, 9_000_800), (3464, 9_000_900), (3464, 9_100_000), (0, 9_000_900))
+  expect session.ask("trip cam {tick} host {received - each(0, 250_000)} {received}")
+    == twin.ask("sample cam {tick} host {received}")
+  expect session.ask("translate cam 3464 host") == twin.ask("translate cam 3464 host")
+}
+
 test "a counter that wraps too fast for the longest delay is refused" {
   var session = Session {}
   expect session.ask("clock imu 32768 15") == "error wraps_too_fast"
@@ -181,6 +208,7 @@ test "there's room for only so many links" {
   }
 
   expect session.ask("sample c0 0 c64 0") == "error full"
+  expect session.ask("trip c0 0 c64 1 0") == "error full"
   expect session.ask("sample c0 0 c32 0").starts_with("ok")
   expect session.ask("translate c0 0 c64") == "error no_route"
 }
@@ -260,6 +288,7 @@ type Name = a | b | c
 type Step =
   | declare(Name, Hertz, Width)
   | sample(Name, u64, Name, u64)
+  | trip(Name, u64, Name, u64, u64)
   | translate(Name, u64, Name, Int?)
   | reset(Name)
   | forget(Name)
@@ -273,6 +302,7 @@ test "every request gets one short reply, whatever its numbers and order" (steps
     request = match step {
       :declare(name, hertz, bits) => "clock {name.name} {hertz} {bits}"
       :sample(source, x, target, y) => "sample {source.name} {x} {target.name} {y}"
+      :trip(source, x, target, y, z) => "trip {source.name} {x} {target.name} {y} {z}"
       :translate(from, tick, to, wraps) =>
         "translate {from.name} {tick} {to.name} {wraps.map(n => "wraps={n}") else ""}"
       :reset(name) => "reset {name.name}"

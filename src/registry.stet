@@ -24,6 +24,7 @@ pub type Refusal =
   | off_rate
   | reset_suspected
   | wraps_unknown
+  | slow_trip
 
 // A value that the named clock's counter showed.
 pub data Stamp { clock: Str, tick: u64 }
@@ -160,8 +161,15 @@ fn Registry.read(edit self, stamp: Stamp, now: Nanos) -> Verdict {
   clock.read(stamp.tick, now)
 }
 
-// Learns from two readings of one event. A sample that's refused changes nothing.
-pub fn Registry.submit(edit self, source: Stamp, target: Stamp, now: Nanos) -> Receipt {
+// Learns from two readings of one event. For a trip, `sent` is a tick of the target from before
+// that event. A sample or trip that's refused changes nothing.
+pub fn Registry.submit(
+  edit self,
+  source: Stamp,
+  target: Stamp,
+  now: Nanos,
+  sent: u64? = none,
+) -> Receipt {
   claim if fails { identical(self, old self) }
 
   // A sample reaches its link just when both readings are taken, and does so under the epochs that
@@ -192,12 +200,12 @@ pub fn Registry.submit(edit self, source: Stamp, target: Stamp, now: Nanos) -> R
   // That doubt covers how far the sample missed the old fit, and a delay that may have hidden more.
   claim if succeeds and result.outcome is some(:jump) {
     (old @links).get(ends) is some(jumped)
-      and result.source.reading() is some(sent)
+      and result.source.reading() is some(shown)
       and result.target.reading() is some(seen)
       and every other: LinkName {
         if other.is_next_to(ends) and @links.get(other) is some(link) {
           link.doubt() >= min(
-            (seen.time - jumped.model.line.target_at(sent.time)).abs() + @max_delay,
+            (seen.time - jumped.model.line.target_at(shown.time)).abs() + @max_delay,
             max_uncertainty,
           )
         }
@@ -205,9 +213,16 @@ pub fn Registry.submit(edit self, source: Stamp, target: Stamp, now: Nanos) -> R
   }
 
   resolution = @clock_of(source).counter.tick_length() + @clock_of(target).counter.tick_length()
+  length = if sent is some(tick) {
+    @clock_of(Stamp { clock: target.clock, tick }).counter.time_between(tick, target.tick)
+  } else {
+    none
+  }
+
   if source.clock == target.clock { fail Refusal.same_clock }
   name = LinkName { source: source.clock, target: target.clock }
   if @links.size >= max_links and not @links.has(name) { fail Refusal.full }
+  if length is some(taken) and taken > @max_delay { fail Refusal.slow_trip }
 
   var receipt = Receipt { source: @read(source, now), target: @read(target, now), outcome: none }
   pair = Pair {
