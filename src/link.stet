@@ -22,6 +22,9 @@ pub data Pair { source: Reading, target: Reading, arrival: Nanos }
 
 fn Pair.sample(self) -> Sample { Sample { source: @source.time, target: @target.time } }
 
+// The pair with another time in place of its target's.
+fn Pair.at(self, time: Nanos) -> Pair { Pair { ..self, target: Reading { ..@target, time } } }
+
 fn Pair.slot(self) -> Int { @source.time.floor_div(slot_length) }
 
 pub type Outcome =
@@ -101,7 +104,8 @@ spec fn Link.is_improved_by(self, pair: Pair) -> Bool {
   }
 }
 
-pub fn Link.add(edit self, pair: Pair) -> Outcome {
+// For a trip, `sent` is a time on the target from before the source was read.
+pub fn Link.add(edit self, pair: Pair, sent: Nanos? = none) -> Outcome {
   claim @is_between(pair.source.epoch, pair.target.epoch) and @max_delay == old @max_delay
   claim if result is :jump { @pairs == [pair] }
 
@@ -165,7 +169,11 @@ pub fn Link.add(edit self, pair: Pair) -> Outcome {
     delay = @model.line.delay_of(pair.sample())
     limit = 2 * @model.error_at(pair.source.time) + least_jump
     if delay < -limit { return @start_over(pair) }  // Nothing arrives before it was sent.
-    if delay > limit { return @add_late(pair, limit) }
+    if delay > limit {
+      // No delay explains a source that was read before it was asked.
+      is_impossible = sent is some(time) and @model.line.delay_of(pair.at(time).sample()) > limit
+      return if is_impossible { @start_over(pair) } else { @add_late(pair, limit) }
+    }
   } else if @warning is some(warning) {
     // This fit can't tell whether the jump was one of its own clocks', so it has to assume so.
     if pair.arrival <= warning.until { return :late }

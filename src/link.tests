@@ -215,3 +215,15 @@ test "a sample that's older than the window isn't said to be kept" {
   expect link.add(pair_at(5499)) == :late
   expect link.add(pair_at(5500)) == :kept
 }
+
+test "a trip is a jump at once just if it would be late with SENT in place of RECEIVED" {
+  var link = settled_link()
+  limit = Int(2 * link.model.error_at(10_000 * ms)) + ms
+  (excess, expected) = each((0, Outcome.late), (1, Outcome.jump))
+  expect link.add(pair_at(10_000, delay: 5 * ms), sent: truth(10_000) + limit + excess) == expected
+}
+
+test "a fit of under eight samples can't tell that a trip is a jump" {
+  var link = Link(pair_at(0), resolution: 2, max_delay: 250 * ms)
+  expect link.add(pair_at(1000, delay: 100 * ms), sent: truth(1000) + 99 * ms) == :kept
+}

@@ -186,11 +186,17 @@ test "a trip is refused as its sample would be, or else for being slow, and chan
   expect session.registry == learned_session().registry
 }
 
-test "a trip of no length, or of the longest delay, is answered as its sample would be" {
+test "a trip of any length is answered as its sample would be, unless its SENT is late too" {
   var session = learned_session(), twin = learned_session()
   (tick, received) = each((3464, 9_000_800), (3464, 9_000_900), (3464, 9_100_000), (0, 9_000_900))
-  expect session.ask("trip cam {tick} host {received - each(0, 250_000)} {received}")
-    == twin.ask("sample cam {tick} host {received}")
+  sent = received - each(0, 250_000)
+  reply = session.ask("trip cam {tick} host {sent} {received}")
+  if sent == 9_100_000 {
+    expect reply == "ok sample=jump source=steady target=steady"
+    return
+  }
+
+  expect reply == twin.ask("sample cam {tick} host {received}")
   expect session.ask("translate cam 3464 host") == twin.ask("translate cam 3464 host")
 }
 

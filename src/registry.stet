@@ -231,9 +231,11 @@ pub fn Registry.submit(
     arrival: now,
   }
 
+  // SENT isn't judged as a reading of its own, so its time comes from RECEIVED's.
+  sent_time = if length is some(taken) { Nanos.of(pair.target.time - taken) } else { none }
   if edit @links.get(name) is some(known) {
     size = known.largest_jump(pair)
-    receipt.outcome = known.add(pair)
+    receipt.outcome = known.add(pair, sent_time)
     if receipt.outcome is some(:jump) { warn_neighbors(edit @links, name, size, now) }
   } else {
     @links[name] = Link(pair, resolution, @max_delay)

@@ -1,0 +1,123 @@
+// Round trips, as a client sees them. These tests know every true time, and only use the protocol.
+import random
+import ./protocol
+import ./registry { Registry }
+import ./units { second }
+
+const us = 1000
+const ms = 1_000_000
+
+// A simulated crystal. It showed `start` at the true time `booted`, in nanoseconds.
+data Device { name: Text, hertz: Int, bits: Int, ppm: Int, start: u64, booted: Int = 0 }
+
+fn Device.period(self) -> i128 { i128(u64.max_value() >> (64 - @bits)) + 1 }
+
+fn Device.tick(self, time: Int) -> i128 {
+  ticks = (i128(time - @booted) * @hertz * (1_000_000 + @ppm)).floor_div(1_000_000 * second)
+  (@start + ticks).floor_mod(@period())
+}
+
+// The camera's counter wraps at 5 s.
+const cam = Device { name: "cam", hertz: 1_000_000, bits: 32, ppm: 45, start: 4_289_967_071 }
+const imu = Device { name: "imu", hertz: 32_768, bits: 24, ppm: -50, start: 9 }
+const rig = Device { name: "rig", hertz: 19_200_000, bits: 40, ppm: -20, start: 77 }
+const host = Device { name: "host", hertz: 1_000_000_000, bits: 64, ppm: 3, start: 1 << 63 }
+
+// Frames are 30 to the second, and `frame` is the next. `now` is the true time, and the server's.
+type Bench { registry: Registry, rng: random.Rng, frame: Int = 0, now: Int = 0 }
+
+fn Bench.new(seed: Int = 0, devices: [Device] = [cam, imu, rig, host]) -> Bench {
+  var bench = Bench { registry: Registry.new(250 * ms), rng: random.new(seed) }
+  for device in devices {
+    expect bench.ask("clock {device.name} {device.hertz} {device.bits}") == "ok"
+  }
+
+  bench
+}
+
+fn Bench.ask(edit self, request: Str) -> Text {
+  reply = protocol.answer(edit @registry, "7 {request}", @now) else return "no reply"
+  reply[2..reply.size - 1]
+}
+
+// Sends a reading that was taken at `time`. It's a trip if it has a way out.
+fn Bench.send(edit self, source: Device, target: Device, time: Int, out: Int?, back: Int) -> Text {
+  @now = max(@now, time + back)
+  head = "{source.name} {source.tick(time)} {target.name}"
+  received = target.tick(time + back)
+  way_out = out else return @ask("sample {head} {received}")
+  @ask("trip {head} {target.tick(time - way_out)} {received}")
+}
+
+// It's exponential, with a mean of 100 µs.
+fn Bench.jitter(edit self) -> Int { (-1e5 * (1.0 - @rng.float()).ln()).to_int_clamped() }
+
+// Sends this frame's reading, with jitter on each leg.
+fn Bench.shoot(edit self, source: Device, target: Device, out: Int?, back: Int) -> Text {
+  (more_out, more_back) = (@jitter(), @jitter())
+  @send(source, target, @frame * second / 30, out.map(leg => leg + more_out), back + more_back)
+}
+
+// Sends a reading of the camera and the host in each frame, and returns the replies.
+fn Bench.film(edit self, frames: Int, out: Int?, back: Int, camera: Device = cam) -> List<Text> {
+  var replies = List<Text>()
+  for _ in 0..frames {
+    replies.push(@shoot(camera, host, out, back))
+    @frame += 1
+  }
+
+  replies
+}
+
+fn field(reply: Str, name: Str) -> Str {
+  expect reply.starts_with("ok ")
+  for word in reply.words() {
+    if word.cut('=') is (key, some(value)) and key == name { return value }
+  }
+
+  panic("the reply has that field")
+}
+
+// `late` and `error` are in nanoseconds. `late` is negative if the answer is early.
+data Answer { late: i128, error: i128, hops: Int }
+
+// Translates the tick that `from` shows at `time`, and compares that with what `to` shows then.
+fn answer_of(reply: Str, to: Device, time: Int) -> Answer {
+  number = ["tick", "error", "hops"].map(name => field(reply, name).to_u64() else panic("a number"))
+  half = to.period() / 2
+  miss = (number[0] - to.tick(time) + half).floor_mod(to.period()) - half
+  Answer {
+    late: miss * second / to.hertz,
+    error: i128(number[1]) * second / to.hertz,
+    hops: Int(number[2]),
+  }
+}
+
+// Asks for the present tick of `from` on `to`.
+fn Bench.reply(edit self, from: Device, to: Device, word: Str = "") -> Text {
+  @ask("translate {from.name} {from.tick(@now)} {to.name} {word}")
+}
+
+fn Bench.answer(edit self, from: Device, to: Device, word: Str = "") -> Answer {
+  answer_of(@reply(from, to, word), to, @now)
+}
+
+test "the first trip after a step back is a jump, which puts the clock's other pairs in doubt" {
+  var bench = Bench(seed: each(0..5))
+  for _ in 0..300 {
+    _ = bench.shoot(cam, rig, out: none, back: 0)
+    _ = bench.film(1, out: ms, back: ms)
+  }
+
+  stepped = Device { ..cam, booted: 100 * ms }
+  replies = bench.film(2, out: ms, back: ms, stepped)
+  expect replies.map(reply => Text(field(reply, "sample"))) == ["jump", "late"]
+  found = bench.answer(stepped, rig)
+  expect (found.late + 100 * ms).abs() < 100 * us and found.error >= 350 * ms
+}
+
+test "a trip that's slow on its way back is only late" {
+  var bench = Bench()
+  _ = bench.film(300, out: ms, back: ms)
+  expect bench.film(30, out: 0, back: 100 * ms).all(reply => field(reply, "sample") == "late")
+}
