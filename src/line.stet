@@ -91,7 +91,7 @@ fn is_below(left: Sample, middle: Sample, right: Sample) -> Bool {
     < i128(right.target - left.target) * (middle.source - left.source)
 }
 
-fn lower_hull(samples: [Sample]) -> List<Sample> {
+pub fn lower_hull(samples: [Sample]) -> List<Sample> {
   proved require are_in_order(samples)
   claim is_under(result, samples)
   claim result.last() == samples.last()
