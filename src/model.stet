@@ -1,4 +1,5 @@
 // A fitted line, with an estimate of how wrong it may be.
+import ./envelope { stretch }
 import ./line { Line, Sample, max_drift }
 import ./units { MaxDelay, Nanos, ppm, second, trillion }
 
@@ -11,6 +12,9 @@ const wander = 2 * ppm
 // The fitted drift and the true one may be at opposite ends of their range.
 const worst_drift_error = 2 * max_drift
 
+// The nanoseconds that may be lost in carrying a time along a line, and in working out its error.
+const rounding = 4
+
 // A tick of each of two clocks, in nanoseconds. No sample can be more exact than that.
 pub type Resolution = Int where 1 <= it <= 2 * second
 
@@ -18,18 +22,22 @@ pub type Resolution = Int where 1 <= it <= 2 * second
 pub type Uncertainty = i128 where 0 <= it <= max_uncertainty
 pub const max_uncertainty: i128 = 0x100_0000_0000_0000_0000
 
-type DriftError = Int where 0 <= it <= worst_drift_error
+// A bounded model's can be a little over the worst.
+type DriftError = Int where 0 <= it <= 2 * worst_drift_error
 
 // The error is least at the source time `center`, and grows by `drift_error` away from it. It means
-// nothing if the model is off rate, since the line can't then follow its samples.
+// nothing if the model is off rate, since the line can't then follow its samples. It's only an
+// estimate unless the model is bounded.
 pub type Model {
   pub readonly line: Line,
   pub readonly is_settled: Bool,
   pub readonly is_off_rate: Bool,
+  pub readonly is_bounded: Bool = false,
   center: Nanos,
-  least_error: i128 where 0 <= it <= 0x2_0000_0000_0000_0000,
+  least_error: i128 where 0 <= it <= 0x10_0000_0000_0000_0000,
   drift_error: DriftError,
 }
+  claim if not @is_bounded { @least_error <= 0x2_0000_0000_0000_0000 }
 
 pub fn Model.fit(samples: [Sample], resolution: Resolution, max_delay: MaxDelay) -> Model {
   proved require not samples.is_empty() and line.are_in_order(samples)
@@ -67,6 +75,38 @@ pub fn Model.fit(samples: [Sample], resolution: Resolution, max_delay: MaxDelay)
     center,
     least_error,
     drift_error: Int(min(tilt + wander, worst_drift_error)),
+  }
+}
+
+// The fit of `samples`, moved halfway to the nearest of the `floors`, each of which has a trip's
+// TICK and SENT. Returns none if that would take the line out of the range of times.
+pub fn Model.bounded_by(
+  self,
+  samples: [Sample],
+  floors: [Sample],
+  resolution: Resolution,
+) -> Model? {
+  proved require not @is_bounded
+  proved require not samples.is_empty() and line.are_in_order(samples)
+  proved require not floors.is_empty() and line.are_in_order(floors)
+
+  gap = floors.map(floor => -@line.delay_of(floor)).min() else panic("there's a floor")
+  through = Sample { ..@line.through, target: try Nanos.of(@line.through.target - gap / 2) }
+  moved = Line { ..@line, through }
+
+  // A reading can be from any moment of its two ticks, and so can a request and its answer.
+  found = envelope.around(moved, samples, floors, slack: Int(stretch(resolution)))
+  certain = found.spread + resolution + rounding
+  estimated = @error_at(found.center) + gap.abs() / 2 + rounding
+
+  // Stretching lets the same error serve in both directions.
+  Model {
+    ..self,
+    line: moved,
+    is_bounded: true,
+    center: found.center,
+    least_error: stretch(max(certain, estimated)),
+    drift_error: max(Int(stretch(found.drift_spread)), @drift_error),
   }
 }
 

@@ -124,3 +124,42 @@ test "ticks of any length never make two sound crystals look off rate" (
 
   expect not Model.fit(samples, source_tick + target_tick, max_delay).is_off_rate
 }
+
+// Each second has a trip with these ways out and back.
+fn trips_of(legs: [(Int, Int)]) -> (Model, Model) {
+  samples = List.filled_by(legs.size, n => Sample {
+    source: n * second,
+    target: truth(n * second) + legs[n].1,
+  })
+
+  floors = List.filled_by(legs.size, n => Sample {
+    source: n * second,
+    target: truth(n * second) - legs[n].0,
+  })
+
+  fitted = Model.fit(samples, resolution: 2, max_delay)
+  (fitted, fitted.bounded_by(samples, floors, resolution: 2) else panic("the line is in range"))
+}
+
+test "a bounded line is earlier by half of the least gap, or later if that's negative" {
+  (out, shift) = each((1_000_000, 2_000_000), (-3_000_000, 0), (-5_000_000, -1_000_000))
+  (fitted, bounded) =
+    trips_of(List.filled_by(8, n => (if n == 5 { out } else { 9_000_000 }, 3_000_000)))
+  source = each(-100, 0, 5, 7, 100) * second
+  expect bounded.line.target_at(source) == fitted.line.target_at(source) - shift
+  expect bounded.error_at(source) >= fitted.error_at(source) + shift.abs()
+}
+
+test "a bounded error covers any delays on either leg, in the past and the future" (
+  legs: [(Delay, Delay); 8],
+  seconds: i16,
+) {
+  (_, bounded) = trips_of(legs.map(((out, back)) => (Int(out), Int(back))))
+  expect is_within_error(bounded, Int(seconds) * second)
+}
+
+test "a line isn't moved out of the range of times" {
+  samples = [Sample { source: 0, target: 1 << 61 }]
+  floors = [Sample { source: -second, target: 1 << 61 }]
+  expect Model.fit(samples, 2, max_delay).bounded_by(samples, floors, resolution: 2) is none
+}
