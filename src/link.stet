@@ -17,6 +17,9 @@ const least_jump = second / 1000
 const late_slots_to_doubt = 3
 const late_slots_to_jump = 16
 
+// How many slots have to have a trip before the link is bounded.
+const trips_to_bound = 8
+
 // `arrival` is on the server's clock.
 pub data Pair { source: Reading, target: Reading, arrival: Nanos }
 
@@ -40,14 +43,18 @@ pub data Warning { size: Uncertainty, until: Int }
 // `pairs` is in order of slot, and they're all from these two epochs. `late` has the promptest
 // sample from each slot since the last one that was in line, and the first late one arrived at
 // `late_since`. `confirmed_at` is when the latest sample that bore out the model arrived. Samples
-// whose source time is before `starts_at` may be from before a jump.
+// whose source time is before `starts_at` may be from before a jump. `trips` has the best trip from
+// some of the slots of `pairs`, with SENT in place of RECEIVED. `bounded` is what they make of the
+// model, and is only used to translate.
 pub type Link {
   pub readonly source_epoch: Int,
   pub readonly target_epoch: Int,
   pub readonly model: Model,
+  pub readonly bounded: Model? = none,
   pub readonly max_delay: MaxDelay,
   pub readonly confirmed_at: Nanos,
   pairs: List<Pair>,
+  trips: List<Pair> = [],
   late: List<Pair> = [],
   late_since: Nanos = 0,
   starts_at: i128? = none,
@@ -60,6 +67,8 @@ pub type Link {
   claim 1 <= @pairs.size <= max_samples and is_in_slot_order(@pairs)
   claim span_of(@pairs) <= 600 * second
   claim @model == fit_pairs(@pairs, @resolution, @max_delay)
+  claim is_in_slot_order(@trips)
+  claim @bounded == bound_pairs(@model, @pairs, @trips, @resolution)
   claim @late.size <= late_slots_to_jump
   claim every pair in @late { @model.line.delay_of(pair.sample()) > 0 }
 
@@ -80,13 +89,27 @@ fn fit_pairs(pairs: [Pair], resolution: Resolution, max_delay: MaxDelay) -> Mode
   Model.fit(pairs.map(pair => pair.sample()), resolution, max_delay)
 }
 
-pub fn Link.new(first: Pair, resolution: Resolution, max_delay: MaxDelay) -> Link {
+fn bound_pairs(model: Model, pairs: [Pair], trips: [Pair], resolution: Resolution) -> Model? {
+  proved require not model.is_bounded
+  proved require not pairs.is_empty() and is_in_slot_order(pairs) and is_in_slot_order(trips)
+
+  if trips.size < trips_to_bound { return none }
+  model.bounded_by(pairs.map(pair => pair.sample()), trips.map(trip => trip.sample()), resolution)
+}
+
+pub fn Link.new(
+  first: Pair,
+  resolution: Resolution,
+  max_delay: MaxDelay,
+  sent: Nanos? = none,
+) -> Link {
   Link {
     source_epoch: first.source.epoch,
     target_epoch: first.target.epoch,
     model: fit_pairs([first], resolution, max_delay),
     confirmed_at: first.arrival,
     pairs: [first],
+    trips: if sent is some(time) { [first.at(time)] } else { [] },
     resolution,
     max_delay,
   }
@@ -158,7 +181,7 @@ pub fn Link.add(edit self, pair: Pair, sent: Nanos? = none) -> Outcome {
   }
 
   if not @is_between(pair.source.epoch, pair.target.epoch) {
-    self = Link(pair, @resolution, @max_delay)
+    self = Link(pair, @resolution, @max_delay, sent)
     return :kept
   }
 
@@ -177,7 +200,7 @@ pub fn Link.add(edit self, pair: Pair, sent: Nanos? = none) -> Outcome {
   } else if @warning is some(warning) {
     // This fit can't tell whether the jump was one of its own clocks', so it has to assume so.
     if pair.arrival <= warning.until { return :late }
-    self = Link { ..Link(pair, @resolution, @max_delay), starts_at: @starts_at }
+    self = Link { ..Link(pair, @resolution, @max_delay, sent), starts_at: @starts_at }
     return :kept
   }
 
@@ -185,11 +208,21 @@ pub fn Link.add(edit self, pair: Pair, sent: Nanos? = none) -> Outcome {
   if @warning is some(warning) and pair.arrival > warning.until { @warning = none }
   if @model.is_settled or @is_on_the_line(pair) { @confirmed_at = pair.arrival }
   @late.clear()
-  if not keep_promptest(edit @pairs, pair, @model) { return :skipped }
-  drop_oldest(edit @pairs)
-  @model = fit_pairs(@pairs, @resolution, @max_delay)
-  :kept
+  is_best_trip = sent is some(time) and keep_tightest(edit @trips, pair.at(time), @model)
+  is_kept = keep_promptest(edit @pairs, pair, @model)
+  if is_kept {
+    drop_oldest(edit @pairs)
+    oldest = @pairs[0].slot()
+    @trips.retain(trip => trip.slot() >= oldest)
+    @model = fit_pairs(@pairs, @resolution, @max_delay)
+  }
+
+  if is_kept or is_best_trip { @bounded = bound_pairs(@model, @pairs, @trips, @resolution) }
+  if is_kept { :kept } else { :skipped }
 }
+
+// The model that translates the link's ticks.
+pub fn Link.best_model(self) -> Model { @bounded else @model }
 
 // A new fit's error is wide enough to hide a jump, so only a sample that needs none of it shows
 // that there hasn't been one.
@@ -258,12 +291,21 @@ pub fn Link.lateness(self) -> Warning? {
   Warning { size, until: @late_since + @max_delay }
 }
 
-// Puts the pair in its slot, unless the one that's there is at least as prompt.
 fn keep_promptest(edit pairs: List<Pair>, pair: Pair, model: Model) -> Bool {
+  keep_least(edit pairs, pair, each => model.line.delay_of(each.sample()))
+}
+
+// The best trip is the one with the least gap between its SENT and the line.
+fn keep_tightest(edit trips: List<Pair>, trip: Pair, model: Model) -> Bool {
+  keep_least(edit trips, trip, each => -model.line.delay_of(each.sample()))
+}
+
+// Puts the pair in its slot, unless the one that's there measures no more.
+fn keep_least(edit pairs: List<Pair>, pair: Pair, measure: fn(Pair) -> i128) -> Bool {
   at = pairs.partition_point(each => each.slot() < pair.slot())
   if at == pairs.size or pairs[at].slot() != pair.slot() {
     pairs.insert(at, pair)
-  } else if model.line.delay_of(pair.sample()) < model.line.delay_of(pairs[at].sample()) {
+  } else if measure(pair) < measure(pairs[at]) {
     pairs[at] = pair
   } else {
     return false

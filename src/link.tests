@@ -227,3 +227,71 @@ test "a fit of under eight samples can't tell that a trip is a jump" {
   var link = Link(pair_at(0), resolution: 2, max_delay: 250 * ms)
   expect link.add(pair_at(1000, delay: 100 * ms), sent: truth(1000) + 99 * ms) == :kept
 }
+
+// Its ways out and back take `out` and `back`.
+fn Link.add_trip(edit self, source_ms: Int, out: Int, back: Int = 0) -> Outcome {
+  @add(pair_at(source_ms, back), sent: truth(source_ms) - out)
+}
+
+// It has exact samples, and a trip with 2 ms out from each of the eight seconds from 10 s.
+fn bounded_link() -> Link {
+  var link = settled_link()
+  for n in 10..18 {
+    expect link.bounded is none and link.best_model() == link.model
+    expect link.add_trip(n * 1000, out: 2 * ms) == :kept
+  }
+
+  link
+}
+
+fn Link.shift(self) -> i128 { @model.line.target_at(0) - @best_model().line.target_at(0) }
+
+test "a skipped trip counts, and a late one or a second in its slot adds no slot" {
+  var link = settled_link()
+  for n in 3..10 {
+    for _ in 0..2 { expect link.add_trip(n * 1000, out: ms) == :skipped }
+  }
+
+  expect link.add_trip(2000, out: 0, back: 50 * ms) == :late
+  expect link.bounded is none
+  expect link.add_trip(2000, out: ms) == :skipped
+  expect link.shift() == ms / 2
+}
+
+test "a slot keeps its trip with the least gap, whichever of its samples is in the fit" {
+  var link = bounded_link()
+  expect link.add_trip(18_000, out: 3 * ms, back: 5000) == :kept
+  expect link.add_trip(18_100, out: ms, back: 9000) == :skipped
+  expect link.add_trip(18_200, out: 3 * ms) == :kept
+  expect link.shift() == ms / 2
+}
+
+test "the gap follows the fit when a sample moves that" {
+  var link = bounded_link()
+  for n in [0, 17] { expect link.add(pair_at(n * 1000, delay: -ms / 2)) == :kept }
+  expect link.miss_at(0) == -ms / 2 and link.shift() == 3 * ms / 4
+}
+
+test "a trip counts until its slot leaves the fit, by number or by age" {
+  var link = bounded_link()
+  times = each(List.filled_by(120, n => 18_000 + n * 250), [610_000])
+  for time in times { _ = link.add(pair_at(time)) }
+  expect link.shift() == ms
+  _ = link.add(pair_at(times[times.size - 1] + 250))
+  expect link.bounded is none and link.trips.size == 7
+}
+
+test "a jump discards every trip, its own too, and a reset keeps only the first one after it" {
+  var link = bounded_link(), pair = pair_at(18_000, each(-5, 5) * ms)
+  is_reset = each(true, false)
+  if is_reset { pair.target.epoch = 1 }
+  expect link.add(pair, sent: pair.target.time) == if is_reset { :kept } else { :jump }
+  expect link.bounded is none and link.trips.size == if is_reset { 1 } else { 0 }
+}
+
+test "a new fit that starts over after a warning keeps only its new trip" {
+  var link = Link(pair_at(0), resolution: 2, max_delay: 250 * ms, sent: truth(0))
+  link.warn(300 * ms, now: 1000 * ms)
+  expect link.add_trip(1251, out: ms) == :kept
+  expect link.trips == [pair_at(1251, delay: -ms)]
+}

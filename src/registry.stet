@@ -98,7 +98,7 @@ spec fn Registry.is_widened_by(self, name: LinkName, link: Link, amount: Uncerta
 // The hop has the fit and the doubt of a link that's current.
 spec fn Registry.may_use(self, hop: Hop) -> Bool {
   any name, link in @links {
-    @is_current(name, link) and hop.model == link.model and any amount: Uncertainty {
+    @is_current(name, link) and hop.model == link.best_model() and any amount: Uncertainty {
       @is_widened_by(name, link, amount) and hop.doubt == link.doubt(amount)
     }
   }
@@ -238,7 +238,7 @@ pub fn Registry.submit(
     receipt.outcome = known.add(pair, sent_time)
     if receipt.outcome is some(:jump) { warn_neighbors(edit @links, name, size, now) }
   } else {
-    @links[name] = Link(pair, resolution, @max_delay)
+    @links[name] = Link(pair, resolution, @max_delay, sent_time)
     receipt.outcome = :kept
   }
 
@@ -452,7 +452,7 @@ fn Registry.route(self, from: Str, to: Str, now: Nanos) -> Route {
 
     nearby = max(lateness_at(lateness, name.source, link), lateness_at(lateness, name.target, link))
     prove @is_widened_by(name, link, nearby)
-    hop = Hop { model: link.model, doubt: link.doubt(nearby), is_forward: true }
+    hop = Hop { model: link.best_model(), doubt: link.doubt(nearby), is_forward: true }
     costs.push(cost_of(hop, @clocks.value_at(source), now) else continue)
     edges.push((source, target))
     hops_forward.push(hop)

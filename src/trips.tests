@@ -121,3 +121,51 @@ test "a trip that's slow on its way back is only late" {
   _ = bench.film(300, out: ms, back: ms)
   expect bench.film(30, out: 0, back: 100 * ms).all(reply => field(reply, "sample") == "late")
 }
+
+test "trips with even legs take out the delay that samples leave in" {
+  seed = each(0..5)
+  var bench = Bench(seed)
+  _ = bench.film(300, out: ms, back: ms)
+  for (from, to) in [(cam, host), (host, cam)] {
+    found = bench.answer(from, to)
+    expect found.late.abs() < 100 * us and ms <= found.error <= 2 * ms
+  }
+
+  bench = Bench(seed)
+  _ = bench.film(300, out: none, back: ms)
+  expect (bench.answer(cam, host).late - ms).abs() < 100 * us
+}
+
+test "uneven legs leave half of their difference, and the error covers that" {
+  var bench = Bench(seed: each(0..5))
+  (out, back, sign) = each((0, 3 * ms, 1), (3 * ms, 0, -1))
+  _ = bench.film(300, out, back)
+  found = bench.answer(cam, host)
+  expect 1400 * us <= sign * found.late <= 1600 * us
+  expect found.late.abs() <= found.error < 3 * ms
+}
+
+test "a way back that grows passes for drift, and the error covers that" {
+  var bench = Bench(seed: each(0..5))
+  for frame in 0..300 { _ = bench.film(1, out: ms, back: ms + frame * ms / 30) }
+  found = bench.answer(cam, host)
+  expect (found.late - 10 * ms).abs() < 200 * us and found.late <= found.error
+}
+
+test "a way out that turns slow costs nothing but some error" {
+  var bench = Bench(seed: each(0..5))
+  _ = bench.film(300, out: ms, back: ms)
+  replies = bench.film(150, out: 50 * ms, back: ms)
+  expect replies.all(reply => field(reply, "sample") is "kept" | "skipped")
+  found = bench.answer(cam, host)
+  expect found.late.abs() < 100 * us and found.error < 5 * ms
+}
+
+test "`model` changes when a skipped trip moves the line, and not when one doesn't" {
+  var bench = Bench()
+  _ = bench.film(300, out: 2 * ms, back: ms)
+  before = Text(field(bench.reply(cam, host), "model"))
+  (out, is_moved) = each((ms, true), (3 * ms, false))
+  expect field(bench.send(cam, host, 9950 * ms, out, back: 1500 * us), "sample") == "skipped"
+  expect (field(bench.reply(cam, host), "model") != before) == is_moved
+}
