@@ -20,7 +20,7 @@ type Request =
   | declare(name: Str, counter: Counter)
   | sample(source: Stamp, target: Stamp)
   | trip(source: Stamp, sent: u64, received: Stamp)
-  | translate(stamp: Stamp, wraps: Int?, to: Str)
+  | translate(stamp: Stamp, wraps: Int?, to: Str, needs_bound: Bool)
   | reset(name: Str)
   | forget(name: Str)
 
@@ -32,6 +32,16 @@ fn parse_stamp(clock: Str, tick: Str) -> Stamp? { Stamp { clock, tick: try tick.
 
 fn parse_wraps(word: Str) -> Int? { (try word.strip_prefix("wraps=")).to_int() }
 
+fn parse_translate(stamp: Stamp, to: Str, options: [Str]) -> Request? {
+  match options {
+    [] => :translate(stamp, none, to, false)
+    ["bounded"] => :translate(stamp, none, to, true)
+    [wraps] => :translate(stamp, try parse_wraps(wraps), to, false)
+    [wraps, "bounded"] => :translate(stamp, try parse_wraps(wraps), to, true)
+    else => none
+  }
+}
+
 fn parse(verb: Verb, arguments: [Str]) -> Request? {
   match (verb, arguments) {
     (:clock, [name, hertz, bits]) if is_name(name) => :declare(name, try parse_counter(hertz, bits))
@@ -39,9 +49,8 @@ fn parse(verb: Verb, arguments: [Str]) -> Request? {
       :sample(try parse_stamp(source, source_tick), try parse_stamp(target, target_tick))
     (:trip, [source, tick, target, sent, received]) =>
       :trip(try parse_stamp(source, tick), try sent.to_u64(), try parse_stamp(target, received))
-    (:translate, [from, tick, to]) => :translate(try parse_stamp(from, tick), none, to)
-    (:translate, [from, tick, to, wraps]) =>
-      :translate(try parse_stamp(from, tick), try parse_wraps(wraps), to)
+    (:translate, [from, tick, to, ..]) =>
+      parse_translate(try parse_stamp(from, tick), to, arguments[3..])
     (:reset, [name]) => :reset(name)
     (:forget, [name]) => :forget(name)
     else => none
@@ -73,7 +82,8 @@ fn run(edit registry: Registry, request: Request, now: Nanos) -> Text fails Refu
     }
     :sample(source, target) => receipt_text(registry.submit(source, target, now))
     :trip(source, sent, received) => receipt_text(registry.submit(source, received, now, sent))
-    :translate(stamp, wraps, to) => translation_text(registry.translate(stamp, wraps, to, now))
+    :translate(stamp, wraps, to, needs_bound) =>
+      translation_text(registry.translate(stamp, wraps, to, now, needs_bound))
     :reset(name) => {
       registry.announce_reset(name, now)
       "ok"

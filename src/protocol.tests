@@ -145,6 +145,8 @@ test "a pair whose rates are 1% apart takes samples, but is refused from its eig
     expect session.ask("sample a {n * 252_500} b {n * 250_000}")
       == "ok sample=kept source=steady target=steady"
     expect (session.ask("translate a 0 b") == "error off_rate") == (n >= 7)
+    expect session.ask("translate a 0 b bounded")
+      == if n >= 7 { "error off_rate" } else { "error unbounded" }
   }
 }
 
@@ -153,6 +155,29 @@ test "after a long silence, a tick needs its wraps" {
   session.now_ms = 40_000_000
   expect session.ask("translate cam 65000 host") == "error wraps_unknown"
   expect session.ask("translate cam 65000 host wraps=0").starts_with("ok tick=5000500 ")
+}
+
+test "a plain request's refusal comes before `unbounded`" {
+  var session = learned_session()
+  expect session.ask("translate cam 0 host bounded") == "error unbounded"
+  expect session.ask("translate cam 0 gps bounded") == "error unknown_clock"
+  expect session.ask("translate cam 65536 host bounded") == "error out_of_range"
+  expect session.ask("translate cam 0 host wraps=99999999999 bounded") == "error out_of_range"
+
+  session.now_ms = 40_000_000
+  expect session.ask("translate cam 0 host bounded") == "error wraps_unknown"
+  expect session.ask("sample cam 0 host 5").contains("target=suspect")
+  expect session.ask("translate cam 0 host bounded") == "error reset_suspected"
+}
+
+test "`bounded` can also be a clock's name" {
+  var session = Session {}
+  expect session.ask("clock bounded 1000 32") == "ok"
+  for word in ["", "bounded"] {
+    expect session.ask("translate bounded 5 bounded {word}").starts_with("ok tick=5 ")
+  }
+
+  expect session.ask("translate bounded 5 bounded bounded bounded") == "error bad_request"
 }
 
 test "a sample that's refused changes nothing" {
@@ -295,7 +320,7 @@ type Step =
   | declare(Name, Hertz, Width)
   | sample(Name, u64, Name, u64)
   | trip(Name, u64, Name, u64, u64)
-  | translate(Name, u64, Name, Int?)
+  | translate(Name, u64, Name, Int?, is_bounded: Bool)
   | reset(Name)
   | forget(Name)
   | wait(ms: u32)
@@ -309,8 +334,10 @@ test "every request gets one short reply, whatever its numbers and order" (steps
       :declare(name, hertz, bits) => "clock {name.name} {hertz} {bits}"
       :sample(source, x, target, y) => "sample {source.name} {x} {target.name} {y}"
       :trip(source, x, target, y, z) => "trip {source.name} {x} {target.name} {y} {z}"
-      :translate(from, tick, to, wraps) =>
-        "translate {from.name} {tick} {to.name} {wraps.map(n => "wraps={n}") else ""}"
+      :translate(
+        from, tick, to, wraps, is_bounded,
+      ) => "translate {from.name} {tick} {to.name} {wraps.map(n => "wraps={n}") else ""}"
+        + if is_bounded { " bounded" } else { "" }
       :reset(name) => "reset {name.name}"
       :forget(name) => "forget {name.name}"
       :wait(pause) => {

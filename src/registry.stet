@@ -25,6 +25,7 @@ pub type Refusal =
   | reset_suspected
   | wraps_unknown
   | slow_trip
+  | unbounded
 
 // A value that the named clock's counter showed.
 pub data Stamp { clock: Str, tick: u64 }
@@ -270,8 +271,16 @@ fn warn_neighbors(
 }
 
 // Translates a tick to the clock `to`. `wraps` says which lap of its counter the tick is from, and
-// without that, it's the lap that puts it nearest to the present.
-pub fn Registry.translate(self, stamp: Stamp, wraps: Int?, to: Str, now: Nanos) -> Translation {
+// without that, it's the lap that puts it nearest to the present. With `needs_bound`, the answer
+// can only come from bounded links.
+pub fn Registry.translate(
+  self,
+  stamp: Stamp,
+  wraps: Int?,
+  to: Str,
+  now: Nanos,
+  needs_bound: Bool = false,
+) -> Translation {
   // A tick translates to its own clock exactly, whatever has or hasn't been learned.
   claim if stamp.clock == to and @clocks.get(to) is some(own) and stamp.tick < own.counter.period {
     succeeds
@@ -282,7 +291,8 @@ pub fn Registry.translate(self, stamp: Stamp, wraps: Int?, to: Str, now: Nanos) 
 
   // Any other answer is the route's, under that route's fingerprint.
   claim if succeeds and stamp.clock != to {
-    @route(stamp.clock, to, now) returns path
+    @route_for(stamp.clock, to, now, needs_bound) returns path
+      and (path.is_bounded() or not needs_bound)
       and path.translate(count_of(path.from, stamp.tick, wraps, now)) is some(estimate)
       and result.wraps is some(laps)
       and laps * path.to.counter.period + result.tick == estimate.count
@@ -303,9 +313,10 @@ pub fn Registry.translate(self, stamp: Stamp, wraps: Int?, to: Str, now: Nanos) 
     return Translation { tick: stamp.tick, wraps: own_wraps, error: 0, hops: 0, model: 0 }
   }
 
-  path = @route(stamp.clock, to, now)
+  path = @route_for(stamp.clock, to, now, needs_bound)
   estimate =
     path.translate(count_of(path.from, stamp.tick, wraps, now)) else fail Refusal.out_of_range
+  if needs_bound and not path.is_bounded() { fail Refusal.unbounded }
   Translation {
     tick: path.to.counter.tick_of(estimate.count),
     wraps: path.to.counter.wraps_of(estimate.count),
@@ -412,9 +423,16 @@ fn Registry.node_of(self, name: Str) -> Size {
   @clocks.position(name) else panic("the clock is declared")
 }
 
+// If a bound is needed and no chain has one, this is the plain request's route, since that
+// request's refusals come before `unbounded`.
+fn Registry.route_for(self, from: Str, to: Str, now: Nanos, needs_bound: Bool) -> Route {
+  if not needs_bound { return @route(from, to, now, only_bounded: false) }
+  @route(from, to, now, only_bounded: true) catch _ { @route(from, to, now, only_bounded: false) }
+}
+
 // Finds the chain of links with the least error. The choice doesn't depend on the tick that's being
 // translated, or a later tick could take another chain and come out earlier.
-fn Registry.route(self, from: Str, to: Str, now: Nanos) -> Route {
+fn Registry.route(self, from: Str, to: Str, now: Nanos, only_bounded: Bool) -> Route {
   // A route never rests on samples from before a reset, or ends at a clock that may have had one.
   claim if succeeds {
     @is_running(from, result.from) and @is_running(to, result.to)
@@ -439,6 +457,7 @@ fn Registry.route(self, from: Str, to: Str, now: Nanos) -> Route {
     // No link is in both lists, so together they're small enough to search.
     invariant edges.size + off_rate_edges.size + _rest.size() <= @links.size
 
+    if only_bounded and link.bounded is none { continue }
     source = @node_of(name.source)
     target = @node_of(name.target)
     if not link.is_between(@clocks.value_at(source).epoch, @clocks.value_at(target).epoch) {

@@ -15,6 +15,8 @@ fn Hop.carry(self, time: Nanos) -> Nanos? {
 
 pub data Route { from: Timeline, hops: List<Hop>, to: Timeline }
 
+pub fn Route.is_bounded(self) -> Bool { @hops.all(hop => hop.model.is_bounded) }
+
 // `error` is in ticks.
 pub data Estimate { count: Count, error: i128 }
 

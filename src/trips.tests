@@ -127,6 +127,7 @@ test "trips with even legs take out the delay that samples leave in" {
   var bench = Bench(seed)
   _ = bench.film(300, out: ms, back: ms)
   for (from, to) in [(cam, host), (host, cam)] {
+    expect bench.reply(from, to, "bounded") == bench.reply(from, to)
     found = bench.answer(from, to)
     expect found.late.abs() < 100 * us and ms <= found.error <= 2 * ms
   }
@@ -134,13 +135,14 @@ test "trips with even legs take out the delay that samples leave in" {
   bench = Bench(seed)
   _ = bench.film(300, out: none, back: ms)
   expect (bench.answer(cam, host).late - ms).abs() < 100 * us
+  expect bench.reply(cam, host, "bounded") == "error unbounded"
 }
 
 test "uneven legs leave half of their difference, and the error covers that" {
   var bench = Bench(seed: each(0..5))
   (out, back, sign) = each((0, 3 * ms, 1), (3 * ms, 0, -1))
   _ = bench.film(300, out, back)
-  found = bench.answer(cam, host)
+  found = bench.answer(cam, host, "bounded")
   expect 1400 * us <= sign * found.late <= 1600 * us
   expect found.late.abs() <= found.error < 3 * ms
 }
@@ -148,7 +150,7 @@ test "uneven legs leave half of their difference, and the error covers that" {
 test "a way back that grows passes for drift, and the error covers that" {
   var bench = Bench(seed: each(0..5))
   for frame in 0..300 { _ = bench.film(1, out: ms, back: ms + frame * ms / 30) }
-  found = bench.answer(cam, host)
+  found = bench.answer(cam, host, "bounded")
   expect (found.late - 10 * ms).abs() < 200 * us and found.late <= found.error
 }
 
@@ -157,7 +159,7 @@ test "a way out that turns slow costs nothing but some error" {
   _ = bench.film(300, out: ms, back: ms)
   replies = bench.film(150, out: 50 * ms, back: ms)
   expect replies.all(reply => field(reply, "sample") is "kept" | "skipped")
-  found = bench.answer(cam, host)
+  found = bench.answer(cam, host, "bounded")
   expect found.late.abs() < 100 * us and found.error < 5 * ms
 }
 
@@ -168,4 +170,89 @@ test "`model` changes when a skipped trip moves the line, and not when one doesn
   (out, is_moved) = each((ms, true), (3 * ms, false))
   expect field(bench.send(cam, host, 9950 * ms, out, back: 1500 * us), "sample") == "skipped"
   expect (field(bench.reply(cam, host), "model") != before) == is_moved
+}
+
+test "a pair is bounded from its eighth quarter second with a trip, until those leave the fit" {
+  var bench = Bench(seed: each(0..5))
+  for trips in 1..=8 {
+    if trips > 1 { _ = bench.film(29, out: none, back: ms) }
+    _ = bench.film(1, out: ms, back: ms)
+    if trips < 8 {
+      expect bench.reply(cam, host, "bounded") == "error unbounded"
+    }
+  }
+
+  expect bench.answer(cam, host, "bounded").late.abs() < 100 * us
+  _ = bench.film(1200, out: none, back: ms)
+  expect bench.reply(cam, host, "bounded") == "error unbounded"
+  found = bench.answer(cam, host)
+  expect (found.late - ms).abs() < 100 * us and found.error < ms
+}
+
+test "trips and `bounded` are refused in the protocol's order" {
+  var bench = Bench()
+  kept = "ok sample=kept source=steady target=steady"
+  for (request, reply) in [
+    ("trip cam 1000 host 0 250000001", "error slow_trip"),
+    ("trip cam 1000 host 5 4", "error slow_trip"),
+    ("translate cam 1000 host bounded", "error no_route"),
+    ("trip cam 1000 host 0", "error bad_request"),
+    ("trip cam 1 cam 5 4", "error same_clock"),
+    ("trip rig 7 cam 4294967296 704", "error out_of_range"),
+    ("trip rig 7 cam 4294967000 704", kept),
+    ("trip imu 9 host 0 250000000", kept),
+    ("translate imu 9 host wraps=0 bounded", "error unbounded"),
+    ("translate imu 9 host bounded wraps=0", "error bad_request"),
+  ] {
+    expect bench.ask(request) == reply
+  }
+
+  own = bench.ask("translate cam 12345 cam bounded")
+  expect field(own, "tick") == "12345" and field(own, "error") == "0"
+}
+
+test "`bounded` takes a longer chain of bounded pairs, though a sampled one has less error" {
+  var bench = Bench(seed: each(0..5))
+  for _ in 0..300 {
+    _ = bench.shoot(imu, host, out: 200 * us, back: 200 * us)
+    _ = bench.shoot(cam, imu, out: none, back: 500 * us)
+    _ = bench.shoot(rig, host, out: none, back: 500 * us)
+    _ = bench.film(1, out: ms, back: ms)
+  }
+
+  plain = bench.answer(cam, imu)
+  expect plain.hops == 1 and (plain.late - 500 * us).abs() < 100 * us
+  found = bench.answer(cam, imu, "bounded")
+  expect found.hops == 2 and found.late.abs() < 150 * us and found.error < 3 * ms
+  expect bench.reply(cam, rig).starts_with("ok ")
+  expect bench.reply(cam, rig, "bounded") == "error unbounded"
+}
+
+test "after a jump, a pair is unbounded until it has new trips" {
+  var bench = Bench(seed: each(0..5))
+  _ = bench.film(300, out: ms, back: ms)
+  stepped = Device { ..cam, booted: 100 * ms }
+  expect field(bench.film(30, out: ms, back: ms, stepped)[0], "sample") == "jump"
+  expect bench.reply(stepped, host, "bounded") == "error unbounded"
+  _ = bench.film(120, out: ms, back: ms, stepped)
+  expect bench.answer(stepped, host, "bounded").late.abs() < 100 * us
+}
+
+test "after a reset, the trips from before it move nothing" {
+  var bench = Bench(seed: each(0..5))
+  _ = bench.film(300, out: 5 * ms, back: 5 * ms)
+  restarted = Device { ..cam, start: 0, booted: bench.now }
+  expect bench.ask("reset cam") == "ok"
+  _ = bench.film(120, out: none, back: ms, restarted)
+  found = bench.answer(restarted, host)
+  expect (found.late - ms).abs() < 100 * us and found.error < ms
+  expect bench.reply(restarted, host, "bounded") == "error unbounded"
+}
+
+test "lateness widens a bounded pair's error on top of its bound" {
+  var bench = Bench()
+  _ = bench.film(300, out: ms, back: ms)
+  _ = bench.film(30, out: ms, back: 21 * ms)
+  found = bench.answer(cam, host, "bounded")
+  expect found.late.abs() < 100 * us and 21 * ms <= found.error <= 22 * ms
 }

@@ -2,7 +2,14 @@
 part of registry
 
 // A request to translate, with the state and the time that it found.
-pub data Query { registry: Registry, stamp: Stamp, wraps: Int, to: Str, now: Nanos }
+pub data Query {
+  registry: Registry,
+  stamp: Stamp,
+  wraps: Int,
+  to: Str,
+  now: Nanos,
+  needs_bound: Bool,
+}
 
 spec fn is_in_order(wraps: Int, tick: u64, later_wraps: Int, later_tick: u64) -> Bool {
   wraps < later_wraps or (wraps == later_wraps and tick <= later_tick)
@@ -14,18 +21,18 @@ pub proof fn replies_keep_their_order(a: Query, b: Query) {
   require a.stamp.clock != a.to, b.stamp.clock != b.to
   require is_in_order(a.wraps, a.stamp.tick, b.wraps, b.stamp.tick)
 
-  claim if a.registry.translate(a.stamp, a.wraps, a.to, a.now) returns earlier
-      and b.registry.translate(b.stamp, b.wraps, b.to, b.now) returns later
-      and a.registry.route(a.stamp.clock, a.to, a.now) returns one
-      and b.registry.route(b.stamp.clock, b.to, b.now) returns other
+  claim if a.registry.translate(a.stamp, a.wraps, a.to, a.now, a.needs_bound) returns earlier
+      and b.registry.translate(b.stamp, b.wraps, b.to, b.now, b.needs_bound) returns later
+      and a.registry.route_for(a.stamp.clock, a.to, a.now, a.needs_bound) returns one
+      and b.registry.route_for(b.stamp.clock, b.to, b.now, b.needs_bound) returns other
       and one.has_model_of(other) {
     earlier.wraps is some(laps)
       and later.wraps is some(later_laps)
       and is_in_order(laps, earlier.tick, later_laps, later.tick)
   }
 
-  if a.registry.route(a.stamp.clock, a.to, a.now) returns one
-      and b.registry.route(b.stamp.clock, b.to, b.now) returns other
+  if a.registry.route_for(a.stamp.clock, a.to, a.now, a.needs_bound) returns one
+      and b.registry.route_for(b.stamp.clock, b.to, b.now, b.needs_bound) returns other
       and one.has_model_of(other)
       and one.from.counter.count_of(a.stamp.tick, a.wraps) is some(earlier)
       and other.from.counter.count_of(b.stamp.tick, b.wraps) is some(later)
