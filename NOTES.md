@@ -44,8 +44,8 @@ None.
 - Of each quarter second's trips, a pair remembers the one with the least gap, as the fit stood when
   it came.
 - A bounded pair's error allows for rates a little over 2,000 ppm apart, since two crystals that are
-  each 1,000 ppm off can be 2,002 ppm apart. For the same reason, a bounded hop adds about 0.2% to the
-  error of the hops before it. Chains are ranked without that.
+  each 1,000 ppm off can be 2,002 ppm apart. It's then 0.2% wider, so that it holds on any clock that a
+  chain carries it to.
 - After a `jump`, samples are `late` until the source has run on for `--max-delay`, or for up to
   twice that after a larger jump. Until then they could be stragglers from before it.
 - A `jump` adds its size and `--max-delay` to the error of both clocks' other pairs, on top of any

@@ -99,7 +99,7 @@ pub fn Model.bounded_by(
   certain = found.spread + resolution + rounding
   estimated = @error_at(found.center) + gap.abs() / 2 + rounding
 
-  // Stretching lets the same error serve in both directions.
+  // It's stretched so that it holds on the source too, or on whichever clock a chain ends at.
   Model {
     ..self,
     line: moved,

@@ -256,3 +256,115 @@ test "lateness widens a bounded pair's error on top of its bound" {
   found = bench.answer(cam, host, "bounded")
   expect found.late.abs() < 100 * us and 21 * ms <= found.error <= 22 * ms
 }
+
+type Node = Int where 0 <= it <= 3
+type CrystalPpm = Int where -1000 <= it <= 1000
+type LegUs = Int where 0 <= it <= 120_000
+type Frames = Int where 8 <= it <= 40
+
+// Each leg goes steadily from its first delay to its second, with or without jitter.
+data Spell {
+  out: (LegUs, LegUs),
+  back: (LegUs, LegUs),
+  frames: Frames,
+  has_jitter: Bool,
+  is_sampled: Bool,
+}
+
+fn leg_at(leg: (LegUs, LegUs), frame: Int, frames: Int) -> Int {
+  leg.0 * us + (leg.1 - leg.0) * us * frame / frames
+}
+
+// Expects each `bounded` answer to be within its error, for ticks from the time of the `newest`
+// reading, where that's tightest, and from up to 200 s each way. Returns how many there were.
+fn Bench.check_bounds(edit self, devices: [Device], newest: Int) -> Int {
+  var answers = 0
+  for from in devices {
+    for to in devices {
+      if from == to { continue }
+      for offset in [0, -3 * second, @rng.below(400 * second) - 200 * second] {
+        reply = @ask("translate {from.name} {from.tick(newest + offset)} {to.name} bounded")
+        if reply is "error unbounded" | "error no_route" | "error off_rate" { continue }
+        found = answer_of(reply, to, newest + offset)
+        expect found.late.abs() <= found.error
+        answers += 1
+      }
+    }
+  }
+
+  answers
+}
+
+// The clocks are in a line, whose pairs face either way. A spell is four readings a second.
+test "whatever the crystals and the delays on each leg, a `bounded` answer is within its error" (
+  rates: [CrystalPpm; 4],
+  is_backward: [Bool; 3],
+  spells: [[Spell; 3]; 3],
+  first: Node,
+  seed: u16,
+) {
+  devices =
+    List.filled_by(4, n => Device { ..[cam, imu, rig, host][(first + n) % 4], ppm: rates[n] })
+  var bench = Bench(seed), time = 0
+  for round in spells {
+    for frame in 0..40 {
+      time += 250 * ms
+      for n, spell in round {
+        if frame >= spell.frames { continue }
+        (source, target) = if is_backward[n] {
+          (devices[n + 1], devices[n])
+        } else {
+          (devices[n], devices[n + 1])
+        }
+
+        jitter = if spell.has_jitter { bench.jitter() } else { 0 }
+        out: Int? = if spell.is_sampled and frame % 4 > 0 {
+          none
+        } else {
+          leg_at(spell.out, frame, spell.frames)
+        }
+
+        reply =
+          bench.send(source, target, time, out, leg_at(spell.back, frame, spell.frames) + jitter)
+        expect reply.ends_with("source=steady target=steady")
+      }
+
+      if frame % 8 == 7 { _ = bench.check_bounds(devices, time) }
+    }
+  }
+}
+
+// With all of the delay on one leg, the truth is at the very edge of what the readings allow.
+test "a chain's bound holds with crystals near their limits, and all of the delay on one leg" {
+  sign = each(1, -1)
+  (out, back) = each((0, 0), (240 * ms, 0), (0, 240 * ms))
+  signs = each([1, -1, 1, -1], [1, 1, 1, -1])
+  devices = List.filled_by(4, n => Device { ..host, name: "c{n}", ppm: sign * signs[n] * 999 })
+  var bench = Bench(devices: devices)
+  for frame in 0..40 {
+    for n in 0..3 {
+      _ = bench.send(devices[n], devices[n + 1], frame * 250 * ms, out, back)
+    }
+  }
+
+  // Going backward, the error is least for the tick that the moved line takes to the newest
+  // reading.
+  expect bench.check_bounds(devices, newest: 9750 * ms + each(0, (back - out) / 2)) == 36
+}
+
+// The fit sees no drift, and the legs are too long to show any, so only the crystals' limits do.
+test "the bound holds far ahead for crystals that are 2,002 ppm apart, though delay hides that" {
+  (slow, fast) =
+    (Device { ..host, name: "slow", ppm: -1000 }, Device { ..host, name: "fast", ppm: 1000 })
+  var bench = Bench(devices: [slow, fast])
+  for frame in 0..10 {
+    _ = bench.send(slow, fast, frame * 250 * ms, out: 100 * ms, back: 100 * ms - frame * 500 * us)
+  }
+
+  time = each(-1_000_000, 1_000_000) * second
+  for (from, to) in [(slow, fast), (fast, slow)] {
+    found =
+      answer_of(bench.ask("translate {from.name} {from.tick(time)} {to.name} bounded"), to, time)
+    expect 1990 * second <= found.late.abs() <= found.error
+  }
+}
