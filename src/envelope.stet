@@ -14,7 +14,7 @@ pub fn stretch(span: i128) -> i128 {
 }
 
 // Slopes and heights are in trillionths. A slope is negative if the readings have been flipped.
-type Slope = Int where it.abs() <= trillion + widest_drift
+type Slope = Int where -trillion - widest_drift <= it <= trillion + widest_drift
 
 // How far a relation may be over a ceiling or under a floor, and still agree with it.
 pub type Slack = Int where 0 <= it <= 3_000_000_000
@@ -29,6 +29,7 @@ fn steepest(
   most: Slope,
 ) -> Slope {
   require least <= most
+  claim least <= result <= most
 
   var slope = most
   for ceiling in ceilings {
@@ -60,7 +61,11 @@ fn flipped(samples: [Sample]) -> List<Sample> {
 
 // At `center`, no relation is over `spread` nanoseconds from the line. Away from there, that grows
 // by `drift_spread`.
-pub data Envelope { center: Nanos, spread: i128, drift_spread: Int }
+pub data Envelope {
+  center: Nanos,
+  spread: i128 where 0 <= it <= 0x1_0000_0000_0000_0000,
+  drift_spread: Int where 0 <= it <= widest_drift + max_drift,
+}
 
 // The center is the newest reading, since most translations are of the present.
 pub fn around(line: Line, ceilings: [Sample], floors: [Sample], slack: Slack) -> Envelope {

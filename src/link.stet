@@ -67,6 +67,9 @@ pub type Link {
   claim 1 <= @pairs.size <= max_samples and is_in_slot_order(@pairs)
   claim span_of(@pairs) <= 600 * second
   claim @model == fit_pairs(@pairs, @resolution, @max_delay)
+  claim every trip in @trips {
+    trip.source.epoch == @source_epoch and trip.target.epoch == @target_epoch
+  }
   claim is_in_slot_order(@trips)
   claim @bounded == bound_pairs(@model, @pairs, @trips, @resolution)
   claim @late.size <= late_slots_to_jump
@@ -122,15 +125,29 @@ pub fn Link.is_between(self, source_epoch: Int, target_epoch: Int) -> Bool {
 spec fn Link.is_improved_by(self, pair: Pair) -> Bool {
   delay = @model.line.delay_of(pair.sample())
   is_in_line = delay.abs() <= second / 1000 + 2 * @model.error_at(pair.source.time)
-  (is_in_line or not @model.is_settled) and every other in @pairs {
+  (is_in_line or not @model.is_settled) and @is_promptest(pair)
+}
+
+spec fn Link.is_promptest(self, pair: Pair) -> Bool {
+  delay = @model.line.delay_of(pair.sample())
+  every other in @pairs {
     other.slot() != pair.slot() or delay < @model.line.delay_of(other.sample())
   }
+}
+
+spec fn is_trip_of(trip: Pair, pair: Pair, sent: Nanos?) -> Bool {
+  sent is some(time) and trip == pair.at(time)
 }
 
 // For a trip, `sent` is a time on the target from before the source was read.
 pub fn Link.add(edit self, pair: Pair, sent: Nanos? = none) -> Outcome {
   claim @is_between(pair.source.epoch, pair.target.epoch) and @max_delay == old @max_delay
   claim if result is :jump { @pairs == [pair] }
+
+  // No trip outlives its fit, and one that's late or a jump doesn't count.
+  claim if result is :jump { @trips.is_empty() }
+  claim if result is :late { @trips == old @trips }
+  claim every trip in @trips { (old @trips).has(trip) or is_trip_of(trip, pair, sent) }
 
   // After a jump, nothing is fitted that could still have been on its way from before it.
   claim if result is :jump {
@@ -208,12 +225,27 @@ pub fn Link.add(edit self, pair: Pair, sent: Nanos? = none) -> Outcome {
   if @warning is some(warning) and pair.arrival > warning.until { @warning = none }
   if @model.is_settled or @is_on_the_line(pair) { @confirmed_at = pair.arrival }
   @late.clear()
+  @keep(pair, sent)
+}
+
+// Takes in a sample that's in line. A trip counts even if its sample is skipped.
+fn Link.keep(edit self, pair: Pair, sent: Nanos?) -> Outcome {
+  proved require @is_between(pair.source.epoch, pair.target.epoch)
+  proved require @late.is_empty() and not is_too_old(pair, @pairs)
+  claim self == Link { ..old self, pairs: @pairs, trips: @trips, model: @model, bounded: @bounded }
+  claim if result is :kept {
+    @pairs.has(pair) and (old self).is_promptest(pair)
+  } else {
+    result is :skipped and @pairs == old @pairs and @model == old @model
+  }
+
+  claim every trip in @trips { (old @trips).has(trip) or is_trip_of(trip, pair, sent) }
+
   is_best_trip = sent is some(time) and keep_tightest(edit @trips, pair.at(time), @model)
   is_kept = keep_promptest(edit @pairs, pair, @model)
   if is_kept {
     drop_oldest(edit @pairs)
-    oldest = @pairs[0].slot()
-    @trips.retain(trip => trip.slot() >= oldest)
+    drop_before(edit @trips, @pairs[0].slot())
     @model = fit_pairs(@pairs, @resolution, @max_delay)
   }
 
@@ -297,6 +329,10 @@ fn keep_promptest(edit pairs: List<Pair>, pair: Pair, model: Model) -> Bool {
 
 // The best trip is the one with the least gap between its SENT and the line.
 fn keep_tightest(edit trips: List<Pair>, trip: Pair, model: Model) -> Bool {
+  proved require is_in_slot_order(trips)
+  claim is_in_slot_order(trips)
+  claim every each in trips { (old trips).has(each) or each == trip }
+
   keep_least(edit trips, trip, each => -model.line.delay_of(each.sample()))
 }
 
@@ -326,6 +362,14 @@ fn drop_oldest(edit pairs: List<Pair>) {
   while pairs.size > 1 and (pairs.size > max_samples or span_of(pairs) > max_age) {
     _ = pairs.remove(0)
   }
+}
+
+fn drop_before(edit trips: List<Pair>, slot: Int) {
+  proved require is_in_slot_order(trips)
+  claim is_in_slot_order(trips)
+  claim every trip in trips { (old trips).has(trip) and trip.slot() >= slot }
+
+  trips.remove_range(0, trips.partition_point(trip => trip.slot() < slot))
 }
 
 fn span_of(pairs: [Pair]) -> Int {
