@@ -1,5 +1,7 @@
 // How far a line can be from any steady relation that agrees with a pair's readings. The relation
 // passes under each sample, which is a *ceiling*, and over each trip's SENT, which is a *floor*.
+part proofs/agreement
+
 import ./line { Line, Sample, are_in_order, lower_hull, max_drift }
 import ./units { Nanos, ppm, trillion }
 
@@ -30,10 +32,23 @@ fn steepest(
 ) -> Slope {
   require least <= most
   claim least <= result <= most
+  claim result == most or any ceiling in ceilings {
+    any floor in floors { limits_slope(ceiling, floor, slack, result) }
+  }
 
   var slope = most
   for ceiling in ceilings {
+    invariant least <= slope <= most
+    invariant slope == most or any a in ceilings {
+      any b in floors { limits_slope(a, b, slack, slope) }
+    }
+
     for floor in floors {
+      invariant least <= slope <= most
+      invariant slope == most or any a in ceilings {
+        any b in floors { limits_slope(a, b, slack, slope) }
+      }
+
       run = ceiling.source - floor.source
       rise = (i128(ceiling.target - floor.target) + 2 * slack) * trillion
       if run > 0 and rise < i128(slope) * run { slope = Int(max(rise.floor_div(run) + 1, least)) }
@@ -46,6 +61,7 @@ fn steepest(
 // The highest that such a line can be at `center`, which is after every ceiling.
 fn highest(ceilings: [Sample], slack: Slack, slope: Slope, center: Nanos) -> i128 {
   require not ceilings.is_empty()
+  claim any ceiling in ceilings { result == reach_of(ceiling, slack, slope, center) }
 
   heights = ceilings.map(ceiling => {
     i128(ceiling.target + slack) * trillion + i128(center - ceiling.source) * slope
@@ -71,6 +87,9 @@ pub data Envelope {
 pub fn around(line: Line, ceilings: [Sample], floors: [Sample], slack: Slack) -> Envelope {
   proved require not ceilings.is_empty() and are_in_order(ceilings)
   proved require not floors.is_empty() and are_in_order(floors)
+  claim every truth: Relation {
+    if truth.agrees_with(ceilings, floors, slack) { result.holds(line, truth) }
+  }
 
   center = max(ceilings[ceilings.size - 1].source, floors[floors.size - 1].source)
 
@@ -85,9 +104,24 @@ pub fn around(line: Line, ceilings: [Sample], floors: [Sample], slack: Slack) ->
 
   slope = trillion + line.drift
   middle = i128(line.through.target) * trillion + i128(center - line.through.source) * slope
-  Envelope {
+  found = Envelope {
     center,
     spread: max(max(top - middle, middle - bottom), 0) / trillion + 1,
     drift_spread: max(max(fastest - slope, slope - slowest), 0),
   }
+
+  prove every truth: Relation {
+    if truth.agrees_with(ceilings, floors, slack) { found.holds(line, truth) }
+  } by {
+    prove truth.is_under(above, slack)
+    prove truth.flip().is_under(flipped(floors), slack)
+    prove truth.flip().is_under(below, slack)
+    prove truth.is_over(flipped(below), slack)
+    prove truth.flip().is_over(flipped(above), slack)
+    stays_under(truth, above, flipped(below), slack, least, most, center)
+    stays_under(truth.flip(), below, flipped(above), slack, -most, -least, center)
+    fits_between(found, line, truth, (slowest, fastest), (bottom, top))
+  }
+
+  found
 }

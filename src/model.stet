@@ -1,5 +1,7 @@
 // A fitted line, with an estimate of how wrong it may be.
-import ./envelope { stretch }
+part proofs/coverage
+
+import ./envelope { Envelope, Relation, stretch }
 import ./line { Line, Sample, max_drift }
 import ./units { MaxDelay, Nanos, ppm, second, trillion }
 

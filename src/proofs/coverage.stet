@@ -1,0 +1,93 @@
+// Rule 10, for one pair: a bounded model's error covers every relation that agrees with its
+// readings.
+part of model
+
+// The truth takes `source` so near to `target` that the error has a tick of each clock to spare,
+// and then 0.2% more.
+spec fn Model.covers(self, truth: Relation, source: Nanos, target: Int, resolution: Int) -> Bool {
+  miss = (truth.at(source) - target * truth.scale).abs()
+  499 * (miss + resolution * truth.scale) <= 498 * @error_at(source) * truth.scale
+}
+
+spec fn Model.is_around(self, found: Envelope, resolution: Int) -> Bool {
+  @center == found.center
+    and 498 * @least_error >= 499 * (found.spread + resolution + rounding)
+    and 498 * @drift_error >= 499 * found.drift_spread
+}
+
+proof fn product_is_small(a: Int, b: Int, limit: Int) {
+  require a.abs() <= limit
+
+  claim (a * b).abs() <= limit * b.abs()
+}
+
+proof fn scaling_keeps_order(low: Int, high: Int, factor: Int) {
+  require low <= high, factor >= 0
+
+  claim low * factor <= high * factor
+}
+
+// The target is within a nanosecond of the line, as it is after rounding in either direction.
+proof fn envelope_is_covered(
+  model: Model,
+  found: Envelope,
+  truth: Relation,
+  source: Nanos,
+  target: Int,
+  resolution: Int,
+) {
+  require truth.scale > 0, found.holds(model.line, truth), model.is_around(found, resolution)
+  require (envelope.exact_target(model.line, source) - target * trillion).abs() <= trillion
+
+  claim model.covers(truth, source, target, resolution)
+
+  span = source - found.center
+  tilt = truth.rate * trillion - (trillion + model.line.drift) * truth.scale
+  at_center = truth.at(found.center) * trillion
+    - envelope.exact_target(model.line, found.center) * truth.scale
+  rounded = envelope.exact_target(model.line, source) - target * trillion
+  miss = truth.at(source) - target * truth.scale
+  prove miss * trillion == at_center + tilt * span + rounded * truth.scale
+  product_is_small(tilt, span, found.drift_spread * truth.scale)
+  product_is_small(rounded, truth.scale, trillion)
+
+  most = (found.spread + 1 + resolution) * trillion + found.drift_spread * span.abs()
+  prove (miss.abs() + resolution * truth.scale) * trillion <= most * truth.scale
+  scaling_keeps_order(499 * found.drift_spread, 498 * model.drift_error, span.abs())
+  prove 499 * most <= 498 * model.error_at(source) * trillion
+  scaling_keeps_order(499 * most, 498 * model.error_at(source) * trillion, truth.scale)
+}
+
+// Take any steady relation that agrees with the samples and the trips, to within a tick of each
+// clock. At any time, past or future, and in either direction, the bounded model is within its
+// error of it.
+pub proof fn bounds_cover_the_truth(
+  fitted: Model,
+  samples: [Sample],
+  floors: [Sample],
+  resolution: Resolution,
+  truth: Relation,
+  time: Nanos,
+) {
+  require not fitted.is_bounded
+  require not samples.is_empty(), line.are_in_order(samples)
+  require not floors.is_empty(), line.are_in_order(floors)
+  require truth.agrees_with(samples, floors, slack: (resolution * 499).ceil_div(498))
+
+  claim if fitted.bounded_by(samples, floors, resolution) is some(model) {
+    model.covers(truth, time, model.line.target_at(time), resolution)
+      and if Nanos.of(model.line.source_at(time)) is some(source) {
+        model.covers(truth, source, time, resolution)
+      }
+  }
+
+  if fitted.bounded_by(samples, floors, resolution) is some(model) {
+    found = envelope.around(model.line, samples, floors, Int(stretch(resolution)))
+    prove found.holds(model.line, truth)
+    prove model.is_around(found, resolution)
+    envelope_is_covered(model, found, truth, time, model.line.target_at(time), resolution)
+    if Nanos.of(model.line.source_at(time)) is some(source) {
+      envelope_is_covered(model, found, truth, source, time, resolution)
+    }
+  }
+}
