@@ -71,6 +71,7 @@ pub type Link {
     trip.source.epoch == @source_epoch and trip.target.epoch == @target_epoch
   }
   claim is_in_slot_order(@trips)
+  claim if @bounded is not none { @trips.size >= 8 }
   claim @bounded == bound_pairs(@model, @pairs, @trips, @resolution)
   claim @late.size <= late_slots_to_jump
   claim every pair in @late { @model.line.delay_of(pair.sample()) > 0 }
@@ -144,8 +145,19 @@ pub fn Link.add(edit self, pair: Pair, sent: Nanos? = none) -> Outcome {
   claim @is_between(pair.source.epoch, pair.target.epoch) and @max_delay == old @max_delay
   claim if result is :jump { @pairs == [pair] }
 
+  // A trip that no delay explains is a jump at once.
+  claim if (old self).is_between(pair.source.epoch, pair.target.epoch)
+      and old @model.is_settled
+      and not (old @starts_at is some(start) and pair.source.time < start)
+      and sent is some(time)
+      and time <= pair.target.time
+      and time - (old @model).line.target_at(pair.source.time)
+        > second / 1000 + 2 * (old @model).error_at(pair.source.time) {
+    result is :jump
+  }
+
   // No trip outlives its fit, and one that's late or a jump doesn't count.
-  claim if result is :jump { @trips.is_empty() }
+  claim if result is :jump { @trips.is_empty() and @bounded is none }
   claim if result is :late { @trips == old @trips }
   claim every trip in @trips { (old @trips).has(trip) or is_trip_of(trip, pair, sent) }
 

@@ -80,6 +80,15 @@ pub fn Model.fit(samples: [Sample], resolution: Resolution, max_delay: MaxDelay)
   }
 }
 
+spec fn Model.gap_of(self, floor: Sample) -> Int { @line.target_at(floor.source) - floor.target }
+
+spec fn Model.is_moved_from(self, fitted: Model, gap: Int) -> Bool {
+  every source: Nanos {
+    @line.target_at(source) == fitted.line.target_at(source) - gap / 2
+      and 2 * (@error_at(source) - fitted.error_at(source)) >= gap.abs()
+  }
+}
+
 // The fit of `samples`, moved halfway to the nearest of the `floors`, each of which has a trip's
 // TICK and SENT. Returns none if that would take the line out of the range of times.
 pub fn Model.bounded_by(
@@ -91,6 +100,17 @@ pub fn Model.bounded_by(
   proved require not @is_bounded
   proved require not samples.is_empty() and line.are_in_order(samples)
   proved require not floors.is_empty() and line.are_in_order(floors)
+  claim if result is some(model) { model.is_bounded and model.is_off_rate == @is_off_rate }
+
+  // The line is earlier by half of the least gap, and the error is wider by at least that.
+  claim any nearest in floors {
+    (every floor in floors { @gap_of(nearest) <= @gap_of(floor) })
+      and if result is some(model) {
+        model.is_moved_from(self, @gap_of(nearest))
+      } else {
+        (@line.through.target - @gap_of(nearest) / 2).abs() > 1 << 61
+      }
+  }
 
   gap = floors.map(floor => -@line.delay_of(floor)).min() else panic("there's a floor")
   through = Sample { ..@line.through, target: try Nanos.of(@line.through.target - gap / 2) }
@@ -102,7 +122,7 @@ pub fn Model.bounded_by(
   estimated = @error_at(found.center) + gap.abs() / 2 + rounding
 
   // It's stretched so that it holds on the source too, or on whichever clock a chain ends at.
-  Model {
+  model = Model {
     ..self,
     line: moved,
     is_bounded: true,
@@ -110,6 +130,14 @@ pub fn Model.bounded_by(
     least_error: stretch(max(certain, estimated)),
     drift_error: max(Int(stretch(found.drift_spread)), @drift_error),
   }
+
+  prove every source: Nanos {
+    2 * (model.error_at(source) - @error_at(source)) >= gap.abs()
+  } by {
+    stays_wider(model, self, source)
+  }
+
+  model
 }
 
 pub fn Model.error_at(self, source: Nanos) -> Uncertainty {

@@ -173,6 +173,16 @@ pub fn Registry.submit(
 ) -> Receipt {
   claim if fails { identical(self, old self) }
 
+  // A trip is slow just when it takes over the longest delay, counting forward at the declared
+  // rate.
+  claim if succeeds or fails :slow_trip {
+    (old @clocks).get(target.clock) is some(clock)
+      and fails
+        == (sent is some(tick)
+          and (i128(target.tick) - tick).floor_mod(clock.counter.period) * 1_000_000_000
+            > @max_delay * clock.counter.hertz)
+  }
+
   // A sample reaches its link just when both readings are taken, and does so under the epochs that
   // they've left the clocks in.
   spec ends = LinkName { source: source.clock, target: target.clock }

@@ -91,3 +91,19 @@ pub proof fn bounds_cover_the_truth(
     }
   }
 }
+
+// An error that grows at least as fast as another keeps the lead that it has at its center.
+proof fn stays_wider(wide: Model, narrow: Model, source: Nanos) {
+  require wide.drift_error >= narrow.drift_error
+
+  claim wide.error_at(source) - narrow.error_at(source)
+    >= wide.least_error - narrow.error_at(wide.center) - 1
+
+  span = (source - wide.center).abs()
+  scaling_keeps_order(narrow.drift_error, wide.drift_error, span)
+  scaling_keeps_order(
+    (source - narrow.center).abs(),
+    span + (wide.center - narrow.center).abs(),
+    narrow.drift_error,
+  )
+}
