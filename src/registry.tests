@@ -25,14 +25,17 @@ fn declared(devices: [Device] = first_devices) -> Registry {
   registry
 }
 
+// It's a trip if it has a way out.
 fn Registry.sample(
   edit self,
   source: Device,
   target: Device,
   time: Int,
   delay: Int = 0,
+  out: Int? = none,
 ) -> Receipt {
-  @submit(source.stamp(time), target.stamp(time + delay), now: time + delay)
+  sent = out.map(leg => target.stamp(time - leg).tick)
+  @submit(source.stamp(time), target.stamp(time + delay), now: time + delay, sent)
 }
 
 // Samples each pair 50 times a second. Half of the samples are delayed, by up to `longest_delay`.
@@ -576,10 +579,12 @@ test "over a bad network, no fit spans a reboot" (events: [Event; 8], seed: u16)
 
 type Node = Int where 0 <= it <= 3
 type Slots = Int where 1 <= it <= 12
+type OutMs = Int where 0 <= it <= 50
 type CongestionMs = Int where 40 <= it <= 100
 
 type Action =
   | sample(source: Node, target: Node, Slots)
+  | trips(source: Node, target: Node, Slots, OutMs)
   | congest(source: Node, target: Node, CongestionMs)
   | wait(SilenceMs)
   | announce(Node)
@@ -595,6 +600,7 @@ data Heard {
   delay: Int,
   is_late: Bool,
   is_in_line: Bool,
+  is_trip: Bool,
 }
 
 // A registry, beside the truth: its devices, and the pairs that were sampled in their present runs.
@@ -606,10 +612,17 @@ type World {
   now: Int = 0,
 }
 
-fn World.sample(edit self, source: Node, target: Node, slots: Int, delay: Int = 0) {
+fn World.sample(
+  edit self,
+  source: Node,
+  target: Node,
+  slots: Int,
+  delay: Int = 0,
+  out: Int? = none,
+) {
   if source == target { return }
   for _ in 0..slots {
-    @sample_once(source, target, delay)
+    @sample_once(source, target, delay, out)
     @now += 250 * ms
   }
 
@@ -620,10 +633,10 @@ fn World.link_of(self, pair: (Node, Node)) -> Link {
   @registry.links[LinkName { source: @devices[pair.0].name, target: @devices[pair.1].name }]
 }
 
-fn World.sample_once(edit self, source: Node, target: Node, delay: Int) {
+fn World.sample_once(edit self, source: Node, target: Node, delay: Int, out: Int?) {
   (from, to) = (@devices[source], @devices[target])
   before = copy @registry.links.get(LinkName { source: from.name, target: to.name })
-  receipt = @registry.sample(from, to, @now, delay)
+  receipt = @registry.sample(from, to, @now, delay, out)
   a = receipt.source.reading() else return
   b = receipt.target.reading() else return
 
@@ -642,6 +655,7 @@ fn World.sample_once(edit self, source: Node, target: Node, delay: Int) {
     delay,
     is_late,
     is_in_line,
+    is_trip: out is not none,
   })
 }
 
@@ -671,17 +685,29 @@ fn World.widening(self, pair: (Node, Node)) -> Int {
   amounts.max() else 0
 }
 
+// Eight of the 128 quarter seconds in the pair's fit have a trip.
+fn World.is_bounded(self, pair: (Node, Node)) -> Bool {
+  taken = @heard.filter(each => each.pair == pair and not each.is_late)
+  slots = Set.of(taken.map(each => each.slot)).keys().sorted()
+  slots.last_items(128).count(slot => taken.any(each => each.slot == slot and each.is_trip)) >= 8
+}
+
 // The counter comes back a second behind where it would have been.
 fn World.restart(edit self, node: Node) {
   @devices[node].start = @devices[node].stamp(@now).tick
   @now += 1000 * ms
   @devices[node].booted = @now
   @sampled.retain(((source, target)) => source != node and target != node)
+  @heard.retain(each => each.pair.0 != node and each.pair.1 != node)
 }
 
 fn World.act(edit self, action: Action) {
   match action {
     :sample(source, target, slots) => @sample(source, target, slots)
+    :trips(source, target, slots, out_ms) => {
+      @now += out_ms * ms
+      @sample(source, target, slots + 4, out: out_ms * ms)
+    }
     :congest(source, target, delay_ms) => {
       @sample(source, target, slots: 12)
       @sample(source, target, slots: 3, delay: delay_ms * ms)
@@ -704,16 +730,19 @@ fn World.act(edit self, action: Action) {
 }
 
 // Tries every chain of up to `hops` sampled pairs, and returns the least error in nanoseconds.
-fn World.least_error(self, from: Node, to: Node, hops: Int) -> i128? {
+fn World.least_error(self, from: Node, to: Node, hops: Int, needs_bound: Bool) -> i128? {
   if from == to { return 0 }
   if hops == 0 { return none }
   errors = @sampled.filter_map(((source, target)) => {
     next = if source == from { target } else if target == from { source } else { return none }
+    if needs_bound and not @is_bounded((source, target)) { return none }
     device = @devices[source]
     link = @link_of((source, target))
     timeline = try @registry.clocks[device.name].timeline
     time = try timeline.time_of_present(device.stamp(@now).tick, @now)
-    @widening((source, target)) + link.model.error_at(time) + try @least_error(next, to, hops - 1)
+    @widening((source, target))
+      + link.best_model().error_at(time)
+      + try @least_error(next, to, hops - 1, needs_bound)
   })
 
   errors.min()
@@ -724,6 +753,7 @@ fn Timeline.time_of_present(self, tick: u64, now: Int) -> Int? { @time_of(try @u
 test "whatever has happened, the chain with the least error gives the true tick" (
   actions: [Action; 12],
 ) {
+  needs_bound = each(false, true)
   var world = World {}, results = Map<u64, (i128?, u64)>()
   for action in actions {
     world.act(action)
@@ -731,12 +761,16 @@ test "whatever has happened, the chain with the least error gives the true tick"
       for b, to in world.devices {
         if a == b { continue }
         stamp = from.stamp(world.now)
-        least = world.least_error(a, b, hops: 3) else {
-          expect world.registry.translate(stamp, none, to.name, world.now) fails :no_route
+        least = world.least_error(a, b, hops: 3, needs_bound) else {
+          is_joined = world.least_error(a, b, hops: 3, needs_bound: false) is not none
+          expect world.registry.translate(
+            stamp, none, to.name, world.now, needs_bound,
+          ) fails refusal
+            and refusal == if is_joined { Refusal.unbounded } else { Refusal.no_route }
           continue
         }
 
-        found = world.registry.translate(stamp, none, to.name, world.now)
+        found = world.registry.translate(stamp, none, to.name, world.now, needs_bound)
         miss = (i128(found.tick) - to.stamp(world.now).tick).abs()
         expect min(miss, to.counter().period - miss) <= found.error
 
@@ -745,7 +779,8 @@ test "whatever has happened, the chain with the least error gives the true tick"
         expect excess.abs() <= least / 100 + 3000 + to.counter().tick_length()
 
         // Replies that name one model agree, here on a tick that's the same throughout the test.
-        probe = world.registry.translate(first_devices[a].stamp(0), 0, to.name, world.now)
+        probe =
+          world.registry.translate(first_devices[a].stamp(0), 0, to.name, world.now, needs_bound)
         position = (probe.wraps, probe.tick)
         expect results.get_or_insert(probe.model, position) == position
       }

@@ -368,3 +368,71 @@ test "the bound holds far ahead for crystals that are 2,002 ppm apart, though de
     expect 1990 * second <= found.late.abs() <= found.error
   }
 }
+
+type StepMs = Int where 20 <= it.abs() <= 200
+type Upset = step(is_cam: Bool, StepMs) | reboot(is_cam: Bool, is_announced: Bool)
+
+// Two servers hear the same readings, but each has its own SENT in the trips from before the upset.
+// The last few of those are still on their way when it happens, and arrive among the later ones.
+test "once a fit is discarded, no answer depends on the trips from before" (
+  upset: Upset,
+  outs: [LegUs; 2],
+  out_after: LegUs,
+  seed: u16,
+) {
+  var answers = List<List<Text>>()
+  for out in outs {
+    var bench = Bench(seed), source = cam, target = host
+    _ = bench.film(120, out: out * us, back: ms)
+    match upset {
+      :step(is_cam, step) => if is_cam {
+        source.booted += step * ms
+      } else {
+        target.booted += step * ms
+      }
+      :reboot(is_cam, is_announced) => {
+        if is_cam { source.booted = bench.now } else { target.booted = bench.now }
+        if is_announced {
+          expect bench.ask("reset {if is_cam { "cam" } else { "host" }}") == "ok"
+        }
+      }
+    }
+
+    var replies = List<Text>(), is_discarded = false
+    for frame in 0..120 {
+      reply =
+        bench.shoot(source, target, out: if frame == 0 { 0 } else { out_after * us }, back: ms)
+      bench.frame += 1
+      if field(reply, "sample") is "jump" | "kept" { is_discarded = true }
+      if frame < 3 {
+        _ = bench.send(cam, host, (3990 + frame) * ms, out * us, back: ms)
+      }
+
+      if is_discarded { replies.push(bench.reply(source, target)) }
+    }
+
+    found = bench.answer(source, target, "bounded")
+    expect found.late.abs() <= found.error
+    answers.push(replies)
+  }
+
+  expect answers[0] == answers[1]
+}
+
+test "within one model, a later tick never translates to an earlier one, as trips move the line" {
+  var bench = Bench(), seen = Map<Text, List<(i128, u64)>>()
+  (from, to) = each((imu, host), (host, imu))
+  for frame in 0..300 {
+    _ = bench.shoot(imu, host, out: 4 * ms - frame * 10 * us, back: ms)
+    bench.frame += 1
+    tick = from.tick(5 * second + bench.rng.below(100 * us))
+    reply = bench.ask("translate {from.name} {tick} {to.name} wraps=0")
+    found = field(reply, "tick").to_u64() else panic("a number")
+    seen.get_or_insert(field(reply, "model"), []).push((tick, found))
+  }
+
+  for _, results in seen {
+    expect results.sorted().map(result => result.1).is_sorted()
+    expect results.all(a => results.all(b => a.0 != b.0 or a.1 == b.1))
+  }
+}
