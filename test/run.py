@@ -79,6 +79,24 @@ def live_clocks():
         check()
 
 
+def live_trips():
+    cam = Device("cam", 10**6, 32, 45, 2**32 - 10**6)
+    host = Device("host", 10**9, 64, 0, 2**63)
+    with server("2s") as ask:
+        for device in (cam, host):
+            assert ask(f"clock {device.name} {device.hertz} {device.bits}") == "ok"
+        for n in range(60):
+            now = time.monotonic_ns()  # The way out takes 1 ms, and the way back 3 ms.
+            sent, received = host.tick(now - 10**6), host.tick(now + 3 * 10**6)
+            fields(ask(f"trip cam {cam.tick(now)} host {sent} {received}"))
+            if n == 6:
+                assert ask(f"translate cam {cam.tick(now)} host bounded") == "error unbounded"
+            time.sleep(0.05)
+        found = fields(ask(f"translate cam {cam.tick(now)} host bounded"))
+        assert abs(int(found["tick"]) - host.tick(now) - 10**6) < 10_000, found
+        assert 2 * 10**6 <= int(found["error"]) < 3 * 10**6, found
+
+
 def hostile_datagrams():
     rng = random.Random(2)
     junk = [b"", b"\0", b"\xff" * 512, b" " * 512, b"1 " * 256, b"1 sample " + b"9" * 503]
@@ -92,14 +110,18 @@ def hostile_datagrams():
             assert ask("translate a 7 a").startswith("ok tick=7 "), datagram
 
 
-def largest_size():
-    # A line of 256 clocks, and enough other links to make 1,024. Each gets a full window.
+def most_links():
+    """A line of 256 clocks, and enough other links to make 1,024."""
     links = [(n, n + 1) for n in range(255)]
     links += [(n, 255 - n % 7) for n in range(240)] + [(n, (n + 50) % 256) for n in range(256)]
     links += [(n + 1, n) for n in range(255)] + [(n, n + 2) for n in range(30)]
     links = list(dict.fromkeys(links))[:1024]
     assert len(links) == 1024
+    return links
 
+
+def largest_size():
+    links = most_links()  # Each gets a full window.
     with server("60s") as ask:
         for n in range(256):
             assert ask(f"clock c{n} 1000000 32") == "ok"
@@ -136,6 +158,31 @@ def largest_size():
             assert (int(found["error"]) // 1000, found["hops"]) == (error_ms, "1"), found
 
 
+def largest_size_with_trips():
+    links = most_links()
+    with server("60s") as ask:
+        for n in range(256):
+            assert ask(f"clock c{n} 1000000 32") == "ok"
+
+        # Both legs follow a parabola, so every reading is on a hull, which costs the most.
+        started = time.monotonic()
+        for slot in range(130):
+            tick, leg = (slot + 1) * 250_000, 1000 + (slot - 66) ** 2
+            for a, b in links:
+                reply = ask(f"trip c{a} {tick} c{b} {tick - leg} {tick + leg}")
+                assert reply == "ok sample=kept source=steady target=steady", reply
+            if slot == 6:
+                assert ask("translate c0 0 c255 bounded") == "error unbounded"
+        print(f"{130 * 1024 / (time.monotonic() - started):.0f} trips a second")
+        assert ask("trip c200 0 c3 1 0") == "error full"
+
+        for n in range(1024):
+            found = fields(ask(f"translate c0 32000000 c{n % 256} bounded"))
+            assert abs(int(found["tick"]) - 32_000_000) <= int(found["error"]), found
+
+
 live_clocks()
+live_trips()
 hostile_datagrams()
 largest_size()
+largest_size_with_trips()
