@@ -58,6 +58,7 @@ pub type Link {
   late: List<Pair> = [],
   late_since: Nanos = 0,
   starts_at: i128? = none,
+  trips_start_at: Int? = none,  // A trip that's received before this may span a jump.
   warning: Warning? = none,
   resolution: Resolution,
 }
@@ -215,6 +216,7 @@ pub fn Link.add(edit self, pair: Pair, sent: Nanos? = none) -> Outcome {
   }
 
   if @starts_at is some(start) and pair.source.time < start { return :late }
+  counted = if @may_span_jump(pair) { none } else { sent }
 
   // A reset can leave a counter so near to where it would have been that only the model can tell.
   if @model.is_settled {
@@ -229,7 +231,12 @@ pub fn Link.add(edit self, pair: Pair, sent: Nanos? = none) -> Outcome {
   } else if @warning is some(warning) {
     // This fit can't tell whether the jump was one of its own clocks', so it has to assume so.
     if pair.arrival <= warning.until { return :late }
-    self = Link { ..Link(pair, @resolution, @max_delay, sent), starts_at: @starts_at }
+    self = Link {
+      ..Link(pair, @resolution, @max_delay, counted),
+      starts_at: @starts_at,
+      trips_start_at: @trips_start_at,
+    }
+
     return :kept
   }
 
@@ -237,7 +244,12 @@ pub fn Link.add(edit self, pair: Pair, sent: Nanos? = none) -> Outcome {
   if @warning is some(warning) and pair.arrival > warning.until { @warning = none }
   if @model.is_settled or @is_on_the_line(pair) { @confirmed_at = pair.arrival }
   @late.clear()
-  @keep(pair, sent)
+  @keep(pair, counted)
+}
+
+// If the target stepped back while a trip was on its way, its SENT is too late for the new fit.
+fn Link.may_span_jump(self, pair: Pair) -> Bool {
+  @trips_start_at is some(start) and pair.target.time < start
 }
 
 // Takes in a sample that's in line. A trip counts even if its sample is skipped.
@@ -293,8 +305,13 @@ fn Link.late_delays(self) -> List<i128> { @late.map(pair => @model.line.delay_of
 // its way, and by the size of the jump if the source went back. If it went back by over twice the
 // longest delay, its clock finds the stragglers suspect, so the link needn't wait any longer.
 fn Link.start_over(edit self, pair: Pair) -> Outcome {
-  overlap = @model.line.delay_of(pair.sample()).clamp(@max_delay, 2 * @max_delay)
-  self = Link { ..Link(pair, @resolution, @max_delay), starts_at: pair.source.time + overlap }
+  delay = @model.line.delay_of(pair.sample())
+  self = Link {
+    ..Link(pair, @resolution, @max_delay),
+    starts_at: pair.source.time + delay.clamp(@max_delay, 2 * @max_delay),
+    trips_start_at: if delay < 0 { pair.target.time + @max_delay } else { none },
+  }
+
   :jump
 }
 

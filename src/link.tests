@@ -295,3 +295,13 @@ test "a new fit that starts over after a warning keeps only its new trip" {
   expect link.add_trip(1251, out: ms) == :kept
   expect link.trips == [pair_at(1251, delay: -ms)]
 }
+
+test "after an early jump, trips count once they're received the longest delay after it" {
+  var link = settled_link()
+  expect link.add(pair_at(10_000, delay: -5 * ms)) == :jump
+  if each(true, false) { link.warn(300 * ms, now: 9000 * ms) }
+  (wait, count) = each((250 * ms - 1, 0), (250 * ms, 1))
+  pair = pair_at(10_250).at(truth(10_000) - 5 * ms + wait)
+  expect link.add(pair, sent: pair.target.time) == :kept
+  expect link.trips.size == count
+}

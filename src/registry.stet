@@ -242,7 +242,8 @@ pub fn Registry.submit(
     arrival: now,
   }
 
-  // SENT isn't judged as a reading of its own, so its time comes from RECEIVED's.
+  // SENT isn't judged as a reading of its own, so its time comes from RECEIVED's. That's never
+  // 73 years before the origin, so it's in range.
   sent_time = if length is some(taken) { Nanos.of(pair.target.time - taken) } else { none }
   if edit @links.get(name) is some(known) {
     size = known.largest_jump(pair)

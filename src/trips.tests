@@ -436,3 +436,23 @@ test "within one model, a later tick never translates to an earlier one, as trip
     expect results.all(a => results.all(b => a.0 != b.0 or a.1 == b.1))
   }
 }
+
+// The host steps back by 200 ms at 10 s. The first trip is the jump. The second was sent before the
+// step too, but its way out was so slow that its TICK is past the wait for stragglers.
+test "a trip that was on its way when the target stepped back doesn't count toward the new fit" {
+  var bench = Bench(), fates = List<Text>()
+  _ = bench.film(280, out: ms, back: ms)
+  stepped = Device { ..host, booted: 200 * ms }
+  for (sent, read, received) in [(9790, 9901, 10_001), (9995, 10_155, 10_200)] {
+    bench.now = received * ms
+    ticks = "{host.tick(sent * ms)} {stepped.tick(received * ms)}"
+    fates.push(field(bench.ask("trip cam {cam.tick(read * ms)} host {ticks}"), "sample"))
+  }
+
+  expect fates == ["jump", "kept"]
+  for frame in 310..450 {
+    _ = bench.send(cam, stepped, frame * second / 30, out: ms, back: ms)
+  }
+
+  expect bench.answer(cam, stepped, "bounded").late.abs() < 100 * us
+}
