@@ -1,7 +1,9 @@
 # Notes
 
 ## Open questions
-None.
+- **Is a trip "from before a `jump`" if only its SENT is?** It's taken to be, so rule 11 keeps a few
+  `kept` trips from counting just after a jump, as is said below. One that counted moved the answers by
+  20 ms, which was more than their error.
 
 ## Rules that must always hold
 1. Within one `model`, a later tick never translates to an earlier one, with trips or without.
