@@ -38,17 +38,7 @@ fn steepest(
 
   var slope = most
   for ceiling in ceilings {
-    invariant least <= slope <= most
-    invariant slope == most or any a in ceilings {
-      any b in floors { limits_slope(a, b, slack, slope) }
-    }
-
     for floor in floors {
-      invariant least <= slope <= most
-      invariant slope == most or any a in ceilings {
-        any b in floors { limits_slope(a, b, slack, slope) }
-      }
-
       run = ceiling.source - floor.source
       rise = (i128(ceiling.target - floor.target) + 2 * slack) * trillion
       if run > 0 and rise < i128(slope) * run { slope = Int(max(rise.floor_div(run) + 1, least)) }
@@ -113,11 +103,8 @@ pub fn around(line: Line, ceilings: [Sample], floors: [Sample], slack: Slack) ->
   prove every truth: Relation {
     if truth.agrees_with(ceilings, floors, slack) { found.holds(line, truth) }
   } by {
-    prove truth.is_under(above, slack)
     prove truth.flip().is_under(flipped(floors), slack)
     prove truth.flip().is_under(below, slack)
-    prove truth.is_over(flipped(below), slack)
-    prove truth.flip().is_over(flipped(above), slack)
     stays_under(truth, above, flipped(below), slack, least, most, center)
     stays_under(truth.flip(), below, flipped(above), slack, -most, -least, center)
     fits_between(found, line, truth, (slowest, fastest), (bottom, top))

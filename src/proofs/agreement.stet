@@ -35,29 +35,6 @@ spec fn reach_of(ceiling: Sample, slack: Int, slope: Int, center: Int) -> Int {
   (ceiling.target + slack) * trillion + (center - ceiling.source) * slope
 }
 
-proof fn slope_is_limited(truth: Relation, ceiling: Sample, floor: Sample, slack: Int, slope: Int) {
-  require truth.scale > 0, limits_slope(ceiling, floor, slack, slope)
-  require truth.at(ceiling.source) <= (ceiling.target + slack) * truth.scale
-  require truth.at(floor.source) >= (floor.target - slack) * truth.scale
-
-  claim truth.rate * trillion <= slope * truth.scale
-
-  run = ceiling.source - floor.source
-  rise = ceiling.target - floor.target + 2 * slack
-  prove truth.rate * run <= rise * truth.scale
-  prove (slope * run - rise * trillion) * truth.scale >= 0
-  prove (slope * truth.scale - truth.rate * trillion) * run >= 0
-}
-
-proof fn height_is_limited(truth: Relation, ceiling: Sample, slack: Int, slope: Int, center: Int) {
-  require truth.rate * trillion <= slope * truth.scale, ceiling.source <= center
-  require truth.at(ceiling.source) <= (ceiling.target + slack) * truth.scale
-
-  claim truth.at(center) * trillion <= reach_of(ceiling, slack, slope, center) * truth.scale
-
-  prove (slope * truth.scale - truth.rate * trillion) * (center - ceiling.source) >= 0
-}
-
 // The truth is no steeper than `slope`, and no higher at `center` than `height`.
 spec fn Relation.is_limited(self, slope: Int, height: Int, center: Int) -> Bool {
   @rate * trillion <= slope * @scale and @at(center) * trillion <= height * @scale
@@ -84,15 +61,10 @@ proof fn stays_under(
     every floor in floors {
       if limits_slope(ceiling, floor, slack, slope) { truth.rate * trillion <= slope * truth.scale }
     }
-  } by {
-    slope_is_limited(truth, ceiling, floor, slack, slope)
   }
 
-  prove truth.rate * trillion <= slope * truth.scale
   prove every ceiling in ceilings {
     truth.at(center) * trillion <= reach_of(ceiling, slack, slope, center) * truth.scale
-  } by {
-    height_is_limited(truth, ceiling, slack, slope, center)
   }
 }
 
@@ -130,9 +102,4 @@ proof fn fits_between(
     heights.1 <= middle + found.spread * trillion
 
   claim found.holds(line, truth)
-
-  prove (slopes.0 - slope + found.drift_spread) * truth.scale >= 0
-  prove (slope + found.drift_spread - slopes.1) * truth.scale >= 0
-  prove (heights.0 - middle + found.spread * trillion) * truth.scale >= 0
-  prove (middle + found.spread * trillion - heights.1) * truth.scale >= 0
 }

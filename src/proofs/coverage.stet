@@ -43,19 +43,19 @@ proof fn envelope_is_covered(
 
   span = source - found.center
   tilt = truth.rate * trillion - (trillion + model.line.drift) * truth.scale
-  at_center = truth.at(found.center) * trillion
-    - envelope.exact_target(model.line, found.center) * truth.scale
   rounded = envelope.exact_target(model.line, source) - target * trillion
   miss = truth.at(source) - target * truth.scale
+
+  // The miss has three parts: that at the center, the tilt from there, and the rounding.
+  at_center = truth.at(found.center) * trillion
+    - envelope.exact_target(model.line, found.center) * truth.scale
   prove miss * trillion == at_center + tilt * span + rounded * truth.scale
   product_is_small(tilt, span, found.drift_spread * truth.scale)
   product_is_small(rounded, truth.scale, trillion)
 
   most = (found.spread + 1 + resolution) * trillion + found.drift_spread * span.abs()
   prove (miss.abs() + resolution * truth.scale) * trillion <= most * truth.scale
-  scaling_keeps_order(499 * found.drift_spread, 498 * model.drift_error, span.abs())
   prove 499 * most <= 498 * model.error_at(source) * trillion
-  scaling_keeps_order(499 * most, 498 * model.error_at(source) * trillion, truth.scale)
 }
 
 // Take any steady relation that agrees with the samples and the trips, to within a tick of each
@@ -83,8 +83,6 @@ pub proof fn bounds_cover_the_truth(
 
   if fitted.bounded_by(samples, floors, resolution) is some(model) {
     found = envelope.around(model.line, samples, floors, Int(stretch(resolution)))
-    prove found.holds(model.line, truth)
-    prove model.is_around(found, resolution)
     envelope_is_covered(model, found, truth, time, model.line.target_at(time), resolution)
     if Nanos.of(model.line.source_at(time)) is some(source) {
       envelope_is_covered(model, found, truth, source, time, resolution)
@@ -101,9 +99,4 @@ proof fn stays_wider(wide: Model, narrow: Model, source: Nanos) {
 
   span = (source - wide.center).abs()
   scaling_keeps_order(narrow.drift_error, wide.drift_error, span)
-  scaling_keeps_order(
-    (source - narrow.center).abs(),
-    span + (wide.center - narrow.center).abs(),
-    narrow.drift_error,
-  )
 }
