@@ -39,7 +39,9 @@ pub type Model {
   least_error: i128 where 0 <= it <= 0x10_0000_0000_0000_0000,
   drift_error: DriftError,
 }
-  claim if not @is_bounded { @least_error <= 0x2_0000_0000_0000_0000 }
+  claim if not @is_bounded {
+    @least_error <= 0x2_0000_0000_0000_0000 and @drift_error <= worst_drift_error
+  }
 
 pub fn Model.fit(samples: [Sample], resolution: Resolution, max_delay: MaxDelay) -> Model {
   proved require not samples.is_empty() and line.are_in_order(samples)
