@@ -267,12 +267,16 @@ fn Link.keep(edit self, pair: Pair, sent: Nanos?) -> Outcome {
 
   is_best_trip = sent is some(time) and keep_tightest(edit @trips, pair.at(time), @model)
   is_kept = keep_promptest(edit @pairs, pair, @model)
+  prove is_in_slot_order(@pairs)
   if is_kept {
     drop_oldest(edit @pairs)
+    prove is_in_slot_order(@pairs)
     drop_before(edit @trips, @pairs[0].slot())
     @model = fit_pairs(@pairs, @resolution, @max_delay)
   }
 
+  // Without these steps on order, the proof needs the longer search.
+  prove is_in_slot_order(@pairs) and is_in_slot_order(@trips)
   if is_kept or is_best_trip { @bounded = bound_pairs(@model, @pairs, @trips, @resolution) }
   if is_kept { :kept } else { :skipped }
 }
