@@ -1,9 +1,11 @@
 # Notes
 
 ## Open questions
-- **Is a trip "from before a `jump`" if only its SENT is?** It's taken to be, so rule 11 keeps a few
-  `kept` trips from counting just after a jump, as is said below. One that counted moved the answers by
-  20 ms, which was more than their error.
+- **What should a stated delay do to a pair that's bounded by trips?** Its ticket doesn't say. The
+  figure is taken to replace half of the gap, since both measure the same delay. But that line with
+  today's error would break rule 10, even if the figure were nearly right. So a `bounded` answer doesn't
+  take the figure on trust, and has a wider error, as is said below. The other way to keep rule 10 is
+  for `bounded` to ignore the figure.
 
 ## Rules that must always hold
 1. Within one `model`, a later tick never translates to an earlier one, with trips or without.
@@ -22,8 +24,11 @@
 9. No translation goes through an off-rate pair, and no pair that meets rule 5's conditions is off
    rate.
 10. While clocks keep steady rates within their limits and readings are true, a `bounded` answer is
-    within its error of the truth, whatever the delays on either leg.
-11. A trip from before a reset or `jump` that discards its pair's fit never affects an answer after it.
+    within its error of the truth, whatever the delays on either leg, and whatever delays are stated.
+11. A trip from before a reset or `jump` that discards its pair's fit never affects an answer after it,
+    even if only its SENT is from before.
+12. Stating, changing or removing a delay never changes the reply to any sample.
+13. Once a pair's delay is removed, every reply is what it would have been had none been stated.
 
 ## Other rules that a user would notice
 - A crystal has to be within 1,000 ppm of its declared rate.
@@ -58,3 +63,7 @@
   `--max-delay` later. A pair whose fit has under eight samples calls those before then `late`, and
   starts over with the next.
 - A tick on its own clock has `wraps=unknown` if they weren't given and can't be counted.
+- A pair with a stated delay translates by its fit moved that much earlier on TARGET, and no longer by
+  half of any gap. The figure outlasts resets and jumps, and `forget` of either clock removes it.
+- A stated delay leaves a pair's error as it was, except in a `bounded` answer. There it's wider by the
+  difference between the figure and half of the gap, plus 0.2% of that, and chains are ranked by it.
