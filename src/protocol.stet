@@ -14,12 +14,13 @@ fn is_name(word: Str) -> Bool {
   1 <= word.size <= max_name_size and word.bytes.all(c => name_characters.has(c))
 }
 
-type Verb = clock | sample | trip | translate | reset | forget
+type Verb = clock | sample | trip | delay | translate | reset | forget
 
 type Request =
   | declare(name: Str, counter: Counter)
   | sample(source: Stamp, target: Stamp)
   | trip(source: Stamp, sent: u64, received: Stamp)
+  | delay(source: Str, target: Str, nanos: u64)
   | translate(stamp: Stamp, wraps: Int?, to: Str, needs_bound: Bool)
   | reset(name: Str)
   | forget(name: Str)
@@ -49,6 +50,7 @@ fn parse(verb: Verb, arguments: [Str]) -> Request? {
       :sample(try parse_stamp(source, source_tick), try parse_stamp(target, target_tick))
     (:trip, [source, tick, target, sent, received]) =>
       :trip(try parse_stamp(source, tick), try sent.to_u64(), try parse_stamp(target, received))
+    (:delay, [source, target, nanos]) => :delay(source, target, try nanos.to_u64())
     (:translate, [from, tick, to, ..]) =>
       parse_translate(try parse_stamp(from, tick), to, arguments[3..])
     (:reset, [name]) => :reset(name)
@@ -82,6 +84,10 @@ fn run(edit registry: Registry, request: Request, now: Nanos) -> Text fails Refu
     }
     :sample(source, target) => receipt_text(registry.submit(source, target, now))
     :trip(source, sent, received) => receipt_text(registry.submit(source, received, now, sent))
+    :delay(source, target, nanos) => {
+      registry.state_delay(source, target, nanos)
+      "ok"
+    }
     :translate(stamp, wraps, to, needs_bound) =>
       translation_text(registry.translate(stamp, wraps, to, now, needs_bound))
     :reset(name) => {

@@ -320,6 +320,7 @@ type Step =
   | declare(Name, Hertz, Width)
   | sample(Name, u64, Name, u64)
   | trip(Name, u64, Name, u64, u64)
+  | delay(Name, Name, u64)
   | translate(Name, u64, Name, Int?, is_bounded: Bool)
   | reset(Name)
   | forget(Name)
@@ -334,6 +335,7 @@ test "every request gets one short reply, whatever its numbers and order" (steps
       :declare(name, hertz, bits) => "clock {name.name} {hertz} {bits}"
       :sample(source, x, target, y) => "sample {source.name} {x} {target.name} {y}"
       :trip(source, x, target, y, z) => "trip {source.name} {x} {target.name} {y} {z}"
+      :delay(source, target, nanos) => "delay {source.name} {target.name} {nanos}"
       :translate(
         from, tick, to, wraps, is_bounded,
       ) => "translate {from.name} {tick} {to.name} {wraps.map(n => "wraps={n}") else ""}"

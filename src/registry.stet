@@ -8,10 +8,11 @@ import ./link { Link, Outcome, Pair, Warning }
 import ./model { Uncertainty, max_uncertainty }
 import ./route { Hop, Route }
 import ./timeline { Timeline }
-import ./units { MaxDelay, Nanos }
+import ./units { MaxDelay, Nanos, StatedDelay }
 
 pub const max_clocks = 256
 pub const max_links = 1024
+pub const max_stated_delays = 1024
 
 pub type Refusal =
   | conflict
@@ -44,10 +45,12 @@ fn LinkName.is_next_to(self, other: LinkName) -> Bool {
   self != other and (@has(other.source) or @has(other.target))
 }
 
+// A stated delay belongs to the cable, so it's kept apart from the link, which comes and goes.
 pub type Registry {
   max_delay: MaxDelay,
   clocks: Map<Text, DeviceClock> = Map(),
   links: Map<LinkName, Link> = Map(),
+  delays: Map<LinkName, StatedDelay> = Map(),
 }
   claim @clocks.size <= max_clocks and @links.size <= max_links
   claim every _name, link in @links { link.max_delay == @max_delay }
@@ -141,12 +144,29 @@ pub fn Registry.announce_reset(edit self, name: Str, now: Nanos) {
   clock.announce_reset(now)
 }
 
-// Frees the name and its links. It succeeds for an unknown name too, so that it can be retried.
+// Frees the name, its links and their stated delays. It succeeds for an unknown name too, so that
+// it can be retried.
 pub fn Registry.forget(edit self, name: Str) {
   claim not @clocks.has(name)
 
   _ = @clocks.swap_remove(name)
   @links.retain((ends, _) => not ends.has(name))
+  @delays.retain((ends, _) => not ends.has(name))
+}
+
+// Says how late the pair's promptest samples are, in place of any earlier figure. 0 removes it.
+pub fn Registry.state_delay(edit self, source: Str, target: Str, nanos: u64) {
+  if not @clocks.has(source) or not @clocks.has(target) { fail Refusal.unknown_clock }
+  if nanos > @max_delay { fail Refusal.out_of_range }
+  if source == target { fail Refusal.same_clock }
+  name = LinkName { source, target }
+  if nanos == 0 {
+    _ = @delays.swap_remove(name)
+    return
+  }
+
+  if @delays.size >= max_stated_delays and not @delays.has(name) { fail Refusal.full }
+  @delays[name] = Int(nanos)
 }
 
 fn Registry.clock_of(self, stamp: Stamp) -> read DeviceClock {

@@ -14,3 +14,6 @@ pub const max_rate_error = 1000 * ppm
 
 // The longest that a reading is expected to take from its device to the server, in nanoseconds.
 pub type MaxDelay = Int where second / 1000 <= it <= 60 * second
+
+// How late a tool says that a pair's promptest samples are, in nanoseconds.
+pub type StatedDelay = Int where 1 <= it <= 60 * second
