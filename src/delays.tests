@@ -22,6 +22,104 @@ fn Bench.ask(edit self, request: Str) -> Text {
   reply[2..reply.size - 1]
 }
 
+fn Bench.state(edit self, delay: Str) { expect @ask("delay {delay}") == "ok" }
+
+// Sends the camera's samples with these numbers, a quarter second apart and each 1 ms late. Its run
+// began at `start_ms`.
+fn Bench.film(edit self, from: Int, to: Int, start_ms: Int = 0) {
+  for n in from..to {
+    @now = (start_ms + n * 250) * ms
+    expect @ask("sample cam {n * 250_000} host {@now + ms}") == kept
+  }
+}
+
+test "a stated delay moves the pair's answers in both directions, and leaves their error" {
+  var bench = Bench()
+  bench.film(0, 10)
+  expect bench.ask("translate cam 2250000 host")
+    .starts_with("ok tick=2251000000 wraps=0 error=5003 ")
+  bench.state("cam host 1000000")
+  expect bench.ask("translate cam 2250000 host")
+    .starts_with("ok tick=2250000000 wraps=0 error=5003 ")
+  expect bench.ask("translate host 2250000000 cam").starts_with("ok tick=2250000 ")
+}
+
+test "a new figure replaces the old one, 0 removes it, and the other order's says nothing" {
+  var bench = Bench()
+  bench.film(0, 10)
+  first = bench.ask("translate cam 2250000 host")
+  bench.state("cam host 1000000")
+  bench.state("cam host 400000")
+  expect bench.ask("translate cam 2250000 host").starts_with("ok tick=2250600000 ")
+  bench.state("cam host 2000000")
+  expect bench.ask("translate cam 0 host").starts_with("ok tick=18446744073708551616 wraps=-1 ")
+  for delay in ["cam host 0", "host cam 1000000"] {
+    bench.state(delay)
+    expect bench.ask("translate cam 2250000 host") == first
+  }
+}
+
+test "`model` changes with the figure, and not when it's stated again" {
+  var bench = Bench(), models = Set<Text>()
+  bench.film(0, 10)
+  for nanos in [0, 1, 2, 2, 0] {
+    bench.state("cam host {nanos}")
+    models.add(bench.ask("translate cam 0 host").last_bytes(16))
+  }
+
+  expect models.size == 3
+}
+
+test "a delay makes no route by itself, and each pair of a chain has its own" {
+  var bench = Bench()
+  for delay in ["cam host 1000000", "rig host 200000"] { bench.state(delay) }
+  expect bench.ask("translate cam 0 host") == "error no_route"
+  for n in 0..10 {
+    bench.film(n, n + 1)
+    expect bench.ask("sample rig {n * 4_800_000} host {n * 250 * ms + 200_000}") == kept
+  }
+
+  reply = bench.ask("translate cam 2250000 rig")
+  expect reply.starts_with("ok tick=43200000 ") and reply.contains(" hops=2 ")
+  for delay in ["cam host 0", "rig host 0"] { bench.state(delay) }
+  expect bench.ask("translate cam 2250000 rig").starts_with("ok tick=43215360 ")
+}
+
+test "samples are judged by the unmoved fit, however long the stated delay" {
+  var bench = Bench()
+  bench.film(0, 10)
+  bench.state("cam host 200000000")
+  bench.film(10, 30)
+  expect bench.ask("translate cam 7250000 host").starts_with("ok tick=7051000000 ")
+}
+
+test "a delay outlasts a reset, but not `forget` of either clock" {
+  var bench = Bench()
+  bench.state("cam host 1000000")
+  bench.film(0, 10)
+  expect bench.ask("reset cam") == "ok"
+  bench.film(0, 10, start_ms: 3000)
+  expect bench.ask("translate cam 2250000 host").starts_with("ok tick=5250000000 ")
+
+  // The camera's counter restarts again, which has to be announced if it isn't forgotten.
+  (name, counter) = each(("cam", "1000000 32"), ("host", "1000000000 64"))
+  expect bench.ask("forget {name}") == "ok"
+  expect bench.ask("clock {name} {counter}") == "ok"
+  if name != "cam" { expect bench.ask("reset cam") == "ok" }
+  bench.film(0, 10, start_ms: 6000)
+  expect bench.ask("translate cam 2250000 host").starts_with("ok tick=8251000000 ")
+}
+
+test "a delay outlasts a jump, and `forget` of another clock" {
+  var bench = Bench()
+  bench.state("cam host 1000000")
+  bench.film(0, 10)
+  bench.now = 2500 * ms
+  expect bench.ask("sample cam 2600000 host 2501000000").starts_with("ok sample=jump ")
+  expect bench.ask("forget rig") == "ok"
+  expect bench.ask("translate cam 2600000 host").starts_with("ok tick=2500000000 ")
+}
+
 test "a delay is refused in the protocol's order, and then changes nothing" {
   var bench = Bench()
   expect bench.ask("delay cam host 250000000") == "ok"

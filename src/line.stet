@@ -75,6 +75,11 @@ pub fn Line.source_at(self, target: Nanos) -> i128 {
   @through.source + scale(target - @through.target, trillion, trillion + @drift)
 }
 
+// Returns none if that would take the line out of the range of times.
+pub fn Line.earlier_by(self, span: i128) -> Line? {
+  Line { ..self, through: Sample { ..@through, target: try Nanos.of(@through.target - span) } }
+}
+
 pub proof fn lines_rise(line: Line, earlier: Nanos, later: Nanos) {
   require earlier <= later
 

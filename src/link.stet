@@ -2,7 +2,7 @@
 import ./device_clock { Reading }
 import ./line { Sample }
 import ./model { Model, Resolution, Uncertainty, max_uncertainty }
-import ./units { MaxDelay, Nanos, second }
+import ./units { MaxDelay, Nanos, StatedDelay, second }
 
 // Only the least delayed sample in each slot of source time is kept, so a fast sensor's samples
 // cover as long a time as a slow one's. Old ones are dropped, since drift changes with temperature.
@@ -95,7 +95,7 @@ fn fit_pairs(pairs: [Pair], resolution: Resolution, max_delay: MaxDelay) -> Mode
 }
 
 fn bound_pairs(model: Model, pairs: [Pair], trips: [Pair], resolution: Resolution) -> Model? {
-  proved require not model.is_bounded
+  proved require not model.is_bounded and not model.is_stated
   proved require not pairs.is_empty() and is_in_slot_order(pairs) and is_in_slot_order(trips)
 
   if trips.size < trips_to_bound { return none }
@@ -281,8 +281,15 @@ fn Link.keep(edit self, pair: Pair, sent: Nanos?) -> Outcome {
   if is_kept { :kept } else { :skipped }
 }
 
-// The model that translates the link's ticks.
+// The model that translates the link's ticks, unless it has a stated delay.
 pub fn Link.best_model(self) -> Model { @bounded else @model }
+
+// A stated delay moves the fit, and not the bounded line, or the delay would be taken out twice.
+// Returns none if that would take the line out of the range of times.
+pub fn Link.model_with(self, delay: StatedDelay?) -> Model? {
+  stated = delay else return @best_model()
+  @best_model().moved_to(try @model.line.earlier_by(stated))
+}
 
 // A new fit's error is wide enough to hide a jump, so only a sample that needs none of it shows
 // that there hasn't been one.

@@ -29,17 +29,18 @@ type DriftError = Int where 0 <= it <= 2 * worst_drift_error
 
 // The error is least at the source time `center`, and grows by `drift_error` away from it. It means
 // nothing if the model is off rate, since the line can't then follow its samples. It's only an
-// estimate unless the model is bounded.
+// estimate unless the model is bounded. `is_stated` says that a stated delay has moved the line.
 pub type Model {
   pub readonly line: Line,
   pub readonly is_settled: Bool,
   pub readonly is_off_rate: Bool,
   pub readonly is_bounded: Bool = false,
+  pub readonly is_stated: Bool = false,
   center: Nanos,
   least_error: i128 where 0 <= it <= 0x10_0000_0000_0000_0000,
   drift_error: DriftError,
 }
-  claim if not @is_bounded {
+  claim if not @is_bounded and not @is_stated {
     @least_error <= 0x2_0000_0000_0000_0000 and @drift_error <= worst_drift_error
   }
 
@@ -99,7 +100,7 @@ pub fn Model.bounded_by(
   floors: [Sample],
   resolution: Resolution,
 ) -> Model? {
-  proved require not @is_bounded
+  proved require not @is_bounded and not @is_stated
   proved require not samples.is_empty() and line.are_in_order(samples)
   proved require not floors.is_empty() and line.are_in_order(floors)
   claim if result is some(model) { model.is_bounded and model.is_off_rate == @is_off_rate }
@@ -115,8 +116,7 @@ pub fn Model.bounded_by(
   }
 
   gap = floors.map(floor => -@line.delay_of(floor)).min() else panic("there's a floor")
-  through = Sample { ..@line.through, target: try Nanos.of(@line.through.target - gap / 2) }
-  moved = Line { ..@line, through }
+  moved = try @line.earlier_by(gap / 2)
 
   // A reading can be from any moment of its two ticks, and so can a request and its answer.
   found = envelope.around(moved, samples, floors, slack: Int(stretch(resolution)))
@@ -140,6 +140,12 @@ pub fn Model.bounded_by(
   }
 
   model
+}
+
+// The model with the line that a stated delay gives. That's taken on trust, so the error is the
+// same, but is no longer a bound.
+pub fn Model.moved_to(self, stated: Line) -> Model {
+  Model { ..self, line: stated, is_stated: true, is_bounded: false }
 }
 
 pub fn Model.error_at(self, source: Nanos) -> Uncertainty {

@@ -99,12 +99,14 @@ spec fn Registry.is_widened_by(self, name: LinkName, link: Link, amount: Uncerta
     and (amount == 0 or any ends, other in @links { @widening(name, link, ends, other) == amount })
 }
 
-// The hop has the fit and the doubt of a link that's current.
+// The hop has the fit, the stated delay and the doubt of a link that's current.
 spec fn Registry.may_use(self, hop: Hop) -> Bool {
   any name, link in @links {
-    @is_current(name, link) and hop.model == link.best_model() and any amount: Uncertainty {
-      @is_widened_by(name, link, amount) and hop.doubt == link.doubt(amount)
-    }
+    @is_current(name, link)
+      and link.model_with(@delays.get(name)) == hop.model
+      and any amount: Uncertainty {
+        @is_widened_by(name, link, amount) and hop.doubt == link.doubt(amount)
+      }
   }
 }
 
@@ -167,6 +169,11 @@ pub fn Registry.state_delay(edit self, source: Str, target: Str, nanos: u64) {
 
   if @delays.size >= max_stated_delays and not @delays.has(name) { fail Refusal.full }
   @delays[name] = Int(nanos)
+}
+
+fn Registry.delay_of(self, name: LinkName) -> StatedDelay? {
+  if @delays.is_empty() { return none }  // Then the name needn't be hashed.
+  @delays.get(name)
 }
 
 fn Registry.clock_of(self, stamp: Stamp) -> read DeviceClock {
@@ -502,7 +509,8 @@ fn Registry.route(self, from: Str, to: Str, now: Nanos, only_bounded: Bool) -> R
 
     nearby = max(lateness_at(lateness, name.source, link), lateness_at(lateness, name.target, link))
     prove @is_widened_by(name, link, nearby)
-    hop = Hop { model: link.best_model(), doubt: link.doubt(nearby), is_forward: true }
+    model = link.model_with(@delay_of(name)) else continue
+    hop = Hop { model, doubt: link.doubt(nearby), is_forward: true }
     costs.push(cost_of(hop, @clocks.value_at(source), now) else continue)
     edges.push((source, target))
     hops_forward.push(hop)

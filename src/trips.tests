@@ -456,3 +456,15 @@ test "a trip that was on its way when the target stepped back doesn't count towa
 
   expect bench.answer(cam, stepped, "bounded").late.abs() < 100 * us
 }
+
+test "a stated delay takes the place of half the gap, and leaves a plain answer's error" {
+  var bench = Bench(seed: each(0..5))
+  (out, back) = each((ms, ms), (0, 3 * ms))
+  _ = bench.film(300, out, back)
+  before = bench.answer(cam, host)
+  expect bench.ask("delay cam host {back}") == "ok"
+  expect bench.answer(cam, host).error == before.error
+  for (from, to) in [(cam, host), (host, cam)] {
+    expect bench.answer(from, to).late.abs() < 100 * us
+  }
+}
