@@ -286,9 +286,9 @@ pub fn Link.best_model(self) -> Model { @bounded else @model }
 
 // A stated delay moves the fit, and not the bounded line, or the delay would be taken out twice.
 // Returns none if that would take the line out of the range of times.
-pub fn Link.model_with(self, delay: StatedDelay?) -> Model? {
+pub fn Link.model_with(self, delay: StatedDelay?, needs_bound: Bool) -> Model? {
   stated = delay else return @best_model()
-  @best_model().moved_to(try @model.line.earlier_by(stated))
+  @best_model().moved_to(try @model.line.earlier_by(stated), needs_bound)
 }
 
 // A new fit's error is wide enough to hide a jump, so only a sample that needs none of it shows

@@ -37,9 +37,10 @@ pub type Model {
   pub readonly is_bounded: Bool = false,
   pub readonly is_stated: Bool = false,
   center: Nanos,
-  least_error: i128 where 0 <= it <= 0x10_0000_0000_0000_0000,
+  least_error: i128 where 0 <= it <= 0x20_0000_0000_0000_0000,
   drift_error: DriftError,
 }
+  claim if not @is_stated { @least_error <= 0x10_0000_0000_0000_0000 }
   claim if not @is_bounded and not @is_stated {
     @least_error <= 0x2_0000_0000_0000_0000 and @drift_error <= worst_drift_error
   }
@@ -142,10 +143,20 @@ pub fn Model.bounded_by(
   model
 }
 
-// The model with the line that a stated delay gives. That's taken on trust, so the error is the
-// same, but is no longer a bound.
-pub fn Model.moved_to(self, stated: Line) -> Model {
-  Model { ..self, line: stated, is_stated: true, is_bounded: false }
+// The model with the parallel line that a stated delay gives. That's taken on trust, so the error
+// is the same, but is no longer a bound. If one is needed, the error has to allow for the move.
+pub fn Model.moved_to(self, stated: Line, needs_bound: Bool) -> Model {
+  proved require not @is_stated
+  proved require stated.through.source == @line.through.source and stated.drift == @line.drift
+
+  is_bounded = @is_bounded and needs_bound
+  allowance = if is_bounded {
+    stretch((stated.through.target - @line.through.target).abs())
+  } else {
+    0
+  }
+
+  Model { ..self, line: stated, is_stated: true, is_bounded, least_error: @least_error + allowance }
 }
 
 pub fn Model.error_at(self, source: Nanos) -> Uncertainty {

@@ -100,10 +100,10 @@ spec fn Registry.is_widened_by(self, name: LinkName, link: Link, amount: Uncerta
 }
 
 // The hop has the fit, the stated delay and the doubt of a link that's current.
-spec fn Registry.may_use(self, hop: Hop) -> Bool {
+spec fn Registry.may_use(self, hop: Hop, needs_bound: Bool) -> Bool {
   any name, link in @links {
     @is_current(name, link)
-      and link.model_with(@delays.get(name)) == hop.model
+      and link.model_with(@delays.get(name), needs_bound) == hop.model
       and any amount: Uncertainty {
         @is_widened_by(name, link, amount) and hop.doubt == link.doubt(amount)
       }
@@ -477,7 +477,7 @@ fn Registry.route(self, from: Str, to: Str, now: Nanos, only_bounded: Bool) -> R
   }
 
   claim if succeeds {
-    every hop in result.hops { @may_use(hop) and not hop.model.is_off_rate }
+    every hop in result.hops { @may_use(hop, only_bounded) and not hop.model.is_off_rate }
   }
 
   claim never panics
@@ -490,7 +490,9 @@ fn Registry.route(self, from: Str, to: Str, now: Nanos, only_bounded: Bool) -> R
   var edges = List<(Int, Int)>(), costs = List<u32>(), hops_forward = List<Hop>()
   var off_rate_edges = List<(Int, Int)>()
   for name, link in @links {
-    invariant every hop in hops_forward { @may_use(hop) and not hop.model.is_off_rate }
+    invariant every hop in hops_forward {
+      @may_use(hop, only_bounded) and not hop.model.is_off_rate
+    }
 
     // No link is in both lists, so together they're small enough to search.
     invariant edges.size + off_rate_edges.size + _rest.size() <= @links.size
@@ -509,7 +511,7 @@ fn Registry.route(self, from: Str, to: Str, now: Nanos, only_bounded: Bool) -> R
 
     nearby = max(lateness_at(lateness, name.source, link), lateness_at(lateness, name.target, link))
     prove @is_widened_by(name, link, nearby)
-    model = link.model_with(@delay_of(name)) else continue
+    model = link.model_with(@delay_of(name), only_bounded) else continue
     hop = Hop { model, doubt: link.doubt(nearby), is_forward: true }
     costs.push(cost_of(hop, @clocks.value_at(source), now) else continue)
     edges.push((source, target))

@@ -260,6 +260,7 @@ test "lateness widens a bounded pair's error on top of its bound" {
 type Node = Int where 0 <= it <= 3
 type CrystalPpm = Int where -1000 <= it <= 1000
 type LegUs = Int where 0 <= it <= 120_000
+type StatedUs = Int where 1 <= it <= 250_000
 type Frames = Int where 8 <= it <= 40
 
 // Each leg goes steadily from its first delay to its second, with or without jitter.
@@ -269,6 +270,7 @@ data Spell {
   frames: Frames,
   has_jitter: Bool,
   is_sampled: Bool,
+  stated: StatedUs?,
 }
 
 fn leg_at(leg: (LegUs, LegUs), frame: Int, frames: Int) -> Int {
@@ -295,7 +297,8 @@ fn Bench.check_bounds(edit self, devices: [Device], newest: Int) -> Int {
   answers
 }
 
-// The clocks are in a line, whose pairs face either way. A spell is four readings a second.
+// The clocks are in a line, whose pairs face either way. A spell is four readings a second. Any
+// delay that's stated for it has nothing to do with its legs.
 test "whatever the crystals and the delays on each leg, a `bounded` answer is within its error" (
   rates: [CrystalPpm; 4],
   is_backward: [Bool; 3],
@@ -315,6 +318,10 @@ test "whatever the crystals and the delays on each leg, a `bounded` answer is wi
           (devices[n + 1], devices[n])
         } else {
           (devices[n], devices[n + 1])
+        }
+
+        if frame == 0 {
+          expect bench.ask("delay {source.name} {target.name} {(spell.stated else 0) * us}") == "ok"
         }
 
         jitter = if spell.has_jitter { bench.jitter() } else { 0 }
@@ -467,4 +474,58 @@ test "a stated delay takes the place of half the gap, and leaves a plain answer'
   for (from, to) in [(cam, host), (host, cam)] {
     expect bench.answer(from, to).late.abs() < 100 * us
   }
+}
+
+test "a `bounded` answer moves by a stated delay too, and its error allows for the move" {
+  var bench = Bench(seed: each(0..5))
+  (out, back) = each((ms, ms), (0, 3 * ms), (3 * ms, 0))
+  _ = bench.film(300, out, back)
+  (from, to) = each((cam, host), (host, cam))
+  before = bench.answer(from, to, "bounded")
+  expect bench.ask("delay cam host {each(1, ms, 3 * ms, 250 * ms)}") == "ok"
+  found = bench.answer(from, to, "bounded")
+  expect found.late == bench.answer(from, to).late and found.late.abs() <= found.error
+
+  // Going backward, the move also changes which of the source's ticks the error is for.
+  moved = (found.late - before.late).abs()
+  expect (found.error - before.error - moved).abs() <= moved / 200 + 2 * us
+}
+
+test "a stated delay doesn't bound a pair" {
+  var bench = Bench()
+  _ = bench.film(300, out: none, back: ms)
+  expect bench.ask("delay cam host {ms}") == "ok"
+  expect bench.reply(cam, host, "bounded") == "error unbounded"
+}
+
+test "only `bounded` goes round a pair whose stated delay is far from what its trips show" {
+  var bench = Bench()
+  for _ in 0..300 {
+    for (source, target) in [(cam, rig), (rig, host)] {
+      _ = bench.shoot(source, target, out: ms, back: ms)
+    }
+
+    _ = bench.film(1, out: ms, back: ms)
+  }
+
+  expect bench.answer(cam, host, "bounded").hops == 1
+  expect bench.ask("delay cam host {50 * ms}") == "ok"
+  expect bench.answer(cam, host).hops == 1 and bench.answer(cam, host, "bounded").hops == 2
+}
+
+// The truth is at the very edge of each pair's bound, and each figure moves the line away from it.
+test "a chain's bound holds with crystals near their limits, and the worst stated delays" {
+  sign = each(1, -1)
+  (out, back, stated) = each((0, 0, 250 * ms), (240 * ms, 0, 250 * ms), (0, 240 * ms, 1))
+  signs = each([1, -1, 1, -1], [1, 1, 1, -1])
+  devices = List.filled_by(4, n => Device { ..host, name: "c{n}", ppm: sign * signs[n] * 999 })
+  var bench = Bench(devices: devices)
+  for n in 0..3 { expect bench.ask("delay c{n} c{n + 1} {stated}") == "ok" }
+  for frame in 0..40 {
+    for n in 0..3 {
+      _ = bench.send(devices[n], devices[n + 1], frame * 250 * ms, out, back)
+    }
+  }
+
+  expect bench.check_bounds(devices, newest: 9750 * ms + each(0, back - stated)) == 36
 }
