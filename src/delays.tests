@@ -156,9 +156,9 @@ fn full_bench() -> Bench {
   var bench = Bench()
   more = List.filled_by(30, n => "c{n}")
   for name in more { expect bench.ask("clock {name} 1000 32") == "ok" }
-  names = more + ["rig", "host"]
-  for source in names {
-    for target in names + ["cam"] {
+  sources = more + ["rig", "host"]
+  for source in sources {
+    for target in sources + ["cam"] {
       if source != target { expect bench.ask("delay {source} {target} 5") == "ok" }
     }
   }
@@ -187,4 +187,77 @@ test "forgetting a clock frees the room that its delays took" {
   var bench = full_bench()
   expect bench.ask("forget c0") == "ok"
   expect bench.ask("delay cam host 5") == "ok"
+}
+
+type Node = Int where 0 <= it <= 2
+type Slots = Int where 1 <= it <= 20
+type LegMs = Int where 0 <= it <= 100
+type StepMs = Int where -2000 <= it <= 2000
+type DelayUs = Int where 0 <= it <= 250_000
+
+const names: List<Text> = ["cam", "rig", "host"]
+const ticks_per_ms = [1000, 19_200, 1_000_000]
+
+type Event =
+  | send(source: Node, target: Node, Slots, out: LegMs?, back: LegMs)
+  | step(Node, StepMs)
+  | reset(Node)
+  | state(source: Node, target: Node, DelayUs)
+
+fn Bench.all_translations(edit self) -> List<Text> {
+  var replies = List<Text>()
+  for from in names {
+    for to in names {
+      for word in ["", "bounded"] { replies.push(@ask("translate {from} 12345 {to} {word}")) }
+    }
+  }
+
+  replies
+}
+
+// Both servers hear everything else, but the twin never hears of a delay for cam-host.
+test "a delay changes no sample's reply, and leaves no trace once it's removed" (
+  rounds: [(DelayUs, [Event; 3]); 4],
+) {
+  var bench = Bench(), twin = Bench(), offsets_ms = [100_000; 3], now_ms = 0
+  for (stated, events) in rounds {
+    bench.state("cam host {stated * 1000}")
+    for event in events[..] + [Event.send(0, 2, 10, 1, 1)] {
+      var requests = List<(Int, Text)>()
+      match event {
+        :send(source, target, slots, out, back) => for _ in 0..slots {
+          now_ms += 250
+          head =
+            "{names[source]} {(now_ms + offsets_ms[source]) * ticks_per_ms[source]} {names[target]}"
+          (time, rate) = (now_ms + offsets_ms[target], ticks_per_ms[target])
+          requests.push(
+            (
+              now_ms + back,
+              if out is some(leg) {
+                "trip {head} {(time - leg) * rate} {(time + back) * rate}"
+              } else {
+                "sample {head} {(time + back) * rate}"
+              },
+            )
+          )
+        }
+        :step(node, size) => offsets_ms[node] += size
+        :reset(node) => requests.push((now_ms, "reset {names[node]}"))
+        :state(source, target, delay) => if (source, target) != (0, 2) {
+          requests.push((now_ms, "delay {names[source]} {names[target]} {delay * 1000}"))
+        }
+      }
+
+      for (arrival_ms, request) in requests {
+        bench.now = max(bench.now, arrival_ms * ms)
+        twin.now = bench.now
+        expect bench.ask(request) == twin.ask(request)
+      }
+    }
+
+    var cleared = copy bench
+    cleared.state("cam host 0")
+    expect cleared.all_translations() == twin.all_translations()
+    expect cleared == twin
+  }
 }

@@ -85,3 +85,16 @@ test "tools that submit at the same time all add to one graph" {
     expect send("a", "2 translate c0 5 c3").starts_with("2 ok tick=3005 ")
   })
 }
+
+test "delays that tools state at the same time all apply, for every tool" {
+  with_server(() => {
+    for n in 0..4 { expect send("a", "1 clock c{n} 1000000 32") == "1 ok\n" }
+    replies = simulate(only: [], () => tasks.map_index(3, n => {
+      send("tool-{n}", "1 delay c{n} c{n + 1} {n + 1}000")
+        + send("tool-{n}", "2 sample c{n} 50 c{n + 1} 50")
+    }))
+
+    expect replies.all(reply => reply == "1 ok\n2 ok sample=kept source=steady target=steady\n")
+    expect send("a", "3 translate c0 50 c3").starts_with("3 ok tick=44 ")
+  })
+}

@@ -581,11 +581,13 @@ type Node = Int where 0 <= it <= 3
 type Slots = Int where 1 <= it <= 12
 type OutMs = Int where 0 <= it <= 50
 type CongestionMs = Int where 40 <= it <= 100
+type StatedUs = Int where 0 <= it <= 2000
 
 type Action =
   | sample(source: Node, target: Node, Slots)
   | trips(source: Node, target: Node, Slots, OutMs)
   | congest(source: Node, target: Node, CongestionMs)
+  | state(source: Node, target: Node, StatedUs)
   | wait(SilenceMs)
   | announce(Node)
   | reboot(Node, witness: Node)
@@ -609,6 +611,7 @@ type World {
   devices: List<Device> = first_devices,
   sampled: List<(Node, Node)> = [],
   heard: List<Heard> = [],
+  stated: Map<(Node, Node), Int> = Map(),
   now: Int = 0,
 }
 
@@ -712,6 +715,10 @@ fn World.act(edit self, action: Action) {
       @sample(source, target, slots: 12)
       @sample(source, target, slots: 3, delay: delay_ms * ms)
     }
+    :state(source, target, delay_us) => if source != target {
+      @registry.state_delay(@devices[source].name, @devices[target].name, u64(delay_us * 1000))
+      @stated[(source, target)] = delay_us * 1000
+    }
     :wait(length) => @now += length / 10 * ms
     :announce(node) => {
       @registry.announce_reset(@devices[node].name, @now)
@@ -723,35 +730,55 @@ fn World.act(edit self, action: Action) {
     }
     :forget(node) => {
       @registry.forget(@devices[node].name)
+      @stated.retain((pair, _) => pair.0 != node and pair.1 != node)
       @restart(node)
       @registry.declare(@devices[node].name, @devices[node].counter())
     }
   }
 }
 
-// Tries every chain of up to `hops` sampled pairs, and returns the least error in nanoseconds.
-fn World.least_error(self, from: Node, to: Node, hops: Int, needs_bound: Bool) -> i128? {
-  if from == to { return 0 }
-  if hops == 0 { return none }
-  errors = @sampled.filter_map(((source, target)) => {
-    next = if source == from { target } else if target == from { source } else { return none }
-    if needs_bound and not @is_bounded((source, target)) { return none }
-    device = @devices[source]
-    link = @link_of((source, target))
-    timeline = try @registry.clocks[device.name].timeline
-    time = try timeline.time_of_present(device.stamp(@now).tick, @now)
-    @widening((source, target))
-      + link.best_model().error_at(time)
-      + try @least_error(next, to, hops - 1, needs_bound)
-  })
+// `error` is in nanoseconds, and so is `shift`, which is how much later its stated delays make the
+// answer on the chain's last clock.
+data Chain { error: i128, shift: i128 }
 
-  errors.min()
+// The pair's error for the present tick. A bound has to allow for the stated delay.
+fn World.error_of(self, pair: (Node, Node), needs_bound: Bool) -> i128? {
+  if needs_bound and not @is_bounded(pair) { return none }
+  (device, link) = (@devices[pair.0], @link_of(pair))
+  timeline = try @registry.clocks[device.name].timeline
+  time = try timeline.time_of_present(device.stamp(@now).tick, @now)
+  stated = @stated.get(pair) else 0
+  half_gap = link.model.line.target_at(time) - link.best_model().line.target_at(time)
+  allowance = if needs_bound and stated > 0 { (stated - half_gap).abs() } else { 0 }
+  @widening(pair) + link.best_model().error_at(time) + allowance
+}
+
+// Tries every chain of up to `hops` sampled pairs.
+fn World.chains(self, from: Node, to: Node, hops: Int, needs_bound: Bool) -> List<Chain> {
+  if from == to { return [Chain { error: 0, shift: 0 }] }
+  if hops == 0 { return [] }
+  @sampled.flat_map(((source, target)) => {
+    next = if source == from {
+      target
+    } else if target == from {
+      source
+    } else {
+      return List<Chain>()
+    }
+
+    error = @error_of((source, target), needs_bound) else return List<Chain>()
+    stated = i128(@stated.get((source, target)) else 0) * (1_000_000 + @devices[to].ppm)
+      / (1_000_000 + @devices[target].ppm)
+    shift = if source == from { -stated } else { stated }
+    @chains(next, to, hops - 1, needs_bound)
+      .map(rest => Chain { error: error + rest.error, shift: shift + rest.shift })
+  })
 }
 
 fn Timeline.time_of_present(self, tick: u64, now: Int) -> Int? { @time_of(try @unwrap(tick, now)) }
 
-test "whatever has happened, the chain with the least error gives the true tick" (
-  actions: [Action; 12],
+test "whatever has happened, the chain with the least error gives the true tick, less any stated delays" (
+  actions: [Action; 14],
 ) {
   needs_bound = each(false, true)
   var world = World {}, results = Map<u64, (i128?, u64)>()
@@ -761,8 +788,9 @@ test "whatever has happened, the chain with the least error gives the true tick"
       for b, to in world.devices {
         if a == b { continue }
         stamp = from.stamp(world.now)
-        least = world.least_error(a, b, hops: 3, needs_bound) else {
-          is_joined = world.least_error(a, b, hops: 3, needs_bound: false) is not none
+        chains = world.chains(a, b, hops: 3, needs_bound)
+        least = chains.map(chain => chain.error).min() else {
+          is_joined = not world.chains(a, b, hops: 3, needs_bound: false).is_empty()
           expect world.registry.translate(
             stamp, none, to.name, world.now, needs_bound,
           ) fails refusal
@@ -771,12 +799,19 @@ test "whatever has happened, the chain with the least error gives the true tick"
         }
 
         found = world.registry.translate(stamp, none, to.name, world.now, needs_bound)
-        miss = (i128(found.tick) - to.stamp(world.now).tick).abs()
-        expect min(miss, to.counter().period - miss) <= found.error
 
         // Chains are ranked in whole microseconds, at the server's estimate of the present.
-        excess = found.error * 1_000_000_000 / to.hertz - least
-        expect excess.abs() <= least / 100 + 3000 + to.counter().tick_length()
+        margin = least / 100 + 3000 + to.counter().tick_length()
+        error = found.error * 1_000_000_000 / to.hertz
+        expect (error - least).abs() <= margin
+
+        // These samples are prompt, so a plain answer is off by its chain's stated delays.
+        expect chains.any(chain => {
+          shift = if needs_bound { 0 } else { chain.shift }
+          due = to.stamp(world.now).tick + (shift * to.hertz).floor_div(1000 * ms)
+          miss = (found.tick - due).floor_mod(to.counter().period)
+          chain.error - least <= margin and min(miss, to.counter().period - miss) <= found.error
+        })
 
         // Replies that name one model agree, here on a tick that's the same throughout the test.
         probe =
