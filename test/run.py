@@ -147,6 +147,22 @@ def largest_size():
             assert int(found["tick"]) == 32_000_000 + n % 256, found
         print(f"{1024 / (time.monotonic() - started):.0f} translations a second")
 
+        # Every link gets a stated delay, which moves its target by 3 ticks, and then loses it again.
+        before = ask("translate c0 32000000 c128")
+        for a, b in links:
+            assert ask(f"delay c{a} c{b} 3000") == "ok"
+        assert ask("delay c200 c3 1") == "error full"
+        started = time.monotonic()
+        for n in range(1024):
+            found = fields(ask(f"translate c0 32000000 c{n % 256}"))
+            hops, moved = int(found["hops"]), int(found["tick"]) - 32_000_000 - n % 256
+            assert moved in range(-3 * hops, 3 * hops + 1, 6), found
+        print(f"{1024 / (time.monotonic() - started):.0f} translations a second with stated delays")
+        assert fields(ask("translate c0 32000000 c50"))["tick"] == "32000047"
+        for a, b in links:
+            assert ask(f"delay c{a} c{b} 0") == "ok"
+        assert ask("translate c0 32000000 c128") == before
+
         # Every link turns late. The one that's latest by far widens the others at its two clocks.
         for slot in range(131, 146):
             for a, b in links:
@@ -176,9 +192,13 @@ def largest_size_with_trips():
         print(f"{130 * 1024 / (time.monotonic() - started):.0f} trips a second")
         assert ask("trip c200 0 c3 1 0") == "error full"
 
-        for n in range(1024):
-            found = fields(ask(f"translate c0 32000000 c{n % 256} bounded"))
-            assert abs(int(found["tick"]) - 32_000_000) <= int(found["error"]), found
+        for stated in [0, 60 * 10**9]:
+            for a, b in links:
+                assert ask(f"delay c{a} c{b} {stated}") == "ok"
+            for n in range(1024):
+                found = fields(ask(f"translate c0 32000000 c{n % 256} bounded"))
+                count = int(found["wraps"]) * 2**32 + int(found["tick"])
+                assert abs(count - 32_000_000) <= int(found["error"]), found
 
 
 live_clocks()
