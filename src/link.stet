@@ -287,6 +287,18 @@ pub fn Link.best_model(self) -> Model { @bounded else @model }
 // A stated delay moves the fit, and not the bounded line, or the delay would be taken out twice.
 // Returns none if that would take the line out of the range of times.
 pub fn Link.model_with(self, delay: StatedDelay?, needs_bound: Bool) -> Model? {
+  claim if delay is some(nanos) {
+    if result is some(model) {
+      model == @best_model().moved_to(model.line, needs_bound) and every source: Nanos {
+        model.line.target_at(source) == @model.line.target_at(source) - nanos
+      }
+    } else {
+      @model.line.through.target - nanos < -(1 << 61)
+    }
+  } else {
+    result == @best_model()
+  }
+
   stated = delay else return @best_model()
   @best_model().moved_to(try @model.line.earlier_by(stated), needs_bound)
 }

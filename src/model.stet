@@ -3,7 +3,7 @@ part proofs/coverage
 
 import ./envelope { Envelope, Relation, stretch }
 import ./line { Line, Sample, max_drift }
-import ./units { MaxDelay, Nanos, ppm, second, trillion }
+import ./units { MaxDelay, Nanos, StatedDelay, ppm, second, trillion }
 
 // With fewer samples than this, their scatter says too little about their delays.
 pub const samples_to_settle = 8
@@ -148,6 +148,11 @@ pub fn Model.bounded_by(
 pub fn Model.moved_to(self, stated: Line, needs_bound: Bool) -> Model {
   proved require not @is_stated
   proved require stated.through.source == @line.through.source and stated.drift == @line.drift
+  claim result.line == stated and result.is_off_rate == @is_off_rate
+  claim result.is_bounded == (@is_bounded and needs_bound)
+  claim if not result.is_bounded {
+    every source: Nanos { result.error_at(source) == @error_at(source) }
+  }
 
   is_bounded = @is_bounded and needs_bound
   allowance = if is_bounded {

@@ -54,6 +54,10 @@ pub type Registry {
 }
   claim @clocks.size <= max_clocks and @links.size <= max_links
   claim every _name, link in @links { link.max_delay == @max_delay }
+  claim @delays.size <= max_stated_delays
+  claim every name, delay in @delays {
+    delay <= @max_delay and @clocks.has(name.source) and @clocks.has(name.target)
+  }
 
   // No link is ahead of its clocks. As epochs only rise, one that a reset has retired stays
   // retired.
@@ -138,6 +142,7 @@ pub fn Registry.declare(edit self, name: Str, counter: Counter) {
 pub fn Registry.announce_reset(edit self, name: Str, now: Nanos) {
   // It retires every link of the clock.
   claim succeeds == @clocks.has(name)
+  claim identical(@delays, old @delays)
   claim every ends, link in @links {
     if ends.source == name or ends.target == name { not @is_current(ends, link) }
   }
@@ -150,6 +155,13 @@ pub fn Registry.announce_reset(edit self, name: Str, now: Nanos) {
 // it can be retried.
 pub fn Registry.forget(edit self, name: Str) {
   claim not @clocks.has(name)
+  claim every ends: LinkName {
+    if ends.source == name or ends.target == name {
+      not @delays.has(ends)
+    } else {
+      @delays.get(ends) == (old @delays).get(ends)
+    }
+  }
 
   _ = @clocks.swap_remove(name)
   @links.retain((ends, _) => not ends.has(name))
@@ -158,6 +170,26 @@ pub fn Registry.forget(edit self, name: Str) {
 
 // Says how late the pair's promptest samples are, in place of any earlier figure. 0 removes it.
 pub fn Registry.state_delay(edit self, source: Str, target: Str, nanos: u64) {
+  spec ends = LinkName { source, target }
+  claim if not @clocks.has(source) or not @clocks.has(target) {
+    fails :unknown_clock
+  } else if nanos > @max_delay {
+    fails :out_of_range
+  } else if source == target {
+    fails :same_clock
+  } else if nanos > 0 and not (old @delays).has(ends) and (old @delays).size == 1024 {
+    fails :full
+  } else {
+    succeeds and (@delays.get(ends) else 0) == nanos
+  }
+
+  // It touches nothing but that pair's figure.
+  claim if fails { identical(self, old self) }
+  claim identical(self, Registry { ..old self, delays: @delays })
+  claim every other: LinkName {
+    other == ends or @delays.get(other) == (old @delays).get(other)
+  }
+
   if not @clocks.has(source) or not @clocks.has(target) { fail Refusal.unknown_clock }
   if nanos > @max_delay { fail Refusal.out_of_range }
   if source == target { fail Refusal.same_clock }
@@ -199,6 +231,7 @@ pub fn Registry.submit(
   sent: u64? = none,
 ) -> Receipt {
   claim if fails { identical(self, old self) }
+  claim identical(@delays, old @delays)
 
   // A trip is slow just when it takes over the longest delay, counting forward at the declared
   // rate.

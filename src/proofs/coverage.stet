@@ -69,7 +69,7 @@ pub proof fn bounds_cover_the_truth(
   truth: Relation,
   time: Nanos,
 ) {
-  require not fitted.is_bounded
+  require not fitted.is_bounded and not fitted.is_stated
   require not samples.is_empty(), line.are_in_order(samples)
   require not floors.is_empty(), line.are_in_order(floors)
   require truth.agrees_with(samples, floors, slack: (resolution * 499).ceil_div(498))
@@ -88,6 +88,70 @@ pub proof fn bounds_cover_the_truth(
       envelope_is_covered(model, found, truth, source, time, resolution)
     }
   }
+}
+
+// However wrong a stated delay is, a model that's still bounded after the move covers the truth
+// just as well.
+pub proof fn bounds_outlast_a_stated_delay(
+  fitted: Model,
+  samples: [Sample],
+  floors: [Sample],
+  resolution: Resolution,
+  delay: StatedDelay,
+  needs_bound: Bool,
+  truth: Relation,
+  time: Nanos,
+) {
+  require not fitted.is_bounded and not fitted.is_stated
+  require not samples.is_empty(), line.are_in_order(samples)
+  require not floors.is_empty(), line.are_in_order(floors)
+  require truth.agrees_with(samples, floors, slack: (resolution * 499).ceil_div(498))
+
+  claim if fitted.bounded_by(samples, floors, resolution) is some(bounded)
+      and fitted.line.earlier_by(delay) is some(stated)
+      and bounded.moved_to(stated, needs_bound).is_bounded {
+    model = bounded.moved_to(stated, needs_bound)
+    model.covers(truth, time, model.line.target_at(time), resolution)
+      and if Nanos.of(model.line.source_at(time)) is some(source) {
+        model.covers(truth, source, time, resolution)
+      }
+  }
+
+  if needs_bound
+      and fitted.bounded_by(samples, floors, resolution) is some(bounded)
+      and fitted.line.earlier_by(delay) is some(stated) {
+    found = envelope.around(bounded.line, samples, floors, Int(stretch(resolution)))
+    move_is_covered(bounded, stated, found, truth, time, stated.target_at(time), resolution)
+    if Nanos.of(stated.source_at(time)) is some(source) {
+      move_is_covered(bounded, stated, found, truth, source, time, resolution)
+    }
+  }
+}
+
+// The target is within a nanosecond of the stated line, so the old one covers it but for the move.
+proof fn move_is_covered(
+  model: Model,
+  stated: Line,
+  found: Envelope,
+  truth: Relation,
+  source: Nanos,
+  target: Int,
+  resolution: Int,
+) {
+  require model.is_bounded and not model.is_stated
+  require stated.through.source == model.line.through.source and stated.drift == model.line.drift
+  require truth.scale > 0, found.holds(model.line, truth), model.is_around(found, resolution)
+  require (envelope.exact_target(stated, source) - target * trillion).abs() <= trillion
+
+  claim model.moved_to(stated, true).covers(truth, source, target, resolution)
+
+  shift = stated.through.target - model.line.through.target
+  envelope_is_covered(model, found, truth, source, target - shift, resolution)
+  scaling_keeps_order(
+    499 * shift.abs(),
+    498 * (model.moved_to(stated, true).error_at(source) - model.error_at(source)),
+    truth.scale,
+  )
 }
 
 // An error that grows at least as fast as another keeps the lead that it has at its center.
