@@ -77,6 +77,8 @@ pub fn Line.source_at(self, target: Nanos) -> i128 {
 
 // Returns none if that would take the line out of the range of times.
 pub fn Line.earlier_by(self, span: i128) -> Line? {
+  require -0x1_0000_0000_0000_0000 <= span <= 0x1_0000_0000_0000_0000
+
   Line { ..self, through: Sample { ..@through, target: try Nanos.of(@through.target - span) } }
 }
 

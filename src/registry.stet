@@ -1,5 +1,5 @@
 // All that the server knows, and what clients can do with it.
-part proofs/reply_order
+part proofs/reply_order, proofs/sample_replies
 
 import graph { Network }
 import ./counter { Count, Counter }
