@@ -1,11 +1,7 @@
 # Notes
 
 ## Open questions
-- **What should a stated delay do to a pair that's bounded by trips?** Its ticket doesn't say. The
-  figure is taken to replace half of the gap, since both measure the same delay. But that line with
-  today's error would break rule 10, even if the figure were nearly right. So a `bounded` answer doesn't
-  take the figure on trust, and has a wider error, as is said below. The other way to keep rule 10 is
-  for `bounded` to ignore the figure.
+None.
 
 ## Rules that must always hold
 1. Within one `model`, a later tick never translates to an earlier one, with trips or without.
@@ -64,6 +60,8 @@
   starts over with the next.
 - A tick on its own clock has `wraps=unknown` if they weren't given and can't be counted.
 - A pair with a stated delay translates by its fit moved that much earlier on TARGET, and no longer by
-  half of any gap. The figure outlasts resets and jumps, and `forget` of either clock removes it.
-- A stated delay leaves a pair's error as it was, except in a `bounded` answer. There it's wider by the
-  difference between the figure and half of the gap, plus 0.2% of that, and chains are ranked by it.
+  half of any gap, since both measure the same delay. The figure outlasts resets and jumps, and
+  `forget` of either clock removes it.
+- A stated delay leaves a pair's error as it was, except in a `bounded` answer. That's moved too, but
+  rule 10 doesn't let it take the figure on trust. So its error is wider by the difference between the
+  figure and half of the gap, plus 0.2% of that, and chains are ranked by it.
