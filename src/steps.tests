@@ -1,0 +1,92 @@
+// Late samples and steps, as a client sees them. These tests only use the protocol.
+import ./protocol
+import ./registry { Registry }
+
+const us = 1000
+const ms = 1_000_000
+const quarter = 250 * ms
+
+type Bench { registry: Registry, now: Int = 0 }
+
+fn Bench.new(max_delay: Int = 250 * ms) -> Bench {
+  var bench = Bench { registry: Registry.new(max_delay) }
+  for clock in ["cam 1000000 32", "imu 1000000 32", "host 1000000000 64"] {
+    expect bench.ask("clock {clock}") == "ok"
+  }
+
+  bench
+}
+
+fn Bench.ask(edit self, request: Str) -> Text {
+  reply = protocol.answer(edit @registry, "7 {request}", @now) else return "no reply"
+  reply[2..reply.size - 1]
+}
+
+fn field(reply: Str, name: Str) -> Str {
+  expect reply.starts_with("ok ")
+  for word in reply.words() {
+    if word.cut('=') is (key, some(value)) and key == name { return value }
+  }
+
+  panic("the reply has that field")
+}
+
+// Sends a sample or a trip that arrives at `time`, and returns what became of it.
+fn Bench.send(edit self, time: Int, request: Str) -> Text {
+  @now = time
+  field(@ask(request), "sample")
+}
+
+data Answer { tick: Int, error: Int }
+
+fn Answer.covers(self, truth: Int) -> Bool { (@tick - truth).abs() <= @error }
+
+fn Bench.translate(edit self, arguments: Str) -> Answer {
+  reply = @ask("translate {arguments}")
+  number = ["tick", "error"].map(name => field(reply, name).to_int() else panic("a number"))
+  Answer { tick: number[0], error: number[1] }
+}
+
+data Shot { fate: Text, answer: Answer }
+
+// Sends a sample of cam and host at `time`, and then translates its tick of cam.
+fn Bench.shoot(edit self, time: Int, cam: Int, host: Int) -> Shot {
+  fate = @send(time, "sample cam {cam} host {host}")
+  Shot { fate, answer: @translate("cam {cam} host") }
+}
+
+// Sends a sample in each quarter second up to the `last`. `ticks` gives those of cam and host.
+fn Bench.film(edit self, last: Int, ticks: fn(Int) -> (Int, Int)) -> List<Shot> {
+  List.filled_by(last + 1, n => {
+    (cam, host) = ticks(n)
+    @shoot(n * quarter, cam, host)
+  })
+}
+
+test "after a delay that dies away at the start, answers are exact again within seconds" {
+  var bench = Bench()
+  shots = bench.film(40, n => (250_000 * n, quarter * n + 250_000 * max(8 - n, 0)))
+  expect shots[30..].all(shot => shot.fate == "kept")
+  expect shots[40].answer.tick == 10_000_000_000 and shots[40].answer.error < 100_000
+}
+
+test "after the host's rate rises by 500 ppm, answers are exact again within seconds" {
+  var bench = Bench()
+  shots = bench.film(80, n => (250_000 * n, quarter * n + 125_000 * max(n - 40, 0)))
+  expect shots[66..].all(shot => shot.fate == "kept")
+  expect shots[80].answer.tick == 20_005_000_000 and shots[80].answer.error < 100_000
+}
+
+test "uneven congestion, and a delay that grows far faster than crystals drift, stay late" {
+  var bench = Bench()
+  is_uneven = each(true, false)
+  shots = bench.film(71, n => {
+    delay = if is_uneven { 20 * ms + 30 * ms * (n % 4) } else { 5 * ms * (n - 39) }
+    (250_000 * n, quarter * n + if 40 <= n <= 63 { delay } else { 0 })
+  })
+
+  for n, shot in shots {
+    expect shot.fate == if 40 <= n <= 63 { "late" } else { "kept" }
+    expect shot.answer.tick == quarter * n
+  }
+}
