@@ -90,3 +90,47 @@ test "uneven congestion, and a delay that grows far faster than crystals drift, 
     expect shot.answer.tick == quarter * n
   }
 }
+
+type CrystalPpm = Int where -1000 <= it <= 1000
+type DelayUs = Int where 0 <= it <= 8000
+type Slots = Int where 8 <= it <= 24
+
+table Pace | interval: Int {
+  fast     | 100 * ms
+  regular  | quarter
+  slow     | 3000 * ms
+}
+
+fn elapsed(time: Int, ppm: Int) -> Int { time + time * ppm / 1_000_000 }
+
+// The first samples mislead the fit. Their delay goes steadily from one figure to another, and the
+// host's rate isn't yet the one that it keeps.
+test "whatever misled the fit, prompt samples aren't late for over sixteen quarter seconds" (
+  cam_ppm: CrystalPpm,
+  host_ppm: (CrystalPpm, CrystalPpm),
+  delay: (DelayUs, DelayUs),
+  misleading: Slots,
+  pace: Pace,
+) {
+  slot = max(pace.interval, quarter)
+  steady_from = misleading * slot
+  var bench = Bench(), late_slots = Set<Int>()
+  for time in 0..steady_from + 50 * slot by pace.interval {
+    (before, after) = (min(time, steady_from), max(time - steady_from, 0))
+    lag = if time < steady_from {
+      delay.0 * us + (delay.1 - delay.0) * us * time / steady_from
+    } else {
+      0
+    }
+
+    cam = elapsed(time, cam_ppm) / us
+    host = elapsed(before, host_ppm.0) + elapsed(after, host_ppm.1) + lag
+    if bench.shoot(time + lag, cam, host).fate == "late" and time >= steady_from {
+      late_slots.add(cam * us / quarter)
+    } else {
+      late_slots.clear()
+    }
+
+    expect late_slots.size <= 16
+  }
+}
