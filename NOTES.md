@@ -10,8 +10,8 @@ None.
 3. Translating a tick to its own clock returns exactly that tick.
 4. A wrap is not a reset: it loses nothing that the server has learned.
 5. A delayed sample never drags the fit away from the prompt ones, if there's a prompt sample in each
-   half of the fit. Rule 2 outranks this one: sixteen quarter seconds of steady delay are a `jump`,
-   and a lasting delay over `--max-delay` is a reset.
+   half of the fit. Rule 2 outranks this one: sixteen late quarter seconds whose delay is steady, or
+   changes no faster than crystals drift, are a `jump`. A lasting delay over `--max-delay` is a reset.
 6. No datagram, however malformed, stops the server.
 7. While one pair's error is widened for lateness, every pair of its clocks that hasn't been spared
    has at least that much error.
@@ -25,6 +25,8 @@ None.
     even if only its SENT is from before.
 12. Stating, changing or removing a delay never changes the reply to any sample.
 13. Once a pair's delay is removed, every reply is what it would have been had none been stated.
+14. Apart from the wait after a `jump`, a pair of steady clocks never calls more than sixteen quarter
+    seconds of prompt samples `late` in a row.
 
 ## Other rules that a user would notice
 - A crystal has to be within 1,000 ppm of its declared rate.
@@ -39,7 +41,8 @@ None.
 - Until a fit has eight samples, its error is at least `--max-delay`, and it can't notice a jump.
 - A sample that misses the fit by more than 1 ms plus twice its error is a `jump` if it's early. If
   it's late, three such quarter seconds in a row widen the error by the least delay in the last three,
-  and 16 that are late by about the same amount are a `jump`.
+  and 16 are a `jump` if they lie close to one straight line. That line is under them all, its drift is
+  within 2,000 ppm, and nine of them are within half of that limit of it.
 - A trip that would be that late even with SENT in place of RECEIVED is a `jump` at once. A trip
   that's a `jump` starts the new fit as a sample, but doesn't count toward bounding it.
 - After a `jump` for being early, a trip only counts if its RECEIVED is at least `--max-delay` after

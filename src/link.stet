@@ -1,6 +1,6 @@
 // What's known about one ordered pair of clocks: its recent samples, and the model fitted to them.
 import ./device_clock { Reading }
-import ./line { Sample }
+import ./line { Line, Sample }
 import ./model { Model, Resolution, Uncertainty, max_uncertainty }
 import ./units { MaxDelay, Nanos, StatedDelay, second }
 
@@ -74,7 +74,7 @@ pub type Link {
   claim is_in_slot_order(@trips)
   claim if @bounded is not none { @trips.size >= 8 }
   claim @bounded == bound_pairs(@model, @pairs, @trips, @resolution)
-  claim @late.size <= late_slots_to_jump
+  claim @late.size <= late_slots_to_jump and is_in_slot_order(@late)
   claim every pair in @late { @model.line.delay_of(pair.sample()) > 0 }
 
 spec fn is_in_slot_order(pairs: [Pair]) -> Bool {
@@ -309,16 +309,31 @@ fn Link.is_on_the_line(self, pair: Pair) -> Bool {
   @model.line.delay_of(pair.sample()).abs() <= 2 * @resolution + least_jump
 }
 
-// Congestion delays samples by varying amounts, but a jump makes them all late by the same.
 fn Link.add_late(edit self, pair: Pair, limit: i128) -> Outcome {
   proved require @model.line.delay_of(pair.sample()) > limit > 0
 
   if @late.is_empty() { @late_since = pair.arrival }
   _ = keep_promptest(edit @late, pair, @model)
   if @late.size > late_slots_to_jump { _ = @late.remove(0) }
-  if @late.size < late_slots_to_jump { return :late }
-  delays = @late_delays().sorted()
-  if delays[delays.size / 2] - delays[0] > limit / 2 { :late } else { @start_over(pair) }
+  if @shows_jump(@late, limit) { @start_over(pair) } else { :late }
+}
+
+// Congestion delays samples by varying amounts, but a step or a new rate leaves them on a straight
+// line. The model's own drift is tried too, since a few delays can tilt a line through so few.
+fn Link.shows_jump(self, late: [Pair], limit: i128) -> Bool {
+  proved require is_in_slot_order(late)
+
+  if late.size < late_slots_to_jump { return false }
+  samples = late.map(pair => pair.sample())
+  scatter(samples, @model.line) <= limit / 2 or scatter(samples, line.fit(samples)) <= limit / 2
+}
+
+// How much later the median sample is than the promptest, at the line's drift.
+fn scatter(samples: [Sample], along: Line) -> i128 {
+  require not samples.is_empty()
+
+  delays = samples.map(sample => along.delay_of(sample)).sorted()
+  delays[delays.size / 2] - delays[0]
 }
 
 fn Link.late_delays(self) -> List<i128> { @late.map(pair => @model.line.delay_of(pair.sample())) }

@@ -74,14 +74,31 @@ test "samples that stay late by the same amount raise doubt, and then start the 
   expect link.pairs == [jumped] and link.doubt() == 0
 }
 
-test "late samples are only a jump if half are within half of the limit of the promptest" {
+test "late samples are only a jump if half are within half of the limit of a line under them all" {
   var link = settled_link()
   (spread, expected) = each((450_000, Outcome.jump), (600_000, Outcome.late))
+  ppm = each(0, 1900, -1900)
   outcomes = List.filled_by(16, n => {
-    link.add(pair_at(10_000 + n * 250, delay: 5 * ms + if n < 8 { 0 } else { spread }))
+    link.add(pair_at(10_000 + n * 250, delay: 20 * ms + n * 250 * ppm + n % 2 * spread))
   })
 
   expect outcomes.last() == expected
+}
+
+test "late samples on a straight line are only a jump at a rate that two crystals could have" {
+  var link = settled_link()
+  (ppm, expected) = each((2000, Outcome.jump), (2500, Outcome.late))
+  growth = each(1, -1) * ppm - 20  // The fit already has 20 ppm.
+  outcomes =
+    List.filled_by(16, n => link.add(pair_at(10_000 + n * 250, 20 * ms + n * 250 * growth)))
+  expect outcomes.last() == expected
+}
+
+test "a steady delay is a jump though congestion in its second half tilts the line under it" {
+  var link = settled_link()
+  more = List.filled(8, 0) + [450_000] + List.filled(7, 10 * ms)
+  outcomes = List.filled_by(16, n => link.add(pair_at(10_000 + n * 250, delay: 5 * ms + more[n])))
+  expect outcomes.last() == :jump
 }
 
 test "the doubt is the least delay in the last three late slots" {

@@ -125,7 +125,7 @@ test "whatever misled the fit, prompt samples aren't late for over sixteen quart
 
     cam = elapsed(time, cam_ppm) / us
     host = elapsed(before, host_ppm.0) + elapsed(after, host_ppm.1) + lag
-    if bench.shoot(time + lag, cam, host).fate == "late" and time >= steady_from {
+    if bench.send(time + lag, "sample cam {cam} host {host}") == "late" and time >= steady_from {
       late_slots.add(cam * us / quarter)
     } else {
       late_slots.clear()
