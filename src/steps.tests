@@ -134,3 +134,16 @@ test "whatever misled the fit, prompt samples aren't late for over sixteen quart
     expect late_slots.size <= 16
   }
 }
+
+test "one late sample just before a step back hides neither its size nor its jump" {
+  (max_delay, step) = each((10_000 * ms, 8_000_000), (1000 * ms, 900_000), (250 * ms, 200_000))
+  var bench = Bench(max_delay)
+  shots = bench.film(49, n => {
+    (250_000 * n - if n >= 32 { step } else { 0 }, quarter * n + if n == 31 { 2 * ms } else { 0 })
+  })
+
+  for n, shot in shots {
+    if n >= 34 { expect shot.answer.covers(quarter * n) }
+    expect (shot.fate == "jump") == (n == 47)
+  }
+}
