@@ -147,3 +147,34 @@ test "one late sample just before a step back hides neither its size nor its jum
     expect (shot.fate == "jump") == (n == 47)
   }
 }
+
+type EarlierUs = Int where 0 <= it <= 100_000
+type Earlier = List<EarlierUs> where it.size <= 15
+type StepMs = Int where 150 <= it <= 9000
+
+// The samples just before the step have any delays, and are too few to be a jump by themselves.
+// Quarter seconds are the camera's, and are counted from the first sample after the step.
+test "whatever came late before a step, its third quarter second widens the error, and its sixteenth is a jump" (
+  earlier: Earlier,
+  step: StepMs,
+  is_cam: Bool,
+  is_fast: Bool,
+) {
+  interval = if is_fast { 70 * ms } else { quarter }
+  stepped_at = 150
+  var bench = Bench(max_delay: 10_000 * ms), slots = Set<Int>()
+  for n in 0..stepped_at {
+    lag = (earlier.get(stepped_at - 1 - n) else 0) * us
+    expect bench.shoot(n * interval, n * interval / us, n * interval + lag).fate != "jump"
+  }
+
+  for n in stepped_at..stepped_at + 100 {
+    cam = (n * interval - if is_cam { step * ms } else { 0 }) / us
+    host = n * interval + if is_cam { 0 } else { step * ms }
+    slots.add(cam * us / quarter)
+    shot = bench.shoot(n * interval, cam, host)
+    if slots.size >= 3 { expect shot.answer.covers(host) }
+    if shot.fate == "jump" { return }
+    expect shot.fate == "late" and slots.size < 16
+  }
+}
