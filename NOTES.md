@@ -43,6 +43,9 @@ None.
   it's late, three such quarter seconds in a row widen the error by the least delay in the last three,
   and 16 are a `jump` if they lie close to one straight line. That line is under them all, its drift is
   within 2,000 ppm, and nine of them are within half of that limit of it.
+- Late samples from before a step don't hide it. The last three, or 16, are found both by the source's
+  time and by arrival. Either can be a `jump`, and the larger widening counts. By arrival, the oldest
+  quarter second counts only from its last sample.
 - A trip that would be that late even with SENT in place of RECEIVED is a `jump` at once. A trip
   that's a `jump` starts the new fit as a sample, but doesn't count toward bounding it.
 - After a `jump` for being early, a trip only counts if its RECEIVED is at least `--max-delay` after

@@ -40,12 +40,18 @@ pub type Outcome =
 // `until` may be from before it.
 pub data Warning { size: Uncertainty, until: Int }
 
+// Of the late samples from one slot, the promptest, and the last to arrive.
+data LateSlot { promptest: Pair, last: Pair }
+
 // `pairs` is in order of slot, and they're all from these two epochs. `late` has the promptest
 // sample from each slot since the last one that was in line, and the first late one arrived at
 // `late_since`. `confirmed_at` is when the latest sample that bore out the model arrived. Samples
 // whose source time is before `starts_at` may be from before a jump. `trips` has the best trip from
 // some of the slots of `pairs`, with SENT in place of RECEIVED. `bounded` is what they make of the
 // model, and is only used to translate.
+//
+// A late sample whose source time goes back is a straggler, or follows a step back. `late` is right
+// if it's a straggler. `recent` has the same samples in order of arrival, in case it's a step.
 pub type Link {
   pub readonly source_epoch: Int,
   pub readonly target_epoch: Int,
@@ -56,6 +62,7 @@ pub type Link {
   pairs: List<Pair>,
   trips: List<Pair> = [],
   late: List<Pair> = [],
+  recent: List<LateSlot> = [],
   late_since: Nanos = 0,
   starts_at: i128? = none,
   trips_start_at: Int? = none,  // A trip that's received before this may span a jump.
@@ -75,6 +82,7 @@ pub type Link {
   claim if @bounded is not none { @trips.size >= 8 }
   claim @bounded == bound_pairs(@model, @pairs, @trips, @resolution)
   claim @late.size <= late_slots_to_jump and is_in_slot_order(@late)
+  claim @recent.size <= late_slots_to_jump and @recent.is_empty() == @late.is_empty()
   claim every pair in @late { @model.line.delay_of(pair.sample()) > 0 }
 
 spec fn is_in_slot_order(pairs: [Pair]) -> Bool {
@@ -244,6 +252,7 @@ pub fn Link.add(edit self, pair: Pair, sent: Nanos? = none) -> Outcome {
   if @warning is some(warning) and pair.arrival > warning.until { @warning = none }
   if @model.is_settled or @is_on_the_line(pair) { @confirmed_at = pair.arrival }
   @late.clear()
+  @recent.clear()
   @keep(pair, counted)
 }
 
@@ -315,7 +324,24 @@ fn Link.add_late(edit self, pair: Pair, limit: i128) -> Outcome {
   if @late.is_empty() { @late_since = pair.arrival }
   _ = keep_promptest(edit @late, pair, @model)
   if @late.size > late_slots_to_jump { _ = @late.remove(0) }
-  if @shows_jump(@late, limit) { @start_over(pair) } else { :late }
+  keep_recent(edit @recent, pair, @model)
+  is_jump = @shows_jump(@late, limit) or @shows_jump(@latest(late_slots_to_jump), limit)
+  if is_jump { @start_over(pair) } else { :late }
+}
+
+// The promptest sample of each of the last slots to be heard from, in order of slot. A step may
+// have come just before the oldest one's last sample, so none that arrived before that is used.
+fn Link.latest(self, count: Size) -> List<Pair> {
+  claim is_in_slot_order(result)
+
+  slots = @recent.last_items(count)
+  var found = List<Pair>()
+  for slot in slots {
+    pair = if slot.promptest.arrival > slots[0].last.arrival { slot.promptest } else { slot.last }
+    _ = keep_promptest(edit found, pair, @model)
+  }
+
+  found
 }
 
 // Congestion delays samples by varying amounts, but a step or a new rate leaves them on a straight
@@ -336,7 +362,9 @@ fn scatter(samples: [Sample], along: Line) -> i128 {
   delays[delays.size / 2] - delays[0]
 }
 
-fn Link.late_delays(self) -> List<i128> { @late.map(pair => @model.line.delay_of(pair.sample())) }
+fn Link.least_delay(self, late: [Pair]) -> i128 {
+  late.map(pair => @model.line.delay_of(pair.sample())).min() else panic("there are late samples")
+}
 
 // The late samples go too, since the first few may be from before the jump. Stragglers from before
 // it can have later source times than this pair: by its delay if the target jumped while it was on
@@ -379,19 +407,37 @@ pub fn Link.doubt(self, nearby: Uncertainty = 0) -> Uncertainty {
 }
 
 // The jump that would explain why the latest samples are late, once enough of them are. Only the
-// newest slots give its size, since a sample from before the jump would understate it.
+// newest slots give its size, since a sample from before the jump would understate it. That can be
+// the newest in either order, so the larger figure counts.
 pub fn Link.lateness(self) -> Warning? {
   claim (result is not none) == (@late.size >= 3)
   claim if result is some(found) { found.until == @late_since + @max_delay }
 
   if @late.size < late_slots_to_doubt { return none }
-  least = @late_delays().last_items(late_slots_to_doubt).min() else panic("there are late samples")
-  size = Uncertainty.of(least) else panic("a late sample's delay is positive")
+  by_slot = @least_delay(@late.last_items(late_slots_to_doubt))
+  by_arrival = @least_delay(@latest(late_slots_to_doubt))
+  size = Uncertainty.of(max(by_slot, by_arrival)) else panic("a late sample's delay is positive")
   Warning { size, until: @late_since + @max_delay }
 }
 
 fn keep_promptest(edit pairs: List<Pair>, pair: Pair, model: Model) -> Bool {
   keep_least(edit pairs, pair, each => model.line.delay_of(each.sample()))
+}
+
+// Makes the pair's slot the newest. Samples overtake each other where two slots meet, but a source
+// that comes back to an older slot may have stepped back, so that slot begins again.
+fn keep_recent(edit recent: List<LateSlot>, pair: Pair, model: Model) {
+  var promptest = pair
+  if recent.find_where(slot => slot.last.slot() == pair.slot()) is some(at) {
+    is_open = at >= recent.size - 2
+    earlier = recent.remove(at).promptest
+    if is_open and model.line.delay_of(earlier.sample()) < model.line.delay_of(pair.sample()) {
+      promptest = earlier
+    }
+  }
+
+  recent.push(LateSlot { promptest, last: pair })
+  if recent.size > late_slots_to_jump { _ = recent.remove(0) }
 }
 
 // The best trip is the one with the least gap between its SENT and the line.

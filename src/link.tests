@@ -107,6 +107,42 @@ test "the doubt is the least delay in the last three late slots" {
   expect link.doubt() == 5 * ms
 }
 
+test "a late straggler from before a step doesn't narrow the doubt" {
+  var link = settled_link()
+  for n in 1..=3 { _ = link.add(pair_at(10_000 + n * 250, delay: 50 * ms)) }
+  expect link.add(Pair { ..pair_at(10_000, delay: 2 * ms), arrival: 10_800 * ms }) == :late
+  expect link.doubt() == 50 * ms
+}
+
+test "stragglers among steadily late samples neither hasten their jump nor put it off" {
+  var link = settled_link(max_delay: 10 * second)
+  for n in 0..12 { _ = link.add(pair_at(10_000 + n * 250)) }
+  behind = each(1, 10)
+  for n in 0..16 {
+    now_ms = 13_000 + n * 250
+    expect link.add(pair_at(now_ms, delay: 5 * ms)) == if n < 15 { :late } else { :jump }
+    if n < behind { continue }
+    straggler = pair_at(now_ms - behind * 250, delay: behind * 250 * ms + 5 * ms)
+    expect link.add(Pair { ..straggler, arrival: now_ms * ms + 1 }) == :late
+  }
+}
+
+// The source steps back by 3 s, over twelve slots of congestion. Each slot's first sample is
+// prompt.
+test "the slots that a source steps back over are judged by their promptest samples since" {
+  var link = settled_link(max_delay: 10 * second)
+  for n in 0..12 {
+    _ = link.add(pair_at(10_000 + n * 250, delay: (20 + n % 4 * 30) * ms))
+  }
+
+  outcomes = List.filled_by(31, n => {
+    pair = pair_at(10_000 + n * 125, delay: 3 * second + n % 2 * (n % 7 + 1) * 10 * ms)
+    link.add(Pair { ..pair, arrival: (13_000 + n * 125) * ms })
+  })
+
+  expect outcomes.find(:jump) == 30
+}
+
 test "a minute of congestion costs the model nothing" {
   var link = settled_link()
   for n in 0..240 {
