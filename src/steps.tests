@@ -178,3 +178,19 @@ test "whatever came late before a step, its third quarter second widens the erro
     expect shot.fate == "late" and slots.size < 16
   }
 }
+
+test "a step back stays late until its jump, though a young fit's error outgrows it" {
+  (delay, step) = each((ms, 20_000), (2 * ms, 30_000))
+  var bench = Bench()
+  shots = bench.film(40, n => {
+    (1_000_000 + 250_000 * n - if n >= 8 { step } else { 0 }, quarter * n + min(n % 3, 1) * delay)
+  })
+
+  for n, shot in shots {
+    if 8 <= n <= 22 { expect shot.fate == "late" }
+    if n >= 10 { expect shot.answer.covers(quarter * n) }
+    expect (shot.fate == "jump") == (n == 23)
+  }
+
+  expect shots[40].answer.tick == 10_000_000_000
+}
