@@ -83,6 +83,7 @@ pub type Link {
   claim @bounded == bound_pairs(@model, @pairs, @trips, @resolution)
   claim @late.size <= late_slots_to_jump and is_in_slot_order(@late)
   claim @recent.size <= late_slots_to_jump and @recent.is_empty() == @late.is_empty()
+  claim @late.is_empty() or @model.is_settled
   claim every pair in @late { @model.line.delay_of(pair.sample()) > 0 }
 
 spec fn is_in_slot_order(pairs: [Pair]) -> Bool {
@@ -131,6 +132,8 @@ pub fn Link.new(
 pub fn Link.is_between(self, source_epoch: Int, target_epoch: Int) -> Bool {
   @source_epoch == source_epoch and @target_epoch == target_epoch
 }
+
+spec fn Link.delay_of(self, pair: Pair) -> Int { @model.line.delay_of(pair.sample()) }
 
 spec fn Link.is_improved_by(self, pair: Pair) -> Bool {
   delay = @model.line.delay_of(pair.sample())
@@ -192,6 +195,13 @@ pub fn Link.add(edit self, pair: Pair, sent: Nanos? = none) -> Outcome {
     } else {
       (old self).is_improved_by(pair)
     }
+  }
+
+  // Once lateness has widened the error, nothing joins the fit that's as late as a sample in it.
+  claim if (old self).is_between(pair.source.epoch, pair.target.epoch)
+      and (old self).lateness() is not none
+      and any other in old @late { (old self).delay_of(pair) >= (old self).delay_of(other) } {
+    result is :late | :jump
   }
 
   // A warning outlasts late samples, and any that may be from before the jump.
@@ -319,7 +329,7 @@ fn Link.is_on_the_line(self, pair: Pair) -> Bool {
 }
 
 fn Link.add_late(edit self, pair: Pair, limit: i128) -> Outcome {
-  proved require @model.line.delay_of(pair.sample()) > limit > 0
+  proved require @model.is_settled and @model.line.delay_of(pair.sample()) > limit > 0
 
   if @late.is_empty() { @late_since = pair.arrival }
   _ = keep_promptest(edit @late, pair, @model)

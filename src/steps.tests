@@ -194,3 +194,30 @@ test "a step back stays late until its jump, though a young fit's error outgrows
 
   expect shots[40].answer.tick == 10_000_000_000
 }
+
+type ScatterUs = Int where 0 <= it <= 2000
+type LateMs = Int where 30 <= it <= 100
+type Quarters = Int where 4 <= it <= 400
+type SilenceMs = Int where 0 <= it <= 1_000_000
+
+// The fit is young and may be scattered, so its error can grow by 4 ms a second. Its line is true.
+// The lateness is too uneven to be a jump, and a silence can come after its third quarter second.
+test "lateness lasts for as long as samples stay as late, and a prompt one ends it" (
+  scatter: ScatterUs,
+  least: LateMs,
+  length: Quarters,
+  silence: SilenceMs,
+) {
+  var bench = Bench(), time = 0
+  _ = bench.film(7, n => (250_000 * n, quarter * n + min(n % 3, 1) * scatter * us))
+  for n in 8..8 + length {
+    time = n * quarter + if n > 10 { silence * ms } else { 0 }
+    delay = (least + n % 4 * least / 2) * ms
+    shot = bench.shoot(time + delay, time / us, time + delay)
+    expect shot.fate == "late"
+    if n >= 10 { expect shot.answer.error >= least * ms }
+  }
+
+  time += quarter
+  expect bench.shoot(time + scatter * us, time / us, time + scatter * us).fate == "kept"
+}
