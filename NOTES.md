@@ -27,6 +27,8 @@ None.
 13. Once a pair's delay is removed, every reply is what it would have been had none been stated.
 14. Apart from the wait after a `jump`, a pair of steady clocks never calls more than sixteen quarter
     seconds of prompt samples `late` in a row.
+15. Once lateness has widened a pair's error, samples that stay as late never join the fit from before
+    them, however long that lasts.
 
 ## Other rules that a user would notice
 - A crystal has to be within 1,000 ppm of its declared rate.
@@ -42,7 +44,11 @@ None.
 - A sample that misses the fit by more than 1 ms plus twice its error is a `jump` if it's early. If
   it's late, three such quarter seconds in a row widen the error by the least delay in the last three,
   and 16 are a `jump` if they lie close to one straight line. That line is under them all, its drift is
-  within 2,000 ppm, and nine of them are within half of that limit of it.
+  within 2,000 ppm, and nine of them are within half of that limit of it, or of half of their least delay
+  if that's less.
+- Once a pair's error is widened, a sample also has to be at most half as late as the least late one so
+  far. There, one that was within the usual limit counts as being at it. A sample that misses by at most
+  1 ms and two ticks of each clock is always in line.
 - Late samples from before a step don't hide it. The last three, or 16, are found both by the source's
   time and by arrival. Either can be a `jump`, and the larger widening counts. By arrival, the oldest
   quarter second counts only from its last sample.

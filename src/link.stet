@@ -64,6 +64,7 @@ pub type Link {
   late: List<Pair> = [],
   recent: List<LateSlot> = [],
   late_since: Nanos = 0,
+  late_limit: i128 = 0,  // Once the error is widened, any more delay than this is late.
   starts_at: i128? = none,
   trips_start_at: Int? = none,  // A trip that's received before this may span a jump.
   warning: Warning? = none,
@@ -84,7 +85,8 @@ pub type Link {
   claim @late.size <= late_slots_to_jump and is_in_slot_order(@late)
   claim @recent.size <= late_slots_to_jump and @recent.is_empty() == @late.is_empty()
   claim @late.is_empty() or @model.is_settled
-  claim every pair in @late { @model.line.delay_of(pair.sample()) > 0 }
+  claim @late.is_empty() or @late_limit >= 2 * @resolution + second / 1000
+  claim every pair in @late { @model.line.delay_of(pair.sample()) > @late_limit }
 
 spec fn is_in_slot_order(pairs: [Pair]) -> Bool {
   every a in 0..pairs.size {
@@ -197,11 +199,25 @@ pub fn Link.add(edit self, pair: Pair, sent: Nanos? = none) -> Outcome {
     }
   }
 
-  // Once lateness has widened the error, nothing joins the fit that's as late as a sample in it.
+  // Once lateness has widened the error, nothing joins the fit that's as late as one of its
+  // samples. That limit never rises, so it goes on holding for those that have left `late`.
   claim if (old self).is_between(pair.source.epoch, pair.target.epoch)
       and (old self).lateness() is not none
       and any other in old @late { (old self).delay_of(pair) >= (old self).delay_of(other) } {
     result is :late | :jump
+  }
+
+  claim if not (old @late).is_empty() and result is :late { @late_limit <= old @late_limit }
+  claim if (old self).is_between(pair.source.epoch, pair.target.epoch)
+      and (old self).lateness() is not none
+      and (old self).delay_of(pair) > old @late_limit {
+    result is :late | :jump
+  }
+
+  // A sample that's on the line is never added to the late ones.
+  claim if (old self).delay_of(pair).abs() <= second / 1000 + 2 * old @resolution
+      and result is :late {
+    self == old self
   }
 
   // A warning outlasts late samples, and any that may be from before the jump.
@@ -246,6 +262,9 @@ pub fn Link.add(edit self, pair: Pair, sent: Nanos? = none) -> Outcome {
       is_impossible = sent is some(time) and @model.line.delay_of(pair.at(time).sample()) > limit
       return if is_impossible { @start_over(pair) } else { @add_late(pair, limit) }
     }
+
+    // The error grows while the fit gets no samples, and would end up hiding the step.
+    if @late.size >= late_slots_to_doubt and delay > @late_limit { return @add_late(pair, limit) }
   } else if @warning is some(warning) {
     // This fit can't tell whether the jump was one of its own clocks', so it has to assume so.
     if pair.arrival <= warning.until { return :late }
@@ -325,13 +344,24 @@ pub fn Link.model_with(self, delay: StatedDelay?, needs_bound: Bool) -> Model? {
 // A new fit's error is wide enough to hide a jump, so only a sample that needs none of it shows
 // that there hasn't been one.
 fn Link.is_on_the_line(self, pair: Pair) -> Bool {
-  @model.line.delay_of(pair.sample()).abs() <= 2 * @resolution + least_jump
+  @model.line.delay_of(pair.sample()).abs() <= @least_limit()
 }
 
-fn Link.add_late(edit self, pair: Pair, limit: i128) -> Outcome {
-  proved require @model.is_settled and @model.line.delay_of(pair.sample()) > limit > 0
+fn Link.least_limit(self) -> Int { 2 * @resolution + least_jump }
 
-  if @late.is_empty() { @late_since = pair.arrival }
+fn Link.add_late(edit self, pair: Pair, limit: i128) -> Outcome {
+  proved require @model.is_settled and limit >= @least_limit()
+  proved require @delay_of(pair) > limit or (not @late.is_empty() and @delay_of(pair) > @late_limit)
+
+  // A sample that's nearer to the line than to this one may be prompt. Halving stops at the model's
+  // own limit, or a delay that dies away would leave no room for the model's error.
+  halfway = max(max(@model.line.delay_of(pair.sample()), limit) / 2, @least_limit())
+  if @late.is_empty() {
+    @late_since = pair.arrival
+    @late_limit = halfway
+  }
+
+  @late_limit = min(@late_limit, halfway)
   _ = keep_promptest(edit @late, pair, @model)
   if @late.size > late_slots_to_jump { _ = @late.remove(0) }
   keep_recent(edit @recent, pair, @model)
@@ -361,7 +391,10 @@ fn Link.shows_jump(self, late: [Pair], limit: i128) -> Bool {
 
   if late.size < late_slots_to_jump { return false }
   samples = late.map(pair => pair.sample())
-  scatter(samples, @model.line) <= limit / 2 or scatter(samples, line.fit(samples)) <= limit / 2
+
+  // The limit can outgrow the delays, and any congestion would then pass for a straight line.
+  allowed = min(limit, @least_delay(late)) / 2
+  scatter(samples, @model.line) <= allowed or scatter(samples, line.fit(samples)) <= allowed
 }
 
 // How much later the median sample is than the promptest, at the line's drift.

@@ -107,6 +107,16 @@ test "the doubt is the least delay in the last three late slots" {
   expect link.doubt() == 5 * ms
 }
 
+test "once the error is widened, a sample has to be half as late, or on the line, to end that" {
+  (delay, longest) = each((20 * ms, 10 * ms), (1500_000, ms + 4))
+  var link = settled_link()
+  for n in 0..3 { _ = link.add(pair_at(10_000 + n * 250, delay)) }
+
+  // By now the model's own limit is over 20 ms.
+  (excess, expected) = each((0, Outcome.kept), (1, Outcome.late))
+  expect link.add(pair_at(6_000_000, longest + excess)) == expected
+}
+
 test "a late straggler from before a step doesn't narrow the doubt" {
   var link = settled_link()
   for n in 1..=3 { _ = link.add(pair_at(10_000 + n * 250, delay: 50 * ms)) }

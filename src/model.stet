@@ -49,6 +49,7 @@ pub fn Model.fit(samples: [Sample], resolution: Resolution, max_delay: MaxDelay)
   proved require not samples.is_empty() and line.are_in_order(samples)
   claim result.line == line.fit(samples)
   claim if samples.size < 8 or line.has_prompt_halves(samples) { not result.is_off_rate }
+  claim every source: Nanos { result.error_at(source) >= resolution }
 
   fitted = line.fit(samples)
   if samples.size < samples_to_settle {
