@@ -156,12 +156,12 @@ spec fn is_trip_of(trip: Pair, pair: Pair, sent: Nanos?) -> Bool {
 
 // For a trip, `sent` is a time on the target from before the source was read.
 pub fn Link.add(edit self, pair: Pair, sent: Nanos? = none) -> Outcome {
+  proved require @is_between(pair.source.epoch, pair.target.epoch)
   claim @is_between(pair.source.epoch, pair.target.epoch) and @max_delay == old @max_delay
   claim if result is :jump { @pairs == [pair] }
 
   // A trip that no delay explains is a jump at once.
-  claim if (old self).is_between(pair.source.epoch, pair.target.epoch)
-      and old @model.is_settled
+  claim if old @model.is_settled
       and not (old @starts_at is some(start) and pair.source.time < start)
       and sent is some(time)
       and time <= pair.target.time
@@ -180,8 +180,7 @@ pub fn Link.add(edit self, pair: Pair, sent: Nanos? = none) -> Outcome {
     @starts_at is some(start) and @max_delay <= start - pair.source.time <= 2 * @max_delay
   }
 
-  claim if (old self).is_between(pair.source.epoch, pair.target.epoch)
-      and old @starts_at is some(start) {
+  claim if old @starts_at is some(start) {
     @starts_at is some(next) and next >= start and if pair.source.time < start { self == old self }
   }
 
@@ -191,7 +190,7 @@ pub fn Link.add(edit self, pair: Pair, sent: Nanos? = none) -> Outcome {
 
   // A sample never displaces a prompter one, or joins a settled fit that it's out of line with.
   // But after a warning, nothing joins a fit that's too new to tell.
-  claim if result is :kept and (old self).is_between(pair.source.epoch, pair.target.epoch) {
+  claim if result is :kept {
     if old @warning is some(warning) and not old @model.is_settled {
       @pairs == [pair] and pair.arrival > warning.until
     } else {
@@ -201,16 +200,13 @@ pub fn Link.add(edit self, pair: Pair, sent: Nanos? = none) -> Outcome {
 
   // Once lateness has widened the error, nothing joins the fit that's as late as one of its
   // samples. That limit never rises, so it goes on holding for those that have left `late`.
-  claim if (old self).is_between(pair.source.epoch, pair.target.epoch)
-      and (old self).lateness() is not none
+  claim if (old self).lateness() is not none
       and any other in old @late { (old self).delay_of(pair) >= (old self).delay_of(other) } {
     result is :late | :jump
   }
 
   claim if not (old @late).is_empty() and result is :late { @late_limit <= old @late_limit }
-  claim if (old self).is_between(pair.source.epoch, pair.target.epoch)
-      and (old self).lateness() is not none
-      and (old self).delay_of(pair) > old @late_limit {
+  claim if (old self).lateness() is not none and (old self).delay_of(pair) > old @late_limit {
     result is :late | :jump
   }
 
@@ -222,7 +218,6 @@ pub fn Link.add(edit self, pair: Pair, sent: Nanos? = none) -> Outcome {
 
   // A warning outlasts late samples, and any that may be from before the jump.
   claim if old @warning is some(warning)
-      and (old self).is_between(pair.source.epoch, pair.target.epoch)
       and (result is :late or (result is not :jump and pair.arrival <= warning.until)) {
     @warning == warning
   }
@@ -242,11 +237,6 @@ pub fn Link.add(edit self, pair: Pair, sent: Nanos? = none) -> Outcome {
     @late.is_empty() or @late_since == pair.arrival
   } else {
     @late_since == old @late_since and @late.size >= (old @late).size
-  }
-
-  if not @is_between(pair.source.epoch, pair.target.epoch) {
-    self = Link(pair, @resolution, @max_delay, sent)
-    return :kept
   }
 
   if @starts_at is some(start) and pair.source.time < start { return :late }

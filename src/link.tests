@@ -46,14 +46,6 @@ test "only the newest samples are kept, and none that's ten minutes older than a
   expect link.pairs == [pair_at(198_000), pair_at(199_000), pair_at(798_000)]
 }
 
-test "a reset of either clock discards every earlier sample" {
-  var link = settled_link(), pair = pair_at(10_000)
-  if each(true, false) { pair.source.epoch = 1 } else { pair.target.epoch = 1 }
-  expect link.add(pair) == :kept
-  expect link.pairs == [pair] and link.model.line.through == pair.sample()
-  expect link.is_between(pair.source.epoch, pair.target.epoch)
-}
-
 test "a sample that's too early for the model starts the link over, without its stragglers" {
   var link = settled_link()
   jumped = pair_at(10_000, delay: -2 * ms)
@@ -344,12 +336,10 @@ test "a trip counts until its slot leaves the fit, by number or by age" {
   expect link.bounded is none and link.trips.size == 7
 }
 
-test "a jump discards every trip, its own too, and a reset keeps only the first one after it" {
+test "a jump discards every trip, its own too" {
   var link = bounded_link(), pair = pair_at(18_000, each(-5, 5) * ms)
-  is_reset = each(true, false)
-  if is_reset { pair.target.epoch = 1 }
-  expect link.add(pair, sent: pair.target.time) == if is_reset { :kept } else { :jump }
-  expect link.bounded is none and link.trips.size == if is_reset { 1 } else { 0 }
+  expect link.add(pair, sent: pair.target.time) == :jump
+  expect link.bounded is none and link.trips.is_empty()
 }
 
 test "a new fit that starts over after a warning keeps only its new trip" {

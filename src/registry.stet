@@ -305,7 +305,8 @@ pub fn Registry.submit(
   // SENT isn't judged as a reading of its own, so its time comes from RECEIVED's. That's never
   // 73 years before the origin, so it's in range.
   sent_time = if length is some(taken) { Nanos.of(pair.target.time - taken) } else { none }
-  if edit @links.get(name) is some(known) {
+  if edit @links.get(name) is some(known)
+      and known.is_between(pair.source.epoch, pair.target.epoch) {
     size = known.largest_jump(pair)
     receipt.outcome = known.add(pair, sent_time)
     if receipt.outcome is some(:jump) { warn_neighbors(edit @links, name, size, now) }

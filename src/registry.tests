@@ -126,6 +126,28 @@ test "a reset that's seen on one link retires the clock's other links" {
   expect registry.check(rig, host, 20_000, limit_us: 50) == 2
 }
 
+test "a reset of either clock discards every earlier sample and trip, and keeps the next" {
+  var registry = declared(), fresh = declared()
+  for n in 0..10 { _ = registry.sample(cam, host, n * 250 * ms, out: ms) }
+  registry.announce_reset(each("cam", "host"), 2500 * ms)
+
+  // The pair is then just like one that was never sampled before.
+  fresh.clocks = registry.clocks
+  for n in 16..24 {
+    expect registry.sample(cam, host, n * 250 * ms, out: ms).outcome == :kept
+    _ = fresh.sample(cam, host, n * 250 * ms, out: ms)
+    expect registry == fresh
+  }
+
+  expect registry.translate(
+    cam.stamp(6000 * ms),
+    none,
+    "host",
+    6000 * ms,
+    needs_bound: true,
+  ) succeeds
+}
+
 test "a link whose source or target has been reset is left out of chains, in both directions" {
   var registry = declared()
   old_link = each((cam, rig), (rig, cam))
