@@ -221,3 +221,55 @@ test "lateness lasts for as long as samples stay as late, and a prompt one ends 
   time += quarter
   expect bench.shoot(time + scatter * us, time / us, time + scatter * us).fate == "kept"
 }
+
+// Sends a trip of the clock and host, with 1 ms on each leg.
+fn Bench.trip(edit self, time: Int, clock: Str, tick: Int, host: Int) -> Text {
+  @send(time, "trip {clock} {tick} host {host - ms} {host + ms}")
+}
+
+test "a trip that was sent before an announced reset doesn't count" {
+  var bench = Bench()
+  _ = bench.trip(0, "cam", 2_750_000, 2750 * ms)
+  bench.now = quarter
+  expect bench.ask("reset host") == "ok"
+  _ = bench.send(540 * ms, "trip cam 3060000 host 2995000000 3100000000")
+  for n in 3..=12 {
+    _ = bench.trip(n * quarter, "cam", 2_750_000 + 250_000 * n, 2650 * ms + quarter * n)
+  }
+
+  found = bench.translate("cam 5750000 host bounded")
+  expect found.tick == 5_650_000_000 and found.error < 1_100_000
+}
+
+test "a new pair's trip that was sent before another pair's jump doesn't count" {
+  var bench = Bench()
+  for n in 1..=11 { _ = bench.trip(n * quarter, "cam", 250_000 * n, quarter * n) }
+  _ = bench.send(2800 * ms, "sample imu 2799000 host 2800000000")
+  expect bench.send(3005 * ms, "sample cam 3004000 host 2905000000") == "jump"
+  _ = bench.send(3290 * ms, "trip imu 3060000 host 2995000000 3100000000")
+  for n in 14..=33 {
+    _ = bench.trip(n * quarter, "imu", 250_000 * n, quarter * n - 100 * ms)
+  }
+
+  found = bench.translate("imu 8250000 host bounded")
+  expect found.tick == 8_150_000_000 and found.error < 1_100_000
+}
+
+// The host steps back by 200 ms at 3 s. The next readings take 60 ms to arrive, so they're suspect.
+test "a trip that was sent before a noticed reset doesn't count" {
+  var bench = Bench()
+  _ = bench.trip(2750 * ms, "cam", 2_750_000, 2750 * ms)
+  for taken in [3000, 3130, 3260] {
+    bench.now = (taken + 60) * ms
+    reply = bench.ask("sample cam {taken * 1000} host {(taken - 199) * ms}")
+    expect field(reply, "target") == if taken < 3260 { "suspect" } else { "reset" }
+  }
+
+  _ = bench.send(3340 * ms, "trip cam 3100000 host 2999000000 3040000000")
+  for n in 14..=33 {
+    _ = bench.trip(n * quarter, "cam", 250_000 * n, quarter * n - 200 * ms)
+  }
+
+  found = bench.translate("cam 8250000 host bounded")
+  expect found.tick == 8_050_000_000 and found.error < 1_100_000
+}
