@@ -273,3 +273,64 @@ test "a trip that was sent before a noticed reset doesn't count" {
   found = bench.translate("cam 8250000 host bounded")
   expect found.tick == 8_050_000_000 and found.error < 1_100_000
 }
+
+type Percent = Int where 0 <= it <= 100
+type StepPercent = Int where 10 <= it <= 90
+type Report = announced | by_itself | by_another_pair
+
+// The host steps back at 20 s, just after a trip of imu has been sent. Its legs and its way to the
+// server are within the limits. The twin hears that trip as a sample, and all else is the same.
+test "a SENT from before a step that was reported changes no later reply" (
+  report: Report,
+  is_patient: Bool,
+  step: StepPercent,
+  slowness: Percent,
+  way_out: Percent,
+  transit: Percent,
+  hidden: Percent,
+) {
+  max_delay = if is_patient { 10_000 * ms } else { quarter }
+  (start, size) = (20_000 * ms, max_delay * step / 100)
+  length = size + (max_delay - size) * slowness / 100
+  out = length * way_out / 100
+  arrival = start + length + (max_delay - (length - out)) * transit / 100
+  (tick, received) = ((start + out) / us, start + length - size)
+
+  var runs = List<List<Text>>()
+  for straggler in [
+    "trip imu {tick} host {start} {received}",
+    "sample imu {tick} host {received}",
+  ] {
+    var bench = Bench(max_delay), replies = List<Text>(), is_due = true
+    witness = if report is :by_itself { "imu" } else { "cam" }
+    for n in 1..=12 {
+      _ = bench.trip(n * quarter, witness, 250_000 * n, quarter * n)
+    }
+
+    // The sample that shows the jump may have been delayed, which hides part of it.
+    bench.now = start
+    if report is :announced {
+      expect bench.ask("reset host") == "ok"
+    } else {
+      taken = start - size * hidden / 200
+      expect bench.send(start, "sample {witness} {taken / us} host {start - size}") == "jump"
+    }
+
+    end = start + 2 * max_delay + 10 * quarter
+    for time in start + quarter..=end by quarter {
+      if is_due and arrival <= time {
+        replies.push(bench.send(arrival, straggler))
+        is_due = false
+      }
+
+      replies.push(bench.trip(time, "imu", time / us, time - size))
+      replies.push(bench.ask("translate imu {time / us} host bounded"))
+    }
+
+    found = bench.translate("imu {end / us} host bounded")
+    expect found.covers(end - size)
+    runs.push(replies)
+  }
+
+  expect runs[0] == runs[1]
+}
