@@ -54,9 +54,9 @@ None.
   quarter second counts only from its last sample.
 - A trip that would be that late even with SENT in place of RECEIVED is a `jump` at once. A trip
   that's a `jump` starts the new fit as a sample, but doesn't count toward bounding it.
-- After a `jump` for being early, a trip only counts if its RECEIVED is at least `--max-delay` after
-  that one's, even if it's `kept`. Otherwise its SENT could be from before the target stepped back,
-  and rule 11 comes first.
+- For twice `--max-delay` after a reset or `jump` of either clock, a trip is only a sample to a pair that
+  isn't bounded. So it isn't a `jump` for its SENT, except to a fit from before, whose error is still
+  widened for another pair's `jump`. A noticed reset dates from its first suspect reading.
 - A fit of under eight samples has an error that's wide enough to hide a step. So its pair is spared
   only by its first sample, or one that misses its line by at most 1 ms and two ticks of each clock.
 - Of each quarter second's trips, a pair remembers the one with the least gap, as the fit stood when

@@ -30,10 +30,12 @@ type Rival {
   readings: Int where 1 <= it <= readings_to_confirm = 1,
 }
 
+// The clock's last reset, or the last jump that may have been its own, had happened by `upset_at`.
 pub type DeviceClock {
   pub readonly counter: Counter,
   pub readonly epoch: Int = 0,
   pub readonly timeline: Timeline? = none,
+  pub readonly upset_at: Nanos? = none,
   max_delay: MaxDelay,
   rival: Rival? = none,
   announced_at: Nanos? = none,
@@ -68,13 +70,17 @@ pub fn next_epoch(epoch: Int) -> Int {
 // For a reset that a tool knows of, which then doesn't have to be noticed.
 pub fn DeviceClock.announce_reset(edit self, now: Nanos) {
   claim @epoch > old @epoch
-  claim @timeline is none and not @may_have_reset() and @announced_at == now
+  claim @timeline is none and not @may_have_reset() and @announced_at == now and @upset_at == now
 
   @epoch = next_epoch(@epoch)
   @timeline = none
   @rival = none
   @announced_at = now
+  @upset_at = now
 }
+
+// Says that a pair of this clock has reported a jump.
+pub fn DeviceClock.note_jump(edit self, now: Nanos) { @upset_at = now }
 
 // Judges a reading that has just arrived.
 pub fn DeviceClock.read(edit self, tick: u64, now: Nanos) -> Verdict {
@@ -113,6 +119,7 @@ pub fn DeviceClock.read(edit self, tick: u64, now: Nanos) -> Verdict {
     reading.time == rival.timeline.time_of_tick(tick, now)
       and @timeline is some(after)
       and after.origin == rival.timeline.origin
+      and @upset_at == rival.since
   }
 
   if @announced_at is some(then) and now - then <= @max_delay { return :ignored }
@@ -139,6 +146,7 @@ fn DeviceClock.read_stray(edit self, tick: u64, now: Nanos) -> Verdict {
     rival.readings = min(rival.readings + 1, readings_to_confirm)
     if rival.readings < readings_to_confirm or now - rival.since <= @max_delay { return :suspect }
     @timeline = rival.timeline
+    @upset_at = rival.since
     @rival = none
     @epoch = next_epoch(@epoch)
     return :reset(Reading { epoch: @epoch, time })

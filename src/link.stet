@@ -66,7 +66,7 @@ pub type Link {
   late_since: Nanos = 0,
   late_limit: i128 = 0,  // Once the error is widened, any more delay than this is late.
   starts_at: i128? = none,
-  trips_start_at: Int? = none,  // A trip that's received before this may span a jump.
+  upset_at: Nanos? = none,  // When one of its clocks was last reset, or may have jumped.
   warning: Warning? = none,
   resolution: Resolution,
 }
@@ -118,14 +118,22 @@ pub fn Link.new(
   resolution: Resolution,
   max_delay: MaxDelay,
   sent: Nanos? = none,
+  upset_at: Nanos? = none,
 ) -> Link {
+  claim result.upset_at == upset_at
+  claim if upset_at is some(then) and first.arrival <= then + 2 * max_delay {
+    result.trips.is_empty()
+  }
+
+  counted = if may_span_upset(first, upset_at, max_delay) { none } else { sent }
   Link {
     source_epoch: first.source.epoch,
     target_epoch: first.target.epoch,
     model: fit_pairs([first], resolution, max_delay),
     confirmed_at: first.arrival,
     pairs: [first],
-    trips: if sent is some(time) { [first.at(time)] } else { [] },
+    trips: if counted is some(time) { [first.at(time)] } else { [] },
+    upset_at,
     resolution,
     max_delay,
   }
@@ -160,8 +168,9 @@ pub fn Link.add(edit self, pair: Pair, sent: Nanos? = none) -> Outcome {
   claim @is_between(pair.source.epoch, pair.target.epoch) and @max_delay == old @max_delay
   claim if result is :jump { @pairs == [pair] }
 
-  // A trip that no delay explains is a jump at once.
+  // A trip that no delay explains is a jump at once, unless its SENT may be older than the fit.
   claim if old @model.is_settled
+      and (old @warning is not none or not (old self).may_span_jump(pair))
       and not (old @starts_at is some(start) and pair.source.time < start)
       and sent is some(time)
       and time <= pair.target.time
@@ -174,6 +183,14 @@ pub fn Link.add(edit self, pair: Pair, sent: Nanos? = none) -> Outcome {
   claim if result is :jump { @trips.is_empty() and @bounded is none }
   claim if result is :late { @trips == old @trips }
   claim every trip in @trips { (old @trips).has(trip) or is_trip_of(trip, pair, sent) }
+
+  // No bound begins with a trip that may have been sent before a reset or a jump.
+  claim if result is :jump { @upset_at == pair.arrival } else { @upset_at == old @upset_at }
+  claim if old @bounded is none
+      and @upset_at is some(then)
+      and pair.arrival <= then + 2 * @max_delay {
+    every trip in @trips { (old @trips).has(trip) }
+  }
 
   // After a jump, nothing is fitted that could still have been on its way from before it.
   claim if result is :jump {
@@ -248,8 +265,10 @@ pub fn Link.add(edit self, pair: Pair, sent: Nanos? = none) -> Outcome {
     limit = 2 * @model.error_at(pair.source.time) + least_jump
     if delay < -limit { return @start_over(pair) }  // Nothing arrives before it was sent.
     if delay > limit {
-      // No delay explains a source that was read before it was asked.
-      is_impossible = sent is some(time) and @model.line.delay_of(pair.at(time).sample()) > limit
+      // No delay explains a source that was read before it was asked. A fit that has been warned is
+      // from before the jump, so an old SENT can't mislead it.
+      trusted = if @warning is none { counted } else { sent }
+      is_impossible = trusted is some(time) and @model.line.delay_of(pair.at(time).sample()) > limit
       return if is_impossible { @start_over(pair) } else { @add_late(pair, limit) }
     }
 
@@ -258,12 +277,7 @@ pub fn Link.add(edit self, pair: Pair, sent: Nanos? = none) -> Outcome {
   } else if @warning is some(warning) {
     // This fit can't tell whether the jump was one of its own clocks', so it has to assume so.
     if pair.arrival <= warning.until { return :late }
-    self = Link {
-      ..Link(pair, @resolution, @max_delay, counted),
-      starts_at: @starts_at,
-      trips_start_at: @trips_start_at,
-    }
-
+    self = Link { ..Link(pair, @resolution, @max_delay, sent, @upset_at), starts_at: @starts_at }
     return :kept
   }
 
@@ -276,8 +290,14 @@ pub fn Link.add(edit self, pair: Pair, sent: Nanos? = none) -> Outcome {
 }
 
 // If the target stepped back while a trip was on its way, its SENT is too late for the new fit.
+// A bound that's still there is from before the upset, and goes with its fit if that was a step.
 fn Link.may_span_jump(self, pair: Pair) -> Bool {
-  @trips_start_at is some(start) and pair.target.time < start
+  @bounded is none and may_span_upset(pair, @upset_at, @max_delay)
+}
+
+// A trip's way out can take the longest delay, and so can its way from the source to the server.
+fn may_span_upset(pair: Pair, upset_at: Nanos?, max_delay: MaxDelay) -> Bool {
+  upset_at is some(then) and pair.arrival <= then + 2 * max_delay
 }
 
 // Takes in a sample that's in line. A trip counts even if its sample is skipped.
@@ -406,9 +426,8 @@ fn Link.least_delay(self, late: [Pair]) -> i128 {
 fn Link.start_over(edit self, pair: Pair) -> Outcome {
   delay = @model.line.delay_of(pair.sample())
   self = Link {
-    ..Link(pair, @resolution, @max_delay),
+    ..Link(pair, @resolution, @max_delay, upset_at: pair.arrival),
     starts_at: pair.source.time + delay.clamp(@max_delay, 2 * @max_delay),
-    trips_start_at: if delay < 0 { pair.target.time + @max_delay } else { none },
   }
 
   :jump
@@ -423,8 +442,9 @@ pub fn Link.largest_jump(self, pair: Pair) -> Uncertainty {
 // Says that one of the link's clocks may just have jumped, by up to `size`.
 pub fn Link.warn(edit self, size: Uncertainty, now: Nanos) {
   claim @warning is some(warning) and warning.size >= size and warning.until == now + @max_delay
-  claim self == Link { ..old self, warning: @warning }
+  claim self == Link { ..old self, warning: @warning, upset_at: now }
 
+  @upset_at = now
   @warning = Warning { size: min(@warned_size() + size, max_uncertainty), until: now + @max_delay }
 }
 

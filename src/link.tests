@@ -342,19 +342,58 @@ test "a jump discards every trip, its own too" {
   expect link.bounded is none and link.trips.is_empty()
 }
 
-test "a new fit that starts over after a warning keeps only its new trip" {
+test "a new fit that starts over after a warning keeps only its new trip, if that counts" {
   var link = Link(pair_at(0), resolution: 2, max_delay: 250 * ms, sent: truth(0))
   link.warn(300 * ms, now: 1000 * ms)
-  expect link.add_trip(1251, out: ms) == :kept
-  expect link.trips == [pair_at(1251, delay: -ms)]
+  time = each(1251, 1501)
+  expect link.add_trip(time, out: ms) == :kept
+  expect if time == 1251 {
+    link.trips.is_empty()
+  } else {
+    link.trips == [pair_at(time, delay: -ms)]
+  }
 }
 
-test "after an early jump, trips count once they're received the longest delay after it" {
+test "after a reset, trips count once they arrive over twice the longest delay after it" {
+  (time, count) = each((1500, 0), (1501, 1))
+  first = each(time, 1251)
+  sent = truth(first)
+  var link = Link(pair_at(first), resolution: 2, max_delay: 250 * ms, sent, upset_at: 1000 * ms)
+  if first != time { _ = link.add_trip(time, out: ms) }
+  expect link.trips.size == count
+}
+
+test "another link's jump holds up trips for a link that isn't bounded, and not for one that is" {
+  (before, count) = each((settled_link(), 0), (bounded_link(), 9))
+  var link = before
+  link.warn(300 * ms, now: 18_000 * ms)
+  expect link.add_trip(18_500, out: ms) == :kept
+  expect link.trips.size == count
+}
+
+test "just after another link's jump, a trip is still a jump at once for a fit from before it" {
+  var link = settled_link()
+  link.warn(300 * ms, now: 10_000 * ms)
+  expect link.add(pair_at(10_010, delay: 50 * ms), sent: truth(10_010) + 49 * ms) == :jump
+}
+
+// The target stepped back by 8 s at 10 s, when this trip was sent. Its way out took 3 s.
+test "a SENT from before a link's own jump doesn't make a jump of its next fit" {
+  var link = settled_link(max_delay: 10 * second)
+  expect link.add(pair_at(3000, delay: -second)) == :jump
+  for n in 0..8 {
+    expect link.add(pair_at(13_000 + n * 250, delay: -8 * second)) == :kept
+  }
+
+  expect link.add(pair_at(13_000, delay: -2 * second), sent: truth(10_000)) == :late
+}
+
+test "after a jump, trips count once they arrive over twice the longest delay after it" {
   var link = settled_link()
   expect link.add(pair_at(10_000, delay: -5 * ms)) == :jump
-  if each(true, false) { link.warn(300 * ms, now: 9000 * ms) }
-  (wait, count) = each((250 * ms - 1, 0), (250 * ms, 1))
-  pair = pair_at(10_250).at(truth(10_000) - 5 * ms + wait)
+  if each(true, false) { link.warn(300 * ms, now: 10_000 * ms) }
+  (time, count) = each((10_500, 0), (10_501, 1))
+  pair = pair_at(time, delay: -5 * ms)
   expect link.add(pair, sent: pair.target.time) == :kept
   expect link.trips.size == count
 }

@@ -309,13 +309,24 @@ pub fn Registry.submit(
       and known.is_between(pair.source.epoch, pair.target.epoch) {
     size = known.largest_jump(pair)
     receipt.outcome = known.add(pair, sent_time)
-    if receipt.outcome is some(:jump) { warn_neighbors(edit @links, name, size, now) }
+    if receipt.outcome is some(:jump) {
+      warn_neighbors(edit @links, name, size, now)
+      @clocks[name.source].note_jump(now)
+      @clocks[name.target].note_jump(now)
+    }
   } else {
-    @links[name] = Link(pair, resolution, @max_delay, sent_time)
+    @links[name] = Link(pair, resolution, @max_delay, sent_time, @last_upset(name))
     receipt.outcome = :kept
   }
 
   receipt
+}
+
+fn Registry.last_upset(self, name: LinkName) -> Nanos? {
+  proved require @clocks.has(name.source) and @clocks.has(name.target)
+
+  (at_source, at_target) = (@clocks[name.source].upset_at, @clocks[name.target].upset_at)
+  max(at_source else return at_target, at_target else return at_source)
 }
 
 // A link can't tell which of its clocks jumped, so the other links of both may now be wrong.

@@ -291,8 +291,9 @@ test "a SENT from before a step that was reported changes no later reply" (
 ) {
   max_delay = if is_patient { 10_000 * ms } else { quarter }
   (start, size) = (20_000 * ms, max_delay * step / 100)
-  length = size + (max_delay - size) * slowness / 100
-  out = length * way_out / 100
+  length = size + max_delay * slowness / 100
+  shortest = max(length - max_delay, 0)
+  out = shortest + (length - 2 * shortest) * way_out / 100
   arrival = start + length + (max_delay - (length - out)) * transit / 100
   (tick, received) = ((start + out) / us, start + length - size)
 
