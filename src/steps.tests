@@ -335,3 +335,17 @@ test "a SENT from before a step that was reported changes no later reply" (
 
   expect runs[0] == runs[1]
 }
+
+test "a new pair doesn't fit a sample from before another pair's jump" {
+  var bench = Bench()
+  _ = bench.film(11, n => (250_000 * n, quarter * n))
+  expect bench.send(3000 * ms, "sample cam 3100000 host 3000000000") == "jump"
+  _ = bench.send(3020 * ms, "sample imu 2990000 cam 2990000")
+  for n in 13..=24 {
+    _ = bench.send(n * quarter, "sample cam {250_000 * n + 100_000} host {quarter * n}")
+    _ = bench.send(n * quarter, "sample imu {250_000 * n} cam {250_000 * n + 100_000}")
+  }
+
+  found = bench.translate("imu 6000000 cam")
+  expect found.tick == 6_100_000 and found.error < 100
+}
