@@ -66,7 +66,7 @@ pub type Link {
   late_since: Nanos = 0,
   late_limit: i128 = 0,  // Once the error is widened, any more delay than this is late.
   starts_at: i128? = none,
-  upset_at: Nanos? = none,  // When one of its clocks was last reset, or may have jumped.
+  pub readonly upset_at: Nanos? = none,  // When one of its clocks was last reset, or may have jumped.
   warning: Warning? = none,
   resolution: Resolution,
 }

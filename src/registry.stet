@@ -256,6 +256,22 @@ pub fn Registry.submit(
     identical(@links, old @links)
   }
 
+  // Both clocks remember a jump. A pair that has no fit begins none with a sample that may have been
+  // on its way at a reset or jump of either clock, and the fit that it does begin knows of those.
+  claim every name, clock in @clocks {
+    if succeeds and result.outcome is some(:jump) and ends.has(name) { clock.upset_at == now }
+  }
+
+  claim if succeeds
+      and result.outcome is some(:kept)
+      and not ((old @links).get(ends) is some(before) and @is_current(ends, before)) {
+    @links.get(ends) is some(link) and every name, clock in @clocks {
+      if ends.has(name) and clock.upset_at is some(then) {
+        now > then + @max_delay and link.upset_at is some(told) and told >= then
+      }
+    }
+  }
+
   // A jump puts the other links of both clocks in doubt. Otherwise a sample touches no other link.
   claim every other: LinkName {
     if succeeds and result.outcome is some(:jump) and other.is_next_to(ends) {

@@ -349,3 +349,57 @@ test "a new pair doesn't fit a sample from before another pair's jump" {
   found = bench.translate("imu 6000000 cam")
   expect found.tick == 6_100_000 and found.error < 100
 }
+
+type Past = unsampled | retired | young | settled | jumped
+
+// The camera steps ahead at 20 s, which cam-host reports. A sample of imu and cam was taken just
+// before that. If it's a jump itself, then imu stepped too, a little earlier.
+test "whatever a pair's past, a sample from before another pair's jump spoils no later fit" (
+  past: Past,
+  is_cam_first: Bool,
+  is_patient: Bool,
+  step: StepPercent,
+  transit: Percent,
+) {
+  max_delay = if is_patient { 3000 * ms } else { quarter }
+  (start, size) = (20_000 * ms, max_delay * step / 100)
+  var bench = Bench(max_delay)
+  count = match past {
+    :unsampled => 0
+    :young => 3
+    :retired | :settled | :jumped => 12
+  }
+
+  for n in 0..12 {
+    _ = bench.shoot(n * quarter, 250_000 * n, quarter * n)
+    if n < count {
+      _ = bench.send(n * quarter, sample_of(n * quarter, n * quarter, is_cam_first))
+    }
+  }
+
+  if past is :retired { expect bench.ask("reset imu") == "ok" }
+  shift = if past is not :jumped { 0 } else if is_cam_first { -10 * ms } else { 10 * ms }
+  expect bench.shoot(start, (start + size) / us, start).fate == "jump"
+  taken = start - us
+  arrival = start + (max_delay - us) * transit / 100
+
+  var is_due = true
+  end = start + 3 * max_delay + 32 * quarter
+  for time in start + quarter..=end by quarter {
+    if is_due and arrival <= time {
+      _ = bench.send(arrival, sample_of(taken + shift, taken, is_cam_first))
+      is_due = false
+    }
+
+    _ = bench.send(time, sample_of(time + shift, time + size, is_cam_first))
+  }
+
+  found = bench.translate("imu {(end + shift) / us} cam")
+  expect found.tick == (end + size) / us and found.error < 100
+}
+
+// The two times are in nanoseconds.
+fn sample_of(imu: Int, cam: Int, is_cam_first: Bool) -> Text {
+  (one, other) = ("imu {imu / us}", "cam {cam / us}")
+  if is_cam_first { "sample {other} {one}" } else { "sample {one} {other}" }
+}
