@@ -29,6 +29,8 @@ None.
     seconds of prompt samples `late` in a row.
 15. Once lateness has widened a pair's error, samples that stay as late never join the fit from before
     them, however long that lasts.
+16. A sample or trip that was on its way when a reset was announced or a `jump` was reported, and arrives
+    within the limits, never spoils a fit or bound that begins afterwards.
 
 ## Other rules that a user would notice
 - A crystal has to be within 1,000 ppm of its declared rate.
@@ -69,7 +71,7 @@ None.
 - A `jump` adds its size and `--max-delay` to the error of both clocks' other pairs, on top of any
   widening for lateness. That lasts until a pair has a sample that's in line, and arrives over
   `--max-delay` later. A pair whose fit has under eight samples calls those before then `late`, and
-  starts over with the next.
+  starts over with the next. So does a pair that has no fit, or has a `jump` of its own before then.
 - A tick on its own clock has `wraps=unknown` if they weren't given and can't be counted.
 - A pair with a stated delay translates by its fit moved that much earlier on TARGET, and no longer by
   half of any gap, since both measure the same delay. The figure outlasts resets and jumps, and

@@ -66,7 +66,8 @@ pub type Link {
   late_since: Nanos = 0,
   late_limit: i128 = 0,  // Once the error is widened, any more delay than this is late.
   starts_at: i128? = none,
-  pub readonly upset_at: Nanos? = none,  // When one of its clocks was last reset, or may have jumped.
+  // When one of its clocks was last reset, or may have jumped.
+  pub readonly upset_at: Nanos? = none,
   warning: Warning? = none,
   resolution: Resolution,
 }
@@ -234,8 +235,7 @@ pub fn Link.add(edit self, pair: Pair, sent: Nanos? = none) -> Outcome {
   }
 
   // A warning outlasts late samples, and any that may be from before the jump.
-  claim if old @warning is some(warning)
-      and (result is :late or (result is not :jump and pair.arrival <= warning.until)) {
+  claim if old @warning is some(warning) and (result is :late or pair.arrival <= warning.until) {
     @warning == warning
   }
 
@@ -422,12 +422,18 @@ fn Link.least_delay(self, late: [Pair]) -> i128 {
 // The late samples go too, since the first few may be from before the jump. Stragglers from before
 // it can have later source times than this pair: by its delay if the target jumped while it was on
 // its way, and by the size of the jump if the source went back. If it went back by over twice the
-// longest delay, its clock finds the stragglers suspect, so the link needn't wait any longer.
+// longest delay, its clock finds the stragglers suspect, so the link needn't wait any longer. This
+// pair may itself be from before another link's jump, and then the warning of that has to stay.
 fn Link.start_over(edit self, pair: Pair) -> Outcome {
   delay = @model.line.delay_of(pair.sample())
   self = Link {
     ..Link(pair, @resolution, @max_delay, upset_at: pair.arrival),
     starts_at: pair.source.time + delay.clamp(@max_delay, 2 * @max_delay),
+    warning: if @warning is some(warning) and pair.arrival <= warning.until {
+      warning
+    } else {
+      none
+    },
   }
 
   :jump

@@ -244,20 +244,22 @@ pub fn Registry.submit(
   }
 
   // A sample reaches its link just when both readings are taken, and does so under the epochs that
-  // they've left the clocks in.
+  // they've left the clocks in. Only a late one can fail to begin a fit.
   spec ends = LinkName { source: source.clock, target: target.clock }
   claim if succeeds {
     (result.outcome is none) == (result.source.reading() is none or result.target.reading() is none)
   }
 
   claim if succeeds and result.outcome is not none {
-    @links.get(ends) is some(link) and @is_current(ends, link)
+    (@links.get(ends) is some(link) and @is_current(ends, link))
+      or (result.outcome is some(:late) and identical(@links, old @links))
   } else {
     identical(@links, old @links)
   }
 
-  // Both clocks remember a jump. A pair that has no fit begins none with a sample that may have been
-  // on its way at a reset or jump of either clock, and the fit that it does begin knows of those.
+  // Both clocks remember a jump. A pair that has no fit begins none with a sample that may have
+  // been on its way at a reset or jump of either clock, and the fit that it does begin knows of
+  // those.
   claim every name, clock in @clocks {
     if succeeds and result.outcome is some(:jump) and ends.has(name) { clock.upset_at == now }
   }
@@ -327,15 +329,20 @@ pub fn Registry.submit(
     receipt.outcome = known.add(pair, sent_time)
     if receipt.outcome is some(:jump) {
       warn_neighbors(edit @links, name, size, now)
-      @clocks[name.source].note_jump(now)
-      @clocks[name.target].note_jump(now)
+      note_jump(edit @clocks, name, now)
     }
-  } else {
-    @links[name] = Link(pair, resolution, @max_delay, sent_time, @last_upset(name))
-    receipt.outcome = :kept
+
+    return receipt
   }
 
-  receipt
+  // There's no fit to warn, so the clocks say whether this sample may be from before a jump.
+  upset_at = @last_upset(name)
+  if upset_at is some(then) and now <= then + @max_delay {
+    return Receipt { ..receipt, outcome: :late }
+  }
+
+  @links[name] = Link(pair, resolution, @max_delay, sent_time, upset_at)
+  Receipt { ..receipt, outcome: :kept }
 }
 
 fn Registry.last_upset(self, name: LinkName) -> Nanos? {
@@ -343,6 +350,25 @@ fn Registry.last_upset(self, name: LinkName) -> Nanos? {
 
   (at_source, at_target) = (@clocks[name.source].upset_at, @clocks[name.target].upset_at)
   max(at_source else return at_target, at_target else return at_source)
+}
+
+// The clocks remember a jump for the links that have yet to begin.
+fn note_jump(edit clocks: Map<Text, DeviceClock>, jumped: LinkName, now: Nanos) {
+  claim clocks.size == (old clocks).size
+  claim every name: Text {
+    if jumped.has(name) and (old clocks).get(name) is some(before) {
+      clocks.get(name) is some(clock)
+        and clock.upset_at == now
+        and clock.epoch == before.epoch
+        and clock.follows(before)
+    } else {
+      clocks.get(name) == (old clocks).get(name)
+    }
+  }
+
+  for name, edit clock in clocks {
+    if jumped.has(name) { clock.note_jump(now) }
+  }
 }
 
 // A link can't tell which of its clocks jumped, so the other links of both may now be wrong.

@@ -651,7 +651,10 @@ fn World.sample(
     @now += 250 * ms
   }
 
-  @sampled.push_unique((source, target))
+  // Just after a jump, a new pair's samples are late, and give it no fit.
+  if @heard.any(each => each.pair == (source, target) and not each.is_late) {
+    @sampled.push_unique((source, target))
+  }
 }
 
 fn World.link_of(self, pair: (Node, Node)) -> Link {

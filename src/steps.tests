@@ -350,6 +350,17 @@ test "a new pair doesn't fit a sample from before another pair's jump" {
   expect found.tick == 6_100_000 and found.error < 100
 }
 
+test "a new pair's samples are late for just the longest delay after a jump of either clock" {
+  var bench = Bench()
+  _ = bench.film(11, n => (250_000 * n, quarter * n))
+  expect bench.send(3000 * ms, "sample cam 3100000 host 3000000000") == "jump"
+  other = each("cam 3350000", "host 3250000000")
+  request = each("sample imu 0 {other}", "sample {other} imu 0")
+  expect bench.send(3250 * ms, request) == "late"
+  expect bench.ask("translate imu 0 cam") == "error no_route"
+  expect bench.send(3250 * ms + 1, request) == "kept"
+}
+
 type Past = unsampled | retired | young | settled | jumped
 
 // The camera steps ahead at 20 s, which cam-host reports. A sample of imu and cam was taken just
