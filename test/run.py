@@ -174,6 +174,31 @@ def largest_size():
             assert (int(found["error"]) // 1000, found["hops"]) == (error_ms, "1"), found
 
 
+def largest_size_with_a_new_rate():
+    links = most_links()
+
+    def send(slot, delay):
+        tick = slot * 250_000
+        return [fields(ask(f"sample c{a} {tick} c{b} {tick + delay}"))["sample"] for a, b in links]
+
+    with server("60s") as ask:
+        for n in range(256):
+            assert ask(f"clock c{n} 1000000 32") == "ok"
+        for slot in range(8):
+            assert set(send(slot, 0)) == {"kept"}
+
+        # Uneven congestion stays late, with every link's lateness at its longest.
+        started = time.monotonic()
+        for slot in range(8, 72):
+            assert set(send(slot, 100_000 + slot % 4 * 30_000)) == {"late"}
+        print(f"{64 * 1024 / (time.monotonic() - started):.0f} late samples a second")
+        assert int(fields(ask("translate c0 18000000 c1"))["error"]) >= 100_000
+
+        # Then every target runs 1,000 ppm fast, and every link has one jump.
+        rounds = [send(slot, slot * 250) for slot in range(72, 88)]
+        assert all(fates.count("jump") == 1 for fates in zip(*rounds))
+
+
 def largest_size_with_trips():
     links = most_links()
     with server("60s") as ask:
@@ -205,4 +230,5 @@ live_clocks()
 live_trips()
 hostile_datagrams()
 largest_size()
+largest_size_with_a_new_rate()
 largest_size_with_trips()
