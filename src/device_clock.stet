@@ -93,6 +93,7 @@ pub fn DeviceClock.read(edit self, tick: u64, now: Nanos) -> Verdict {
   // What may have been on its way when a reset was announced is ignored, and nothing else is.
   claim (result is :ignored) == (old @announced_at is some(then) and now <= then + old @max_delay)
   claim @announced_at == old @announced_at and @max_delay == old @max_delay
+  claim result is :reset(_) or @upset_at == old @upset_at
   claim if result is :ignored {
     self == old self
   } else {

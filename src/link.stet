@@ -223,6 +223,7 @@ pub fn Link.add(edit self, pair: Pair, sent: Nanos? = none) -> Outcome {
     result is :late | :jump
   }
 
+  claim if result is :late and self != old self { @late_limit < @delay_of(pair) }
   claim if not (old @late).is_empty() and result is :late { @late_limit <= old @late_limit }
   claim if (old self).lateness() is not none and (old self).delay_of(pair) > old @late_limit {
     result is :late | :jump
