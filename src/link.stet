@@ -470,6 +470,7 @@ pub fn Link.doubt(self, nearby: Uncertainty = 0) -> Uncertainty {
 // newest slots give its size, since a sample from before the jump would understate it. That can be
 // the newest in either order, so the larger figure counts.
 pub fn Link.lateness(self) -> Warning? {
+  claim never panics
   claim (result is not none) == (@late.size >= 3)
   claim if result is some(found) { found.until == @late_since + @max_delay }
 
