@@ -1,7 +1,10 @@
 # Notes
 
 ## Open questions
-None.
+- **Should a prompt straggler end a pair's lateness?** Any prompt sample does, as the ticket asks. But with
+  a long `--max-delay`, one from before a step can arrive after the error is widened. The next samples then
+  begin a new lateness, and join the fit if its error has meanwhile outgrown the step. Rule 15 is taken to
+  hold until a prompt sample arrives.
 
 ## Rules that must always hold
 1. Within one `model`, a later tick never translates to an earlier one, with trips or without.
@@ -43,18 +46,18 @@ None.
 - A pair's fit uses the promptest sample of each quarter second: at most 128, within ten minutes of
   the newest. Without new samples a fit stays in use, and its error grows.
 - Until a fit has eight samples, its error is at least `--max-delay`, and it can't notice a jump.
-- A sample that misses the fit by more than 1 ms plus twice its error is a `jump` if it's early. If
-  it's late, three such quarter seconds in a row widen the error by the least delay in the last three,
+- The usual limit is 1 ms plus twice the fit's error. A sample that misses by more is a `jump` if it's early.
+  If it's late, three such quarter seconds in a row widen the error by the least delay in the last three,
   and 16 are a `jump` if they lie close to one straight line. That line is under them all, its drift is
-  within 2,000 ppm, and nine of them are within half of that limit of it, or of half of their least delay
-  if that's less.
+  within 2,000 ppm, and nine of them are above it by at most half of the usual limit, and half of
+  their least delay.
 - Once a pair's error is widened, a sample also has to be at most half as late as the least late one so
-  far. There, one that was within the usual limit counts as being at it. A sample that misses by at most
-  1 ms and two ticks of each clock is always in line.
+  far, to be in line. A late one that was within the usual limit counts as being at it. Missing by 1 ms
+  and two ticks of each clock is never too much.
 - Late samples from before a step don't hide it. The last three, or 16, are found both by the source's
   time and by arrival. Either can be a `jump`, and the larger widening counts. By arrival, the oldest
   quarter second counts only from its last sample.
-- A trip that would be that late even with SENT in place of RECEIVED is a `jump` at once. A trip
+- A trip that would be over the usual limit even with SENT in place of RECEIVED is a `jump` at once. A trip
   that's a `jump` starts the new fit as a sample, but doesn't count toward bounding it.
 - For twice `--max-delay` after a reset or `jump` of either clock, a trip is only a sample to a pair that
   isn't bounded. So it isn't a `jump` for its SENT, except to a fit from before, whose error is still
