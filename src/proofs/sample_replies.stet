@@ -1,4 +1,4 @@
-// Rule 12: samples take no notice of stated delays.
+// Rule 11: samples take no notice of stated delays.
 part of registry
 
 // Two servers that differ only in their delays give a sample or a trip the same reply, and then
