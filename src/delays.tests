@@ -1,32 +1,12 @@
 // Stated delays, as a client sees them. These tests only use the protocol.
-import ./protocol
-import ./registry { Registry }
+import ./behavior/bench { Bench, kept }
+import ./behavior/devices { Device, cam, host, ms, wide_rig }
 
-const ms = 1_000_000
-
-const kept = "ok sample=kept source=steady target=steady"
-
-type Bench { registry: Registry, now: Int = 0 }
-
-fn Bench.new(max_delay: Int = 250 * ms) -> Bench {
-  var bench = Bench { registry: Registry.new(max_delay) }
-  for clock in ["cam 1000000 32", "rig 19200000 40", "host 1000000000 64"] {
-    expect bench.ask("clock {clock}") == "ok"
-  }
-
-  bench
-}
-
-fn Bench.ask(edit self, request: Str) -> Text {
-  reply = protocol.answer(edit @registry, "7 {request}", @now) else return "no reply"
-  reply[2..reply.size - 1]
-}
-
-fn Bench.state(edit self, delay: Str) { expect @ask("delay {delay}") == "ok" }
+const declared: List<Device> = [cam, wide_rig, host]
 
 // Sends the camera's samples with these numbers, a quarter second apart and each 1 ms late. Its run
 // began at `start_ms`.
-fn Bench.film(edit self, from: Int, to: Int, start_ms: Int = 0) {
+fn Bench.send_delayed(edit self, from: Int, to: Int, start_ms: Int = 0) {
   for n in from..to {
     @now = (start_ms + n * 250) * ms
     expect @ask("sample cam {n * 250_000} host {@now + ms}") == kept
@@ -34,36 +14,36 @@ fn Bench.film(edit self, from: Int, to: Int, start_ms: Int = 0) {
 }
 
 test "a stated delay moves the pair's answers in both directions, and leaves their error" {
-  var bench = Bench()
-  bench.film(0, 10)
+  var bench = Bench(declared)
+  bench.send_delayed(0, 10)
   expect bench.ask("translate cam 2250000 host")
     .starts_with("ok tick=2251000000 wraps=0 error=5003 ")
-  bench.state("cam host 1000000")
+  bench.tell("delay cam host 1000000")
   expect bench.ask("translate cam 2250000 host")
     .starts_with("ok tick=2250000000 wraps=0 error=5003 ")
   expect bench.ask("translate host 2250000000 cam").starts_with("ok tick=2250000 ")
 }
 
 test "a new figure replaces the old one, 0 removes it, and the other order's says nothing" {
-  var bench = Bench()
-  bench.film(0, 10)
+  var bench = Bench(declared)
+  bench.send_delayed(0, 10)
   first = bench.ask("translate cam 2250000 host")
-  bench.state("cam host 1000000")
-  bench.state("cam host 400000")
+  bench.tell("delay cam host 1000000")
+  bench.tell("delay cam host 400000")
   expect bench.ask("translate cam 2250000 host").starts_with("ok tick=2250600000 ")
-  bench.state("cam host 2000000")
+  bench.tell("delay cam host 2000000")
   expect bench.ask("translate cam 0 host").starts_with("ok tick=18446744073708551616 wraps=-1 ")
   for delay in ["cam host 0", "host cam 1000000"] {
-    bench.state(delay)
+    bench.tell("delay {delay}")
     expect bench.ask("translate cam 2250000 host") == first
   }
 }
 
 test "`model` changes with the figure, and not when it's stated again" {
-  var bench = Bench(), models = Set<Text>()
-  bench.film(0, 10)
+  var bench = Bench(declared), models = Set<Text>()
+  bench.send_delayed(0, 10)
   for nanos in [0, 1, 2, 2, 0] {
-    bench.state("cam host {nanos}")
+    bench.tell("delay cam host {nanos}")
     models.add(bench.ask("translate cam 0 host").last_bytes(16))
   }
 
@@ -71,34 +51,34 @@ test "`model` changes with the figure, and not when it's stated again" {
 }
 
 test "a delay makes no route by itself, and each pair of a chain has its own" {
-  var bench = Bench()
-  for delay in ["cam host 1000000", "rig host 200000"] { bench.state(delay) }
+  var bench = Bench(declared)
+  for delay in ["cam host 1000000", "rig host 200000"] { bench.tell("delay {delay}") }
   expect bench.ask("translate cam 0 host") == "error no_route"
   for n in 0..10 {
-    bench.film(n, n + 1)
+    bench.send_delayed(n, n + 1)
     expect bench.ask("sample rig {n * 4_800_000} host {n * 250 * ms + 200_000}") == kept
   }
 
   reply = bench.ask("translate cam 2250000 rig")
   expect reply.starts_with("ok tick=43200000 ") and reply.contains(" hops=2 ")
-  for delay in ["cam host 0", "rig host 0"] { bench.state(delay) }
+  for delay in ["cam host 0", "rig host 0"] { bench.tell("delay {delay}") }
   expect bench.ask("translate cam 2250000 rig").starts_with("ok tick=43215360 ")
 }
 
 test "samples are judged by the unmoved fit, however long the stated delay" {
-  var bench = Bench()
-  bench.film(0, 10)
-  bench.state("cam host 200000000")
-  bench.film(10, 30)
+  var bench = Bench(declared)
+  bench.send_delayed(0, 10)
+  bench.tell("delay cam host 200000000")
+  bench.send_delayed(10, 30)
   expect bench.ask("translate cam 7250000 host").starts_with("ok tick=7051000000 ")
 }
 
 test "a delay outlasts a reset, but not `forget` of either clock" {
-  var bench = Bench()
-  bench.state("cam host 1000000")
-  bench.film(0, 10)
+  var bench = Bench(declared)
+  bench.tell("delay cam host 1000000")
+  bench.send_delayed(0, 10)
   expect bench.ask("reset cam") == "ok"
-  bench.film(0, 10, start_ms: 3000)
+  bench.send_delayed(0, 10, start_ms: 3000)
   expect bench.ask("translate cam 2250000 host").starts_with("ok tick=5250000000 ")
 
   // The camera's counter restarts again, which has to be announced if it isn't forgotten.
@@ -106,14 +86,14 @@ test "a delay outlasts a reset, but not `forget` of either clock" {
   expect bench.ask("forget {name}") == "ok"
   expect bench.ask("clock {name} {counter}") == "ok"
   if name != "cam" { expect bench.ask("reset cam") == "ok" }
-  bench.film(0, 10, start_ms: 6000)
+  bench.send_delayed(0, 10, start_ms: 6000)
   expect bench.ask("translate cam 2250000 host").starts_with("ok tick=8251000000 ")
 }
 
 test "a delay outlasts a jump, and `forget` of another clock" {
-  var bench = Bench()
-  bench.state("cam host 1000000")
-  bench.film(0, 10)
+  var bench = Bench(declared)
+  bench.tell("delay cam host 1000000")
+  bench.send_delayed(0, 10)
   bench.now = 2500 * ms
   expect bench.ask("sample cam 2600000 host 2501000000").starts_with("ok sample=jump ")
   expect bench.ask("forget rig") == "ok"
@@ -121,7 +101,7 @@ test "a delay outlasts a jump, and `forget` of another clock" {
 }
 
 test "a delay is refused in the protocol's order, and then changes nothing" {
-  var bench = Bench()
+  var bench = Bench(declared)
   expect bench.ask("delay cam host 250000000") == "ok"
   before = bench.registry
   for (arguments, reason) in [
@@ -146,14 +126,14 @@ test "a delay is refused in the protocol's order, and then changes nothing" {
 
 test "a delay can be as long as --max-delay, whatever that is" {
   limit = each(ms, 60_000 * ms)
-  var bench = Bench(max_delay: limit)
+  var bench = Bench(declared, max_delay: limit)
   expect bench.ask("delay cam host {limit}") == "ok"
   expect bench.ask("delay cam host {limit + 1}") == "error out_of_range"
 }
 
 // It has 33 clocks, and a delay for 1,024 of their pairs. None has cam as its source.
 fn full_bench() -> Bench {
-  var bench = Bench()
+  var bench = Bench(declared)
   more = List.filled_by(30, n => "c{n}")
   for name in more { expect bench.ask("clock {name} 1000 32") == "ok" }
   sources = more + ["rig", "host"]
@@ -219,9 +199,9 @@ fn Bench.all_translations(edit self) -> List<Text> {
 test "a delay changes no sample's reply, and leaves no trace once it's removed" (
   rounds: [(DelayUs, [Event; 3]); 4],
 ) {
-  var bench = Bench(), twin = Bench(), offsets_ms = [100_000; 3], now_ms = 0
+  var bench = Bench(declared), twin = Bench(declared), offsets_ms = [100_000; 3], now_ms = 0
   for (stated, events) in rounds {
-    bench.state("cam host {stated * 1000}")
+    bench.tell("delay cam host {stated * 1000}")
     for event in events[..] + [Event.send(0, 2, 10, 1, 1)] {
       var requests = List<(Int, Text)>()
       match event {
@@ -256,8 +236,8 @@ test "a delay changes no sample's reply, and leaves no trace once it's removed" 
     }
 
     var cleared = copy bench
-    cleared.state("cam host 0")
+    cleared.tell("delay cam host 0")
     expect cleared.all_translations() == twin.all_translations()
-    expect cleared == twin
+    expect cleared.registry == twin.registry
   }
 }

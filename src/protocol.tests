@@ -1,26 +1,17 @@
+import ./behavior/bench { Bench }
+import ./behavior/devices { ms }
 import ./registry { max_clocks, max_links }
 
-const ms = 1_000_000
-
-type Session { registry: Registry = Registry.new(250 * ms), now_ms: Int = 0 }
-
-// Sends a request under a fixed id, and returns its reply without the id.
-fn Session.ask(edit self, request: Str) -> Text {
-  reply = answer(edit @registry, "7 {request}", @now_ms * ms) else return "no reply"
-  expect reply.starts_with("7 ") and reply.ends_with("\n")
-  reply[2..reply.size - 1]
-}
-
 test "a clock can be declared again, but not changed" {
-  var session = Session {}
-  expect session.ask("clock imu 32768 24") == "ok"
-  expect session.ask("clock imu 32768 24\r\n") == "ok"
-  expect session.ask("clock imu 32768 32") == "error conflict"
-  expect session.ask("clock imu 32000 24") == "error conflict"
+  var bench = Bench([])
+  expect bench.ask("clock imu 32768 24") == "ok"
+  expect bench.ask("clock imu 32768 24\r\n") == "ok"
+  expect bench.ask("clock imu 32768 32") == "error conflict"
+  expect bench.ask("clock imu 32000 24") == "error conflict"
 }
 
 test "a declaration that's malformed or out of range is refused" {
-  var session = Session {}
+  var bench = Bench([])
   arguments = each(
     "",
     "imu 1000",
@@ -33,167 +24,166 @@ test "a declaration that's malformed or out of range is refused" {
     "i/u 1000 32",
     "a23456789012345678901234567890123 1000 32",
   )
-  expect session.ask("clock {arguments}") == "error bad_request"
+  expect bench.ask("clock {arguments}") == "error bad_request"
 }
 
 test "there's room for only so many clocks" {
-  var session = Session {}
-  for n in 0..max_clocks { expect session.ask("clock c{n} 1000 32") == "ok" }
-  expect session.ask("clock extra 1000 32") == "error full"
-  expect session.ask("clock c0 1000 32") == "ok"
+  var bench = Bench([])
+  for n in 0..max_clocks { expect bench.ask("clock c{n} 1000 32") == "ok" }
+  expect bench.ask("clock extra 1000 32") == "error full"
+  expect bench.ask("clock c0 1000 32") == "ok"
 }
 
 test "a datagram that isn't a request gets no reply" {
-  var session = Session {}
+  var bench = Bench([])
   datagram = each("", "7", "7 ok", "7 error full", "? clock imu 1000 32", "GET / HTTP/1.1")
-  expect answer(edit session.registry, datagram, now: 0) is none
-  expect answer(edit session.registry, [0xff, ' ', 0xfe], now: 0) is none
+  expect answer(edit bench.registry, datagram, now: 0) is none
+  expect answer(edit bench.registry, [0xff, ' ', 0xfe], now: 0) is none
 }
 
 test "a request can have up to 512 bytes" {
-  var session = Session {}
+  var bench = Bench([])
   request = "7 clock imu 32768 24"
-  expect answer(edit session.registry, request.pad_end(513), now: 0) is none
-  expect answer(edit session.registry, request.pad_end(512), now: 0) == "7 ok\n"
+  expect answer(edit bench.registry, request.pad_end(513), now: 0) is none
+  expect answer(edit bench.registry, request.pad_end(512), now: 0) == "7 ok\n"
 }
 
 test "a tick translates to its own clock exactly" (tick: u64) {
-  var session = Session {}
-  expect session.ask("clock tsc 2994374000 64") == "ok"
-  expect session.ask("translate tsc {tick} tsc").starts_with("ok tick={tick} wraps=unknown error=0")
-  expect session.ask("translate tsc {tick} tsc wraps=-3").starts_with("ok tick={tick} wraps=-3 ")
+  var bench = Bench([])
+  expect bench.ask("clock tsc 2994374000 64") == "ok"
+  expect bench.ask("translate tsc {tick} tsc").starts_with("ok tick={tick} wraps=unknown error=0")
+  expect bench.ask("translate tsc {tick} tsc wraps=-3").starts_with("ok tick={tick} wraps=-3 ")
 }
 
 test "a translation needs a known clock, and a tick that it can show" {
-  var session = Session {}
-  expect session.ask("clock imu 32768 24") == "ok"
-  expect session.ask("translate cam 5 cam") == "error unknown_clock"
-  expect session.ask("translate imu 5 cam") == "error unknown_clock"
-  expect session.ask("translate imu 16777216 imu") == "error out_of_range"
-  expect session.ask("translate imu -1 imu") == "error bad_request"
-  expect session.ask("translate imu 18446744073709551616 imu") == "error bad_request"
-  expect session.ask("translate imu 5 imu 2") == "error bad_request"
+  var bench = Bench([])
+  expect bench.ask("clock imu 32768 24") == "ok"
+  expect bench.ask("translate cam 5 cam") == "error unknown_clock"
+  expect bench.ask("translate imu 5 cam") == "error unknown_clock"
+  expect bench.ask("translate imu 16777216 imu") == "error out_of_range"
+  expect bench.ask("translate imu -1 imu") == "error bad_request"
+  expect bench.ask("translate imu 18446744073709551616 imu") == "error bad_request"
+  expect bench.ask("translate imu 5 imu 2") == "error bad_request"
 }
 
 // The camera counts milliseconds in 16 bits, and wraps at 5.536 s. The host counts microseconds,
 // and gains 100 ppm. They're sampled once a second for ten seconds, and every third sample is
 // delayed.
-fn learned_session() -> Session {
-  var session = Session {}
-  expect session.ask("clock cam 1000 16") == "ok"
-  expect session.ask("clock host 1000000 64") == "ok"
+fn learned_bench() -> Bench {
+  var bench = Bench([])
+  expect bench.ask("clock cam 1000 16") == "ok"
+  expect bench.ask("clock host 1000000 64") == "ok"
   for n in 0..10 {
-    session.now_ms = n * 1000
+    bench.now = n * 1000 * ms
     delay = if n % 3 == 1 { 500 * n } else { 0 }
-    expect session.ask("sample cam {(60_000 + n * 1000) % 65_536} host {n * 1_000_100 + delay}")
+    expect bench.ask("sample cam {(60_000 + n * 1000) % 65_536} host {n * 1_000_100 + delay}")
       == "ok sample=kept source=steady target=steady"
   }
 
-  session
+  bench
 }
 
 test "ticks on both sides of a wrap are translated by the prompt samples" {
-  var session = learned_session()
-  expect session.ask("translate cam 65000 host").starts_with("ok tick=5000500 wraps=0 error=1001 ")
-  expect session.ask("translate cam 4464 host").starts_with("ok tick=10001000 wraps=0 ")
-  expect session.ask("translate cam 4464 host wraps=2").starts_with("ok tick=75543554 wraps=0 ")
-  expect session.ask("translate cam 4464 cam").starts_with("ok tick=4464 wraps=1 error=0 ")
-  expect session.ask("translate cam 0 host wraps=99999999999") == "error out_of_range"
+  var bench = learned_bench()
+  expect bench.ask("translate cam 65000 host").starts_with("ok tick=5000500 wraps=0 error=1001 ")
+  expect bench.ask("translate cam 4464 host").starts_with("ok tick=10001000 wraps=0 ")
+  expect bench.ask("translate cam 4464 host wraps=2").starts_with("ok tick=75543554 wraps=0 ")
+  expect bench.ask("translate cam 4464 cam").starts_with("ok tick=4464 wraps=1 error=0 ")
+  expect bench.ask("translate cam 0 host wraps=99999999999") == "error out_of_range"
 }
 
 test "the model's id changes only when the fit does" {
-  var session = learned_session()
-  before = session.ask("translate cam 4464 host").last_bytes(22)
-  expect session.ask("translate cam 9 host").ends_with(before)
-  expect session.ask("sample cam 3464 host 9000800").starts_with("ok sample=kept")
-  expect not session.ask("translate cam 4464 host").ends_with(before)
+  var bench = learned_bench()
+  before = bench.ask("translate cam 4464 host").last_bytes(22)
+  expect bench.ask("translate cam 9 host").ends_with(before)
+  expect bench.ask("sample cam 3464 host 9000800").starts_with("ok sample=kept")
+  expect not bench.ask("translate cam 4464 host").ends_with(before)
 }
 
 test "after a reset, the old model is never used" {
-  var session = learned_session()
+  var bench = learned_bench()
   for n in 0..2 {
-    session.now_ms = 10_000 + n * 200
-    expect session.ask("sample cam {n * 200} host {10_000_000 + n * 200_000}")
+    bench.now = (10_000 + n * 200) * ms
+    expect bench.ask("sample cam {n * 200} host {10_000_000 + n * 200_000}")
       == "ok sample=dropped source=suspect target=steady"
-    expect session.ask("translate cam 0 host") == "error reset_suspected"
-    expect session.ask("translate cam 0 cam").starts_with("ok tick=0 wraps=unknown error=0 ")
+    expect bench.ask("translate cam 0 host") == "error reset_suspected"
+    expect bench.ask("translate cam 0 cam").starts_with("ok tick=0 wraps=unknown error=0 ")
   }
 
-  session.now_ms = 10_400
-  expect session.ask("sample cam 400 host 10400000") == "ok sample=kept source=reset target=steady"
-  expect session.ask("translate cam 400 host").starts_with("ok tick=10400000 wraps=0 error=251001 ")
+  bench.now = 10_400 * ms
+  expect bench.ask("sample cam 400 host 10400000") == "ok sample=kept source=reset target=steady"
+  expect bench.ask("translate cam 400 host").starts_with("ok tick=10400000 wraps=0 error=251001 ")
 }
 
 test "a sample that's sent again and again isn't taken for a reset" {
-  var session = learned_session()
+  var bench = learned_bench()
   for n in 1..=12 {
-    session.now_ms = 9000 + n * 251 / 5
-    expect not session.ask("sample cam 3464 host 9000900").contains("=reset")
+    bench.now = (9000 + n * 251 / 5) * ms
+    expect not bench.ask("sample cam 3464 host 9000900").contains("=reset")
   }
 
-  session.now_ms = 10_000
-  expect session.ask("sample cam 4464 host 10001000")
-    == "ok sample=kept source=steady target=steady"
-  expect session.ask("translate cam 65000 host").starts_with("ok tick=5000500 wraps=0 ")
+  bench.now = 10_000 * ms
+  expect bench.ask("sample cam 4464 host 10001000") == "ok sample=kept source=steady target=steady"
+  expect bench.ask("translate cam 65000 host").starts_with("ok tick=5000500 wraps=0 ")
 }
 
 test "a pair whose rates are 1% apart takes samples, but is refused from its eighth" {
-  var session = Session {}
-  for name in ["a", "b"] { expect session.ask("clock {name} 1000000 32") == "ok" }
+  var bench = Bench([])
+  for name in ["a", "b"] { expect bench.ask("clock {name} 1000000 32") == "ok" }
   for n in 0..10 {
-    session.now_ms = n * 250
-    expect session.ask("sample a {n * 252_500} b {n * 250_000}")
+    bench.now = n * 250 * ms
+    expect bench.ask("sample a {n * 252_500} b {n * 250_000}")
       == "ok sample=kept source=steady target=steady"
-    expect (session.ask("translate a 0 b") == "error off_rate") == (n >= 7)
-    expect session.ask("translate a 0 b bounded")
+    expect (bench.ask("translate a 0 b") == "error off_rate") == (n >= 7)
+    expect bench.ask("translate a 0 b bounded")
       == if n >= 7 { "error off_rate" } else { "error unbounded" }
   }
 }
 
 test "after a long silence, a tick needs its wraps" {
-  var session = learned_session()
-  session.now_ms = 40_000_000
-  expect session.ask("translate cam 65000 host") == "error wraps_unknown"
-  expect session.ask("translate cam 65000 host wraps=0").starts_with("ok tick=5000500 ")
+  var bench = learned_bench()
+  bench.now = 40_000_000 * ms
+  expect bench.ask("translate cam 65000 host") == "error wraps_unknown"
+  expect bench.ask("translate cam 65000 host wraps=0").starts_with("ok tick=5000500 ")
 }
 
 test "a plain request's refusal comes before `unbounded`" {
-  var session = learned_session()
-  expect session.ask("translate cam 0 host bounded") == "error unbounded"
-  expect session.ask("translate cam 0 gps bounded") == "error unknown_clock"
-  expect session.ask("translate cam 65536 host bounded") == "error out_of_range"
-  expect session.ask("translate cam 0 host wraps=99999999999 bounded") == "error out_of_range"
+  var bench = learned_bench()
+  expect bench.ask("translate cam 0 host bounded") == "error unbounded"
+  expect bench.ask("translate cam 0 gps bounded") == "error unknown_clock"
+  expect bench.ask("translate cam 65536 host bounded") == "error out_of_range"
+  expect bench.ask("translate cam 0 host wraps=99999999999 bounded") == "error out_of_range"
 
-  session.now_ms = 40_000_000
-  expect session.ask("translate cam 0 host bounded") == "error wraps_unknown"
-  expect session.ask("sample cam 0 host 5").contains("target=suspect")
-  expect session.ask("translate cam 0 host bounded") == "error reset_suspected"
+  bench.now = 40_000_000 * ms
+  expect bench.ask("translate cam 0 host bounded") == "error wraps_unknown"
+  expect bench.ask("sample cam 0 host 5").contains("target=suspect")
+  expect bench.ask("translate cam 0 host bounded") == "error reset_suspected"
 }
 
 test "`bounded` can also be a clock's name" {
-  var session = Session {}
-  expect session.ask("clock bounded 1000 32") == "ok"
+  var bench = Bench([])
+  expect bench.ask("clock bounded 1000 32") == "ok"
   for word in ["", "bounded"] {
-    expect session.ask("translate bounded 5 bounded {word}").starts_with("ok tick=5 ")
+    expect bench.ask("translate bounded 5 bounded {word}").starts_with("ok tick=5 ")
   }
 
-  expect session.ask("translate bounded 5 bounded bounded bounded") == "error bad_request"
+  expect bench.ask("translate bounded 5 bounded bounded bounded") == "error bad_request"
 }
 
 test "a sample that's refused changes nothing" {
-  var session = learned_session()
+  var bench = learned_bench()
   (arguments, reason) = each(
     ("cam 9 gps 9", "unknown_clock"),
     ("host 9 cam 65536", "out_of_range"),
     ("cam 9 cam 9", "same_clock"),
     ("cam 9 host", "bad_request"),
   )
-  expect session.ask("sample {arguments}") == "error {reason}"
-  expect session.registry == learned_session().registry
+  expect bench.ask("sample {arguments}") == "error {reason}"
+  expect bench.registry == learned_bench().registry
 }
 
 test "a trip is refused as its sample would be, or else for being slow, and changes nothing" {
-  var session = learned_session()
+  var bench = learned_bench()
   (arguments, reason) = each(
     ("cam 9 gps 9 8", "unknown_clock"),
     ("cam 65536 host 9 8", "out_of_range"),
@@ -207,99 +197,99 @@ test "a trip is refused as its sample would be, or else for being slow, and chan
     ("cam 9 host 0 250001", "slow_trip"),
     ("host 9 cam 65535 250", "slow_trip"),
   )
-  expect session.ask("trip {arguments}") == "error {reason}"
-  expect session.registry == learned_session().registry
+  expect bench.ask("trip {arguments}") == "error {reason}"
+  expect bench.registry == learned_bench().registry
 }
 
 test "a trip of any length is answered as its sample would be, unless its SENT is late too" {
-  var session = learned_session(), twin = learned_session()
+  var bench = learned_bench(), twin = learned_bench()
   (tick, received) = each((3464, 9_000_800), (3464, 9_000_900), (3464, 9_100_000), (0, 9_000_900))
   sent = received - each(0, 250_000)
-  reply = session.ask("trip cam {tick} host {sent} {received}")
+  reply = bench.ask("trip cam {tick} host {sent} {received}")
   if sent == 9_100_000 {
     expect reply == "ok sample=jump source=steady target=steady"
     return
   }
 
   expect reply == twin.ask("sample cam {tick} host {received}")
-  expect session.ask("translate cam 3464 host") == twin.ask("translate cam 3464 host")
+  expect bench.ask("translate cam 3464 host") == twin.ask("translate cam 3464 host")
 }
 
 test "a counter that wraps too fast for the longest delay is refused" {
-  var session = Session {}
-  expect session.ask("clock imu 32768 15") == "error wraps_too_fast"
-  expect session.ask("clock imu 32768 16") == "ok"
+  var bench = Bench([])
+  expect bench.ask("clock imu 32768 15") == "error wraps_too_fast"
+  expect bench.ask("clock imu 32768 16") == "ok"
 }
 
 test "there's room for only so many links" {
-  var session = Session {}
-  for n in 0..65 { expect session.ask("clock c{n} 1000 32") == "ok" }
+  var bench = Bench([])
+  for n in 0..65 { expect bench.ask("clock c{n} 1000 32") == "ok" }
   for n in 0..max_links {
-    expect session.ask("sample c{n / 32} 0 c{32 + n % 32} 0").starts_with("ok")
+    expect bench.ask("sample c{n / 32} 0 c{32 + n % 32} 0").starts_with("ok")
   }
 
-  expect session.ask("sample c0 0 c64 0") == "error full"
-  expect session.ask("trip c0 0 c64 1 0") == "error full"
-  expect session.ask("sample c0 0 c32 0").starts_with("ok")
-  expect session.ask("translate c0 0 c64") == "error no_route"
+  expect bench.ask("sample c0 0 c64 0") == "error full"
+  expect bench.ask("trip c0 0 c64 1 0") == "error full"
+  expect bench.ask("sample c0 0 c32 0").starts_with("ok")
+  expect bench.ask("translate c0 0 c64") == "error no_route"
 }
 
 test "an announced reset counts though the counter looks the same, and stragglers are ignored" {
-  var session = learned_session()
-  expect session.ask("reset gps") == "error unknown_clock"
-  expect session.ask("reset cam") == "ok"
-  expect session.ask("translate cam 3464 host") == "error no_route"
+  var bench = learned_bench()
+  expect bench.ask("reset gps") == "error unknown_clock"
+  expect bench.ask("reset cam") == "ok"
+  expect bench.ask("translate cam 3464 host") == "error no_route"
 
-  session.now_ms = 9250
-  expect session.ask("sample cam 3464 host 9250900")
+  bench.now = 9250 * ms
+  expect bench.ask("sample cam 3464 host 9250900")
     == "ok sample=dropped source=ignored target=steady"
 
-  session.now_ms = 9251
-  expect session.ask("sample cam 3715 host 9251500").starts_with("ok sample=kept")
-  expect session.ask("translate cam 3715 host").starts_with("ok tick=9251500 wraps=0 error=251001 ")
+  bench.now = 9251 * ms
+  expect bench.ask("sample cam 3715 host 9251500").starts_with("ok sample=kept")
+  expect bench.ask("translate cam 3715 host").starts_with("ok tick=9251500 wraps=0 error=251001 ")
 }
 
 test "a forgotten clock can be declared anew, and keeps nothing" {
-  var session = learned_session()
+  var bench = learned_bench()
   name = each("cam", "host")
-  for _ in 0..2 { expect session.ask("forget {name}") == "ok" }
-  expect session.ask("translate cam 5 host") == "error unknown_clock"
-  expect session.ask("clock {name} 2000 32") == "ok"
-  expect session.ask("clock rig 2000 32") == "ok"
-  expect session.ask("sample rig 0 {name} 0").starts_with("ok sample=kept")
-  expect session.ask("translate cam 5 host") == "error no_route"
+  for _ in 0..2 { expect bench.ask("forget {name}") == "ok" }
+  expect bench.ask("translate cam 5 host") == "error unknown_clock"
+  expect bench.ask("clock {name} 2000 32") == "ok"
+  expect bench.ask("clock rig 2000 32") == "ok"
+  expect bench.ask("sample rig 0 {name} 0").starts_with("ok sample=kept")
+  expect bench.ask("translate cam 5 host") == "error no_route"
 }
 
 test "every word of a reply is the registry's" {
-  var session = learned_session()
-  expect session.ask("clock rig 1000 32") == "ok"
-  expect session.ask("sample rig 70 host 9000900").starts_with("ok sample=kept")
-  found = session.registry.translate(Stamp { clock: "cam", tick: 3464 }, none, "rig", 9000 * ms)
-  expect session.ask("translate cam 3464 rig")
+  var bench = learned_bench()
+  expect bench.ask("clock rig 1000 32") == "ok"
+  expect bench.ask("sample rig 70 host 9000900").starts_with("ok sample=kept")
+  found = bench.registry.translate(Stamp { clock: "cam", tick: 3464 }, none, "rig", 9000 * ms)
+  expect bench.ask("translate cam 3464 rig")
     == "ok tick=70 wraps=0 error={found.error} hops=2 model={found.model.hex(16)}"
 
-  expect session.ask("sample cam 3464 host 5") == "ok sample=dropped source=steady target=suspect"
-  expect session.ask("translate cam 3464 host") == "error reset_suspected"
+  expect bench.ask("sample cam 3464 host 5") == "ok sample=dropped source=steady target=suspect"
+  expect bench.ask("translate cam 3464 host") == "error reset_suspected"
 }
 
 test "a tick translates to its own clock exactly, whatever state that's in" (tick: u16) {
-  var session = learned_session()
+  var bench = learned_bench()
   match each(0..4) {
-    0 => expect session.ask("reset cam") == "ok"
-    1 => expect session.ask("sample cam 0 host 9000900").contains("source=suspect")
-    2 => session.now_ms = 40_000_000
+    0 => expect bench.ask("reset cam") == "ok"
+    1 => expect bench.ask("sample cam 0 host 9000900").contains("source=suspect")
+    2 => bench.now = 40_000_000 * ms
     else => {}
   }
 
-  reply = session.ask("translate cam {tick} cam")
+  reply = bench.ask("translate cam {tick} cam")
   expect reply.starts_with("ok tick={tick} ") and reply.contains(" error=0 hops=0 ")
 }
 
 test "the longest delay is the same for timelines, rivals and fits" {
-  var session = Session { registry: Registry.new(2000 * ms) }
-  for name in ["a", "b"] { expect session.ask("clock {name} 1000 32") == "ok" }
-  expect session.ask("sample a 50000 b 0").starts_with("ok sample=kept")
-  expect session.ask("translate a 50000 b").starts_with("ok tick=0 wraps=0 error=2002 ")
+  var bench = Bench([], max_delay: 2000 * ms)
+  for name in ["a", "b"] { expect bench.ask("clock {name} 1000 32") == "ok" }
+  expect bench.ask("sample a 50000 b 0").starts_with("ok sample=kept")
+  expect bench.ask("translate a 50000 b").starts_with("ok tick=0 wraps=0 error=2002 ")
 
   // The first of these is 2 s late, and the third nearly so, which is from after a reset.
   steps = [
@@ -309,8 +299,8 @@ test "the longest delay is the same for timelines, rivals and fits" {
     (6001, 2001, "reset"),
   ]
   for (now_ms, tick, verdict) in steps {
-    session.now_ms = now_ms
-    expect session.ask("sample a {tick} b {now_ms}").contains(" source={verdict} ")
+    bench.now = now_ms * ms
+    expect bench.ask("sample a {tick} b {now_ms}").contains(" source={verdict} ")
   }
 }
 
@@ -328,8 +318,8 @@ type Step =
   | junk(List<u8>)
 
 test "every request gets one short reply, whatever its numbers and order" (steps: [Step]) {
-  var session = Session {}
-  for name in ["a 1 64", "b 10000000000 64", "c 1000 12"] { _ = session.ask("clock {name}") }
+  var bench = Bench([])
+  for name in ["a 1 64", "b 10000000000 64", "c 1000 12"] { _ = bench.ask("clock {name}") }
   for step in steps {
     request = match step {
       :declare(name, hertz, bits) => "clock {name.name} {hertz} {bits}"
@@ -343,17 +333,17 @@ test "every request gets one short reply, whatever its numbers and order" (steps
       :reset(name) => "reset {name.name}"
       :forget(name) => "forget {name.name}"
       :wait(pause) => {
-        session.now_ms += pause
+        bench.now += pause * ms
         continue
       }
       :junk(bytes) => {
-        _ = answer(edit session.registry, concat(["7 sample ", bytes]), session.now_ms * ms)
+        _ = answer(edit bench.registry, concat(["7 sample ", bytes]), bench.now)
         continue
       }
     }
 
-    reply = session.ask(request)
+    reply = bench.ask(request)
     expect (reply.starts_with("ok") or reply.starts_with("error ")) and reply.size < 160
-    expect answer(edit session.registry, "7 {reply}\n", session.now_ms * ms) is none
+    expect answer(edit bench.registry, "7 {reply}\n", bench.now) is none
   }
 }

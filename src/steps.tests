@@ -1,84 +1,26 @@
 // Late samples and steps, as a client sees them. These tests only use the protocol.
-import ./protocol
-import ./registry { Registry }
+import ./behavior/bench { Bench, field }
+import ./behavior/devices { Device, cam, host, imu, ms, quarter, us }
 
-const us = 1000
-const ms = 1_000_000
-const quarter = 250 * ms
-
-type Bench { registry: Registry, now: Int = 0 }
-
-fn Bench.new(max_delay: Int = 250 * ms) -> Bench {
-  var bench = Bench { registry: Registry.new(max_delay) }
-  for clock in ["cam 1000000 32", "imu 1000000 32", "host 1000000000 64"] {
-    expect bench.ask("clock {clock}") == "ok"
-  }
-
-  bench
-}
-
-fn Bench.ask(edit self, request: Str) -> Text {
-  reply = protocol.answer(edit @registry, "7 {request}", @now) else return "no reply"
-  reply[2..reply.size - 1]
-}
-
-fn field(reply: Str, name: Str) -> Str {
-  expect reply.starts_with("ok ")
-  for word in reply.words() {
-    if word.cut('=') is (key, some(value)) and key == name { return value }
-  }
-
-  panic("the reply has that field")
-}
-
-// Sends a sample or a trip that arrives at `time`, and returns what became of it.
-fn Bench.send(edit self, time: Int, request: Str) -> Text {
-  @now = time
-  field(@ask(request), "sample")
-}
-
-data Answer { tick: Int, error: Int }
-
-fn Answer.covers(self, truth: Int) -> Bool { (@tick - truth).abs() <= @error }
-
-fn Bench.translate(edit self, arguments: Str) -> Answer {
-  reply = @ask("translate {arguments}")
-  number = ["tick", "error"].map(name => field(reply, name).to_int() else panic("a number"))
-  Answer { tick: number[0], error: number[1] }
-}
-
-data Shot { fate: Text, answer: Answer }
-
-// Sends a sample of cam and host at `time`, and then translates its tick of cam.
-fn Bench.shoot(edit self, time: Int, cam: Int, host: Int) -> Shot {
-  fate = @send(time, "sample cam {cam} host {host}")
-  Shot { fate, answer: @translate("cam {cam} host") }
-}
-
-// Sends a sample in each quarter second up to the `last`. `ticks` gives those of cam and host.
-fn Bench.film(edit self, last: Int, ticks: fn(Int) -> (Int, Int)) -> List<Shot> {
-  List.filled_by(last + 1, n => {
-    (cam, host) = ticks(n)
-    @shoot(n * quarter, cam, host)
-  })
-}
+// This imu counts microseconds, as the camera does.
+const declared: List<Device> = [cam, Device { ..imu, hertz: 1_000_000, bits: 32 }, host]
 
 test "after a delay that dies away at the start, answers are exact again within seconds" {
-  var bench = Bench()
+  var bench = Bench(declared)
   shots = bench.film(40, n => (250_000 * n, quarter * n + 250_000 * max(8 - n, 0)))
   expect shots[30..].all(shot => shot.fate == "kept")
   expect shots[40].answer.tick == 10_000_000_000 and shots[40].answer.error < 100_000
 }
 
 test "after the host's rate rises by 500 ppm, answers are exact again within seconds" {
-  var bench = Bench()
+  var bench = Bench(declared)
   shots = bench.film(80, n => (250_000 * n, quarter * n + 125_000 * max(n - 40, 0)))
   expect shots[66..].all(shot => shot.fate == "kept")
   expect shots[80].answer.tick == 20_005_000_000 and shots[80].answer.error < 100_000
 }
 
 test "uneven congestion, and a delay that grows far faster than crystals drift, stay late" {
-  var bench = Bench()
+  var bench = Bench(declared)
   is_uneven = each(true, false)
   shots = bench.film(71, n => {
     delay = if is_uneven { 20 * ms + 30 * ms * (n % 4) } else { 5 * ms * (n - 39) }
@@ -114,7 +56,7 @@ test "whatever misled the fit, prompt samples aren't late for over sixteen quart
 ) {
   slot = max(pace.interval, quarter)
   steady_from = misleading * slot
-  var bench = Bench(), late_slots = Set<Int>()
+  var bench = Bench(declared), late_slots = Set<Int>()
   for time in 0..steady_from + 50 * slot by pace.interval {
     (before, after) = (min(time, steady_from), max(time - steady_from, 0))
     lag = if time < steady_from {
@@ -123,10 +65,11 @@ test "whatever misled the fit, prompt samples aren't late for over sixteen quart
       0
     }
 
-    cam = elapsed(time, cam_ppm) / us
-    host = elapsed(before, host_ppm.0) + elapsed(after, host_ppm.1) + lag
-    if bench.send(time + lag, "sample cam {cam} host {host}") == "late" and time >= steady_from {
-      late_slots.add(cam * us / quarter)
+    cam_tick = elapsed(time, cam_ppm) / us
+    host_tick = elapsed(before, host_ppm.0) + elapsed(after, host_ppm.1) + lag
+    if bench.send(time + lag, "sample cam {cam_tick} host {host_tick}") == "late"
+        and time >= steady_from {
+      late_slots.add(cam_tick * us / quarter)
     } else {
       late_slots.clear()
     }
@@ -137,7 +80,7 @@ test "whatever misled the fit, prompt samples aren't late for over sixteen quart
 
 test "one late sample just before a step back hides neither its size nor its jump" {
   (max_delay, step) = each((10_000 * ms, 8_000_000), (1000 * ms, 900_000), (250 * ms, 200_000))
-  var bench = Bench(max_delay)
+  var bench = Bench(declared, max_delay)
   shots = bench.film(49, n => {
     (250_000 * n - if n >= 32 { step } else { 0 }, quarter * n + if n == 31 { 2 * ms } else { 0 })
   })
@@ -162,18 +105,18 @@ test "whatever came late before a step, its third quarter second widens the erro
 ) {
   interval = if is_fast { 70 * ms } else { quarter }
   stepped_at = 150
-  var bench = Bench(max_delay: 10_000 * ms), slots = Set<Int>()
+  var bench = Bench(declared, max_delay: 10_000 * ms), slots = Set<Int>()
   for n in 0..stepped_at {
     lag = (earlier.get(stepped_at - 1 - n) else 0) * us
     expect bench.shoot(n * interval, n * interval / us, n * interval + lag).fate != "jump"
   }
 
   for n in stepped_at..stepped_at + 100 {
-    cam = (n * interval - if is_cam { step * ms } else { 0 }) / us
-    host = n * interval + if is_cam { 0 } else { step * ms }
-    slots.add(cam * us / quarter)
-    shot = bench.shoot(n * interval, cam, host)
-    if slots.size >= 3 { expect shot.answer.covers(host) }
+    cam_tick = (n * interval - if is_cam { step * ms } else { 0 }) / us
+    host_tick = n * interval + if is_cam { 0 } else { step * ms }
+    slots.add(cam_tick * us / quarter)
+    shot = bench.shoot(n * interval, cam_tick, host_tick)
+    if slots.size >= 3 { expect shot.answer.covers(host_tick) }
     if shot.fate == "jump" { return }
     expect shot.fate == "late" and slots.size < 16
   }
@@ -181,7 +124,7 @@ test "whatever came late before a step, its third quarter second widens the erro
 
 test "a step back stays late until its jump, though a young fit's error outgrows it" {
   (delay, step) = each((ms, 20_000), (2 * ms, 30_000))
-  var bench = Bench()
+  var bench = Bench(declared)
   shots = bench.film(40, n => {
     (1_000_000 + 250_000 * n - if n >= 8 { step } else { 0 }, quarter * n + min(n % 3, 1) * delay)
   })
@@ -208,7 +151,7 @@ test "lateness lasts for as long as samples stay as late, and a prompt one ends 
   length: Quarters,
   silence: SilenceMs,
 ) {
-  var bench = Bench(), time = 0
+  var bench = Bench(declared), time = 0
   _ = bench.film(7, n => (250_000 * n, quarter * n + min(n % 3, 1) * scatter * us))
   for n in 8..8 + length {
     time = n * quarter + if n > 10 { silence * ms } else { 0 }
@@ -223,12 +166,12 @@ test "lateness lasts for as long as samples stay as late, and a prompt one ends 
 }
 
 // Sends a trip of the clock and host, with 1 ms on each leg.
-fn Bench.trip(edit self, time: Int, clock: Str, tick: Int, host: Int) -> Text {
-  @send(time, "trip {clock} {tick} host {host - ms} {host + ms}")
+fn Bench.trip(edit self, time: Int, clock: Str, tick: Int, middle: Int) -> Text {
+  @send(time, "trip {clock} {tick} host {middle - ms} {middle + ms}")
 }
 
 test "a trip that was sent before an announced reset doesn't count" {
-  var bench = Bench()
+  var bench = Bench(declared)
   _ = bench.trip(0, "cam", 2_750_000, 2750 * ms)
   bench.now = quarter
   expect bench.ask("reset host") == "ok"
@@ -242,7 +185,7 @@ test "a trip that was sent before an announced reset doesn't count" {
 }
 
 test "a new pair's trip that was sent before another pair's jump doesn't count" {
-  var bench = Bench()
+  var bench = Bench(declared)
   for n in 1..=11 { _ = bench.trip(n * quarter, "cam", 250_000 * n, quarter * n) }
   _ = bench.send(2800 * ms, "sample imu 2799000 host 2800000000")
   expect bench.send(3005 * ms, "sample cam 3004000 host 2905000000") == "jump"
@@ -257,7 +200,7 @@ test "a new pair's trip that was sent before another pair's jump doesn't count" 
 
 // The host steps back by 200 ms at 3 s. The next readings take 60 ms to arrive, so they're suspect.
 test "a trip that was sent before a noticed reset doesn't count" {
-  var bench = Bench()
+  var bench = Bench(declared)
   _ = bench.trip(2750 * ms, "cam", 2_750_000, 2750 * ms)
   for taken in [3000, 3130, 3260] {
     bench.now = (taken + 60) * ms
@@ -302,7 +245,7 @@ test "a SENT from before a step that was reported changes no later reply" (
     "trip imu {tick} host {start} {received}",
     "sample imu {tick} host {received}",
   ] {
-    var bench = Bench(max_delay), replies = List<Text>(), is_due = true
+    var bench = Bench(declared, max_delay), replies = List<Text>(), is_due = true
     witness = if report is :by_itself { "imu" } else { "cam" }
     for n in 1..=12 {
       _ = bench.trip(n * quarter, witness, 250_000 * n, quarter * n)
@@ -337,7 +280,7 @@ test "a SENT from before a step that was reported changes no later reply" (
 }
 
 test "a new pair doesn't fit a sample from before another pair's jump" {
-  var bench = Bench()
+  var bench = Bench(declared)
   _ = bench.film(11, n => (250_000 * n, quarter * n))
   expect bench.send(3000 * ms, "sample cam 3100000 host 3000000000") == "jump"
   _ = bench.send(3020 * ms, "sample imu 2990000 cam 2990000")
@@ -351,7 +294,7 @@ test "a new pair doesn't fit a sample from before another pair's jump" {
 }
 
 test "a new pair's samples are late for just the longest delay after a jump of either clock" {
-  var bench = Bench()
+  var bench = Bench(declared)
   _ = bench.film(11, n => (250_000 * n, quarter * n))
   expect bench.send(3000 * ms, "sample cam 3100000 host 3000000000") == "jump"
   other = each("cam 3350000", "host 3250000000")
@@ -374,7 +317,7 @@ test "whatever a pair's past, a sample from before another pair's jump spoils no
 ) {
   max_delay = if is_patient { 3000 * ms } else { quarter }
   (start, size) = (20_000 * ms, max_delay * step / 100)
-  var bench = Bench(max_delay)
+  var bench = Bench(declared, max_delay)
   count = match past {
     :unsampled => 0
     :young => 3
@@ -410,7 +353,7 @@ test "whatever a pair's past, a sample from before another pair's jump spoils no
 }
 
 // The two times are in nanoseconds.
-fn sample_of(imu: Int, cam: Int, is_cam_first: Bool) -> Text {
-  (one, other) = ("imu {imu / us}", "cam {cam / us}")
+fn sample_of(imu_time: Int, cam_time: Int, is_cam_first: Bool) -> Text {
+  (one, other) = ("imu {imu_time / us}", "cam {cam_time / us}")
   if is_cam_first { "sample {other} {one}" } else { "sample {one} {other}" }
 }

@@ -1,197 +1,99 @@
 // Round trips, as a client sees them. These tests know every true time, and only use the protocol.
-import random
-import ./protocol
-import ./registry { Registry }
+import ./behavior/bench { Bench, accuracy_of, fate, field, kept }
+import ./behavior/devices { Device, cam, host, ms, us, wide_devices, wide_imu, wide_rig }
 import ./units { second }
 
-const us = 1000
-const ms = 1_000_000
-
-// A simulated crystal. It showed `start` at the true time `booted`, in nanoseconds.
-data Device { name: Text, hertz: Int, bits: Int, ppm: Int, start: u64, booted: Int = 0 }
-
-fn Device.period(self) -> i128 { i128(u64.max_value() >> (64 - @bits)) + 1 }
-
-fn Device.tick(self, time: Int) -> i128 {
-  ticks = (i128(time - @booted) * @hertz * (1_000_000 + @ppm)).floor_div(1_000_000 * second)
-  (@start + ticks).floor_mod(@period())
-}
-
-// The camera's counter wraps at 5 s.
-const cam = Device { name: "cam", hertz: 1_000_000, bits: 32, ppm: 45, start: 4_289_967_071 }
-const imu = Device { name: "imu", hertz: 32_768, bits: 24, ppm: -50, start: 9 }
-const rig = Device { name: "rig", hertz: 19_200_000, bits: 40, ppm: -20, start: 77 }
-const host = Device { name: "host", hertz: 1_000_000_000, bits: 64, ppm: 3, start: 1 << 63 }
-
-// Frames are 30 to the second, and `frame` is the next. `now` is the true time, and the server's.
-type Bench { registry: Registry, rng: random.Rng, frame: Int = 0, now: Int = 0 }
-
-fn Bench.new(seed: Int = 0, devices: [Device] = [cam, imu, rig, host]) -> Bench {
-  var bench = Bench { registry: Registry.new(250 * ms), rng: random.new(seed) }
-  for device in devices {
-    expect bench.ask("clock {device.name} {device.hertz} {device.bits}") == "ok"
-  }
-
-  bench
-}
-
-fn Bench.ask(edit self, request: Str) -> Text {
-  reply = protocol.answer(edit @registry, "7 {request}", @now) else return "no reply"
-  reply[2..reply.size - 1]
-}
-
-// Sends a reading that was taken at `time`. It's a trip if it has a way out.
-fn Bench.send(edit self, source: Device, target: Device, time: Int, out: Int?, back: Int) -> Text {
-  @now = max(@now, time + back)
-  head = "{source.name} {source.tick(time)} {target.name}"
-  received = target.tick(time + back)
-  way_out = out else return @ask("sample {head} {received}")
-  @ask("trip {head} {target.tick(time - way_out)} {received}")
-}
-
-// It's exponential, with a mean of 100 µs.
-fn Bench.jitter(edit self) -> Int { (-1e5 * (1.0 - @rng.float()).ln()).to_int_clamped() }
-
-// Sends this frame's reading, with jitter on each leg.
-fn Bench.shoot(edit self, source: Device, target: Device, out: Int?, back: Int) -> Text {
-  (more_out, more_back) = (@jitter(), @jitter())
-  @send(source, target, @frame * second / 30, out.map(leg => leg + more_out), back + more_back)
-}
-
-// Sends a reading of the camera and the host in each frame, and returns the replies.
-fn Bench.film(edit self, frames: Int, out: Int?, back: Int, camera: Device = cam) -> List<Text> {
-  var replies = List<Text>()
-  for _ in 0..frames {
-    replies.push(@shoot(camera, host, out, back))
-    @frame += 1
-  }
-
-  replies
-}
-
-fn field(reply: Str, name: Str) -> Str {
-  expect reply.starts_with("ok ")
-  for word in reply.words() {
-    if word.cut('=') is (key, some(value)) and key == name { return value }
-  }
-
-  panic("the reply has that field")
-}
-
-// `late` and `error` are in nanoseconds. `late` is negative if the answer is early.
-data Answer { late: i128, error: i128, hops: Int }
-
-// Translates the tick that `from` shows at `time`, and compares that with what `to` shows then.
-fn answer_of(reply: Str, to: Device, time: Int) -> Answer {
-  number = ["tick", "error", "hops"].map(name => field(reply, name).to_u64() else panic("a number"))
-  half = to.period() / 2
-  miss = (number[0] - to.tick(time) + half).floor_mod(to.period()) - half
-  Answer {
-    late: miss * second / to.hertz,
-    error: i128(number[1]) * second / to.hertz,
-    hops: Int(number[2]),
-  }
-}
-
-// Asks for the present tick of `from` on `to`.
-fn Bench.reply(edit self, from: Device, to: Device, word: Str = "") -> Text {
-  @ask("translate {from.name} {from.tick(@now)} {to.name} {word}")
-}
-
-fn Bench.answer(edit self, from: Device, to: Device, word: Str = "") -> Answer {
-  answer_of(@reply(from, to, word), to, @now)
-}
-
 test "the first trip after a step back is a jump, which puts the clock's other pairs in doubt" {
-  var bench = Bench(seed: each(0..5))
+  var bench = Bench(wide_devices, seed: each(0..5))
   for _ in 0..300 {
-    _ = bench.shoot(cam, rig, out: none, back: 0)
-    _ = bench.film(1, out: ms, back: ms)
+    _ = bench.send_frame(cam, wide_rig, out: none, back: 0)
+    _ = bench.send_frames(1, out: ms, back: ms)
   }
 
   stepped = Device { ..cam, booted: 100 * ms }
-  replies = bench.film(2, out: ms, back: ms, stepped)
-  expect replies.map(reply => Text(field(reply, "sample"))) == ["jump", "late"]
-  found = bench.answer(stepped, rig)
+  expect bench.send_frames(2, out: ms, back: ms, stepped) == ["jump", "late"]
+  found = bench.measure(stepped, wide_rig)
   expect (found.late + 100 * ms).abs() < 100 * us and found.error >= 350 * ms
 }
 
 test "a trip that's slow on its way back is only late" {
   var bench = Bench()
-  _ = bench.film(300, out: ms, back: ms)
-  expect bench.film(30, out: 0, back: 100 * ms).all(reply => field(reply, "sample") == "late")
+  _ = bench.send_frames(300, out: ms, back: ms)
+  expect bench.send_frames(30, out: 0, back: 100 * ms).all(each => each == "late")
 }
 
 test "trips with even legs take out the delay that samples leave in" {
   seed = each(0..5)
-  var bench = Bench(seed)
-  _ = bench.film(300, out: ms, back: ms)
+  var bench = Bench(seed: seed)
+  _ = bench.send_frames(300, out: ms, back: ms)
   for (from, to) in [(cam, host), (host, cam)] {
     expect bench.reply(from, to, "bounded") == bench.reply(from, to)
-    found = bench.answer(from, to)
+    found = bench.measure(from, to)
     expect found.late.abs() < 100 * us and ms <= found.error <= 2 * ms
   }
 
-  bench = Bench(seed)
-  _ = bench.film(300, out: none, back: ms)
-  expect (bench.answer(cam, host).late - ms).abs() < 100 * us
+  bench = Bench(seed: seed)
+  _ = bench.send_frames(300, out: none, back: ms)
+  expect (bench.measure(cam, host).late - ms).abs() < 100 * us
   expect bench.reply(cam, host, "bounded") == "error unbounded"
 }
 
 test "uneven legs leave half of their difference, and the error covers that" {
   var bench = Bench(seed: each(0..5))
   (out, back, sign) = each((0, 3 * ms, 1), (3 * ms, 0, -1))
-  _ = bench.film(300, out, back)
-  found = bench.answer(cam, host, "bounded")
+  _ = bench.send_frames(300, out, back)
+  found = bench.measure(cam, host, "bounded")
   expect 1400 * us <= sign * found.late <= 1600 * us
   expect found.late.abs() <= found.error < 3 * ms
 }
 
 test "a way back that grows passes for drift, and the error covers that" {
   var bench = Bench(seed: each(0..5))
-  for frame in 0..300 { _ = bench.film(1, out: ms, back: ms + frame * ms / 30) }
-  found = bench.answer(cam, host, "bounded")
+  for frame in 0..300 {
+    _ = bench.send_frames(1, out: ms, back: ms + frame * ms / 30)
+  }
+
+  found = bench.measure(cam, host, "bounded")
   expect (found.late - 10 * ms).abs() < 200 * us and found.late <= found.error
 }
 
 test "a way out that turns slow costs nothing but some error" {
   var bench = Bench(seed: each(0..5))
-  _ = bench.film(300, out: ms, back: ms)
-  replies = bench.film(150, out: 50 * ms, back: ms)
-  expect replies.all(reply => field(reply, "sample") is "kept" | "skipped")
-  found = bench.answer(cam, host, "bounded")
+  _ = bench.send_frames(300, out: ms, back: ms)
+  fates = bench.send_frames(150, out: 50 * ms, back: ms)
+  expect fates.all(each => each is "kept" | "skipped")
+  found = bench.measure(cam, host, "bounded")
   expect found.late.abs() < 100 * us and found.error < 5 * ms
 }
 
 test "`model` changes when a skipped trip moves the line, and not when one doesn't" {
   var bench = Bench()
-  _ = bench.film(300, out: 2 * ms, back: ms)
+  _ = bench.send_frames(300, out: 2 * ms, back: ms)
   before = Text(field(bench.reply(cam, host), "model"))
   (out, is_moved) = each((ms, true), (3 * ms, false))
-  expect field(bench.send(cam, host, 9950 * ms, out, back: 1500 * us), "sample") == "skipped"
+  expect fate(bench.sample(cam, host, 9950 * ms, back: 1500 * us, out)) == "skipped"
   expect (field(bench.reply(cam, host), "model") != before) == is_moved
 }
 
 test "a pair is bounded from its eighth quarter second with a trip, until those leave the fit" {
   var bench = Bench(seed: each(0..5))
   for trips in 1..=8 {
-    if trips > 1 { _ = bench.film(29, out: none, back: ms) }
-    _ = bench.film(1, out: ms, back: ms)
+    if trips > 1 { _ = bench.send_frames(29, out: none, back: ms) }
+    _ = bench.send_frames(1, out: ms, back: ms)
     if trips < 8 {
       expect bench.reply(cam, host, "bounded") == "error unbounded"
     }
   }
 
-  expect bench.answer(cam, host, "bounded").late.abs() < 100 * us
-  _ = bench.film(1200, out: none, back: ms)
+  expect bench.measure(cam, host, "bounded").late.abs() < 100 * us
+  _ = bench.send_frames(1200, out: none, back: ms)
   expect bench.reply(cam, host, "bounded") == "error unbounded"
-  found = bench.answer(cam, host)
+  found = bench.measure(cam, host)
   expect (found.late - ms).abs() < 100 * us and found.error < ms
 }
 
 test "trips and `bounded` are refused in the protocol's order" {
-  var bench = Bench()
-  kept = "ok sample=kept source=steady target=steady"
+  var bench = Bench(wide_devices)
   for (request, reply) in [
     ("trip cam 1000 host 0 250000001", "error slow_trip"),
     ("trip cam 1000 host 5 4", "error slow_trip"),
@@ -212,48 +114,48 @@ test "trips and `bounded` are refused in the protocol's order" {
 }
 
 test "`bounded` takes a longer chain of bounded pairs, though a sampled one has less error" {
-  var bench = Bench(seed: each(0..5))
+  var bench = Bench(wide_devices, seed: each(0..5))
   for _ in 0..300 {
-    _ = bench.shoot(imu, host, out: 200 * us, back: 200 * us)
-    _ = bench.shoot(cam, imu, out: none, back: 500 * us)
-    _ = bench.shoot(rig, host, out: none, back: 500 * us)
-    _ = bench.film(1, out: ms, back: ms)
+    _ = bench.send_frame(wide_imu, host, out: 200 * us, back: 200 * us)
+    _ = bench.send_frame(cam, wide_imu, out: none, back: 500 * us)
+    _ = bench.send_frame(wide_rig, host, out: none, back: 500 * us)
+    _ = bench.send_frames(1, out: ms, back: ms)
   }
 
-  plain = bench.answer(cam, imu)
+  plain = bench.measure(cam, wide_imu)
   expect plain.hops == 1 and (plain.late - 500 * us).abs() < 100 * us
-  found = bench.answer(cam, imu, "bounded")
+  found = bench.measure(cam, wide_imu, "bounded")
   expect found.hops == 2 and found.late.abs() < 150 * us and found.error < 3 * ms
-  expect bench.reply(cam, rig).starts_with("ok ")
-  expect bench.reply(cam, rig, "bounded") == "error unbounded"
+  expect bench.reply(cam, wide_rig).starts_with("ok ")
+  expect bench.reply(cam, wide_rig, "bounded") == "error unbounded"
 }
 
 test "after a jump, a pair is unbounded until it has new trips" {
   var bench = Bench(seed: each(0..5))
-  _ = bench.film(300, out: ms, back: ms)
+  _ = bench.send_frames(300, out: ms, back: ms)
   stepped = Device { ..cam, booted: 100 * ms }
-  expect field(bench.film(30, out: ms, back: ms, stepped)[0], "sample") == "jump"
+  expect bench.send_frames(30, out: ms, back: ms, stepped)[0] == "jump"
   expect bench.reply(stepped, host, "bounded") == "error unbounded"
-  _ = bench.film(120, out: ms, back: ms, stepped)
-  expect bench.answer(stepped, host, "bounded").late.abs() < 100 * us
+  _ = bench.send_frames(120, out: ms, back: ms, stepped)
+  expect bench.measure(stepped, host, "bounded").late.abs() < 100 * us
 }
 
 test "after a reset, the trips from before it move nothing" {
   var bench = Bench(seed: each(0..5))
-  _ = bench.film(300, out: 5 * ms, back: 5 * ms)
+  _ = bench.send_frames(300, out: 5 * ms, back: 5 * ms)
   restarted = Device { ..cam, start: 0, booted: bench.now }
   expect bench.ask("reset cam") == "ok"
-  _ = bench.film(120, out: none, back: ms, restarted)
-  found = bench.answer(restarted, host)
+  _ = bench.send_frames(120, out: none, back: ms, restarted)
+  found = bench.measure(restarted, host)
   expect (found.late - ms).abs() < 100 * us and found.error < ms
   expect bench.reply(restarted, host, "bounded") == "error unbounded"
 }
 
 test "lateness widens a bounded pair's error on top of its bound" {
   var bench = Bench()
-  _ = bench.film(300, out: ms, back: ms)
-  _ = bench.film(30, out: ms, back: 21 * ms)
-  found = bench.answer(cam, host, "bounded")
+  _ = bench.send_frames(300, out: ms, back: ms)
+  _ = bench.send_frames(30, out: ms, back: 21 * ms)
+  found = bench.measure(cam, host, "bounded")
   expect found.late.abs() < 100 * us and 21 * ms <= found.error <= 22 * ms
 }
 
@@ -287,7 +189,7 @@ fn Bench.check_bounds(edit self, devices: [Device], newest: Int) -> Int {
       for offset in [0, -3 * second, @rng.below(400 * second) - 200 * second] {
         reply = @ask("translate {from.name} {from.tick(newest + offset)} {to.name} bounded")
         if reply is "error unbounded" | "error no_route" | "error off_rate" { continue }
-        found = answer_of(reply, to, newest + offset)
+        found = accuracy_of(reply, to, newest + offset)
         expect found.late.abs() <= found.error
         answers += 1
       }
@@ -306,9 +208,8 @@ test "whatever the crystals and the delays on each leg, a `bounded` answer is wi
   first: Node,
   seed: u16,
 ) {
-  devices =
-    List.filled_by(4, n => Device { ..[cam, imu, rig, host][(first + n) % 4], ppm: rates[n] })
-  var bench = Bench(seed), time = 0
+  devices = List.filled_by(4, n => Device { ..wide_devices[(first + n) % 4], ppm: rates[n] })
+  var bench = Bench(wide_devices, seed: seed), time = 0
   for round in spells {
     for frame in 0..40 {
       time += 250 * ms
@@ -332,7 +233,7 @@ test "whatever the crystals and the delays on each leg, a `bounded` answer is wi
         }
 
         reply =
-          bench.send(source, target, time, out, leg_at(spell.back, frame, spell.frames) + jitter)
+          bench.sample(source, target, time, leg_at(spell.back, frame, spell.frames) + jitter, out)
         expect reply.ends_with("source=steady target=steady")
       }
 
@@ -347,10 +248,10 @@ test "a chain's bound holds with crystals near their limits, and all of the dela
   (out, back) = each((0, 0), (240 * ms, 0), (0, 240 * ms))
   signs = each([1, -1, 1, -1], [1, 1, 1, -1])
   devices = List.filled_by(4, n => Device { ..host, name: "c{n}", ppm: sign * signs[n] * 999 })
-  var bench = Bench(devices: devices)
+  var bench = Bench(devices)
   for frame in 0..40 {
     for n in 0..3 {
-      _ = bench.send(devices[n], devices[n + 1], frame * 250 * ms, out, back)
+      _ = bench.sample(devices[n], devices[n + 1], frame * 250 * ms, back, out)
     }
   }
 
@@ -363,15 +264,15 @@ test "a chain's bound holds with crystals near their limits, and all of the dela
 test "the bound holds far ahead for crystals that are 2,002 ppm apart, though delay hides that" {
   (slow, fast) =
     (Device { ..host, name: "slow", ppm: -1000 }, Device { ..host, name: "fast", ppm: 1000 })
-  var bench = Bench(devices: [slow, fast])
+  var bench = Bench([slow, fast])
   for frame in 0..10 {
-    _ = bench.send(slow, fast, frame * 250 * ms, out: 100 * ms, back: 100 * ms - frame * 500 * us)
+    _ = bench.sample(slow, fast, frame * 250 * ms, back: 100 * ms - frame * 500 * us, out: 100 * ms)
   }
 
   time = each(-1_000_000, 1_000_000) * second
   for (from, to) in [(slow, fast), (fast, slow)] {
     found =
-      answer_of(bench.ask("translate {from.name} {from.tick(time)} {to.name} bounded"), to, time)
+      accuracy_of(bench.ask("translate {from.name} {from.tick(time)} {to.name} bounded"), to, time)
     expect 1990 * second <= found.late.abs() <= found.error
   }
 }
@@ -389,8 +290,8 @@ test "once a fit is discarded, no answer depends on the trips from before" (
 ) {
   var answers = List<List<Text>>()
   for out in outs {
-    var bench = Bench(seed), source = cam, target = host
-    _ = bench.film(120, out: out * us, back: ms)
+    var bench = Bench(seed: seed), source = cam, target = host
+    _ = bench.send_frames(120, out: out * us, back: ms)
     match upset {
       :step(is_cam, step) => if is_cam {
         source.booted += step * ms
@@ -408,17 +309,17 @@ test "once a fit is discarded, no answer depends on the trips from before" (
     var replies = List<Text>(), is_discarded = false
     for frame in 0..120 {
       reply =
-        bench.shoot(source, target, out: if frame == 0 { 0 } else { out_after * us }, back: ms)
+        bench.send_frame(source, target, out: if frame == 0 { 0 } else { out_after * us }, back: ms)
       bench.frame += 1
-      if field(reply, "sample") is "jump" | "kept" { is_discarded = true }
+      if fate(reply) is "jump" | "kept" { is_discarded = true }
       if frame < 3 {
-        _ = bench.send(cam, host, (3990 + frame) * ms, out * us, back: ms)
+        _ = bench.sample(cam, host, (3990 + frame) * ms, back: ms, out: out * us)
       }
 
       if is_discarded { replies.push(bench.reply(source, target)) }
     }
 
-    found = bench.answer(source, target, "bounded")
+    found = bench.measure(source, target, "bounded")
     expect found.late.abs() <= found.error
     answers.push(replies)
   }
@@ -427,10 +328,10 @@ test "once a fit is discarded, no answer depends on the trips from before" (
 }
 
 test "within one model, a later tick never translates to an earlier one, as trips move the line" {
-  var bench = Bench(), seen = Map<Text, List<(i128, u64)>>()
-  (from, to) = each((imu, host), (host, imu))
+  var bench = Bench(wide_devices), seen = Map<Text, List<(i128, u64)>>()
+  (from, to) = each((wide_imu, host), (host, wide_imu))
   for frame in 0..300 {
-    _ = bench.shoot(imu, host, out: 4 * ms - frame * 10 * us, back: ms)
+    _ = bench.send_frame(wide_imu, host, out: 4 * ms - frame * 10 * us, back: ms)
     bench.frame += 1
     tick = from.tick(5 * second + bench.rng.below(100 * us))
     reply = bench.ask("translate {from.name} {tick} {to.name} wraps=0")
@@ -448,43 +349,43 @@ test "within one model, a later tick never translates to an earlier one, as trip
 // step too, but its way out was so slow that its TICK is past the wait for stragglers.
 test "a trip that was on its way when the target stepped back doesn't count toward the new fit" {
   var bench = Bench(), fates = List<Text>()
-  _ = bench.film(280, out: ms, back: ms)
+  _ = bench.send_frames(280, out: ms, back: ms)
   stepped = Device { ..host, booted: 200 * ms }
   for (sent, read, received) in [(9790, 9901, 10_001), (9995, 10_155, 10_200)] {
     bench.now = received * ms
     ticks = "{host.tick(sent * ms)} {stepped.tick(received * ms)}"
-    fates.push(field(bench.ask("trip cam {cam.tick(read * ms)} host {ticks}"), "sample"))
+    fates.push(fate(bench.ask("trip cam {cam.tick(read * ms)} host {ticks}")))
   }
 
   expect fates == ["jump", "kept"]
   for frame in 310..450 {
-    _ = bench.send(cam, stepped, frame * second / 30, out: ms, back: ms)
+    _ = bench.sample(cam, stepped, frame * second / 30, back: ms, out: ms)
   }
 
-  expect bench.answer(cam, stepped, "bounded").late.abs() < 100 * us
+  expect bench.measure(cam, stepped, "bounded").late.abs() < 100 * us
 }
 
 test "a stated delay takes the place of half the gap, and leaves a plain answer's error" {
   var bench = Bench(seed: each(0..5))
   (out, back) = each((ms, ms), (0, 3 * ms))
-  _ = bench.film(300, out, back)
-  before = bench.answer(cam, host)
+  _ = bench.send_frames(300, out, back)
+  before = bench.measure(cam, host)
   expect bench.ask("delay cam host {back}") == "ok"
-  expect bench.answer(cam, host).error == before.error
+  expect bench.measure(cam, host).error == before.error
   for (from, to) in [(cam, host), (host, cam)] {
-    expect bench.answer(from, to).late.abs() < 100 * us
+    expect bench.measure(from, to).late.abs() < 100 * us
   }
 }
 
 test "a `bounded` answer moves by a stated delay too, and its error allows for the move" {
   var bench = Bench(seed: each(0..5))
   (out, back) = each((ms, ms), (0, 3 * ms), (3 * ms, 0))
-  _ = bench.film(300, out, back)
+  _ = bench.send_frames(300, out, back)
   (from, to) = each((cam, host), (host, cam))
-  before = bench.answer(from, to, "bounded")
+  before = bench.measure(from, to, "bounded")
   expect bench.ask("delay cam host {each(1, ms, 3 * ms, 250 * ms)}") == "ok"
-  found = bench.answer(from, to, "bounded")
-  expect found.late == bench.answer(from, to).late and found.late.abs() <= found.error
+  found = bench.measure(from, to, "bounded")
+  expect found.late == bench.measure(from, to).late and found.late.abs() <= found.error
 
   // Going backward, the move also changes which of the source's ticks the error is for.
   moved = (found.late - before.late).abs()
@@ -493,24 +394,24 @@ test "a `bounded` answer moves by a stated delay too, and its error allows for t
 
 test "a stated delay doesn't bound a pair" {
   var bench = Bench()
-  _ = bench.film(300, out: none, back: ms)
+  _ = bench.send_frames(300, out: none, back: ms)
   expect bench.ask("delay cam host {ms}") == "ok"
   expect bench.reply(cam, host, "bounded") == "error unbounded"
 }
 
 test "only `bounded` goes round a pair whose stated delay is far from what its trips show" {
-  var bench = Bench()
+  var bench = Bench(wide_devices)
   for _ in 0..300 {
-    for (source, target) in [(cam, rig), (rig, host)] {
-      _ = bench.shoot(source, target, out: ms, back: ms)
+    for (source, target) in [(cam, wide_rig), (wide_rig, host)] {
+      _ = bench.send_frame(source, target, out: ms, back: ms)
     }
 
-    _ = bench.film(1, out: ms, back: ms)
+    _ = bench.send_frames(1, out: ms, back: ms)
   }
 
-  expect bench.answer(cam, host, "bounded").hops == 1
+  expect bench.measure(cam, host, "bounded").hops == 1
   expect bench.ask("delay cam host {50 * ms}") == "ok"
-  expect bench.answer(cam, host).hops == 1 and bench.answer(cam, host, "bounded").hops == 2
+  expect bench.measure(cam, host).hops == 1 and bench.measure(cam, host, "bounded").hops == 2
 }
 
 // The truth is at the very edge of each pair's bound, and each figure moves the line away from it.
@@ -519,11 +420,11 @@ test "a chain's bound holds with crystals near their limits, and the worst state
   (out, back, stated) = each((0, 0, 250 * ms), (240 * ms, 0, 250 * ms), (0, 240 * ms, 1))
   signs = each([1, -1, 1, -1], [1, 1, 1, -1])
   devices = List.filled_by(4, n => Device { ..host, name: "c{n}", ppm: sign * signs[n] * 999 })
-  var bench = Bench(devices: devices)
+  var bench = Bench(devices)
   for n in 0..3 { expect bench.ask("delay c{n} c{n + 1} {stated}") == "ok" }
   for frame in 0..40 {
     for n in 0..3 {
-      _ = bench.send(devices[n], devices[n + 1], frame * 250 * ms, out, back)
+      _ = bench.sample(devices[n], devices[n + 1], frame * 250 * ms, back, out)
     }
   }
 
