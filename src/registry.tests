@@ -1,467 +1,372 @@
 import random
-
-const ms = 1_000_000
-
-// A simulated crystal. It showed `start` at the true time `booted`, in nanoseconds.
-data Device { name: Text, hertz: Int, bits: Int, ppm: Int, start: u64, booted: Int = 0 }
-
-fn Device.counter(self) -> Counter { Counter(@hertz, @bits) }
-
-fn Device.stamp(self, time: Int) -> Stamp {
-  ticks = i128(time - @booted) * @hertz * (1_000_000 + @ppm) / 1_000_000_000_000_000
-  Stamp { clock: @name, tick: u64((@start + ticks) % @counter().period) }
-}
-
-const cam = Device { name: "cam", hertz: 1_000_000, bits: 32, ppm: 45, start: 4_290_000_000 }
-const imu = Device { name: "imu", hertz: 32_768, bits: 16, ppm: -120, start: 9 }
-const host = Device { name: "host", hertz: 1_000_000_000, bits: 64, ppm: 3, start: 1 << 63 }
-const rig = Device { name: "rig", hertz: 19_200_000, bits: 28, ppm: -20, start: 77 }
-
-const first_devices: List<Device> = [cam, imu, host, rig]
-
-fn declared(devices: [Device] = first_devices) -> Registry {
-  var registry = Registry.new(250 * ms)
-  for device in devices { registry.declare(device.name, device.counter()) }
-  registry
-}
-
-// It's a trip if it has a way out.
-fn Registry.sample(
-  edit self,
-  source: Device,
-  target: Device,
-  time: Int,
-  delay: Int = 0,
-  out: Int? = none,
-) -> Receipt {
-  sent = out.map(leg => target.stamp(time - leg).tick)
-  @submit(source.stamp(time), target.stamp(time + delay), now: time + delay, sent)
-}
-
-// Samples each pair 50 times a second. Half of the samples are delayed, by up to `longest_delay`.
-fn Registry.feed(
-  edit self,
-  pairs: [(Device, Device)],
-  from_ms: Int,
-  to_ms: Int,
-  longest_delay: Int = 19 * ms,
-) {
-  var rng = random.new(from_ms)
-  for step in 0..(to_ms - from_ms) / 20 {
-    for (source, target) in pairs {
-      delay = if rng.chance(0.5) { rng.below(longest_delay) } else { 0 }
-      _ = @sample(source, target, (from_ms + step * 20) * ms, delay)
-    }
-  }
-}
-
-// Translates the present, and expects the truth to be within the estimated error, and that to be
-// within `limit_us`. Returns the number of hops.
-fn Registry.check(self, from: Device, to: Device, now_ms: Int, limit_us: Int) -> Int {
-  found = @translate(from.stamp(now_ms * ms), none, to.name, now_ms * ms)
-  expect (i128(found.tick) - to.stamp(now_ms * ms).tick).abs() <= found.error
-  expect found.error * 1_000_000 / to.hertz <= limit_us
-  found.hops
-}
+import ./behavior/bench { Bench, fate, field, number }
+import ./behavior/devices { Device, cam, host, imu, ms, rig, us, usual_devices, wide_imu, wide_rig }
 
 test "every clock translates to every other, along links in either direction" {
-  var registry = declared()
-  registry.feed([(cam, host), (imu, host), (rig, cam)], 0, 40_000)
+  var bench = Bench()
+  bench.stream([(cam, host), (imu, host), (rig, cam)], 0, 40_000, :noisy)
   for from in [cam, imu, host, rig] {
-    for to in [cam, imu, host, rig] { _ = registry.check(from, to, 40_000, limit_us: 300) }
+    for to in [cam, imu, host, rig] {
+      expect bench.measure(from, to, at_ms: 40_000).is_right(within_us: 300)
+    }
   }
 
-  expect registry.check(host, cam, 40_000, limit_us: 50) == 1
-  expect registry.check(imu, rig, 40_000, limit_us: 300) == 3
+  expect bench.measure(host, cam, at_ms: 40_000).is_right(within_us: 50, hops: 1)
+  expect bench.measure(imu, rig, at_ms: 40_000).is_right(within_us: 300, hops: 3)
 }
 
 test "clocks that no chain joins aren't translated" {
-  var registry = declared()
-  registry.feed([(cam, host), (imu, rig)], 0, 3000)
-  expect registry.translate(cam.stamp(0), none, "imu", 3000 * ms) fails :no_route
+  var bench = Bench()
+  bench.stream([(cam, host), (imu, rig)], 0, 3000, :noisy)
+  expect bench.reply(cam, imu, at_ms: 3000) == "error no_route"
 }
 
 test "a chain that's exact is preferred to a direct link that's noisy" {
-  var registry = declared()
+  var bench = Bench()
   for n in 0..40 {
-    _ = registry.sample(cam, host, n * 250 * ms)
-    _ = registry.sample(rig, host, n * 250 * ms)
-    _ = registry.sample(cam, rig, n * 250 * ms, delay: n * 7 % 11 * ms)
+    _ = bench.sample(cam, host, n * 250 * ms)
+    _ = bench.sample(rig, host, n * 250 * ms)
+    _ = bench.sample(cam, rig, n * 250 * ms, back: n * 7 % 11 * ms)
   }
 
-  expect registry.check(cam, rig, 10_000, limit_us: 50) == 2
+  expect bench.measure(cam, rig, at_ms: 10_000).is_right(within_us: 50, hops: 2)
 }
 
 test "a chain that's fresh is preferred to a direct link that's stale" {
-  var registry = declared()
-  registry.feed([(cam, host), (rig, host), (cam, rig)], 0, 10_000)
-  expect registry.check(cam, rig, 10_000, limit_us: 50) == 1
-  registry.feed([(cam, host), (rig, host)], 10_000, 100_000)
-  expect registry.check(cam, rig, 100_000, limit_us: 100) == 2
+  var bench = Bench()
+  bench.stream([(cam, host), (rig, host), (cam, rig)], 0, 10_000, :noisy)
+  expect bench.measure(cam, rig, at_ms: 10_000).is_right(within_us: 50, hops: 1)
+  bench.stream([(cam, host), (rig, host)], 10_000, 100_000, :noisy)
+  expect bench.measure(cam, rig, at_ms: 100_000).is_right(within_us: 100, hops: 2)
 }
 
 test "a link whose error is too large to rank is still worse than a fresh chain" {
-  var registry = declared()
-  _ = registry.sample(host, cam, 0)
+  var bench = Bench()
+  _ = bench.sample(host, cam, 0)
 
   // Its error is now just over 2^32 microseconds.
   later_ms = 1_073_690_000
   for source in [cam, host] {
-    expect registry.sample(source, rig, later_ms * ms).outcome == :kept
+    expect fate(bench.sample(source, rig, later_ms * ms)) == "kept"
   }
 
-  expect registry.clocks["cam"].epoch == 0
-  expect registry.check(host, cam, later_ms, limit_us: 501_000) == 2
+  expect bench.registry.clocks["cam"].epoch == 0
+  expect bench.measure(host, cam, at_ms: later_ms).is_right(within_us: 501_000, hops: 2)
 }
 
 test "a reset that's seen on one link retires the clock's other links" {
-  var registry = declared()
-  registry.feed([(cam, host), (rig, cam)], 0, 10_000)
+  var bench = Bench()
+  bench.stream([(cam, host), (rig, cam)], 0, 10_000, :noisy)
   rebooted = Device { ..cam, start: 0, booted: 11_000 * ms }
-  registry.feed([(rebooted, host)], 12_000, 16_000)
-  expect registry.check(rebooted, host, 16_000, limit_us: 50) == 1
-  expect registry.translate(rig.stamp(0), none, "host", 16_000 * ms) fails :no_route
+  bench.stream([(rebooted, host)], 12_000, 16_000, :noisy)
+  expect bench.measure(rebooted, host, at_ms: 16_000).is_right(within_us: 50, hops: 1)
+  expect bench.reply(rig, host, at_ms: 16_000) == "error no_route"
 
-  registry.feed([(rig, rebooted)], 16_000, 20_000)
-  expect registry.check(rig, host, 20_000, limit_us: 50) == 2
+  bench.stream([(rig, rebooted)], 16_000, 20_000, :noisy)
+  expect bench.measure(rig, host, at_ms: 20_000).is_right(within_us: 50, hops: 2)
 }
 
 test "a reset of either clock discards every earlier sample and trip, and keeps the next" {
-  var registry = declared(), fresh = declared()
-  for n in 0..10 { _ = registry.sample(cam, host, n * 250 * ms, out: ms) }
-  registry.announce_reset(each("cam", "host"), 2500 * ms)
+  var bench = Bench(), fresh = Bench()
+  for n in 0..10 { _ = bench.sample(cam, host, n * 250 * ms, out: ms) }
+  bench.reset(each("cam", "host"), 2500 * ms)
 
   // The pair is then just like one that was never sampled before.
-  fresh.clocks = registry.clocks
+  fresh.registry.clocks = bench.registry.clocks
   for n in 16..24 {
-    expect registry.sample(cam, host, n * 250 * ms, out: ms).outcome == :kept
+    expect fate(bench.sample(cam, host, n * 250 * ms, out: ms)) == "kept"
     _ = fresh.sample(cam, host, n * 250 * ms, out: ms)
-    expect registry == fresh
+    expect bench.registry == fresh.registry
   }
 
-  expect registry.translate(
-    cam.stamp(6000 * ms),
-    none,
-    "host",
-    6000 * ms,
-    needs_bound: true,
-  ) succeeds
+  expect bench.reply(cam, host, "bounded", at_ms: 6000).starts_with("ok ")
 }
 
 test "a link whose source or target has been reset is left out of chains, in both directions" {
-  var registry = declared()
+  var bench = Bench()
   old_link = each((cam, rig), (rig, cam))
-  registry.feed([(cam, host), old_link], 0, 10_000)
-  if each(true, false) { registry.announce_reset("cam", 11_000 * ms) }
+  bench.stream([(cam, host), old_link], 0, 10_000, :noisy)
+  if each(true, false) { bench.reset("cam", 11_000 * ms) }
   rebooted = Device { ..cam, start: 0, booted: 11_000 * ms }
-  registry.feed([(rebooted, host)], 12_000, 16_000)
+  bench.stream([(rebooted, host)], 12_000, 16_000, :noisy)
 
   (from, to) = each((rig, host), (host, rig), (rig, rebooted), (rebooted, rig))
-  expect registry.translate(from.stamp(16_000 * ms), none, to.name, 16_000 * ms) fails :no_route
+  expect bench.reply(from, to, at_ms: 16_000) == "error no_route"
 }
 
 test "a clock that may have been reset can't be either end of a chain, but can be inside one" {
-  var registry = declared()
-  registry.feed([(cam, host), (rig, cam)], 0, 10_000)
+  var bench = Bench()
+  bench.stream([(cam, host), (rig, cam)], 0, 10_000, :noisy)
   now = 10_000 * ms
-  expect registry.sample(Device { ..cam, start: 0, booted: now }, host, now).source == :suspect
+  rebooted = Device { ..cam, start: 0, booted: now }
+  expect field(bench.sample(rebooted, host, now), "source") == "suspect"
 
   (from, to) = each((cam, host), (host, cam), (rig, cam), (cam, rig))
-  expect registry.translate(from.stamp(now), each(none, 0), to.name, now) fails :reset_suspected
-  expect registry.check(rig, host, 10_000, limit_us: 100) == 2
+  expect bench.reply(from, to, each("", "wraps=0")) == "error reset_suspected"
+  expect bench.measure(rig, host, at_ms: 10_000).is_right(within_us: 100, hops: 2)
 }
 
 test "a sound chain is preferred to a link that may have jumped" {
-  var registry = declared()
-  registry.feed([(cam, host), (rig, host), (cam, rig)], 0, 10_000)
-  expect registry.check(cam, rig, 10_000, limit_us: 50) == 1
+  var bench = Bench()
+  bench.stream([(cam, host), (rig, host), (cam, rig)], 0, 10_000, :noisy)
+  expect bench.measure(cam, rig, at_ms: 10_000).is_right(within_us: 50, hops: 1)
   for n in 0..3 {
-    expect registry.sample(cam, rig, (10_000 + n * 250) * ms, delay: 20 * ms).outcome == :late
+    expect fate(bench.sample(cam, rig, (10_000 + n * 250) * ms, back: 20 * ms)) == "late"
   }
 
   // The chain shares the link's clocks, so it's only known to be sound once it has been sampled.
-  expect registry.check(cam, rig, 10_600, limit_us: 20_050) == 1
-  for source in [cam, rig] { _ = registry.sample(source, host, 10_600 * ms) }
-  expect registry.check(cam, rig, 10_600, limit_us: 50) == 2
+  expect bench.measure(cam, rig, at_ms: 10_600).is_right(within_us: 20_050, hops: 1)
+  for source in [cam, rig] { _ = bench.sample(source, host, 10_600 * ms) }
+  expect bench.measure(cam, rig, at_ms: 10_600).is_right(within_us: 50, hops: 2)
 }
 
 test "two devices that restart together are both noticed" {
-  var registry = declared()
+  var bench = Bench()
   first_cam = Device { ..cam, start: 0 }
-  registry.feed([(first_cam, rig)], 0, 5000)
+  bench.stream([(first_cam, rig)], 0, 5000, :noisy)
   second_cam = Device { ..first_cam, booted: 6000 * ms }
   second_rig = Device { ..rig, booted: 6000 * ms - 300_000 }
-  registry.feed([(second_cam, second_rig)], 6100, 10_000)
-  expect registry.clocks["cam"].epoch == 1 and registry.clocks["rig"].epoch == 1
-  expect registry.check(second_cam, second_rig, 10_000, limit_us: 50) == 1
+  bench.stream([(second_cam, second_rig)], 6100, 10_000, :noisy)
+  expect bench.registry.clocks["cam"].epoch == 1 and bench.registry.clocks["rig"].epoch == 1
+  expect bench.measure(second_cam, second_rig, at_ms: 10_000).is_right(within_us: 50, hops: 1)
 }
 
 test "a later tick is never translated to an earlier one, across wraps and along a chain" {
-  var registry = declared()
-  registry.feed([(cam, host), (imu, host), (rig, cam)], 0, 10_000)
+  var bench = Bench()
+  bench.stream([(cam, host), (imu, host), (rig, cam)], 0, 10_000, :noisy)
   (from, to) = each((imu, rig), (rig, imu), (cam, imu))
-  period = from.counter().period
-  var last = (i128.min_value(), u64(0))
+  period = from.period()
+  var last = (i128.min_value(), i128(0))
   for step in -2000..2000 {
     count = period + step
-    stamp = Stamp { clock: from.name, tick: u64(count % period) }
-    found = registry.translate(stamp, Int(count / period), to.name, 10_000 * ms)
-    position = (found.wraps else panic("two clocks' wraps are known"), found.tick)
+    reply = bench.ask("translate {from.name} {count % period} {to.name} wraps={count / period}")
+    position = (number(reply, "wraps"), number(reply, "tick"))
     expect position >= last
     last = position
   }
 }
 
 test "a reset that lands near where the counter would have been is noticed by the link" {
-  var registry = declared()
-  registry.feed([(imu, host)], 0, 10_000)
+  var bench = Bench()
+  bench.stream([(imu, host)], 0, 10_000, :noisy)
   shift = each(-100, -5, 5, 100) * ms
   rebooted = Device { ..imu, booted: shift }
 
-  registry.feed([(rebooted, host)], 10_000, 11_000)
-  _ = registry.check(rebooted, host, 11_000, limit_us: 260_000)
-  registry.feed([(rebooted, host)], 11_000, 18_000)
-  expect registry.clocks["imu"].epoch == 0
-  _ = registry.check(rebooted, host, 18_000, limit_us: 150)
+  bench.stream([(rebooted, host)], 10_000, 11_000, :noisy)
+  expect bench.measure(rebooted, host, at_ms: 11_000).is_right(within_us: 260_000)
+  bench.stream([(rebooted, host)], 11_000, 18_000, :noisy)
+  expect bench.registry.clocks["imu"].epoch == 0
+  expect bench.measure(rebooted, host, at_ms: 18_000).is_right(within_us: 150)
 }
 
 test "a jump leaves the clock's other links in use, until a tool announces the reset" {
-  var registry = declared()
-  registry.feed([(cam, host), (rig, cam)], 0, 10_000)
+  var bench = Bench()
+  bench.stream([(cam, host), (rig, cam)], 0, 10_000, :noisy)
   rebooted = Device { ..cam, booted: -100 * ms }
-  expect registry.sample(rebooted, host, 10_000 * ms).outcome == :jump
-  registry.feed([(rebooted, host)], 10_000, 14_000)
-  now = 14_000 * ms
-  expect registry.translate(rig.stamp(now), none, "host", now).hops == 2
+  expect fate(bench.sample(rebooted, host, 10_000 * ms)) == "jump"
+  bench.stream([(rebooted, host)], 10_000, 14_000, :noisy)
+  expect bench.measure(rig, host, at_ms: 14_000).hops == 2
 
-  registry.announce_reset("cam", now)
-  expect registry.translate(rig.stamp(now), none, "host", now) fails :no_route
+  bench.tell("reset cam")
+  expect bench.reply(rig, host) == "error no_route"
 }
 
 test "after a jump, a pair that hasn't been sampled since gives no answer that looks exact" {
-  var registry = declared()
-  registry.feed([(cam, host), (rig, cam)], 0, 10_000)
+  var bench = Bench()
+  bench.stream([(cam, host), (rig, cam)], 0, 10_000, :noisy)
   rebooted = Device { ..cam, booted: -100 * ms }
-  expect registry.sample(rebooted, host, 10_000 * ms).outcome == :jump
-  registry.feed([(rebooted, host)], 10_000, 14_000)
-  expect registry.check(rig, host, 14_000, limit_us: 360_000) == 2
+  expect fate(bench.sample(rebooted, host, 10_000 * ms)) == "jump"
+  bench.stream([(rebooted, host)], 10_000, 14_000, :noisy)
+  expect bench.measure(rig, host, at_ms: 14_000).is_right(within_us: 360_000, hops: 2)
 }
 
 test "after a jump, the pair that saw it is preferred to one from before it" {
-  var registry = declared()
-  registry.feed([(cam, host), (host, cam)], 0, 10_000)
+  var bench = Bench()
+  bench.stream([(cam, host), (host, cam)], 0, 10_000, :noisy)
   rebooted = Device { ..cam, booted: -100 * ms }
-  expect registry.sample(rebooted, host, 10_000 * ms).outcome == :jump
-  found = registry.translate(rebooted.stamp(10_000 * ms), none, "host", 10_000 * ms)
-  expect found.tick == host.stamp(10_000 * ms).tick
+  expect fate(bench.sample(rebooted, host, 10_000 * ms)) == "jump"
+  expect bench.measure(rebooted, host, at_ms: 10_000).late == 0
 }
 
 test "a jump adds its size, as well as the longest delay, to the error of another pair" {
-  var registry = declared([cam, wide_rig, host])
-  registry.stream([(cam, host), (cam, wide_rig)], 0, 4000)
+  var bench = Bench([cam, wide_rig, host])
+  bench.stream([(cam, host), (cam, wide_rig)], 0, 4000)
   stepped = Device { ..cam, booted: -400 * ms }
-  receipt = registry.submit(stepped.stamp(4000 * ms), host.stamp(4000 * ms), now: 4200 * ms)
-  expect receipt.outcome == :jump
-  found = registry.ask(stepped, wide_rig, 4200)
-  expect (found.miss_us - 400_000).abs() < 100 and found.error_us >= 650_000
+  bench.now = 4200 * ms
+  expect fate(bench.sample(stepped, host, 4000 * ms)) == "jump"
+  found = bench.measure(stepped, wide_rig, at_ms: 4200)
+  expect (found.late.abs() / us - 400_000).abs() < 100 and found.error >= 650 * ms
 }
 
 test "a pair that's too new to notice a jump isn't fitted across one that another pair saw" {
-  var registry = declared()
-  registry.feed([(cam, host)], 0, 9000)
-  registry.feed([(cam, host), (rig, cam)], 9000, 10_000)
+  var bench = Bench()
+  bench.stream([(cam, host)], 0, 9000, :noisy)
+  bench.stream([(cam, host), (rig, cam)], 9000, 10_000, :noisy)
   rebooted = Device { ..cam, booted: -100 * ms }
-  registry.feed([(rebooted, host), (rig, rebooted)], 10_000, 14_000)
-  expect registry.check(rig, rebooted, 14_000, limit_us: 50) == 1
+  bench.stream([(rebooted, host), (rig, rebooted)], 10_000, 14_000, :noisy)
+  expect bench.measure(rig, rebooted, at_ms: 14_000).is_right(within_us: 50, hops: 1)
 }
 
 test "one device's jump costs another's fit nothing, once it has been sampled again" {
-  var registry = declared()
-  registry.feed([(cam, host), (imu, host), (rig, imu)], 0, 10_000)
+  var bench = Bench()
+  bench.stream([(cam, host), (imu, host), (rig, imu)], 0, 10_000, :noisy)
   rebooted = Device { ..cam, booted: -100 * ms }
-  expect registry.sample(rebooted, host, 10_000 * ms).outcome == :jump
-  expect registry.check(rig, imu, 10_000, limit_us: 150) == 1
-  registry.feed([(imu, host)], 10_000, 10_400)
-  expect registry.check(imu, host, 10_400, limit_us: 150) == 1
-}
-
-const wide_rig = Device { ..rig, bits: 40 }
-
-// Samples each pair 30 times a second, with the target's readings late by `delay`.
-fn Registry.stream(edit self, pairs: [(Device, Device)], from_ms: Int, to_ms: Int, delay: Int = 0) {
-  for frame in from_ms * 30 / 1000..to_ms * 30 / 1000 {
-    for (source, target) in pairs { _ = @sample(source, target, frame * 1000 * ms / 30, delay) }
-  }
-}
-
-data Answer { miss_us: i128, error_us: i128, hops: Int }
-
-// Translates the present.
-fn Registry.ask(self, from: Device, to: Device, now_ms: Int) -> Answer {
-  found = @translate(from.stamp(now_ms * ms), none, to.name, now_ms * ms)
-  Answer {
-    miss_us: (i128(found.tick) - to.stamp(now_ms * ms).tick).abs() * 1_000_000 / to.hertz,
-    error_us: found.error * 1_000_000 / to.hertz,
-    hops: found.hops,
-  }
+  expect fate(bench.sample(rebooted, host, 10_000 * ms)) == "jump"
+  expect bench.measure(rig, imu, at_ms: 10_000).is_right(within_us: 150, hops: 1)
+  bench.stream([(imu, host)], 10_000, 10_400, :noisy)
+  expect bench.measure(imu, host, at_ms: 10_400).is_right(within_us: 150, hops: 1)
 }
 
 test "while a step back is only late, the clock's older pair gives no answer that looks exact" {
-  var registry = declared([cam, wide_rig, host])
-  registry.stream([(cam, host), (cam, wide_rig), (wide_rig, host)], 0, 10_000)
+  var bench = Bench([cam, wide_rig, host])
+  bench.stream([(cam, host), (cam, wide_rig), (wide_rig, host)], 0, 10_000)
   stepped = Device { ..cam, booted: 100 * ms }
   for now_ms in 10_100..=13_000 by 100 {
-    registry.stream([(stepped, host), (wide_rig, host)], now_ms - 100, now_ms)
+    bench.stream([(stepped, host), (wide_rig, host)], now_ms - 100, now_ms)
     if now_ms < 11_000 { continue }
-    for to in [host, wide_rig] { expect registry.ask(stepped, to, now_ms).error_us >= 99_000 }
-    expect registry.check(wide_rig, host, now_ms, limit_us: 999) == 1
+    for to in [host, wide_rig] {
+      expect bench.measure(stepped, to, at_ms: now_ms).error >= 99 * ms
+    }
+
+    expect bench.measure(wide_rig, host, at_ms: now_ms).is_right(within_us: 999, hops: 1)
   }
 }
 
 test "congestion on one pair widens the error of another until it ends" {
-  var registry = declared([cam, wide_rig, host])
-  registry.stream([(cam, host), (wide_rig, host)], 0, 10_000)
-  registry.stream([(cam, host)], 10_000, 11_500, delay: 20 * ms)
-  during = registry.ask(wide_rig, host, 11_500)
-  expect during.miss_us < 1000 and during.error_us >= 19_000
+  var bench = Bench([cam, wide_rig, host])
+  bench.stream([(cam, host), (wide_rig, host)], 0, 10_000)
+  bench.stream([(cam, host)], 10_000, 11_500, delay: 20 * ms)
+  during = bench.measure(wide_rig, host, at_ms: 11_500)
+  expect during.late.abs() < ms and during.error >= 19 * ms
 
-  registry.stream([(cam, host)], 11_500, 12_000, delay: 20 * ms)
-  registry.stream([(cam, host)], 12_000, 12_500)
-  _ = registry.check(wide_rig, host, 12_500, limit_us: 999)
+  bench.stream([(cam, host)], 11_500, 12_000, delay: 20 * ms)
+  bench.stream([(cam, host)], 12_000, 12_500)
+  expect bench.measure(wide_rig, host, at_ms: 12_500).is_right(within_us: 999)
 }
 
 test "congestion on one pair spares another that goes on being sampled" {
-  var registry = declared([cam, wide_rig, host])
-  registry.stream([(cam, host), (wide_rig, host)], 0, 10_000)
+  var bench = Bench([cam, wide_rig, host])
+  bench.stream([(cam, host), (wide_rig, host)], 0, 10_000)
   for now_ms in 10_100..=12_000 by 100 {
-    registry.stream([(wide_rig, host)], now_ms - 100, now_ms)
-    registry.stream([(cam, host)], now_ms - 100, now_ms, delay: 20 * ms)
+    bench.stream([(wide_rig, host)], now_ms - 100, now_ms)
+    bench.stream([(cam, host)], now_ms - 100, now_ms, delay: 20 * ms)
     if now_ms < 11_000 { continue }
-    _ = registry.check(wide_rig, host, now_ms, limit_us: 999)
-    expect registry.ask(cam, host, now_ms).error_us >= 19_000
+    expect bench.measure(wide_rig, host, at_ms: now_ms).is_right(within_us: 999)
+    expect bench.measure(cam, host, at_ms: now_ms).error >= 19 * ms
   }
 }
 
 // Makes the pair late in three slots, whose first sample arrives at `from_ms` plus the delay.
-fn Registry.congest(edit self, source: Device, target: Device, from_ms: Int, delay: Int) {
+fn Bench.congest(edit self, source: Device, target: Device, from_ms: Int, delay: Int) {
   for n in 0..3 {
-    expect @sample(source, target, (from_ms + n * 250) * ms, delay).outcome == :late
+    expect fate(@sample(source, target, (from_ms + n * 250) * ms, delay)) == "late"
   }
 }
 
 test "of several late pairs, a pair's own included, only the largest amount counts, and only next to it" {
-  var registry = declared()
-  registry.stream([(cam, host), (imu, host), (rig, imu)], 0, 10_000)
-  registry.congest(cam, host, 10_000, delay: 50 * ms)
-  expect registry.ask(rig, imu, 10_600).error_us < 1000
+  var bench = Bench()
+  bench.stream([(cam, host), (imu, host), (rig, imu)], 0, 10_000)
+  bench.congest(cam, host, 10_000, delay: 50 * ms)
+  expect bench.measure(rig, imu, at_ms: 10_600).error < ms
 
-  registry.congest(imu, host, 10_600, delay: 20 * ms)
-  expect registry.ask(cam, host, 11_200).error_us / 1000 == 50
-  expect registry.ask(imu, host, 11_200).error_us / 1000 == 50
-  expect registry.ask(rig, imu, 11_200).error_us / 1000 == 20
+  bench.congest(imu, host, 10_600, delay: 20 * ms)
+  expect bench.measure(cam, host, at_ms: 11_200).error / ms == 50
+  expect bench.measure(imu, host, at_ms: 11_200).error / ms == 50
+  expect bench.measure(rig, imu, at_ms: 11_200).error / ms == 20
 }
 
 test "a pair is spared by a sample that arrives over the longest delay after the first late one" {
-  var registry = declared()
-  registry.stream([(cam, host), (rig, host)], 0, 10_000)
-  expect registry.sample(cam, host, 10_000 * ms, delay: 20 * ms).outcome == :late
-  expect registry.sample(cam, host, 10_100 * ms, delay: 10 * ms).outcome == :late
+  var bench = Bench()
+  bench.stream([(cam, host), (rig, host)], 0, 10_000)
+  expect fate(bench.sample(cam, host, 10_000 * ms, back: 20 * ms)) == "late"
+  expect fate(bench.sample(cam, host, 10_100 * ms, back: 10 * ms)) == "late"
   (arrival, is_spared) = each((10_270 * ms, false), (10_270 * ms + 1, true))
-  _ = registry.sample(rig, host, arrival)
+  _ = bench.sample(rig, host, arrival)
 
   // The delays vary, so the run outlasts the sixteen slots that the pair remembers.
   for n in 0..10 {
     from_ms = 10_500 + n * 750
-    registry.congest(cam, host, from_ms, delay: (20 + n * 5) * ms)
-    expect (registry.ask(rig, host, from_ms + 700).error_us < 1000) == is_spared
+    bench.congest(cam, host, from_ms, delay: (20 + n * 5) * ms)
+    expect (bench.measure(rig, host, at_ms: from_ms + 700).error < ms) == is_spared
   }
 }
 
 test "lateness widens nothing once the late pair is discarded" {
-  var registry = declared()
-  registry.stream([(cam, host), (rig, host)], 0, 10_000)
-  registry.congest(cam, host, 10_000, delay: 20 * ms)
-  expect registry.ask(rig, host, 10_600).error_us >= 20_000
+  var bench = Bench()
+  bench.stream([(cam, host), (rig, host)], 0, 10_000)
+  bench.congest(cam, host, 10_000, delay: 20 * ms)
+  expect bench.measure(rig, host, at_ms: 10_600).error >= 20 * ms
 
   rebooted = Device { ..cam, start: 0, booted: 10_600 * ms }
   match each(0..3) {
-    0 => registry.forget("cam")
-    1 => registry.announce_reset("cam", 10_600 * ms)
-    else => registry.stream([(rebooted, imu)], 10_600, 11_000)
+    0 => bench.tell("forget cam")
+    1 => bench.reset("cam", 10_600 * ms)
+    else => bench.stream([(rebooted, imu)], 10_600, 11_000)
   }
 
-  _ = registry.check(rig, host, 11_000, limit_us: 50)
+  expect bench.measure(rig, host, at_ms: 11_000).is_right(within_us: 50)
 }
 
 test "a pair that's too new to notice a step isn't spared by a sample that's off its line" {
-  var registry = declared()
-  registry.stream([(cam, host)], 0, 10_000)
-  for n in 0..7 { _ = registry.sample(cam, rig, (10_000 + n * 250) * ms) }
+  var bench = Bench()
+  bench.stream([(cam, host)], 0, 10_000)
+  for n in 0..7 { _ = bench.sample(cam, rig, (10_000 + n * 250) * ms) }
   stepped = Device { ..cam, booted: 100 * ms }
-  registry.congest(stepped, host, 12_000, delay: 0)
-  expect registry.sample(stepped, rig, 12_600 * ms).outcome == :kept
-  _ = registry.check(stepped, rig, 12_600, limit_us: 101_000)
+  bench.congest(stepped, host, 12_000, delay: 0)
+  expect fate(bench.sample(stepped, rig, 12_600 * ms)) == "kept"
+  expect bench.measure(stepped, rig, at_ms: 12_600).is_right(within_us: 101_000)
 }
 
 test "a new pair is spared by its first sample, or by one that's on its line" {
-  var registry = declared()
-  registry.stream([(cam, host)], 0, 10_000)
-  if each(true, false) { _ = registry.sample(rig, host, 10_000 * ms) }
-  registry.congest(cam, host, 10_000, delay: 20 * ms)
-  _ = registry.sample(rig, host, 10_600 * ms)
-  _ = registry.check(rig, host, 10_600, limit_us: 255_000)
-}
-
-const wide_imu = Device { ..imu, bits: 24, ppm: 0 }
-
-// The first word of the reply to a translation of the present, or its reason if it's refused.
-fn Registry.verdict(self, from: Device, to: Device, now_ms: Int) -> Text {
-  _ = @translate(from.stamp(now_ms * ms), none, to.name, now_ms * ms) catch refusal {
-    return refusal.name
-  }
-
-  "ok"
+  var bench = Bench()
+  bench.stream([(cam, host)], 0, 10_000)
+  if each(true, false) { _ = bench.sample(rig, host, 10_000 * ms) }
+  bench.congest(cam, host, 10_000, delay: 20 * ms)
+  _ = bench.sample(rig, host, 10_600 * ms)
+  expect bench.measure(rig, host, at_ms: 10_600).is_right(within_us: 255_000)
 }
 
 test "a clock that's declared at the wrong rate is refused, until it's declared at the right one" {
   fifth = Device { ..cam, name: "fifth" }
-  var registry = declared([cam, wide_rig, wide_imu, host, fifth])
-  real = Device { ..wide_imu, hertz: 32_000 }
-  registry.stream([(real, host), (cam, host), (wide_rig, fifth)], 0, 4000)
+  var bench = Bench([cam, wide_rig, wide_imu, host, fifth])
+  real = Device { ..wide_imu, hertz: 32_000, ppm: 0 }
+  bench.stream([(real, host), (cam, host), (wide_rig, fifth)], 0, 4000)
   for (from, to) in [(real, host), (host, real), (real, cam)] {
-    expect registry.verdict(from, to, 4000) == "off_rate"
+    expect bench.reply(from, to, at_ms: 4000) == "error off_rate"
   }
 
-  expect registry.verdict(real, wide_rig, 4000) == "no_route"
-  own = registry.translate(Stamp { clock: "imu", tick: 12_345 }, none, "imu", 4000 * ms)
+  expect bench.reply(real, wide_rig, at_ms: 4000) == "error no_route"
+  own = bench.translate("imu 12345 imu")
   expect own.tick == 12_345 and own.error == 0
-  _ = registry.check(cam, host, 4000, limit_us: 999)
+  expect bench.measure(cam, host, at_ms: 4000).is_right(within_us: 999)
 
-  registry.forget("imu")
-  registry.declare("imu", real.counter())
-  registry.stream([(real, host)], 4000, 8000)
-  _ = registry.check(real, host, 8000, limit_us: 999)
+  bench.tell("forget imu")
+  bench.declare(real)
+  bench.stream([(real, host)], 4000, 8000)
+  expect bench.measure(real, host, at_ms: 8000).is_right(within_us: 999)
 }
 
 test "a clock that's 1% off is refused, and one that's 1,500 ppm off is followed" {
-  var registry = declared([wide_imu, host])
+  var bench = Bench([wide_imu, host])
   real = Device { ..wide_imu, ppm: each(10_000, -10_000, 1500, -1500) }
-  registry.stream([(real, host)], 0, 4000)
+  bench.stream([(real, host)], 0, 4000)
   if real.ppm.abs() == 1500 {
-    _ = registry.check(real, host, 4000, limit_us: 999)
+    expect bench.measure(real, host, at_ms: 4000).is_right(within_us: 999)
   } else {
-    expect registry.verdict(real, host, 4000) == "off_rate"
+    expect bench.reply(real, host, at_ms: 4000) == "error off_rate"
   }
 }
 
 test "in 95 runs of 100, random delays are never taken for a wrong rate" {
   var rng = random.new(7), clean_runs = 0
   for _ in 0..100 {
-    var registry = declared([cam, host]), is_clean = true
+    var bench = Bench([cam, host]), is_clean = true
     for now_ms in 0..25_000 by 250 {
       delay = (-5e6 * (1.0 - rng.float()).ln()).to_int_clamped()
-      _ = registry.sample(cam, host, now_ms * ms, delay)
-      if registry.verdict(cam, host, now_ms + delay.ceil_div(ms)) == "off_rate" { is_clean = false }
+      _ = bench.sample(cam, host, now_ms * ms, delay)
+      if bench.reply(cam, host, at_ms: now_ms + delay.ceil_div(ms)) == "error off_rate" {
+        is_clean = false
+      }
     }
 
     if is_clean { clean_runs += 1 }
@@ -471,48 +376,48 @@ test "in 95 runs of 100, random delays are never taken for a wrong rate" {
 }
 
 test "a chain goes round a pair that's off rate, though that has less error" {
-  var registry = declared([cam, wide_rig, host])
-  _ = registry.sample(cam, wide_rig, 0)
-  for n in 0..16 { _ = registry.sample(cam, host, n * 250 * ms, delay: n * ms) }
-  expect registry.verdict(cam, host, 4000) == "off_rate"
-  _ = registry.sample(wide_rig, host, 4000 * ms)
-  expect registry.check(cam, host, 4000, limit_us: 520_000) == 2
+  var bench = Bench([cam, wide_rig, host])
+  _ = bench.sample(cam, wide_rig, 0)
+  for n in 0..16 { _ = bench.sample(cam, host, n * 250 * ms, back: n * ms) }
+  expect bench.reply(cam, host, at_ms: 4000) == "error off_rate"
+  _ = bench.sample(wide_rig, host, 4000 * ms)
+  expect bench.measure(cam, host, at_ms: 4000).is_right(within_us: 520_000, hops: 2)
 }
 
 test "a pair is used again once its samples no longer show a wrong rate" {
-  var registry = declared([cam, host])
-  for n in 0..16 { _ = registry.sample(cam, host, n * 250 * ms, delay: n * ms) }
-  expect registry.verdict(cam, host, 4000) == "off_rate"
-  expect registry.sample(cam, host, 4000 * ms).outcome == :kept
-  _ = registry.check(cam, host, 4000, limit_us: 30_000)
+  var bench = Bench([cam, host])
+  for n in 0..16 { _ = bench.sample(cam, host, n * 250 * ms, back: n * ms) }
+  expect bench.reply(cam, host, at_ms: 4000) == "error off_rate"
+  expect fate(bench.sample(cam, host, 4000 * ms)) == "kept"
+  expect bench.measure(cam, host, at_ms: 4000).is_right(within_us: 30_000)
 }
 
 test "a new fit that spans a step is refused while that looks like a wrong rate" {
-  var registry = declared([cam, rig])
-  for now_ms in [0, 500, 750, 1000] { _ = registry.sample(rig, cam, now_ms * ms) }
+  var bench = Bench([cam, rig])
+  for now_ms in [0, 500, 750, 1000] { _ = bench.sample(rig, cam, now_ms * ms) }
   stepped = Device { ..rig, booted: 20 * ms }
-  for now_ms in [5250, 6250, 6500, 6750] { _ = registry.sample(stepped, cam, now_ms * ms) }
-  expect registry.verdict(stepped, cam, 7000) == "off_rate"
+  for now_ms in [5250, 6250, 6500, 6750] { _ = bench.sample(stepped, cam, now_ms * ms) }
+  expect bench.reply(stepped, cam, at_ms: 7000) == "error off_rate"
 
   // The fit rests on the samples from before the step until they leave it.
-  registry.stream([(stepped, cam)], 7000, 12_000)
-  _ = registry.check(stepped, cam, 12_000, limit_us: 20_000)
-  registry.stream([(stepped, cam)], 12_000, 40_000)
-  _ = registry.check(stepped, cam, 40_000, limit_us: 50)
+  bench.stream([(stepped, cam)], 7000, 12_000)
+  expect bench.measure(stepped, cam, at_ms: 12_000).is_right(within_us: 20_000)
+  bench.stream([(stepped, cam)], 12_000, 40_000)
+  expect bench.measure(stepped, cam, at_ms: 40_000).is_right(within_us: 50)
 }
 
 test "a suspected reset comes before a wrong rate, and a real one discards the pair" {
-  var registry = declared([cam, wide_imu, host])
+  var bench = Bench([cam, wide_imu, host])
   real = Device { ..wide_imu, ppm: 10_000 }
-  registry.stream([(real, host)], 0, 4000)
+  bench.stream([(real, host)], 0, 4000)
   rebooted = Device { ..real, booted: 4000 * ms }
-  _ = registry.sample(rebooted, host, 4000 * ms)
-  expect registry.verdict(rebooted, host, 4000) == "reset_suspected"
+  _ = bench.sample(rebooted, host, 4000 * ms)
+  expect bench.reply(rebooted, host, at_ms: 4000) == "error reset_suspected"
 
-  registry.stream([(rebooted, cam)], 4000, 5000)
-  expect registry.verdict(rebooted, host, 5000) == "no_route"
-  registry.stream([(rebooted, host)], 5000, 6000)
-  _ = registry.check(rebooted, host, 6000, limit_us: 260_000)
+  bench.stream([(rebooted, cam)], 4000, 5000)
+  expect bench.reply(rebooted, host, at_ms: 5000) == "error no_route"
+  bench.stream([(rebooted, host)], 5000, 6000)
+  expect bench.measure(rebooted, host, at_ms: 6000).is_right(within_us: 260_000)
 }
 
 type RatePpm = Int where -40_000 <= it <= 40_000
@@ -525,15 +430,18 @@ test "whatever a clock's rate, an answer is refused or within its error" (
 ) {
   sheet = if is_coarse { wide_imu } else { wide_rig }
   odd = Device { ..sheet, ppm: rate }
-  var registry = declared([cam, sheet, host])
+  var bench = Bench([cam, sheet, host])
   pairs = [if is_source { (odd, host) } else { (host, odd) }, (cam, host)]
   for now_ms in 200..=14_000 by 200 {
-    registry.stream(pairs, now_ms - 200, now_ms)
+    bench.stream(pairs, now_ms - 200, now_ms)
     for (from, to) in [(odd, host), (cam, odd)] {
-      verdict = registry.verdict(from, to, now_ms)
-      if verdict == "ok" { _ = registry.check(from, to, now_ms, limit_us: 600_000) }
-      if rate.abs() <= 1990 { expect verdict == "ok" }
-      if rate.abs() >= 2200 and now_ms == 4000 { expect verdict == "off_rate" }
+      reply = bench.reply(from, to, at_ms: now_ms)
+      if reply.starts_with("ok ") {
+        expect bench.measure(from, to, at_ms: now_ms).is_right(within_us: 600_000)
+      }
+
+      if rate.abs() <= 1990 { expect reply.starts_with("ok ") }
+      if rate.abs() >= 2200 and now_ms == 4000 { expect reply == "error off_rate" }
     }
   }
 }
@@ -553,7 +461,7 @@ data Datagram { source: Device, target: Device, taken: Int, delay: Int, arrival:
 // duplicated and reordered. Half of the readings are prompt.
 test "over a bad network, no fit spans a reboot" (events: [Event; 8], seed: u16) {
   var rng = random.new(seed), time = 0, datagrams = List<Datagram>()
-  var source = Device { ..cam, start: 0 }, target = Device { ..rig, bits: 40, start: 0 }
+  var source = Device { ..cam, start: 0 }, target = Device { ..wide_rig, start: 0 }
   silent_ms = events.sum(event => if event is :silence(length) { Int(length) } else { 0 })
   for event in events[..] + [Event.run(3000), Event.run(3000)] {
     match event {
@@ -575,28 +483,25 @@ test "over a bad network, no fit spans a reboot" (events: [Event; 8], seed: u16)
     }
   }
 
-  var registry = Registry.new(250 * ms), boots = Map<(Int, Int), (Int, Int)>()
-  for device in [source, target] { registry.declare(device.name, device.counter()) }
+  var bench = Bench([source, target]), boots = Map<(Int, Int), (Int, Int)>()
   for sent in datagrams.sorted_by(each => each.arrival) {
-    receipt = registry.submit(
-      sent.source.stamp(sent.taken),
-      sent.target.stamp(sent.taken + sent.delay),
-      sent.arrival,
-    )
-    if receipt.outcome is none { continue }
+    bench.now = sent.arrival
+    if fate(bench.sample(sent.source, sent.target, sent.taken, sent.delay)) == "dropped" {
+      continue
+    }
 
     // All the samples that reach the link under the same epochs are from the same boots.
-    epochs = (registry.clocks["cam"].epoch, registry.clocks["rig"].epoch)
+    epochs = (bench.registry.clocks["cam"].epoch, bench.registry.clocks["rig"].epoch)
     booted = (sent.source.booted, sent.target.booted)
     expect boots.get_or_insert(epochs, booted) == booted
   }
 
   // No reset was made up, and six seconds after the last event, the answer is good again.
-  expect registry.clocks["cam"].epoch <= events.count(event => event is :reboot(true, _))
-  expect registry.clocks["rig"].epoch <= events.count(event => event is :reboot(false, _))
-  found = registry.translate(source.stamp(time), none, "rig", time + 250 * ms)
-  miss = (i128(found.tick) - target.stamp(time).tick).abs()
-  expect miss <= found.error and miss <= target.hertz / 1000
+  expect bench.registry.clocks["cam"].epoch <= events.count(event => event is :reboot(true, _))
+  expect bench.registry.clocks["rig"].epoch <= events.count(event => event is :reboot(false, _))
+  bench.now = time + 250 * ms
+  found = bench.measure(source, target, at_ms: time / ms)
+  expect found.late.abs() <= min(found.error, ms)
 }
 
 type Node = Int where 0 <= it <= 3
@@ -629,13 +534,15 @@ data Heard {
 
 // A registry, beside the truth: its devices, and the pairs that were sampled in their present runs.
 type World {
-  registry: Registry = declared(),
-  devices: List<Device> = first_devices,
+  registry: Registry,
+  devices: List<Device> = usual_devices,
   sampled: List<(Node, Node)> = [],
   heard: List<Heard> = [],
   stated: Map<(Node, Node), Int> = Map(),
   now: Int = 0,
 }
+
+fn World.new() -> World { World { registry: Bench().registry } }
 
 fn World.sample(
   edit self,
@@ -657,6 +564,15 @@ fn World.sample(
   }
 }
 
+fn Device.stamp(self, time: Int) -> Stamp { Stamp { clock: @name, tick: @tick(time) } }
+
+// It's a trip if it has a way out.
+fn World.submit(edit self, source: Node, target: Node, delay: Int, out: Int? = none) -> Receipt {
+  (from, to) = (@devices[source], @devices[target])
+  sent = out.map(leg => to.tick(@now - leg))
+  @registry.submit(from.stamp(@now), to.stamp(@now + delay), now: @now + delay, sent)
+}
+
 fn World.link_of(self, pair: (Node, Node)) -> Link {
   @registry.links[LinkName { source: @devices[pair.0].name, target: @devices[pair.1].name }]
 }
@@ -664,7 +580,7 @@ fn World.link_of(self, pair: (Node, Node)) -> Link {
 fn World.sample_once(edit self, source: Node, target: Node, delay: Int, out: Int?) {
   (from, to) = (@devices[source], @devices[target])
   before = copy @registry.links.get(LinkName { source: from.name, target: to.name })
-  receipt = @registry.sample(from, to, @now, delay, out)
+  receipt = @submit(source, target, delay, out)
   a = receipt.source.reading() else return
   b = receipt.target.reading() else return
 
@@ -722,7 +638,7 @@ fn World.is_bounded(self, pair: (Node, Node)) -> Bool {
 
 // The counter comes back a second behind where it would have been.
 fn World.restart(edit self, node: Node) {
-  @devices[node].start = @devices[node].stamp(@now).tick
+  @devices[node].start = @devices[node].tick(@now)
   @now += 1000 * ms
   @devices[node].booted = @now
   @sampled.retain(((source, target)) => source != node and target != node)
@@ -771,7 +687,7 @@ fn World.error_of(self, pair: (Node, Node), needs_bound: Bool) -> i128? {
   if needs_bound and not @is_bounded(pair) { return none }
   (device, link) = (@devices[pair.0], @link_of(pair))
   timeline = try @registry.clocks[device.name].timeline
-  time = try timeline.time_of_present(device.stamp(@now).tick, @now)
+  time = try timeline.time_of_present(device.tick(@now), @now)
   stated = @stated.get(pair) else 0
   half_gap = link.model.line.target_at(time) - link.best_model().line.target_at(time)
   allowance = if needs_bound and stated > 0 { (stated - half_gap).abs() } else { 0 }
@@ -806,7 +722,7 @@ test "whatever has happened, the chain with the least error gives the true tick,
   actions: [Action; 14],
 ) {
   needs_bound = each(false, true)
-  var world = World {}, results = Map<u64, (i128?, u64)>()
+  var world = World(), results = Map<u64, (i128?, u64)>()
   for action in actions {
     world.act(action)
     for a, from in world.devices {
@@ -833,14 +749,14 @@ test "whatever has happened, the chain with the least error gives the true tick,
         // These samples are prompt, so a plain answer is off by its chain's stated delays.
         expect chains.any(chain => {
           shift = if needs_bound { 0 } else { chain.shift }
-          due = to.stamp(world.now).tick + (shift * to.hertz).floor_div(1000 * ms)
-          miss = (found.tick - due).floor_mod(to.counter().period)
-          chain.error - least <= margin and min(miss, to.counter().period - miss) <= found.error
+          due = to.tick(world.now) + (shift * to.hertz).floor_div(1000 * ms)
+          miss = (found.tick - due).floor_mod(to.period())
+          chain.error - least <= margin and min(miss, to.period() - miss) <= found.error
         })
 
         // Replies that name one model agree, here on a tick that's the same throughout the test.
         probe =
-          world.registry.translate(first_devices[a].stamp(0), 0, to.name, world.now, needs_bound)
+          world.registry.translate(usual_devices[a].stamp(0), 0, to.name, world.now, needs_bound)
         position = (probe.wraps, probe.tick)
         expect results.get_or_insert(probe.model, position) == position
       }
@@ -863,8 +779,8 @@ fn World.check_all(self, slack: i128 = 0, mixed: [(Node, Node)] = []) -> i128 {
         continue
       }
 
-      miss = (i128(found.tick) - to.stamp(@now).tick).abs()
-      expect min(miss, to.counter().period - miss) <= found.error + slack * to.hertz / (1000 * ms)
+      miss = (i128(found.tick) - to.tick(@now)).abs()
+      expect min(miss, to.period() - miss) <= found.error + slack * to.hertz / (1000 * ms)
       largest = max(largest, found.error * 1_000_000_000 / to.hertz)
     }
   }
@@ -887,14 +803,14 @@ test "once a jump is noticed, no answer is wrong by more than its error, and sam
   after: [Burst; 5],
 ) {
   if source == target { return }
-  var world = World {}
+  var world = World()
   for (a, b, slots) in before { world.sample(a, b, slots) }
   world.sample(source, target, slots: 12)
 
   world.devices[if is_source { source } else { target }].booted += jump * ms
   var delay = jump.abs() * ms * hidden / 100
   for slot in 1..=20 {
-    receipt = world.registry.sample(world.devices[source], world.devices[target], world.now, delay)
+    receipt = world.submit(source, target, delay)
     world.now += 250 * ms
     if receipt.outcome is some(:jump) { break }
     expect slot < 20
@@ -930,7 +846,7 @@ test "after a step's third late quarter second, no answer is wrong by more than 
   after: [Burst; 5],
 ) {
   if source == target { return }
-  var world = World {}
+  var world = World()
   for (a, b, slots) in before { world.sample(a, b, slots) }
   world.sample(source, target, slots: 12)
 

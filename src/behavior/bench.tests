@@ -4,7 +4,7 @@ import random
 import /src/protocol
 import /src/registry { Registry }
 import /src/units { second }
-import ./devices { Device, cam, host, ms, quarter, usual_devices }
+import ./devices { Device, cam, host, ms, quarter, us, usual_devices }
 
 pub const kept = "ok sample=kept source=steady target=steady"
 
@@ -34,6 +34,11 @@ pub fn Bench.ask(edit self, request: Str) -> Text {
 
 // Sends a request whose reply has to be a bare `ok`.
 pub fn Bench.tell(edit self, request: Str) { expect @ask(request) == "ok" }
+
+pub fn Bench.reset(edit self, clock: Str, time: Int) {
+  @now = max(@now, time)
+  @tell("reset {clock}")
+}
 
 pub fn field(reply: Str, name: Str) -> Str {
   expect reply.starts_with("ok ")
@@ -108,6 +113,30 @@ pub fn Bench.sample(
   @ask("trip {head} {target.tick(time - way_out)} {received}")
 }
 
+// How often a stream samples each pair, and whether half of its samples are up to 19 ms late.
+pub table Traffic | hertz: Int | is_scattered: Bool {
+  clean           | 30         | false
+  noisy           | 50         | true
+}
+
+// Samples each pair from one time to another, with all of the targets' readings late by `delay`.
+pub fn Bench.stream(
+  edit self,
+  pairs: [(Device, Device)],
+  from_ms: Int,
+  to_ms: Int,
+  traffic: Traffic = :clean,
+  delay: Int = 0,
+) {
+  var rng = random.new(from_ms)
+  for n in from_ms * traffic.hertz / 1000..to_ms * traffic.hertz / 1000 {
+    for (source, target) in pairs {
+      scatter = if traffic.is_scattered and rng.chance(0.5) { rng.below(19 * ms) } else { 0 }
+      _ = fate(@sample(source, target, n * second / traffic.hertz, delay + scatter))
+    }
+  }
+}
+
 // It's exponential, with a mean of 100 µs.
 pub fn Bench.jitter(edit self) -> Int { (-1e5 * (1.0 - @rng.float()).ln()).to_int_clamped() }
 
@@ -135,6 +164,12 @@ pub fn Bench.send_frames(
 // An answer beside the truth, in nanoseconds. `late` is negative if the answer is early.
 pub data Accuracy { late: i128, error: i128, hops: i128 }
 
+// The truth is within the error, and that's within the limit. The chain has any length that's
+// given.
+pub fn Accuracy.is_right(self, within_us: Int, hops: Int? = none) -> Bool {
+  @late.abs() <= @error and @error / us <= within_us and (hops is none or hops == Int(@hops))
+}
+
 // Compares a translation's reply with what `to` shows at `time`.
 pub fn accuracy_of(reply: Str, to: Device, time: Int) -> Accuracy {
   found = answer_of(reply)
@@ -147,11 +182,28 @@ pub fn accuracy_of(reply: Str, to: Device, time: Int) -> Accuracy {
   }
 }
 
-// Asks for the present tick of `from` on `to`.
-pub fn Bench.reply(edit self, from: Device, to: Device, option: Str = "") -> Text {
-  @ask("translate {from.name} {from.tick(@now)} {to.name} {option}")
+// Asks for the tick that `from` shows now, or else at `at_ms`, on `to`.
+pub fn Bench.reply(
+  edit self,
+  from: Device,
+  to: Device,
+  option: Str = "",
+  at_ms: Int? = none,
+) -> Text {
+  time = @time_at(at_ms)
+  @now = max(@now, time)
+  @ask("translate {from.name} {from.tick(time)} {to.name} {option}")
 }
 
-pub fn Bench.measure(edit self, from: Device, to: Device, option: Str = "") -> Accuracy {
-  accuracy_of(@reply(from, to, option), to, @now)
+pub fn Bench.measure(
+  edit self,
+  from: Device,
+  to: Device,
+  option: Str = "",
+  at_ms: Int? = none,
+) -> Accuracy {
+  reply = @reply(from, to, option, at_ms)
+  accuracy_of(reply, to, @time_at(at_ms))
 }
+
+fn Bench.time_at(self, at_ms: Int?) -> Int { at_ms.map(time => time * ms) else @now }
