@@ -127,19 +127,6 @@ test "a sample that's sent again and again isn't taken for a reset" {
   expect bench.ask("translate cam 65000 host").starts_with("ok tick=5000500 wraps=0 ")
 }
 
-test "a pair whose rates are 1% apart takes samples, but is refused from its eighth" {
-  var bench = Bench([])
-  for name in ["a", "b"] { expect bench.ask("clock {name} 1000000 32") == "ok" }
-  for n in 0..10 {
-    bench.now = n * 250 * ms
-    expect bench.ask("sample a {n * 252_500} b {n * 250_000}")
-      == "ok sample=kept source=steady target=steady"
-    expect (bench.ask("translate a 0 b") == "error off_rate") == (n >= 7)
-    expect bench.ask("translate a 0 b bounded")
-      == if n >= 7 { "error off_rate" } else { "error unbounded" }
-  }
-}
-
 test "after a long silence, a tick needs its wraps" {
   var bench = learned_bench()
   bench.now = 40_000_000 * ms

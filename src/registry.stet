@@ -37,7 +37,7 @@ pub data Receipt { source: Verdict, target: Verdict, outcome: Outcome? }
 // `error` is in ticks. `wraps` is none only for a tick on its own clock, if they can't be counted.
 pub data Translation { tick: u64, wraps: i128?, error: i128, hops: Int, model: u64 }
 
-data LinkName { source: Text, target: Text }
+pub data LinkName { source: Text, target: Text }
 
 fn LinkName.has(self, clock: Str) -> Bool { @source == clock or @target == clock }
 
@@ -48,8 +48,8 @@ fn LinkName.is_next_to(self, other: LinkName) -> Bool {
 // A stated delay belongs to the cable, so it's kept apart from the link, which comes and goes.
 pub type Registry {
   max_delay: MaxDelay,
-  clocks: Map<Text, DeviceClock> = Map(),
-  links: Map<LinkName, Link> = Map(),
+  pub readonly clocks: Map<Text, DeviceClock> = Map(),
+  pub readonly links: Map<LinkName, Link> = Map(),
   delays: Map<LinkName, StatedDelay> = Map(),
 }
   claim @clocks.size <= max_clocks and @links.size <= max_links

@@ -207,3 +207,23 @@ pub fn Bench.measure(
 }
 
 fn Bench.time_at(self, at_ms: Int?) -> Int { at_ms.map(time => time * ms) else @now }
+
+// Expects each `bounded` answer to be within its error, for ticks from the time of the `newest`
+// reading, where that's tightest, and from up to 200 s each way. Returns how many there were.
+pub fn Bench.check_bounds(edit self, devices: [Device], newest: Int) -> Int {
+  var answers = 0
+  for from in devices {
+    for to in devices {
+      if from == to { continue }
+      for offset in [0, -3 * second, @rng.below(400 * second) - 200 * second] {
+        reply = @ask("translate {from.name} {from.tick(newest + offset)} {to.name} bounded")
+        if reply is "error unbounded" | "error no_route" | "error off_rate" { continue }
+        found = accuracy_of(reply, to, newest + offset)
+        expect found.late.abs() <= found.error
+        answers += 1
+      }
+    }
+  }
+
+  answers
+}

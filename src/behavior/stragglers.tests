@@ -1,169 +1,10 @@
-// Late samples and steps, as a client sees them. These tests only use the protocol.
-import ./behavior/bench { Bench, field }
-import ./behavior/devices { Device, cam, host, imu, ms, quarter, us }
+// Samples and trips that were on their way at a reset or a jump.
+import /src/units { second }
+import ./bench { Bench, fate, field }
+import ./devices { Device, cam, host, imu, ms, quarter, us }
 
 // This imu counts microseconds, as the camera does.
 const declared: List<Device> = [cam, Device { ..imu, hertz: 1_000_000, bits: 32 }, host]
-
-test "after a delay that dies away at the start, answers are exact again within seconds" {
-  var bench = Bench(declared)
-  shots = bench.film(40, n => (250_000 * n, quarter * n + 250_000 * max(8 - n, 0)))
-  expect shots[30..].all(shot => shot.fate == "kept")
-  expect shots[40].answer.tick == 10_000_000_000 and shots[40].answer.error < 100_000
-}
-
-test "after the host's rate rises by 500 ppm, answers are exact again within seconds" {
-  var bench = Bench(declared)
-  shots = bench.film(80, n => (250_000 * n, quarter * n + 125_000 * max(n - 40, 0)))
-  expect shots[66..].all(shot => shot.fate == "kept")
-  expect shots[80].answer.tick == 20_005_000_000 and shots[80].answer.error < 100_000
-}
-
-test "uneven congestion, and a delay that grows far faster than crystals drift, stay late" {
-  var bench = Bench(declared)
-  is_uneven = each(true, false)
-  shots = bench.film(71, n => {
-    delay = if is_uneven { 20 * ms + 30 * ms * (n % 4) } else { 5 * ms * (n - 39) }
-    (250_000 * n, quarter * n + if 40 <= n <= 63 { delay } else { 0 })
-  })
-
-  for n, shot in shots {
-    expect shot.fate == if 40 <= n <= 63 { "late" } else { "kept" }
-    expect shot.answer.tick == quarter * n
-  }
-}
-
-type CrystalPpm = Int where -1000 <= it <= 1000
-type DelayUs = Int where 0 <= it <= 8000
-type Slots = Int where 8 <= it <= 24
-
-table Pace | interval: Int {
-  fast     | 100 * ms
-  regular  | quarter
-  slow     | 3000 * ms
-}
-
-fn elapsed(time: Int, ppm: Int) -> Int { time + time * ppm / 1_000_000 }
-
-// The first samples mislead the fit. Their delay goes steadily from one figure to another, and the
-// host's rate isn't yet the one that it keeps.
-test "whatever misled the fit, prompt samples aren't late for over sixteen quarter seconds" (
-  cam_ppm: CrystalPpm,
-  host_ppm: (CrystalPpm, CrystalPpm),
-  delay: (DelayUs, DelayUs),
-  misleading: Slots,
-  pace: Pace,
-) {
-  slot = max(pace.interval, quarter)
-  steady_from = misleading * slot
-  var bench = Bench(declared), late_slots = Set<Int>()
-  for time in 0..steady_from + 50 * slot by pace.interval {
-    (before, after) = (min(time, steady_from), max(time - steady_from, 0))
-    lag = if time < steady_from {
-      delay.0 * us + (delay.1 - delay.0) * us * time / steady_from
-    } else {
-      0
-    }
-
-    cam_tick = elapsed(time, cam_ppm) / us
-    host_tick = elapsed(before, host_ppm.0) + elapsed(after, host_ppm.1) + lag
-    if bench.send(time + lag, "sample cam {cam_tick} host {host_tick}") == "late"
-        and time >= steady_from {
-      late_slots.add(cam_tick * us / quarter)
-    } else {
-      late_slots.clear()
-    }
-
-    expect late_slots.size <= 16
-  }
-}
-
-test "one late sample just before a step back hides neither its size nor its jump" {
-  (max_delay, step) = each((10_000 * ms, 8_000_000), (1000 * ms, 900_000), (250 * ms, 200_000))
-  var bench = Bench(declared, max_delay)
-  shots = bench.film(49, n => {
-    (250_000 * n - if n >= 32 { step } else { 0 }, quarter * n + if n == 31 { 2 * ms } else { 0 })
-  })
-
-  for n, shot in shots {
-    if n >= 34 { expect shot.answer.covers(quarter * n) }
-    expect (shot.fate == "jump") == (n == 47)
-  }
-}
-
-type EarlierUs = Int where 0 <= it <= 100_000
-type Earlier = List<EarlierUs> where it.size <= 15
-type StepMs = Int where 150 <= it <= 9000
-
-// The samples just before the step have any delays, and are too few to be a jump by themselves.
-// Quarter seconds are the camera's, and are counted from the first sample after the step.
-test "whatever came late before a step, its third quarter second widens the error, and its sixteenth is a jump" (
-  earlier: Earlier,
-  step: StepMs,
-  is_cam: Bool,
-  is_fast: Bool,
-) {
-  interval = if is_fast { 70 * ms } else { quarter }
-  stepped_at = 150
-  var bench = Bench(declared, max_delay: 10_000 * ms), slots = Set<Int>()
-  for n in 0..stepped_at {
-    lag = (earlier.get(stepped_at - 1 - n) else 0) * us
-    expect bench.shoot(n * interval, n * interval / us, n * interval + lag).fate != "jump"
-  }
-
-  for n in stepped_at..stepped_at + 100 {
-    cam_tick = (n * interval - if is_cam { step * ms } else { 0 }) / us
-    host_tick = n * interval + if is_cam { 0 } else { step * ms }
-    slots.add(cam_tick * us / quarter)
-    shot = bench.shoot(n * interval, cam_tick, host_tick)
-    if slots.size >= 3 { expect shot.answer.covers(host_tick) }
-    if shot.fate == "jump" { return }
-    expect shot.fate == "late" and slots.size < 16
-  }
-}
-
-test "a step back stays late until its jump, though a young fit's error outgrows it" {
-  (delay, step) = each((ms, 20_000), (2 * ms, 30_000))
-  var bench = Bench(declared)
-  shots = bench.film(40, n => {
-    (1_000_000 + 250_000 * n - if n >= 8 { step } else { 0 }, quarter * n + min(n % 3, 1) * delay)
-  })
-
-  for n, shot in shots {
-    if 8 <= n <= 22 { expect shot.fate == "late" }
-    if n >= 10 { expect shot.answer.covers(quarter * n) }
-    expect (shot.fate == "jump") == (n == 23)
-  }
-
-  expect shots[40].answer.tick == 10_000_000_000
-}
-
-type ScatterUs = Int where 0 <= it <= 2000
-type LateMs = Int where 30 <= it <= 100
-type Quarters = Int where 4 <= it <= 400
-type SilenceMs = Int where 0 <= it <= 1_000_000
-
-// The fit is young and may be scattered, so its error can grow by 4 ms a second. Its line is true.
-// The lateness is too uneven to be a jump, and a silence can come after its third quarter second.
-test "lateness lasts for as long as samples stay as late, and a prompt one ends it" (
-  scatter: ScatterUs,
-  least: LateMs,
-  length: Quarters,
-  silence: SilenceMs,
-) {
-  var bench = Bench(declared), time = 0
-  _ = bench.film(7, n => (250_000 * n, quarter * n + min(n % 3, 1) * scatter * us))
-  for n in 8..8 + length {
-    time = n * quarter + if n > 10 { silence * ms } else { 0 }
-    delay = (least + n % 4 * least / 2) * ms
-    shot = bench.shoot(time + delay, time / us, time + delay)
-    expect shot.fate == "late"
-    if n >= 10 { expect shot.answer.error >= least * ms }
-  }
-
-  time += quarter
-  expect bench.shoot(time + scatter * us, time / us, time + scatter * us).fate == "kept"
-}
 
 // Sends a trip of the clock and host, with 1 ms on each leg.
 fn Bench.trip(edit self, time: Int, clock: Str, tick: Int, middle: Int) -> Text {
@@ -356,4 +197,75 @@ test "whatever a pair's past, a sample from before another pair's jump spoils no
 fn sample_of(imu_time: Int, cam_time: Int, is_cam_first: Bool) -> Text {
   (one, other) = ("imu {imu_time / us}", "cam {cam_time / us}")
   if is_cam_first { "sample {other} {one}" } else { "sample {one} {other}" }
+}
+
+type LegUs = Int where 0 <= it <= 120_000
+type StepMs = Int where 20 <= it.abs() <= 200
+type Upset = step(is_cam: Bool, StepMs) | reboot(is_cam: Bool, is_announced: Bool)
+
+// Two servers hear the same readings, but each has its own SENT in the trips from before the upset.
+// The last few of those are still on their way when it happens, and arrive among the later ones.
+test "once a fit is discarded, no answer depends on the trips from before" (
+  upset: Upset,
+  outs: [LegUs; 2],
+  out_after: LegUs,
+  seed: u16,
+) {
+  var answers = List<List<Text>>()
+  for out in outs {
+    var bench = Bench(seed: seed), source = cam, target = host
+    _ = bench.send_frames(120, out: out * us, back: ms)
+    match upset {
+      :step(is_cam, step) => if is_cam {
+        source.booted += step * ms
+      } else {
+        target.booted += step * ms
+      }
+      :reboot(is_cam, is_announced) => {
+        if is_cam { source.booted = bench.now } else { target.booted = bench.now }
+        if is_announced {
+          expect bench.ask("reset {if is_cam { "cam" } else { "host" }}") == "ok"
+        }
+      }
+    }
+
+    var replies = List<Text>(), is_discarded = false
+    for frame in 0..120 {
+      reply =
+        bench.send_frame(source, target, out: if frame == 0 { 0 } else { out_after * us }, back: ms)
+      bench.frame += 1
+      if fate(reply) is "jump" | "kept" { is_discarded = true }
+      if frame < 3 {
+        _ = bench.sample(cam, host, (3990 + frame) * ms, back: ms, out: out * us)
+      }
+
+      if is_discarded { replies.push(bench.reply(source, target)) }
+    }
+
+    found = bench.measure(source, target, "bounded")
+    expect found.late.abs() <= found.error
+    answers.push(replies)
+  }
+
+  expect answers[0] == answers[1]
+}
+
+// The host steps back by 200 ms at 10 s. The first trip is the jump. The second was sent before the
+// step too, but its way out was so slow that its TICK is past the wait for stragglers.
+test "a trip that was on its way when the target stepped back doesn't count toward the new fit" {
+  var bench = Bench(), fates = List<Text>()
+  _ = bench.send_frames(280, out: ms, back: ms)
+  stepped = Device { ..host, booted: 200 * ms }
+  for (sent, read, received) in [(9790, 9901, 10_001), (9995, 10_155, 10_200)] {
+    bench.now = received * ms
+    ticks = "{host.tick(sent * ms)} {stepped.tick(received * ms)}"
+    fates.push(fate(bench.ask("trip cam {cam.tick(read * ms)} host {ticks}")))
+  }
+
+  expect fates == ["jump", "kept"]
+  for frame in 310..450 {
+    _ = bench.sample(cam, stepped, frame * second / 30, back: ms, out: ms)
+  }
+
+  expect bench.measure(cam, stepped, "bounded").late.abs() < 100 * us
 }

@@ -1,6 +1,6 @@
-// Stated delays, as a client sees them. These tests only use the protocol.
-import ./behavior/bench { Bench, kept }
-import ./behavior/devices { Device, cam, host, ms, wide_rig }
+// Stated delays, by themselves and on bounded pairs.
+import ./bench { Bench, kept }
+import ./devices { Device, cam, host, ms, us, wide_devices, wide_rig }
 
 const declared: List<Device> = [cam, wide_rig, host]
 
@@ -240,4 +240,70 @@ test "a delay changes no sample's reply, and leaves no trace once it's removed" 
     expect cleared.all_translations() == twin.all_translations()
     expect cleared.registry == twin.registry
   }
+}
+
+test "a stated delay takes the place of half the gap, and leaves a plain answer's error" {
+  var bench = Bench(seed: each(0..5))
+  (out, back) = each((ms, ms), (0, 3 * ms))
+  _ = bench.send_frames(300, out, back)
+  before = bench.measure(cam, host)
+  expect bench.ask("delay cam host {back}") == "ok"
+  expect bench.measure(cam, host).error == before.error
+  for (from, to) in [(cam, host), (host, cam)] {
+    expect bench.measure(from, to).late.abs() < 100 * us
+  }
+}
+
+test "a `bounded` answer moves by a stated delay too, and its error allows for the move" {
+  var bench = Bench(seed: each(0..5))
+  (out, back) = each((ms, ms), (0, 3 * ms), (3 * ms, 0))
+  _ = bench.send_frames(300, out, back)
+  (from, to) = each((cam, host), (host, cam))
+  before = bench.measure(from, to, "bounded")
+  expect bench.ask("delay cam host {each(1, ms, 3 * ms, 250 * ms)}") == "ok"
+  found = bench.measure(from, to, "bounded")
+  expect found.late == bench.measure(from, to).late and found.late.abs() <= found.error
+
+  // Going backward, the move also changes which of the source's ticks the error is for.
+  moved = (found.late - before.late).abs()
+  expect (found.error - before.error - moved).abs() <= moved / 200 + 2 * us
+}
+
+test "a stated delay doesn't bound a pair" {
+  var bench = Bench()
+  _ = bench.send_frames(300, out: none, back: ms)
+  expect bench.ask("delay cam host {ms}") == "ok"
+  expect bench.reply(cam, host, "bounded") == "error unbounded"
+}
+
+test "only `bounded` goes round a pair whose stated delay is far from what its trips show" {
+  var bench = Bench(wide_devices)
+  for _ in 0..300 {
+    for (source, target) in [(cam, wide_rig), (wide_rig, host)] {
+      _ = bench.send_frame(source, target, out: ms, back: ms)
+    }
+
+    _ = bench.send_frames(1, out: ms, back: ms)
+  }
+
+  expect bench.measure(cam, host, "bounded").hops == 1
+  expect bench.ask("delay cam host {50 * ms}") == "ok"
+  expect bench.measure(cam, host).hops == 1 and bench.measure(cam, host, "bounded").hops == 2
+}
+
+// The truth is at the very edge of each pair's bound, and each figure moves the line away from it.
+test "a chain's bound holds with crystals near their limits, and the worst stated delays" {
+  sign = each(1, -1)
+  (out, back, stated) = each((0, 0, 250 * ms), (240 * ms, 0, 250 * ms), (0, 240 * ms, 1))
+  signs = each([1, -1, 1, -1], [1, 1, 1, -1])
+  devices = List.filled_by(4, n => Device { ..host, name: "c{n}", ppm: sign * signs[n] * 999 })
+  var bench = Bench(devices)
+  for n in 0..3 { expect bench.ask("delay c{n} c{n + 1} {stated}") == "ok" }
+  for frame in 0..40 {
+    for n in 0..3 {
+      _ = bench.sample(devices[n], devices[n + 1], frame * 250 * ms, back, out)
+    }
+  }
+
+  expect bench.check_bounds(devices, newest: 9750 * ms + each(0, back - stated)) == 36
 }
