@@ -1,5 +1,5 @@
 // These tests run the real main on a simulated network and clock.
-import server/scenarios { checkpoint, send_sigterm, udp_connect_to, wait, write_bytes }
+import server/scenarios { checkpoint, run_command, send_sigterm, udp_connect_to, wait, write_bytes }
 
 with scenarios
 
@@ -51,6 +51,21 @@ test "--max-delay, or else 250 ms, is how long readings are ignored after a rese
       reply = send("a", "3 sample a {elapsed} b {elapsed}")
       expect reply.contains("source=ignored") == (elapsed <= limit_ms)
     }
+  })
+}
+
+test "a --max-delay under 1 ms or over 60 s is refused" {
+  with_server(() => {
+    run = run_command("--listen 127.0.0.1:8091 --max-delay {each("999us", "61s")}")
+    expect run.exit_code == 2 and run.stdout == ""
+    expect run.stderr.contains("has to be from 1ms to 60s")
+  })
+}
+
+test "the server listens with a --max-delay of 1 ms or of 60 s" {
+  settings: List<Text> = ["--listen", "127.0.0.1:8090", "--max-delay", each("1ms", "60s")]
+  scenarios.run(main, settings: settings, () => {
+    expect send("a", "1 clock cam 1000000 32") == "1 ok\n"
   })
 }
 

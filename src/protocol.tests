@@ -48,6 +48,14 @@ test "a request can have up to 512 bytes" {
   expect answer(edit bench.registry, request.pad_end(512), now: 0) == "7 ok\n"
 }
 
+test "an id can have up to 32 characters, and any blanks can part the words" {
+  var bench = Bench([])
+  id = "a".repeat(32)
+  request = "{id}\tclock  cam\t1000000 32"
+  expect answer(edit bench.registry, request, now: 0) == "{id} ok\n"
+  expect answer(edit bench.registry, "a{request}", now: 0) is none
+}
+
 test "a tick translates to its own clock exactly" (tick: u64) {
   var bench = Bench([])
   expect bench.ask("clock tsc 2994374000 64") == "ok"
@@ -206,6 +214,14 @@ test "a counter that wraps too fast for the longest delay is refused" {
   var bench = Bench([])
   expect bench.ask("clock imu 32768 15") == "error wraps_too_fast"
   expect bench.ask("clock imu 32768 16") == "ok"
+}
+
+// The laps of a and b are both just long enough, but b's tick isn't a whole number of nanoseconds.
+test "a lap's limit counts a tick in whole nanoseconds, rounded up" {
+  var bench = Bench([])
+  expect bench.ask("clock a 4 3") == "ok"
+  expect bench.ask("clock c 59 6") == "ok"
+  expect bench.ask("clock b 60 6") == "error wraps_too_fast"
 }
 
 test "there's room for only so many links" {

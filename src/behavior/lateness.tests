@@ -162,6 +162,19 @@ test "lateness lasts for as long as samples stay as late, and a prompt one ends 
   expect bench.shoot(time + scatter * us, time / us, time + scatter * us).fate == "kept"
 }
 
+test "any prompt sample ends lateness, even a straggler from before a step" {
+  var bench = Bench([cam, host], max_delay: 10_000 * ms)
+  _ = bench.film(10, n => (250_000 * n, quarter * n))
+  for n in 12..=14 {
+    expect bench.shoot(n * quarter, 250_000 * n - 20_000, quarter * n).fate == "late"
+  }
+
+  request = "translate cam 3480000 host"
+  expect bench.ask(request).starts_with("ok tick=3480000000 wraps=0 error=20008437 ")
+  expect bench.send(14 * quarter, "sample cam 2750000 host 2750000000") == "kept"
+  expect bench.ask(request).starts_with("ok tick=3480000000 wraps=0 error=7603 ")
+}
+
 test "a trip that's slow on its way back is only late" {
   var bench = Bench()
   _ = bench.send_frames(300, out: ms, back: ms)

@@ -1,7 +1,7 @@
 // What a reset retires, whether it's noticed or announced.
 import random
 import ./bench { Bench, fate, field }
-import ./devices { Device, cam, host, ms, rig, us, wide_rig }
+import ./devices { Device, cam, host, imu, ms, quarter, rig, us, wide_rig }
 
 test "a reset that's seen on one link retires the clock's other links" {
   var bench = Bench()
@@ -37,6 +37,28 @@ test "a clock that may have been reset can't be either end of a chain, but can b
   (from, to) = each((cam, host), (host, cam), (rig, cam), (cam, rig))
   expect bench.reply(from, to, each("", "wraps=0")) == "error reset_suspected"
   expect bench.measure(rig, host, at_ms: 10_000).is_right(within_us: 100, hops: 2)
+}
+
+test "`no_route` comes before TO's `reset_suspected` if FROM has no readings" {
+  var bench = Bench([cam, host, imu])
+  expect bench.send(0, "sample cam 0 host 0") == "kept"
+  expect bench.send(0, "sample cam 9000000 host 0") == "dropped"
+  expect bench.ask("translate imu 0 cam") == "error no_route"
+  expect bench.ask("translate cam 0 imu") == "error reset_suspected"
+}
+
+// README.md has this as a limit.
+test "a counter that has stopped is suspect, until it passes for steady a lap later" {
+  var bench = Bench([cam, host, imu])
+  for n in 0..=19 {
+    bench.now = n * quarter
+    reply = bench.ask("sample imu {8192 * min(n, 12) % 65_536} host {n * quarter}")
+    if 14 <= n <= 18 {
+      expect reply == "ok sample=dropped source=suspect target=steady"
+    }
+
+    if n == 19 { expect reply == "ok sample=jump source=steady target=steady" }
+  }
 }
 
 test "two devices that restart together are both noticed" {

@@ -1,6 +1,6 @@
 // Stated delays, by themselves and on bounded pairs.
 import ./bench { Bench, kept }
-import ./devices { Device, cam, host, ms, us, wide_devices, wide_rig }
+import ./devices { Device, cam, host, ms, quarter, us, wide_devices, wide_rig }
 
 const declared: List<Device> = [cam, wide_rig, host]
 
@@ -37,6 +37,19 @@ test "a new figure replaces the old one, 0 removes it, and the other order's say
     bench.tell("delay {delay}")
     expect bench.ask("translate cam 2250000 host") == first
   }
+}
+
+// README.md has this as a limit.
+test "sampling the reverse pair can bypass a stated delay" {
+  var bench = Bench([cam, host])
+  bench.tell("delay cam host 1000000")
+  bench.send_delayed(0, 10)
+  expect bench.translate("cam 2250000 host").tick == 2_250_000_000
+  for n in 10..=19 {
+    _ = bench.send(n * quarter, "sample host {n * quarter} cam {250_000 * n + 1000}")
+  }
+
+  expect bench.translate("cam 4750000 host").tick == 4_749_000_000
 }
 
 test "`model` changes with the figure, and not when it's stated again" {

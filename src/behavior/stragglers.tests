@@ -145,6 +145,17 @@ test "a new pair's samples are late for just the longest delay after a jump of e
   expect bench.send(3250 * ms + 1, request) == "kept"
 }
 
+test "a clock that's forgotten forgets a jump, and the other clock of its pair doesn't" {
+  var bench = Bench([cam, host, imu])
+  _ = bench.film(11, n => (250_000 * n, quarter * n))
+  expect bench.send(3000 * ms, "sample cam 3100000 host 3000000000") == "jump"
+  bench.tell("forget cam")
+  bench.declare(cam)
+  expect bench.send(3000 * ms, "sample cam 3100000 imu 0") == "kept"
+  expect bench.send(3000 * ms, "sample cam 3100000 host 3000000000") == "late"
+  expect bench.send(3500 * ms, "sample cam 3600000 host 3500000000") == "kept"
+}
+
 type Past = unsampled | retired | young | settled | jumped
 
 // The camera steps ahead at 20 s, which cam-host reports. A sample of imu and cam was taken just
