@@ -4,8 +4,9 @@ part proofs/reply_order, proofs/sample_replies
 import graph { Network }
 import ./counter { Count, Counter }
 import ./device_clock { DeviceClock, Verdict }
-import ./link { Link, Outcome, Pair, Warning }
+import ./link { Link, Outcome, Warning }
 import ./model { Uncertainty, max_uncertainty }
+import ./observation { Observation }
 import ./route { Hop, Route }
 import ./timeline { Timeline }
 import ./units { MaxDelay, Nanos, StatedDelay }
@@ -290,11 +291,11 @@ pub fn Registry.submit(
   claim if succeeds and result.outcome is some(:jump) {
     (old @links).get(ends) is some(jumped)
       and result.source.reading() is some(shown)
-      and result.target.reading() is some(seen)
+      and result.target.reading() is some(taken)
       and every other: LinkName {
         if other.is_next_to(ends) and @links.get(other) is some(link) {
           link.doubt() >= min(
-            (seen.time - jumped.model.line.target_at(shown.time)).abs() + @max_delay,
+            (taken.time - jumped.model.line.target_at(shown.time)).abs() + @max_delay,
             max_uncertainty,
           )
         }
@@ -314,7 +315,7 @@ pub fn Registry.submit(
   if length is some(taken) and taken > @max_delay { fail Refusal.slow_trip }
 
   var receipt = Receipt { source: @read(source, now), target: @read(target, now), outcome: none }
-  pair = Pair {
+  seen = Observation {
     source: receipt.source.reading() else return receipt,
     target: receipt.target.reading() else return receipt,
     arrival: now,
@@ -322,11 +323,11 @@ pub fn Registry.submit(
 
   // SENT isn't judged as a reading of its own, so its time comes from RECEIVED's. That's never
   // 73 years before the origin, so it's in range.
-  sent_time = if length is some(taken) { Nanos.of(pair.target.time - taken) } else { none }
+  sent_time = if length is some(taken) { Nanos.of(seen.target.time - taken) } else { none }
   if edit @links.get(name) is some(known)
-      and known.is_between(pair.source.epoch, pair.target.epoch) {
-    size = known.largest_jump(pair)
-    receipt.outcome = known.add(pair, sent_time)
+      and known.is_between(seen.source.epoch, seen.target.epoch) {
+    size = known.largest_jump(seen)
+    receipt.outcome = known.add(seen, sent_time)
     if receipt.outcome is some(:jump) {
       warn_neighbors(edit @links, name, size, now)
       note_jump(edit @clocks, name, now)
@@ -341,7 +342,7 @@ pub fn Registry.submit(
     return Receipt { ..receipt, outcome: :late }
   }
 
-  @links[name] = Link(pair, resolution, @max_delay, sent_time, upset_at)
+  @links[name] = Link(seen, resolution, @max_delay, sent_time, upset_at)
   Receipt { ..receipt, outcome: :kept }
 }
 
