@@ -5,20 +5,11 @@ import ./observation { Observation, keep_promptest }
 import ./slots { is_in_slot_order }
 import ./trips { Trip, Trips }
 import ./units { MaxDelay, Nanos, StatedDelay, second }
-
-// Old samples are dropped, since drift changes with temperature.
-const max_samples = 128
-const max_age = 600 * second
-
-// A sample is out of line if it misses the model by this much more than twice its error.
-const least_jump = second / 1000
+import ./window { Window }
 
 // How many slots in a row have to be late before the error is widened, and before it's a jump.
 const late_slots_to_doubt = 3
 const late_slots_to_jump = 16
-
-// How many slots have to have a trip before the link is bounded.
-const trips_to_bound = 8
 
 pub type Outcome =
   | kept     // It's part of the fit.
@@ -33,23 +24,19 @@ pub data Warning { size: Uncertainty, until: Int }
 // Of the late samples from one slot, the promptest, and the last to arrive.
 data LateSlot { promptest: Observation, last: Observation }
 
-// `kept` is in order of slot, and they're all from these two epochs. `late` has the promptest
+// `late` has the promptest
 // sample from each slot since the last one that was in line, and the first late one arrived at
 // `late_since`. `confirmed_at` is when the latest sample that bore out the model arrived. Samples
 // whose source time is before `starts_at` may be from before a jump. `trips` has the best trip from
-// some of the slots of `kept`. `bounded` is what they make of the
+// some of the slots of `window`. `bounded` is what they make of the
 // model, and is only used to translate.
 //
 // A late sample whose source time goes back is a straggler, or follows a step back. `late` is right
 // if it's a straggler. `recent` has the same samples in order of arrival, in case it's a step.
 pub type Link {
-  pub readonly source_epoch: Int,
-  pub readonly target_epoch: Int,
-  pub readonly model: Model,
+  pub readonly window: Window,
   pub readonly bounded: Model? = none,
-  pub readonly max_delay: MaxDelay,
   pub readonly confirmed_at: Nanos,
-  kept: List<Observation>,
   trips: Trips,
   late: List<Observation> = [],
   recent: List<LateSlot> = [],
@@ -59,43 +46,17 @@ pub type Link {
   // When one of its clocks was last reset, or may have jumped.
   pub readonly upset_at: Nanos? = none,
   warning: Warning? = none,
-  resolution: Resolution,
 }
-  claim every seen in @kept {
-    seen.source.epoch == @source_epoch and seen.target.epoch == @target_epoch
-  }
-  claim 1 <= @kept.size <= max_samples and is_in_slot_order(@kept)
-  claim span_of(@kept) <= 600 * second
-  claim @model == fit_of(@kept, @resolution, @max_delay)
   claim every trip in @trips.best {
-    trip.tick.epoch == @source_epoch and trip.sent.epoch == @target_epoch
+    trip.tick.epoch == @window.source_epoch and trip.sent.epoch == @window.target_epoch
   }
   claim if @bounded is not none { @trips.best.size >= 8 }
-  claim @bounded == bound_of(@model, @kept, @trips.best, @resolution)
+  claim @bounded == @trips.bound(@window)
   claim @late.size <= late_slots_to_jump and is_in_slot_order(@late)
   claim @recent.size <= late_slots_to_jump and @recent.is_empty() == @late.is_empty()
-  claim @late.is_empty() or @model.is_settled
-  claim @late.is_empty() or @late_limit >= 2 * @resolution + second / 1000
-  claim every seen in @late { @model.line.delay_of(seen.sample()) > @late_limit }
-
-fn fit_of(kept: [Observation], resolution: Resolution, max_delay: MaxDelay) -> Model {
-  // Samples from opposite sides of a reset are never fitted together.
-  proved require every seen in kept {
-    seen.source.epoch == kept[0].source.epoch and seen.target.epoch == kept[0].target.epoch
-  }
-
-  proved require not kept.is_empty() and is_in_slot_order(kept)
-
-  Model.fit(kept.map(seen => seen.sample()), resolution, max_delay)
-}
-
-fn bound_of(model: Model, kept: [Observation], trips: [Trip], resolution: Resolution) -> Model? {
-  proved require not model.is_bounded and not model.is_stated
-  proved require not kept.is_empty() and is_in_slot_order(kept) and is_in_slot_order(trips)
-
-  if trips.size < trips_to_bound { return none }
-  model.bounded_by(kept.map(seen => seen.sample()), trips.map(trip => trip.floor()), resolution)
-}
+  claim @late.is_empty() or @window.model.is_settled
+  claim @late.is_empty() or @late_limit >= 2 * @window.resolution + second / 1000
+  claim every seen in @late { @window.model.line.delay_of(seen.sample()) > @late_limit }
 
 pub fn Link.new(
   first: Observation,
@@ -110,41 +71,24 @@ pub fn Link.new(
   }
 
   var trips = Trips()
-  model = fit_of([first], resolution, max_delay)
+  fitted = Window(first, resolution, max_delay)
   if sent is some(time) and not may_span_upset(first, upset_at, max_delay) {
-    _ = trips.keep(Trip(first, time), model.line)
+    _ = trips.keep(Trip(first, time), fitted.model.line)
   }
 
-  Link {
-    source_epoch: first.source.epoch,
-    target_epoch: first.target.epoch,
-    model,
-    confirmed_at: first.arrival,
-    kept: [first],
-    trips,
-    upset_at,
-    resolution,
-    max_delay,
-  }
+  Link { window: fitted, confirmed_at: first.arrival, trips, upset_at }
 }
 
 pub fn Link.is_between(self, source_epoch: Int, target_epoch: Int) -> Bool {
-  @source_epoch == source_epoch and @target_epoch == target_epoch
+  @window.is_between(source_epoch, target_epoch)
 }
 
-spec fn Link.delay_of(self, seen: Observation) -> Int { @model.line.delay_of(seen.sample()) }
+spec fn Link.delay_of(self, seen: Observation) -> Int { @window.model.line.delay_of(seen.sample()) }
 
 spec fn Link.is_improved_by(self, seen: Observation) -> Bool {
-  delay = @model.line.delay_of(seen.sample())
-  is_in_line = delay.abs() <= second / 1000 + 2 * @model.error_at(seen.source.time)
-  (is_in_line or not @model.is_settled) and @is_promptest(seen)
-}
-
-spec fn Link.is_promptest(self, seen: Observation) -> Bool {
-  delay = @model.line.delay_of(seen.sample())
-  every other in @kept {
-    other.slot() != seen.slot() or delay < @model.line.delay_of(other.sample())
-  }
+  delay = @window.model.line.delay_of(seen.sample())
+  is_in_line = delay.abs() <= second / 1000 + 2 * @window.model.error_at(seen.source.time)
+  (is_in_line or not @window.model.is_settled) and @window.is_promptest(seen)
 }
 
 spec fn is_trip_of(trip: Trip, seen: Observation, sent: Nanos?) -> Bool {
@@ -154,17 +98,18 @@ spec fn is_trip_of(trip: Trip, seen: Observation, sent: Nanos?) -> Bool {
 // For a trip, `sent` is a time on the target from before the source was read.
 pub fn Link.add(edit self, seen: Observation, sent: Nanos? = none) -> Outcome {
   proved require @is_between(seen.source.epoch, seen.target.epoch)
-  claim @is_between(seen.source.epoch, seen.target.epoch) and @max_delay == old @max_delay
-  claim if result is :jump { @kept == [seen] }
+  claim @is_between(seen.source.epoch, seen.target.epoch)
+    and @window.max_delay == old @window.max_delay
+  claim if result is :jump { @window.kept == [seen] }
 
   // A trip that no delay explains is a jump at once, unless its SENT may be older than the fit.
-  claim if old @model.is_settled
+  claim if old @window.model.is_settled
       and (old @warning is not none or not (old self).may_span_jump(seen))
       and not (old @starts_at is some(start) and seen.source.time < start)
       and sent is some(time)
       and time <= seen.target.time
-      and time - (old @model).line.target_at(seen.source.time)
-        > second / 1000 + 2 * (old @model).error_at(seen.source.time) {
+      and time - (old @window.model).line.target_at(seen.source.time)
+        > second / 1000 + 2 * (old @window.model).error_at(seen.source.time) {
     result is :jump
   }
 
@@ -177,13 +122,14 @@ pub fn Link.add(edit self, seen: Observation, sent: Nanos? = none) -> Outcome {
   claim if result is :jump { @upset_at == seen.arrival } else { @upset_at == old @upset_at }
   claim if old @bounded is none
       and @upset_at is some(then)
-      and seen.arrival <= then + 2 * @max_delay {
+      and seen.arrival <= then + 2 * @window.max_delay {
     every trip in @trips.best { (old @trips.best).has(trip) }
   }
 
   // After a jump, nothing is fitted that could still have been on its way from before it.
   claim if result is :jump {
-    @starts_at is some(start) and @max_delay <= start - seen.source.time <= 2 * @max_delay
+    @starts_at is some(start)
+      and @window.max_delay <= start - seen.source.time <= 2 * @window.max_delay
   }
 
   claim if old @starts_at is some(start) {
@@ -191,14 +137,17 @@ pub fn Link.add(edit self, seen: Observation, sent: Nanos? = none) -> Outcome {
   }
 
   // A sample that's set aside doesn't move the fit, and one that's said to be kept is part of it.
-  claim if result is :late | :skipped { @kept == old @kept and @model == old @model }
-  claim if result is :kept { @kept.has(seen) }
+  claim if result is :late | :skipped {
+    @window.kept == old @window.kept and @window.model == old @window.model
+  }
+
+  claim if result is :kept { @window.kept.has(seen) }
 
   // A sample never displaces a prompter one, or joins a settled fit that it's out of line with.
   // But after a warning, nothing joins a fit that's too new to tell.
   claim if result is :kept {
-    if old @warning is some(warning) and not old @model.is_settled {
-      @kept == [seen] and seen.arrival > warning.until
+    if old @warning is some(warning) and not old @window.model.is_settled {
+      @window.kept == [seen] and seen.arrival > warning.until
     } else {
       (old self).is_improved_by(seen)
     }
@@ -218,7 +167,7 @@ pub fn Link.add(edit self, seen: Observation, sent: Nanos? = none) -> Outcome {
   }
 
   // A sample that's on the line is never added to the late ones.
-  claim if (old self).delay_of(seen).abs() <= second / 1000 + 2 * old @resolution
+  claim if (old self).delay_of(seen).abs() <= second / 1000 + 2 * old @window.resolution
       and result is :late {
     self == old self
   }
@@ -232,7 +181,7 @@ pub fn Link.add(edit self, seen: Observation, sent: Nanos? = none) -> Outcome {
   claim @confirmed_at == old @confirmed_at or @confirmed_at == seen.arrival
   claim if result is :late {
     @confirmed_at == old @confirmed_at
-  } else if old @model.is_settled {
+  } else if old @window.model.is_settled {
     @confirmed_at == seen.arrival
   }
 
@@ -249,16 +198,16 @@ pub fn Link.add(edit self, seen: Observation, sent: Nanos? = none) -> Outcome {
   counted = if @may_span_jump(seen) { none } else { sent }
 
   // A reset can leave a counter so near to where it would have been that only the model can tell.
-  if @model.is_settled {
-    delay = @model.line.delay_of(seen.sample())
-    limit = 2 * @model.error_at(seen.source.time) + least_jump
+  if @window.model.is_settled {
+    delay = @window.model.line.delay_of(seen.sample())
+    limit = @window.usual_limit(seen)
     if delay < -limit { return @start_over(seen) }  // Nothing arrives before it was sent.
     if delay > limit {
       // No delay explains a source that was read before it was asked. A fit that has been warned is
       // from before the jump, so an old SENT can't mislead it.
       trusted = if @warning is none { counted } else { sent }
       is_impossible =
-        trusted is some(time) and @model.line.delay_of(Trip(seen, time).floor()) > limit
+        trusted is some(time) and @window.model.line.delay_of(Trip(seen, time).floor()) > limit
       return if is_impossible { @start_over(seen) } else { @add_late(seen, limit) }
     }
 
@@ -267,13 +216,17 @@ pub fn Link.add(edit self, seen: Observation, sent: Nanos? = none) -> Outcome {
   } else if @warning is some(warning) {
     // This fit can't tell whether the jump was one of its own clocks', so it has to assume so.
     if seen.arrival <= warning.until { return :late }
-    self = Link { ..Link(seen, @resolution, @max_delay, sent, @upset_at), starts_at: @starts_at }
+    self = Link {
+      ..Link(seen, @window.resolution, @window.max_delay, sent, @upset_at),
+      starts_at: @starts_at,
+    }
+
     return :kept
   }
 
-  if is_too_old(seen, @kept) { return :late }
+  if @window.is_past(seen) { return :late }
   if @warning is some(warning) and seen.arrival > warning.until { @warning = none }
-  if @model.is_settled or @is_on_the_line(seen) { @confirmed_at = seen.arrival }
+  if @window.model.is_settled or @is_on_the_line(seen) { @confirmed_at = seen.arrival }
   @late.clear()
   @recent.clear()
   @keep(seen, counted)
@@ -282,7 +235,7 @@ pub fn Link.add(edit self, seen: Observation, sent: Nanos? = none) -> Outcome {
 // If the target stepped back while a trip was on its way, its SENT is too late for the new fit.
 // A bound that's still there is from before the upset, and goes with its fit if that was a step.
 fn Link.may_span_jump(self, seen: Observation) -> Bool {
-  @bounded is none and may_span_upset(seen, @upset_at, @max_delay)
+  @bounded is none and may_span_upset(seen, @upset_at, @window.max_delay)
 }
 
 // A trip's way out can take the longest delay, and so can its way from the source to the server.
@@ -293,34 +246,27 @@ fn may_span_upset(seen: Observation, upset_at: Nanos?, max_delay: MaxDelay) -> B
 // Takes in a sample that's in line. A trip counts even if its sample is skipped.
 fn Link.keep(edit self, seen: Observation, sent: Nanos?) -> Outcome {
   proved require @is_between(seen.source.epoch, seen.target.epoch)
-  proved require @late.is_empty() and not is_too_old(seen, @kept)
-  claim self == Link { ..old self, kept: @kept, trips: @trips, model: @model, bounded: @bounded }
+  proved require @late.is_empty() and not @window.is_past(seen)
+  claim self == Link { ..old self, window: @window, trips: @trips, bounded: @bounded }
+  claim @window.resolution == old @window.resolution and @window.max_delay == old @window.max_delay
+  claim @is_between(seen.source.epoch, seen.target.epoch)
   claim if result is :kept {
-    @kept.has(seen) and (old self).is_promptest(seen)
+    @window.kept.has(seen) and (old self).window.is_promptest(seen)
   } else {
-    result is :skipped and @kept == old @kept and @model == old @model
+    result is :skipped and @window.kept == old @window.kept and @window.model == old @window.model
   }
 
   claim every trip in @trips.best { (old @trips.best).has(trip) or is_trip_of(trip, seen, sent) }
 
-  is_best_trip = sent is some(time) and @trips.keep(Trip(seen, time), @model.line)
-  is_kept = keep_promptest(edit @kept, seen, @model.line)
-  prove is_in_slot_order(@kept)
-  if is_kept {
-    drop_oldest(edit @kept)
-    prove is_in_slot_order(@kept)
-    @trips.drop_before(@kept[0].slot())
-    @model = fit_of(@kept, @resolution, @max_delay)
-  }
-
-  // Without these steps on order, the proof needs the longer search.
-  prove is_in_slot_order(@kept) and is_in_slot_order(@trips.best)
-  if is_kept or is_best_trip { @bounded = bound_of(@model, @kept, @trips.best, @resolution) }
+  is_best_trip = sent is some(time) and @trips.keep(Trip(seen, time), @window.model.line)
+  is_kept = @window.keep(seen)
+  if is_kept { @trips.drop_before(@window.kept[0].slot()) }
+  if is_kept or is_best_trip { @bounded = @trips.bound(@window) }
   if is_kept { :kept } else { :skipped }
 }
 
 // The model that translates the link's ticks, unless it has a stated delay.
-pub fn Link.best_model(self) -> Model { @bounded else @model }
+pub fn Link.best_model(self) -> Model { @bounded else @window.model }
 
 // A stated delay moves the fit, and not the bounded line, or the delay would be taken out twice.
 // Returns none if that would take the line out of the range of times.
@@ -328,43 +274,41 @@ pub fn Link.model_with(self, delay: StatedDelay?, needs_bound: Bool) -> Model? {
   claim if delay is some(nanos) {
     if result is some(model) {
       model == @best_model().moved_to(model.line, needs_bound) and every source: Nanos {
-        model.line.target_at(source) == @model.line.target_at(source) - nanos
+        model.line.target_at(source) == @window.model.line.target_at(source) - nanos
       }
     } else {
-      @model.line.through.target - nanos < -(1 << 61)
+      @window.model.line.through.target - nanos < -(1 << 61)
     }
   } else {
     result == @best_model()
   }
 
   stated = delay else return @best_model()
-  @best_model().moved_to(try @model.line.earlier_by(stated), needs_bound)
+  @best_model().moved_to(try @window.model.line.earlier_by(stated), needs_bound)
 }
 
 // A new fit's error is wide enough to hide a jump, so only a sample that needs none of it shows
 // that there hasn't been one.
 fn Link.is_on_the_line(self, seen: Observation) -> Bool {
-  @model.line.delay_of(seen.sample()).abs() <= @least_limit()
+  @window.model.line.delay_of(seen.sample()).abs() <= @window.least_limit()
 }
 
-fn Link.least_limit(self) -> Int { 2 * @resolution + least_jump }
-
 fn Link.add_late(edit self, seen: Observation, limit: i128) -> Outcome {
-  proved require @model.is_settled and limit >= @least_limit()
+  proved require @window.model.is_settled and limit >= @window.least_limit()
   proved require @delay_of(seen) > limit or (not @late.is_empty() and @delay_of(seen) > @late_limit)
 
   // A sample that's nearer to the line than to this one may be prompt. Halving stops at the model's
   // own limit, or a delay that dies away would leave no room for the model's error.
-  halfway = max(max(@model.line.delay_of(seen.sample()), limit) / 2, @least_limit())
+  halfway = max(max(@window.model.line.delay_of(seen.sample()), limit) / 2, @window.least_limit())
   if @late.is_empty() {
     @late_since = seen.arrival
     @late_limit = halfway
   }
 
   @late_limit = min(@late_limit, halfway)
-  _ = keep_promptest(edit @late, seen, @model.line)
+  _ = keep_promptest(edit @late, seen, @window.model.line)
   if @late.size > late_slots_to_jump { _ = @late.remove(0) }
-  keep_recent(edit @recent, seen, @model)
+  keep_recent(edit @recent, seen, @window.model)
   is_jump = @shows_jump(@late, limit) or @shows_jump(@latest(late_slots_to_jump), limit)
   if is_jump { @start_over(seen) } else { :late }
 }
@@ -378,7 +322,7 @@ fn Link.latest(self, count: Size) -> List<Observation> {
   var found = List<Observation>()
   for slot in slots {
     seen = if slot.promptest.arrival > slots[0].last.arrival { slot.promptest } else { slot.last }
-    _ = keep_promptest(edit found, seen, @model.line)
+    _ = keep_promptest(edit found, seen, @window.model.line)
   }
 
   found
@@ -394,7 +338,7 @@ fn Link.shows_jump(self, late: [Observation], limit: i128) -> Bool {
 
   // The limit can outgrow the delays, and any congestion would then pass for a straight line.
   allowed = min(limit, @least_delay(late)) / 2
-  scatter(samples, @model.line) <= allowed or scatter(samples, line.fit(samples)) <= allowed
+  scatter(samples, @window.model.line) <= allowed or scatter(samples, line.fit(samples)) <= allowed
 }
 
 // How much later the median sample is than the promptest, at the line's drift.
@@ -406,7 +350,8 @@ fn scatter(samples: [Sample], along: Line) -> i128 {
 }
 
 fn Link.least_delay(self, late: [Observation]) -> i128 {
-  late.map(seen => @model.line.delay_of(seen.sample())).min() else panic("there are late samples")
+  late.map(seen => @window.model.line.delay_of(seen.sample())).min()
+    else panic("there are late samples")
 }
 
 // The late samples go too, since the first few may be from before the jump. Stragglers from before
@@ -416,10 +361,10 @@ fn Link.least_delay(self, late: [Observation]) -> i128 {
 // This sample may itself be from before another link's jump, and then the warning of that has to
 // stay.
 fn Link.start_over(edit self, seen: Observation) -> Outcome {
-  delay = @model.line.delay_of(seen.sample())
+  delay = @window.model.line.delay_of(seen.sample())
   self = Link {
-    ..Link(seen, @resolution, @max_delay, upset_at: seen.arrival),
-    starts_at: seen.source.time + delay.clamp(@max_delay, 2 * @max_delay),
+    ..Link(seen, @window.resolution, @window.max_delay, upset_at: seen.arrival),
+    starts_at: seen.source.time + delay.clamp(@window.max_delay, 2 * @window.max_delay),
     warning: if @warning is some(warning) and seen.arrival <= warning.until {
       warning
     } else {
@@ -432,17 +377,22 @@ fn Link.start_over(edit self, seen: Observation) -> Outcome {
 
 // The largest jump that could explain the sample, whose own delay may hide part of it.
 pub fn Link.largest_jump(self, seen: Observation) -> Uncertainty {
-  miss = @model.line.delay_of(seen.sample()).abs()
-  min(miss + @model.error_at(seen.source.time) + @max_delay, max_uncertainty)
+  miss = @window.model.line.delay_of(seen.sample()).abs()
+  min(miss + @window.model.error_at(seen.source.time) + @window.max_delay, max_uncertainty)
 }
 
 // Says that one of the link's clocks may just have jumped, by up to `size`.
 pub fn Link.warn(edit self, size: Uncertainty, now: Nanos) {
-  claim @warning is some(warning) and warning.size >= size and warning.until == now + @max_delay
+  claim @warning is some(warning)
+    and warning.size >= size
+    and warning.until == now + @window.max_delay
   claim self == Link { ..old self, warning: @warning, upset_at: now }
 
   @upset_at = now
-  @warning = Warning { size: min(@warned_size() + size, max_uncertainty), until: now + @max_delay }
+  @warning = Warning {
+    size: min(@warned_size() + size, max_uncertainty),
+    until: now + @window.max_delay,
+  }
 }
 
 fn Link.warned_size(self) -> Uncertainty { @warning?.size else 0 }
@@ -462,13 +412,13 @@ pub fn Link.doubt(self, nearby: Uncertainty = 0) -> Uncertainty {
 pub fn Link.lateness(self) -> Warning? {
   claim never panics
   claim (result is not none) == (@late.size >= 3)
-  claim if result is some(found) { found.until == @late_since + @max_delay }
+  claim if result is some(found) { found.until == @late_since + @window.max_delay }
 
   if @late.size < late_slots_to_doubt { return none }
   by_slot = @least_delay(@late.last_items(late_slots_to_doubt))
   by_arrival = @least_delay(@latest(late_slots_to_doubt))
   size = Uncertainty.of(max(by_slot, by_arrival)) else panic("a late sample's delay is positive")
-  Warning { size, until: @late_since + @max_delay }
+  Warning { size, until: @late_since + @window.max_delay }
 }
 
 // Makes the sample's slot the newest. Samples overtake each other where two slots meet, but a
@@ -485,24 +435,4 @@ fn keep_recent(edit recent: List<LateSlot>, seen: Observation, model: Model) {
 
   recent.push(LateSlot { promptest, last: seen })
   if recent.size > late_slots_to_jump { _ = recent.remove(0) }
-}
-
-// Whether `drop_oldest` would remove it as soon as it was added.
-fn is_too_old(seen: Observation, kept: [Observation]) -> Bool {
-  require not kept.is_empty()
-
-  (kept.size >= max_samples and seen.slot() < kept[0].slot())
-    or kept[kept.size - 1].source.time - seen.source.time > max_age
-}
-
-fn drop_oldest(edit kept: List<Observation>) {
-  while kept.size > 1 and (kept.size > max_samples or span_of(kept) > max_age) {
-    _ = kept.remove(0)
-  }
-}
-
-fn span_of(kept: [Observation]) -> Int {
-  require not kept.is_empty()
-
-  kept[kept.size - 1].source.time - kept[0].source.time
 }

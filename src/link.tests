@@ -1,4 +1,5 @@
 import ./device_clock { Reading }
+import ./window { max_samples }
 
 const ms = second / 1000
 
@@ -21,7 +22,7 @@ fn settled_link(max_delay: MaxDelay = 250 * ms) -> Link {
 }
 
 fn Link.miss_at(self, source_ms: Int) -> i128 {
-  @model.line.target_at(source_ms * ms) - truth(source_ms)
+  @window.model.line.target_at(source_ms * ms) - truth(source_ms)
 }
 
 test "each slot keeps its least delayed sample, and a duplicate changes nothing" {
@@ -30,22 +31,22 @@ test "each slot keeps its least delayed sample, and a duplicate changes nothing"
   expect link.add(seen_at(10_100, delay: 9001)) == :skipped
   expect link.add(seen_at(10_200, delay: 400)) == :kept
   expect link.add(seen_at(10_200, delay: 400)) == :skipped
-  expect link.kept[9..] == [seen_at(9000), seen_at(10_200, delay: 400)]
+  expect link.window.kept[9..] == [seen_at(9000), seen_at(10_200, delay: 400)]
 }
 
 test "a sample that arrives out of order takes its place" {
   var link = settled_link()
   expect link.add(seen_at(8900)) == :kept
-  expect link.kept[8..] == [seen_at(8000), seen_at(8900), seen_at(9000)]
+  expect link.window.kept[8..] == [seen_at(8000), seen_at(8900), seen_at(9000)]
   expect link.miss_at(60_000) == 0
 }
 
 test "only the newest samples are kept, and none that's ten minutes older than another" {
   var link = settled_link()
   for n in 10..200 { _ = link.add(seen_at(n * 1000)) }
-  expect link.kept.size == 128 and link.kept[0] == seen_at(72_000)
+  expect link.window.kept.size == 128 and link.window.kept[0] == seen_at(72_000)
   _ = link.add(seen_at(798_000))
-  expect link.kept == [seen_at(198_000), seen_at(199_000), seen_at(798_000)]
+  expect link.window.kept == [seen_at(198_000), seen_at(199_000), seen_at(798_000)]
 }
 
 test "a sample that's too early for the model starts the link over, without its stragglers" {
@@ -53,7 +54,7 @@ test "a sample that's too early for the model starts the link over, without its 
   jumped = seen_at(10_000, delay: -2 * ms)
   expect link.add(jumped) == :jump
   expect link.add(seen_at(9900)) == :late
-  expect link.kept == [jumped]
+  expect link.window.kept == [jumped]
 }
 
 test "samples that stay late by the same amount raise doubt, and then start the link over" {
@@ -65,7 +66,7 @@ test "samples that stay late by the same amount raise doubt, and then start the 
 
   jumped = seen_at(14_000, delay: 2 * ms)
   expect link.add(jumped) == :jump
-  expect link.kept == [jumped] and link.doubt() == 0
+  expect link.window.kept == [jumped] and link.doubt() == 0
 }
 
 test "late samples are only a jump if half are within half of the limit of a line under them all" {
@@ -163,7 +164,7 @@ test "a straggler from before a jump isn't fitted, though its source is newer th
   jumped = seen_at(9990, delay: 40 * ms - 150 * ms)
   expect link.add(jumped) == :jump
   expect link.add(seen_at(10_010)) == :late
-  expect link.kept == [jumped]
+  expect link.window.kept == [jumped]
 
   expect link.add(seen_at(10_239, delay: -150 * ms)) == :late
   expect link.add(seen_at(10_240, delay: -150 * ms)) == :kept
@@ -176,7 +177,7 @@ test "a straggler from before a jump isn't fitted, though the source has yet to 
   outcomes = List.filled_by(16, n => link.add(seen_at(20_000 + n * 250, delay: 10 * second)))
   expect outcomes.last() == :jump
   expect link.add(seen_at(29_900)) == :late
-  expect link.kept.size == 1
+  expect link.window.kept.size == 1
 }
 
 test "a huge jump after a long silence doesn't keep the link waiting" {
@@ -228,8 +229,10 @@ test "a small jump that delays hide from the link stays within its error" {
     seen.source.time += 5 * ms
     expect link.add(seen) == :kept
 
-    miss = link.model.line.target_at(seen.source.time) - truth(taken)
-    if n > 0 { expect miss.abs() <= link.model.error_at(seen.source.time) }
+    miss = link.window.model.line.target_at(seen.source.time) - truth(taken)
+    if n > 0 {
+      expect miss.abs() <= link.window.model.error_at(seen.source.time)
+    }
   }
 }
 
@@ -242,7 +245,7 @@ test "warnings add up, and last until a sample from after the latest one is in l
   expect link.doubt() == 700 * ms
 
   expect link.add(seen_at(10_400)) == :skipped
-  expect link.doubt() == 0 and link.kept.size == 11
+  expect link.doubt() == 0 and link.window.kept.size == 11
 }
 
 test "a warning adds to the larger of a link's own lateness and its neighbors'" {
@@ -257,7 +260,7 @@ test "a fit that's too new to check a warning starts over, without its straggler
   link.warn(300 * ms, now: 1000 * ms)
   expect link.add(seen_at(1250)) == :late
   expect link.add(seen_at(1251)) == :kept
-  expect link.kept == [seen_at(1251)] and link.doubt() == 0
+  expect link.window.kept == [seen_at(1251)] and link.doubt() == 0
 }
 
 test "a sample that's older than the window isn't said to be kept" {
@@ -275,7 +278,7 @@ test "a sample that's older than the window isn't said to be kept" {
 
 test "a trip is a jump at once just if it would be late with SENT in place of RECEIVED" {
   var link = settled_link()
-  limit = Int(2 * link.model.error_at(10_000 * ms)) + ms
+  limit = Int(2 * link.window.model.error_at(10_000 * ms)) + ms
   (excess, expected) = each((0, Outcome.late), (1, Outcome.jump))
   expect link.add(seen_at(10_000, delay: 5 * ms), sent: truth(10_000) + limit + excess) == expected
 }
@@ -294,14 +297,16 @@ fn Link.add_trip(edit self, source_ms: Int, out: Int, back: Int = 0) -> Outcome 
 fn bounded_link() -> Link {
   var link = settled_link()
   for n in 10..18 {
-    expect link.bounded is none and link.best_model() == link.model
+    expect link.bounded is none and link.best_model() == link.window.model
     expect link.add_trip(n * 1000, out: 2 * ms) == :kept
   }
 
   link
 }
 
-fn Link.shift(self) -> i128 { @model.line.target_at(0) - @best_model().line.target_at(0) }
+fn Link.shift(self) -> i128 {
+  @window.model.line.target_at(0) - @best_model().line.target_at(0)
+}
 
 test "a skipped trip counts, and a late one or a second in its slot adds no slot" {
   var link = settled_link()

@@ -54,7 +54,7 @@ pub type Registry {
   delays: Map<LinkName, StatedDelay> = Map(),
 }
   claim @clocks.size <= max_clocks and @links.size <= max_links
-  claim every _name, link in @links { link.max_delay == @max_delay }
+  claim every _name, link in @links { link.window.max_delay == @max_delay }
   claim @delays.size <= max_stated_delays
   claim every name, delay in @delays {
     delay <= @max_delay and @clocks.has(name.source) and @clocks.has(name.target)
@@ -65,8 +65,8 @@ pub type Registry {
   claim every name, link in @links {
     @clocks.get(name.source) is some(source)
       and @clocks.get(name.target) is some(target)
-      and link.source_epoch <= source.epoch
-      and link.target_epoch <= target.epoch
+      and link.window.source_epoch <= source.epoch
+      and link.window.target_epoch <= target.epoch
   }
   claim every method {
     every name, before in old @clocks {
@@ -78,8 +78,8 @@ pub type Registry {
 spec fn Registry.is_current(self, name: LinkName, link: Link) -> Bool {
   @clocks.get(name.source) is some(source)
     and @clocks.get(name.target) is some(target)
-    and link.source_epoch == source.epoch
-    and link.target_epoch == target.epoch
+    and link.window.source_epoch == source.epoch
+    and link.window.target_epoch == target.epoch
 }
 
 // How far lateness on `other` widens the error of `link`. It doesn't once that has been spared.
@@ -280,7 +280,7 @@ pub fn Registry.submit(
     if succeeds and result.outcome is some(:jump) and other.is_next_to(ends) {
       @links.has(other) == (old @links).has(other)
         and if @links.get(other) is some(link) and (old @links).get(other) is some(before) {
-          link.model == before.model and link.doubt() >= @max_delay
+          link.window.model == before.window.model and link.doubt() >= @max_delay
         }
     } else {
       other == ends or @links.get(other) == (old @links).get(other)
@@ -295,7 +295,7 @@ pub fn Registry.submit(
       and every other: LinkName {
         if other.is_next_to(ends) and @links.get(other) is some(link) {
           link.doubt() >= min(
-            (taken.time - jumped.model.line.target_at(shown.time)).abs() + @max_delay,
+            (taken.time - jumped.window.model.line.target_at(shown.time)).abs() + @max_delay,
             max_uncertainty,
           )
         }
@@ -382,9 +382,9 @@ fn warn_neighbors(
   claim every name: LinkName {
     if name.is_next_to(jumped) and (old links).get(name) is some(before) {
       links.get(name) is some(link)
-        and link.is_between(before.source_epoch, before.target_epoch)
-        and link.model == before.model
-        and link.max_delay == before.max_delay
+        and link.is_between(before.window.source_epoch, before.window.target_epoch)
+        and link.window.model == before.window.model
+        and link.window.max_delay == before.window.max_delay
         and link.doubt() >= size
     } else {
       links.get(name) == (old links).get(name)
@@ -592,7 +592,7 @@ fn Registry.route(self, from: Str, to: Str, now: Nanos, only_bounded: Bool) -> R
       continue
     }
 
-    if link.model.is_off_rate {
+    if link.window.model.is_off_rate {
       off_rate_edges.push((source, target))
       continue
     }

@@ -1,9 +1,14 @@
-// The round trips that a link remembers.
+// The round trips that a link remembers, and the bound that they put on its model.
 import ./device_clock { Reading }
 import ./line { Line, Sample }
+import ./model { Model }
 import ./observation { Observation }
 import ./slots { Slotted, is_in_slot_order, keep_least, slot_of }
 import ./units { Nanos }
+import ./window { Window }
+
+// How many slots have to have a trip before the link is bounded.
+const trips_to_bound = 8
 
 // What a trip adds to its sample: the source showed `tick` after the target showed `sent`.
 pub data Trip { tick: Reading, sent: Reading }
@@ -37,4 +42,10 @@ pub fn Trips.drop_before(edit self, slot: Int) {
   claim every trip in @best { (old @best).has(trip) and trip.slot() >= slot }
 
   @best.remove_range(0, @best.partition_point(trip => trip.slot() < slot))
+}
+
+// What the trips make of the window's model, once there are enough of them.
+pub fn Trips.bound(self, fitted: Window) -> Model? {
+  if @best.size < trips_to_bound { return none }
+  fitted.model.bounded_by(fitted.samples(), @best.map(trip => trip.floor()), fitted.resolution)
 }

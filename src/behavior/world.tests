@@ -89,9 +89,11 @@ fn World.sample_once(edit self, source: Node, target: Node, delay: Int, out: Int
 
   is_late = receipt.outcome is some(:late)
   var is_in_line = not is_late
-  if before is some(link) and link.is_between(a.epoch, b.epoch) and not link.model.is_settled {
+  if before is some(link)
+      and link.is_between(a.epoch, b.epoch)
+      and not link.window.model.is_settled {
     ticks = from.counter().tick_length() + to.counter().tick_length()
-    is_in_line = (b.time - link.model.line.target_at(a.time)).abs() <= ms + 2 * ticks
+    is_in_line = (b.time - link.window.model.line.target_at(a.time)).abs() <= ms + 2 * ticks
   }
 
   slot = a.time.floor_div(250 * ms)
@@ -192,7 +194,7 @@ fn World.error_of(self, pair: (Node, Node), needs_bound: Bool) -> i128? {
   timeline = try @registry.clocks[device.name].timeline
   time = try timeline.time_of_present(device.tick(@now), @now)
   stated = @stated.get(pair) else 0
-  half_gap = link.model.line.target_at(time) - link.best_model().line.target_at(time)
+  half_gap = link.window.model.line.target_at(time) - link.best_model().line.target_at(time)
   allowance = if needs_bound and stated > 0 { (stated - half_gap).abs() } else { 0 }
   @widening(pair) + link.best_model().error_at(time) + allowance
 }
@@ -271,7 +273,7 @@ test "whatever has happened, the chain with the least error gives the true tick,
 // truth. Only the `mixed` pairs, whose fits may span a step, can be refused for their rate. Returns
 // the largest of the errors, in nanoseconds.
 fn World.check_all(self, slack: i128 = 0, mixed: [(Node, Node)] = []) -> i128 {
-  off_rate = @sampled.filter(pair => @link_of(pair).model.is_off_rate)
+  off_rate = @sampled.filter(pair => @link_of(pair).window.model.is_off_rate)
   expect off_rate.all(pair => mixed.has(pair))
 
   var largest = i128(0)
@@ -356,12 +358,12 @@ test "after a step's third late quarter second, no answer is wrong by more than 
   (stepped, stepped_at) = (if is_source { source } else { target }, world.now)
   world.devices[stepped].booted += if is_source { step * ms } else { -step * ms }
   too_new = world.sampled.filter(pair => {
-    (pair.0 == stepped or pair.1 == stepped) and not world.link_of(pair).model.is_settled
+    (pair.0 == stepped or pair.1 == stepped) and not world.link_of(pair).window.model.is_settled
   })
 
   // The step is measured on one clock and the miss on another, and they're up to 165 ppm apart.
   // Nor can it be measured more exactly than the late pair's fit allows.
-  fit = world.link_of((source, target)).model
+  fit = world.link_of((source, target)).window.model
   started = world.now - world.heard[world.heard.size - 1].slot * 250 * ms
   world.sample(source, target, slots: 3)
 
@@ -375,7 +377,7 @@ test "after a step's third late quarter second, no answer is wrong by more than 
       // A fit that has settled across the step can't see it, so from there it takes a `reset`.
       if too_new.has((a, b)) {
         link = world.link_of((a, b))
-        if link.model.is_settled and link.confirmed_at >= stepped_at { return }
+        if link.window.model.is_settled and link.confirmed_at >= stepped_at { return }
       }
 
       _ = world.check_all(slack: step * 165 + fit.error_at(world.now - started), mixed: too_new)
