@@ -1,15 +1,10 @@
 // What's known about one ordered pair of clocks: its recent samples, and the model fitted to them.
-import ./line { Line, Sample }
+import ./lateness { Lateness, Widening }
 import ./model { Model, Resolution, Uncertainty, max_uncertainty }
-import ./observation { Observation, keep_promptest }
-import ./slots { is_in_slot_order }
+import ./observation { Observation }
 import ./trips { Trip, Trips }
 import ./units { MaxDelay, Nanos, StatedDelay, second }
 import ./window { Window }
-
-// How many slots in a row have to be late before the error is widened, and before it's a jump.
-const late_slots_to_doubt = 3
-const late_slots_to_jump = 16
 
 pub type Outcome =
   | kept     // It's part of the fit.
@@ -19,29 +14,17 @@ pub type Outcome =
 
 // A link has seen what may be a jump of one of its clocks, by up to `size`. Samples that arrive by
 // `until` may be from before it.
-pub data Warning { size: Uncertainty, until: Int }
+data Warning { size: Uncertainty, until: Int }
 
-// Of the late samples from one slot, the promptest, and the last to arrive.
-data LateSlot { promptest: Observation, last: Observation }
-
-// `late` has the promptest
-// sample from each slot since the last one that was in line, and the first late one arrived at
-// `late_since`. `confirmed_at` is when the latest sample that bore out the model arrived. Samples
-// whose source time is before `starts_at` may be from before a jump. `trips` has the best trip from
-// some of the slots of `window`. `bounded` is what they make of the
-// model, and is only used to translate.
-//
-// A late sample whose source time goes back is a straggler, or follows a step back. `late` is right
-// if it's a straggler. `recent` has the same samples in order of arrival, in case it's a step.
+// `confirmed_at` is when the latest sample that bore out the model arrived. Samples whose source
+// time is before `starts_at` may be from before a jump. `bounded` is what the trips make of the
+// window's model, and is only used to translate.
 pub type Link {
   pub readonly window: Window,
   pub readonly bounded: Model? = none,
   pub readonly confirmed_at: Nanos,
   trips: Trips,
-  late: List<Observation> = [],
-  recent: List<LateSlot> = [],
-  late_since: Nanos = 0,
-  late_limit: i128 = 0,  // Once the error is widened, any more delay than this is late.
+  lateness: Lateness,
   starts_at: i128? = none,
   // When one of its clocks was last reset, or may have jumped.
   pub readonly upset_at: Nanos? = none,
@@ -52,11 +35,7 @@ pub type Link {
   }
   claim if @bounded is not none { @trips.best.size >= 8 }
   claim @bounded == @trips.bound(@window)
-  claim @late.size <= late_slots_to_jump and is_in_slot_order(@late)
-  claim @recent.size <= late_slots_to_jump and @recent.is_empty() == @late.is_empty()
-  claim @late.is_empty() or @window.model.is_settled
-  claim @late.is_empty() or @late_limit >= 2 * @window.resolution + second / 1000
-  claim every seen in @late { @window.model.line.delay_of(seen.sample()) > @late_limit }
+  claim @lateness.is_late_for(@window)
 
 pub fn Link.new(
   first: Observation,
@@ -76,7 +55,7 @@ pub fn Link.new(
     _ = trips.keep(Trip(first, time), fitted.model.line)
   }
 
-  Link { window: fitted, confirmed_at: first.arrival, trips, upset_at }
+  Link { window: fitted, confirmed_at: first.arrival, trips, lateness: Lateness(), upset_at }
 }
 
 pub fn Link.is_between(self, source_epoch: Int, target_epoch: Int) -> Bool {
@@ -155,14 +134,18 @@ pub fn Link.add(edit self, seen: Observation, sent: Nanos? = none) -> Outcome {
 
   // Once lateness has widened the error, nothing joins the fit that's as late as one of its
   // samples. That limit never rises, so it goes on holding for those that have left `late`.
-  claim if (old self).lateness() is not none
-      and any other in old @late { (old self).delay_of(seen) >= (old self).delay_of(other) } {
+  claim if (old self).widening() is not none and any other in old @lateness.by_slot {
+    (old self).delay_of(seen) >= (old self).delay_of(other)
+  } {
     result is :late | :jump
   }
 
-  claim if result is :late and self != old self { @late_limit < @delay_of(seen) }
-  claim if not (old @late).is_empty() and result is :late { @late_limit <= old @late_limit }
-  claim if (old self).lateness() is not none and (old self).delay_of(seen) > old @late_limit {
+  claim if result is :late and self != old self { @lateness.limit < @delay_of(seen) }
+  claim if not (old @lateness.by_slot).is_empty() and result is :late {
+    @lateness.limit <= old @lateness.limit
+  }
+
+  claim if (old self).widening() is not none and (old self).delay_of(seen) > old @lateness.limit {
     result is :late | :jump
   }
 
@@ -187,11 +170,12 @@ pub fn Link.add(edit self, seen: Observation, sent: Nanos? = none) -> Outcome {
 
   // Lateness dates from the first late sample, and ends with any that isn't late.
   claim if result is not :late {
-    @late.is_empty()
-  } else if (old @late).is_empty() {
-    @late.is_empty() or @late_since == seen.arrival
+    @lateness.by_slot.is_empty()
+  } else if (old @lateness.by_slot).is_empty() {
+    @lateness.by_slot.is_empty() or @lateness.since == seen.arrival
   } else {
-    @late_since == old @late_since and @late.size >= (old @late).size
+    @lateness.since == old @lateness.since
+      and @lateness.by_slot.size >= (old @lateness.by_slot).size
   }
 
   if @starts_at is some(start) and seen.source.time < start { return :late }
@@ -211,8 +195,7 @@ pub fn Link.add(edit self, seen: Observation, sent: Nanos? = none) -> Outcome {
       return if is_impossible { @start_over(seen) } else { @add_late(seen, limit) }
     }
 
-    // The error grows while the fit gets no samples, and would end up hiding the step.
-    if @late.size >= late_slots_to_doubt and delay > @late_limit { return @add_late(seen, limit) }
+    if @lateness.goes_on_at(delay) { return @add_late(seen, limit) }
   } else if @warning is some(warning) {
     // This fit can't tell whether the jump was one of its own clocks', so it has to assume so.
     if seen.arrival <= warning.until { return :late }
@@ -227,8 +210,7 @@ pub fn Link.add(edit self, seen: Observation, sent: Nanos? = none) -> Outcome {
   if @window.is_past(seen) { return :late }
   if @warning is some(warning) and seen.arrival > warning.until { @warning = none }
   if @window.model.is_settled or @is_on_the_line(seen) { @confirmed_at = seen.arrival }
-  @late.clear()
-  @recent.clear()
+  @lateness.end()
   @keep(seen, counted)
 }
 
@@ -246,7 +228,7 @@ fn may_span_upset(seen: Observation, upset_at: Nanos?, max_delay: MaxDelay) -> B
 // Takes in a sample that's in line. A trip counts even if its sample is skipped.
 fn Link.keep(edit self, seen: Observation, sent: Nanos?) -> Outcome {
   proved require @is_between(seen.source.epoch, seen.target.epoch)
-  proved require @late.is_empty() and not @window.is_past(seen)
+  proved require @lateness.by_slot.is_empty() and not @window.is_past(seen)
   claim self == Link { ..old self, window: @window, trips: @trips, bounded: @bounded }
   claim @window.resolution == old @window.resolution and @window.max_delay == old @window.max_delay
   claim @is_between(seen.source.epoch, seen.target.epoch)
@@ -293,65 +275,12 @@ fn Link.is_on_the_line(self, seen: Observation) -> Bool {
   @window.model.line.delay_of(seen.sample()).abs() <= @window.least_limit()
 }
 
-fn Link.add_late(edit self, seen: Observation, limit: i128) -> Outcome {
-  proved require @window.model.is_settled and limit >= @window.least_limit()
-  proved require @delay_of(seen) > limit or (not @late.is_empty() and @delay_of(seen) > @late_limit)
+fn Link.add_late(edit self, seen: Observation, usual_limit: i128) -> Outcome {
+  proved require @window.model.is_settled and usual_limit >= @window.least_limit()
+  proved require @delay_of(seen) > usual_limit or @lateness.goes_on_at(@window.delay_of(seen))
 
-  // A sample that's nearer to the line than to this one may be prompt. Halving stops at the model's
-  // own limit, or a delay that dies away would leave no room for the model's error.
-  halfway = max(max(@window.model.line.delay_of(seen.sample()), limit) / 2, @window.least_limit())
-  if @late.is_empty() {
-    @late_since = seen.arrival
-    @late_limit = halfway
-  }
-
-  @late_limit = min(@late_limit, halfway)
-  _ = keep_promptest(edit @late, seen, @window.model.line)
-  if @late.size > late_slots_to_jump { _ = @late.remove(0) }
-  keep_recent(edit @recent, seen, @window.model)
-  is_jump = @shows_jump(@late, limit) or @shows_jump(@latest(late_slots_to_jump), limit)
-  if is_jump { @start_over(seen) } else { :late }
-}
-
-// The promptest sample of each of the last slots to be heard from, in order of slot. A step may
-// have come just before the oldest one's last sample, so none that arrived before that is used.
-fn Link.latest(self, count: Size) -> List<Observation> {
-  claim is_in_slot_order(result)
-
-  slots = @recent.last_items(count)
-  var found = List<Observation>()
-  for slot in slots {
-    seen = if slot.promptest.arrival > slots[0].last.arrival { slot.promptest } else { slot.last }
-    _ = keep_promptest(edit found, seen, @window.model.line)
-  }
-
-  found
-}
-
-// Congestion delays samples by varying amounts, but a step or a new rate leaves them on a straight
-// line. The model's own drift is tried too, since a few delays can tilt a line through so few.
-fn Link.shows_jump(self, late: [Observation], limit: i128) -> Bool {
-  proved require is_in_slot_order(late)
-
-  if late.size < late_slots_to_jump { return false }
-  samples = late.map(seen => seen.sample())
-
-  // The limit can outgrow the delays, and any congestion would then pass for a straight line.
-  allowed = min(limit, @least_delay(late)) / 2
-  scatter(samples, @window.model.line) <= allowed or scatter(samples, line.fit(samples)) <= allowed
-}
-
-// How much later the median sample is than the promptest, at the line's drift.
-fn scatter(samples: [Sample], along: Line) -> i128 {
-  require not samples.is_empty()
-
-  delays = samples.map(sample => along.delay_of(sample)).sorted()
-  delays[delays.size / 2] - delays[0]
-}
-
-fn Link.least_delay(self, late: [Observation]) -> i128 {
-  late.map(seen => @window.model.line.delay_of(seen.sample())).min()
-    else panic("there are late samples")
+  @lateness.add(seen, @window, usual_limit)
+  if @lateness.is_jump(@window, usual_limit) { @start_over(seen) } else { :late }
 }
 
 // The late samples go too, since the first few may be from before the jump. Stragglers from before
@@ -401,38 +330,9 @@ fn Link.warned_size(self) -> Uncertainty { @warning?.size else 0 }
 // the lateness of another link that may be this one's too. One jump could explain both.
 pub fn Link.doubt(self, nearby: Uncertainty = 0) -> Uncertainty {
   claim result >= nearby and result >= @warned_size()
-  claim result - @warned_size() <= max(@lateness()?.size else 0, nearby)
+  claim result - @warned_size() <= max(@widening()?.size else 0, nearby)
 
-  min(@warned_size() + max(@lateness()?.size else 0, nearby), max_uncertainty)
+  min(@warned_size() + max(@widening()?.size else 0, nearby), max_uncertainty)
 }
 
-// The jump that would explain why the latest samples are late, once enough of them are. Only the
-// newest slots give its size, since a sample from before the jump would understate it. That can be
-// the newest in either order, so the larger figure counts.
-pub fn Link.lateness(self) -> Warning? {
-  claim never panics
-  claim (result is not none) == (@late.size >= 3)
-  claim if result is some(found) { found.until == @late_since + @window.max_delay }
-
-  if @late.size < late_slots_to_doubt { return none }
-  by_slot = @least_delay(@late.last_items(late_slots_to_doubt))
-  by_arrival = @least_delay(@latest(late_slots_to_doubt))
-  size = Uncertainty.of(max(by_slot, by_arrival)) else panic("a late sample's delay is positive")
-  Warning { size, until: @late_since + @window.max_delay }
-}
-
-// Makes the sample's slot the newest. Samples overtake each other where two slots meet, but a
-// source that comes back to an older slot may have stepped back, so that slot begins again.
-fn keep_recent(edit recent: List<LateSlot>, seen: Observation, model: Model) {
-  var promptest = seen
-  if recent.find_where(slot => slot.last.slot() == seen.slot()) is some(at) {
-    is_open = at >= recent.size - 2
-    earlier = recent.remove(at).promptest
-    if is_open and model.line.delay_of(earlier.sample()) < model.line.delay_of(seen.sample()) {
-      promptest = earlier
-    }
-  }
-
-  recent.push(LateSlot { promptest, last: seen })
-  if recent.size > late_slots_to_jump { _ = recent.remove(0) }
-}
+pub fn Link.widening(self) -> Widening? { @lateness.widening(@window) }

@@ -4,7 +4,8 @@ part proofs/reply_order, proofs/sample_replies
 import graph { Network }
 import ./counter { Count, Counter }
 import ./device_clock { DeviceClock, Verdict }
-import ./link { Link, Outcome, Warning }
+import ./lateness { Widening }
+import ./link { Link, Outcome }
 import ./model { Uncertainty, max_uncertainty }
 import ./observation { Observation }
 import ./route { Hop, Route }
@@ -94,8 +95,8 @@ spec fn Registry.widening(
     return 0
   }
 
-  late = other.lateness() else return 0
-  if link.confirmed_at > late.until { 0 } else { late.size }
+  late = other.widening() else return 0
+  if link.confirmed_at > late.since + @max_delay { 0 } else { late.size }
 }
 
 // The amount is the largest by which any link's lateness widens this one's error.
@@ -475,9 +476,9 @@ spec fn Registry.is_listed(
   self,
   name: LinkName,
   link: Link,
-  lateness: Map<Text, List<Warning>>,
+  lateness: Map<Text, List<Widening>>,
 ) -> Bool {
-  if @is_current(name, link) and link.lateness() is some(late) {
+  if @is_current(name, link) and link.widening() is some(late) {
     lateness.get(name.source) is some(at_source)
       and at_source.has(late)
       and lateness.get(name.target) is some(at_target)
@@ -486,11 +487,11 @@ spec fn Registry.is_listed(
 }
 
 // Each lateness is that of one of the clock's current links.
-spec fn Registry.are_real(self, lateness: Map<Text, List<Warning>>) -> Bool {
+spec fn Registry.are_real(self, lateness: Map<Text, List<Widening>>) -> Bool {
   every clock, all in lateness {
     every late in all {
       any name, link in @links {
-        name.has(clock) and @is_current(name, link) and link.lateness() == late
+        name.has(clock) and @is_current(name, link) and link.widening() == late
       }
     }
   }
@@ -498,16 +499,16 @@ spec fn Registry.are_real(self, lateness: Map<Text, List<Warning>>) -> Bool {
 
 // The lateness of each clock's links. It's worked out for each route, so it can't outlast its
 // cause.
-fn Registry.lateness_by_clock(self) -> Map<Text, List<Warning>> {
+fn Registry.lateness_by_clock(self) -> Map<Text, List<Widening>> {
   claim every name, link in @links { @is_listed(name, link, result) }
   claim @are_real(result)
 
-  var found = Map<Text, List<Warning>>()
+  var found = Map<Text, List<Widening>>()
   for name, link in @links {
     invariant every ends, other in @links { _rest.has(ends) or @is_listed(ends, other, found) }
     invariant @are_real(found)
 
-    late = link.lateness() else continue
+    late = link.widening() else continue
     if not link.is_between(@clocks[name.source].epoch, @clocks[name.target].epoch) { continue }
     found.get_or_insert(name.source, []).push(late)
     found.get_or_insert(name.target, []).push(late)
@@ -517,11 +518,14 @@ fn Registry.lateness_by_clock(self) -> Map<Text, List<Warning>> {
 }
 
 // The largest lateness at the clock that the link hasn't been spared.
-fn lateness_at(lateness: Map<Text, List<Warning>>, clock: Str, link: Link) -> Uncertainty {
+fn lateness_at(lateness: Map<Text, List<Widening>>, clock: Str, link: Link) -> Uncertainty {
   claim if lateness.get(clock) is some(all) {
-    (every late in all { link.confirmed_at > late.until or late.size <= result })
-      and (result == 0
-        or any late in all { link.confirmed_at <= late.until and late.size == result })
+    (every late in all {
+      link.confirmed_at > late.since + link.window.max_delay or late.size <= result
+    })
+      and (result == 0 or any late in all {
+        link.confirmed_at <= late.since + link.window.max_delay and late.size == result
+      })
   } else {
     result == 0
   }
@@ -529,7 +533,7 @@ fn lateness_at(lateness: Map<Text, List<Warning>>, clock: Str, link: Link) -> Un
   if lateness.is_empty() { return 0 }  // It usually is, and then the name needn't be hashed.
   var largest: Uncertainty = 0
   for late in lateness.get(clock) else return 0 {
-    if link.confirmed_at <= late.until { largest = max(largest, late.size) }
+    if link.confirmed_at <= late.since + link.window.max_delay { largest = max(largest, late.size) }
   }
 
   largest
