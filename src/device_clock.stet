@@ -2,6 +2,7 @@
 import ./counter { Counter }
 import ./timeline { Timeline }
 import ./units { MaxDelay, Nanos }
+import ./waits { reading_may_predate }
 
 const readings_to_confirm = 3
 
@@ -31,6 +32,7 @@ type Rival {
 }
 
 // The clock's last reset, or the last jump that may have been its own, had happened by `upset_at`.
+// It keeps that for the waits of links that have yet to begin.
 pub type DeviceClock {
   pub readonly counter: Counter,
   pub readonly epoch: Int = 0,
@@ -123,7 +125,7 @@ pub fn DeviceClock.read(edit self, tick: u64, now: Nanos) -> Verdict {
       and @upset_at == rival.since
   }
 
-  if @announced_at is some(then) and now - then <= @max_delay { return :ignored }
+  if reading_may_predate(@announced_at, now, @max_delay) { return :ignored }
 
   edit timeline = @timeline else {
     @timeline = Timeline(@counter, @max_delay, tick, now)
@@ -145,7 +147,8 @@ fn DeviceClock.read_stray(edit self, tick: u64, now: Nanos) -> Verdict {
     if time <= rival.latest { return :suspect }
     rival.latest = time
     rival.readings = min(rival.readings + 1, readings_to_confirm)
-    if rival.readings < readings_to_confirm or now - rival.since <= @max_delay { return :suspect }
+    if rival.readings < readings_to_confirm { return :suspect }
+    if reading_may_predate(rival.since, now, @max_delay) { return :suspect }
     @timeline = rival.timeline
     @upset_at = rival.since
     @rival = none

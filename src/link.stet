@@ -3,7 +3,8 @@ import ./lateness { Lateness, Widening }
 import ./model { Model, Resolution, Uncertainty, max_uncertainty }
 import ./observation { Observation }
 import ./trips { Trip, Trips }
-import ./units { MaxDelay, Nanos, StatedDelay, second }
+import ./units { Nanos, StatedDelay, second }
+import ./waits { Waits, reading_may_predate }
 import ./window { Window }
 
 pub type Outcome =
@@ -12,23 +13,15 @@ pub type Outcome =
   | late     // It's too delayed to be fitted, or may be from before the link started over.
   | jump     // One of the clocks has jumped, so the link has started over from this sample.
 
-// A link has seen what may be a jump of one of its clocks, by up to `size`. Samples that arrive by
-// `until` may be from before it.
-data Warning { size: Uncertainty, until: Int }
-
-// `confirmed_at` is when the latest sample that bore out the model arrived. Samples whose source
-// time is before `starts_at` may be from before a jump. `bounded` is what the trips make of the
-// window's model, and is only used to translate.
+// `confirmed_at` is when the latest sample that bore out the model arrived. `bounded` is what the
+// trips make of the window's model, and is only used to translate.
 pub type Link {
   pub readonly window: Window,
   pub readonly bounded: Model? = none,
   pub readonly confirmed_at: Nanos,
   trips: Trips,
   lateness: Lateness,
-  starts_at: i128? = none,
-  // When one of its clocks was last reset, or may have jumped.
-  pub readonly upset_at: Nanos? = none,
-  warning: Warning? = none,
+  pub readonly waits: Waits,
 }
   claim every trip in @trips.best {
     trip.tick.epoch == @window.source_epoch and trip.sent.epoch == @window.target_epoch
@@ -36,26 +29,26 @@ pub type Link {
   claim if @bounded is not none { @trips.best.size >= 8 }
   claim @bounded == @trips.bound(@window)
   claim @lateness.is_late_for(@window)
+  claim @waits.max_delay == @window.max_delay
 
 pub fn Link.new(
   first: Observation,
   resolution: Resolution,
-  max_delay: MaxDelay,
+  waiting: Waits,
   sent: Nanos? = none,
-  upset_at: Nanos? = none,
 ) -> Link {
-  claim result.upset_at == upset_at
-  claim if upset_at is some(then) and first.arrival <= then + 2 * max_delay {
+  claim result.waits == waiting
+  claim if waiting.upset_at is some(then) and first.arrival <= then + 2 * waiting.max_delay {
     result.trips.best.is_empty()
   }
 
+  fitted = Window(first, resolution, waiting.max_delay)
   var trips = Trips()
-  fitted = Window(first, resolution, max_delay)
-  if sent is some(time) and not may_span_upset(first, upset_at, max_delay) {
+  if sent is some(time) and not waiting.bars_trip(first.arrival) {
     _ = trips.keep(Trip(first, time), fitted.model.line)
   }
 
-  Link { window: fitted, confirmed_at: first.arrival, trips, lateness: Lateness(), upset_at }
+  Link { window: fitted, confirmed_at: first.arrival, trips, lateness: Lateness(), waits: waiting }
 }
 
 pub fn Link.is_between(self, source_epoch: Int, target_epoch: Int) -> Bool {
@@ -83,8 +76,8 @@ pub fn Link.add(edit self, seen: Observation, sent: Nanos? = none) -> Outcome {
 
   // A trip that no delay explains is a jump at once, unless its SENT may be older than the fit.
   claim if old @window.model.is_settled
-      and (old @warning is not none or not (old self).may_span_jump(seen))
-      and not (old @starts_at is some(start) and seen.source.time < start)
+      and (old @waits.warning is not none or (old self).counts_trip(seen.arrival))
+      and not (old @waits.resumes_at is some(start) and seen.source.time < start)
       and sent is some(time)
       and time <= seen.target.time
       and time - (old @window.model).line.target_at(seen.source.time)
@@ -98,21 +91,28 @@ pub fn Link.add(edit self, seen: Observation, sent: Nanos? = none) -> Outcome {
   claim every trip in @trips.best { (old @trips.best).has(trip) or is_trip_of(trip, seen, sent) }
 
   // No bound begins with a trip that may have been sent before a reset or a jump.
-  claim if result is :jump { @upset_at == seen.arrival } else { @upset_at == old @upset_at }
+  claim if result is :jump {
+    @waits.upset_at == seen.arrival
+  } else {
+    @waits.upset_at == old @waits.upset_at
+  }
+
   claim if old @bounded is none
-      and @upset_at is some(then)
+      and @waits.upset_at is some(then)
       and seen.arrival <= then + 2 * @window.max_delay {
     every trip in @trips.best { (old @trips.best).has(trip) }
   }
 
   // After a jump, nothing is fitted that could still have been on its way from before it.
   claim if result is :jump {
-    @starts_at is some(start)
+    @waits.resumes_at is some(start)
       and @window.max_delay <= start - seen.source.time <= 2 * @window.max_delay
   }
 
-  claim if old @starts_at is some(start) {
-    @starts_at is some(next) and next >= start and if seen.source.time < start { self == old self }
+  claim if old @waits.resumes_at is some(start) {
+    @waits.resumes_at is some(next)
+      and next >= start
+      and if seen.source.time < start { self == old self }
   }
 
   // A sample that's set aside doesn't move the fit, and one that's said to be kept is part of it.
@@ -125,8 +125,8 @@ pub fn Link.add(edit self, seen: Observation, sent: Nanos? = none) -> Outcome {
   // A sample never displaces a prompter one, or joins a settled fit that it's out of line with.
   // But after a warning, nothing joins a fit that's too new to tell.
   claim if result is :kept {
-    if old @warning is some(warning) and not old @window.model.is_settled {
-      @window.kept == [seen] and seen.arrival > warning.until
+    if old @waits.warning is some(warning) and not old @window.model.is_settled {
+      @window.kept == [seen] and seen.arrival > warning.at + @window.max_delay
     } else {
       (old self).is_improved_by(seen)
     }
@@ -156,8 +156,9 @@ pub fn Link.add(edit self, seen: Observation, sent: Nanos? = none) -> Outcome {
   }
 
   // A warning outlasts late samples, and any that may be from before the jump.
-  claim if old @warning is some(warning) and (result is :late or seen.arrival <= warning.until) {
-    @warning == warning
+  claim if old @waits.warning is some(warning)
+      and (result is :late or seen.arrival <= warning.at + @window.max_delay) {
+    @waits.warning == warning
   }
 
   // Any sample that a settled fit finds in line confirms it, and a late one never does.
@@ -178,51 +179,41 @@ pub fn Link.add(edit self, seen: Observation, sent: Nanos? = none) -> Outcome {
       and @lateness.by_slot.size >= (old @lateness.by_slot).size
   }
 
-  if @starts_at is some(start) and seen.source.time < start { return :late }
-  counted = if @may_span_jump(seen) { none } else { sent }
+  if @waits.bars_sample(seen.source.time) { return :late }
+  counted = if @counts_trip(seen.arrival) { sent } else { none }
 
   // A reset can leave a counter so near to where it would have been that only the model can tell.
   if @window.model.is_settled {
     delay = @window.model.line.delay_of(seen.sample())
     limit = @window.usual_limit(seen)
-    if delay < -limit { return @start_over(seen) }  // Nothing arrives before it was sent.
+    if delay < -limit { return @jump_to(seen) }  // Nothing arrives before it was sent.
     if delay > limit {
       // No delay explains a source that was read before it was asked. A fit that has been warned is
       // from before the jump, so an old SENT can't mislead it.
-      trusted = if @warning is none { counted } else { sent }
+      trusted = if @waits.warning is none { counted } else { sent }
       is_impossible =
         trusted is some(time) and @window.model.line.delay_of(Trip(seen, time).floor()) > limit
-      return if is_impossible { @start_over(seen) } else { @add_late(seen, limit) }
+      return if is_impossible { @jump_to(seen) } else { @add_late(seen, limit) }
     }
 
     if @lateness.goes_on_at(delay) { return @add_late(seen, limit) }
-  } else if @warning is some(warning) {
+  } else if @waits.warning is not none {
     // This fit can't tell whether the jump was one of its own clocks', so it has to assume so.
-    if seen.arrival <= warning.until { return :late }
-    self = Link {
-      ..Link(seen, @window.resolution, @window.max_delay, sent, @upset_at),
-      starts_at: @starts_at,
-    }
-
+    if @waits.keeps_warning(seen.arrival) { return :late }
+    @start_over(seen, sent)
     return :kept
   }
 
   if @window.is_past(seen) { return :late }
-  if @warning is some(warning) and seen.arrival > warning.until { @warning = none }
+  @waits.note_sample(seen.arrival)
   if @window.model.is_settled or @is_on_the_line(seen) { @confirmed_at = seen.arrival }
   @lateness.end()
   @keep(seen, counted)
 }
 
-// If the target stepped back while a trip was on its way, its SENT is too late for the new fit.
 // A bound that's still there is from before the upset, and goes with its fit if that was a step.
-fn Link.may_span_jump(self, seen: Observation) -> Bool {
-  @bounded is none and may_span_upset(seen, @upset_at, @window.max_delay)
-}
-
-// A trip's way out can take the longest delay, and so can its way from the source to the server.
-fn may_span_upset(seen: Observation, upset_at: Nanos?, max_delay: MaxDelay) -> Bool {
-  upset_at is some(then) and seen.arrival <= then + 2 * max_delay
+fn Link.counts_trip(self, arrival: Nanos) -> Bool {
+  @bounded is not none or not @waits.bars_trip(arrival)
 }
 
 // Takes in a sample that's in line. A trip counts even if its sample is skipped.
@@ -280,28 +271,19 @@ fn Link.add_late(edit self, seen: Observation, usual_limit: i128) -> Outcome {
   proved require @delay_of(seen) > usual_limit or @lateness.goes_on_at(@window.delay_of(seen))
 
   @lateness.add(seen, @window, usual_limit)
-  if @lateness.is_jump(@window, usual_limit) { @start_over(seen) } else { :late }
+  if @lateness.is_jump(@window, usual_limit) { @jump_to(seen) } else { :late }
 }
 
-// The late samples go too, since the first few may be from before the jump. Stragglers from before
-// it can have later source times than this sample: by its delay if the target jumped while it was
-// on its way, and by the size of the jump if the source went back. If it went back by over twice
-// the longest delay, its clock finds the stragglers suspect, so the link needn't wait any longer.
-// This sample may itself be from before another link's jump, and then the warning of that has to
-// stay.
-fn Link.start_over(edit self, seen: Observation) -> Outcome {
-  delay = @window.model.line.delay_of(seen.sample())
-  self = Link {
-    ..Link(seen, @window.resolution, @window.max_delay, upset_at: seen.arrival),
-    starts_at: seen.source.time + delay.clamp(@window.max_delay, 2 * @window.max_delay),
-    warning: if @warning is some(warning) and seen.arrival <= warning.until {
-      warning
-    } else {
-      none
-    },
-  }
-
+fn Link.jump_to(edit self, seen: Observation) -> Outcome {
+  @waits.note_own_jump(seen.source.time, @window.delay_of(seen), seen.arrival)
+  @start_over(seen, sent: none)
   :jump
+}
+
+// Only the waits carry on. The late samples go too, since the first few may be from before a step.
+fn Link.start_over(edit self, seen: Observation, sent: Nanos?) {
+  @waits.note_sample(seen.arrival)
+  self = Link(seen, @window.resolution, @waits, sent)
 }
 
 // The largest jump that could explain the sample, whose own delay may hide part of it.
@@ -312,27 +294,25 @@ pub fn Link.largest_jump(self, seen: Observation) -> Uncertainty {
 
 // Says that one of the link's clocks may just have jumped, by up to `size`.
 pub fn Link.warn(edit self, size: Uncertainty, now: Nanos) {
-  claim @warning is some(warning)
-    and warning.size >= size
-    and warning.until == now + @window.max_delay
-  claim self == Link { ..old self, warning: @warning, upset_at: now }
+  claim @waits.warning is some(warning) and warning.size >= size and warning.at == now
+  claim @waits.upset_at == now and @waits.resumes_at == old @waits.resumes_at
+  claim self == Link { ..old self, waits: @waits }
 
-  @upset_at = now
-  @warning = Warning {
-    size: min(@warned_size() + size, max_uncertainty),
-    until: now + @window.max_delay,
-  }
+  @waits.note_other_jump(size, now)
 }
-
-fn Link.warned_size(self) -> Uncertainty { @warning?.size else 0 }
 
 // How much more the model may be wrong by, because of a jump that it hasn't followed. `nearby` is
 // the lateness of another link that may be this one's too. One jump could explain both.
 pub fn Link.doubt(self, nearby: Uncertainty = 0) -> Uncertainty {
-  claim result >= nearby and result >= @warned_size()
-  claim result - @warned_size() <= max(@widening()?.size else 0, nearby)
+  claim result >= nearby and result >= @waits.warned_size()
+  claim result - @waits.warned_size() <= max(@widening()?.size else 0, nearby)
 
-  min(@warned_size() + max(@widening()?.size else 0, nearby), max_uncertainty)
+  min(@waits.warned_size() + max(@widening()?.size else 0, nearby), max_uncertainty)
 }
 
 pub fn Link.widening(self) -> Widening? { @lateness.widening(@window) }
+
+// Whether a sample has borne out the model, and was taken after a late link's step, if it had one.
+pub fn Link.is_spared(self, late: Widening) -> Bool {
+  not reading_may_predate(late.since, @confirmed_at, @waits.max_delay)
+}

@@ -1,4 +1,5 @@
 import ./device_clock { Reading }
+import ./units { MaxDelay }
 import ./window { max_samples }
 
 const ms = second / 1000
@@ -16,7 +17,7 @@ fn seen_at(source_ms: Int, delay: Int = 0) -> Observation {
 
 // It has an exact sample from each of the first ten seconds.
 fn settled_link(max_delay: MaxDelay = 250 * ms) -> Link {
-  var link = Link(seen_at(0), resolution: 2, max_delay)
+  var link = Link(seen_at(0), resolution: 2, Waits(max_delay))
   for n in 1..10 { expect link.add(seen_at(n * 1000)) == :kept }
   link
 }
@@ -256,7 +257,7 @@ test "a warning adds to the larger of a link's own lateness and its neighbors'" 
 }
 
 test "a fit that's too new to check a warning starts over, without its stragglers" {
-  var link = Link(seen_at(0), resolution: 2, max_delay: 250 * ms)
+  var link = Link(seen_at(0), resolution: 2, Waits(250 * ms))
   link.warn(300 * ms, now: 1000 * ms)
   expect link.add(seen_at(1250)) == :late
   expect link.add(seen_at(1251)) == :kept
@@ -284,7 +285,7 @@ test "a trip is a jump at once just if it would be late with SENT in place of RE
 }
 
 test "a fit of under eight samples can't tell that a trip is a jump" {
-  var link = Link(seen_at(0), resolution: 2, max_delay: 250 * ms)
+  var link = Link(seen_at(0), resolution: 2, Waits(250 * ms))
   expect link.add(seen_at(1000, delay: 100 * ms), sent: truth(1000) + 99 * ms) == :kept
 }
 
@@ -350,7 +351,7 @@ test "a jump discards every trip, its own too" {
 }
 
 test "a new fit that starts over after a warning keeps only its new trip, if that counts" {
-  var link = Link(seen_at(0), resolution: 2, max_delay: 250 * ms, sent: truth(0))
+  var link = Link(seen_at(0), resolution: 2, Waits(250 * ms), sent: truth(0))
   link.warn(300 * ms, now: 1000 * ms)
   time = each(1251, 1501)
   expect link.add_trip(time, out: ms) == :kept
@@ -365,7 +366,7 @@ test "after a reset, trips count once they arrive over twice the longest delay a
   (time, count) = each((1500, 0), (1501, 1))
   first = each(time, 1251)
   sent = truth(first)
-  var link = Link(seen_at(first), resolution: 2, max_delay: 250 * ms, sent, upset_at: 1000 * ms)
+  var link = Link(seen_at(first), resolution: 2, Waits(250 * ms, upset_at: 1000 * ms), sent)
   if first != time { _ = link.add_trip(time, out: ms) }
   expect link.trips.best.size == count
 }

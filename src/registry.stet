@@ -11,6 +11,7 @@ import ./observation { Observation }
 import ./route { Hop, Route }
 import ./timeline { Timeline }
 import ./units { MaxDelay, Nanos, StatedDelay }
+import ./waits { Waits }
 
 pub const max_clocks = 256
 pub const max_links = 1024
@@ -271,7 +272,7 @@ pub fn Registry.submit(
       and not ((old @links).get(ends) is some(before) and @is_current(ends, before)) {
     @links.get(ends) is some(link) and every name, clock in @clocks {
       if ends.has(name) and clock.upset_at is some(then) {
-        now > then + @max_delay and link.upset_at is some(told) and told >= then
+        now > then + @max_delay and link.waits.upset_at is some(told) and told >= then
       }
     }
   }
@@ -338,12 +339,9 @@ pub fn Registry.submit(
   }
 
   // There's no fit to warn, so the clocks say whether this sample may be from before a jump.
-  upset_at = @last_upset(name)
-  if upset_at is some(then) and now <= then + @max_delay {
-    return Receipt { ..receipt, outcome: :late }
-  }
-
-  @links[name] = Link(seen, resolution, @max_delay, sent_time, upset_at)
+  waiting = Waits(@max_delay, @last_upset(name))
+  if waiting.bars_new_fit(now) { return Receipt { ..receipt, outcome: :late } }
+  @links[name] = Link(seen, resolution, waiting, sent_time)
   Receipt { ..receipt, outcome: :kept }
 }
 
@@ -533,7 +531,7 @@ fn lateness_at(lateness: Map<Text, List<Widening>>, clock: Str, link: Link) -> U
   if lateness.is_empty() { return 0 }  // It usually is, and then the name needn't be hashed.
   var largest: Uncertainty = 0
   for late in lateness.get(clock) else return 0 {
-    if link.confirmed_at <= late.since + link.window.max_delay { largest = max(largest, late.size) }
+    if not link.is_spared(late) { largest = max(largest, late.size) }
   }
 
   largest
