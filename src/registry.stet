@@ -4,11 +4,11 @@ part proofs/reply_order, proofs/sample_replies
 import graph { Network }
 import ./counter { Count, Counter }
 import ./device_clock { DeviceClock, Verdict }
-import ./lateness { Widening }
 import ./link { Link, Outcome }
 import ./model { Uncertainty, max_uncertainty }
 import ./observation { Observation }
 import ./route { Hop, Route }
+import ./spread { Spread, is_widened_by }
 import ./timeline { Timeline }
 import ./units { MaxDelay, Nanos, StatedDelay }
 import ./waits { Waits }
@@ -42,7 +42,7 @@ pub data Translation { tick: u64, wraps: i128?, error: i128, hops: Int, model: u
 
 pub data LinkName { source: Text, target: Text }
 
-fn LinkName.has(self, clock: Str) -> Bool { @source == clock or @target == clock }
+pub fn LinkName.has(self, clock: Str) -> Bool { @source == clock or @target == clock }
 
 fn LinkName.is_next_to(self, other: LinkName) -> Bool {
   self != other and (@has(other.source) or @has(other.target))
@@ -50,7 +50,7 @@ fn LinkName.is_next_to(self, other: LinkName) -> Bool {
 
 // A stated delay belongs to the cable, so it's kept apart from the link, which comes and goes.
 pub type Registry {
-  max_delay: MaxDelay,
+  pub readonly max_delay: MaxDelay,
   pub readonly clocks: Map<Text, DeviceClock> = Map(),
   pub readonly links: Map<LinkName, Link> = Map(),
   delays: Map<LinkName, StatedDelay> = Map(),
@@ -77,33 +77,11 @@ pub type Registry {
   }
 
 // Neither of the link's clocks has been reset since its samples were taken.
-spec fn Registry.is_current(self, name: LinkName, link: Link) -> Bool {
+pub spec fn Registry.is_current(self, name: LinkName, link: Link) -> Bool {
   @clocks.get(name.source) is some(source)
     and @clocks.get(name.target) is some(target)
     and link.window.source_epoch == source.epoch
     and link.window.target_epoch == target.epoch
-}
-
-// How far lateness on `other` widens the error of `link`. It doesn't once that has been spared.
-spec fn Registry.widening(
-  self,
-  name: LinkName,
-  link: Link,
-  ends: LinkName,
-  other: Link,
-) -> Uncertainty {
-  if not @is_current(ends, other) or not (ends.has(name.source) or ends.has(name.target)) {
-    return 0
-  }
-
-  late = other.widening() else return 0
-  if link.confirmed_at > late.since + @max_delay { 0 } else { late.size }
-}
-
-// The amount is the largest by which any link's lateness widens this one's error.
-spec fn Registry.is_widened_by(self, name: LinkName, link: Link, amount: Uncertainty) -> Bool {
-  (every ends, other in @links { @widening(name, link, ends, other) <= amount })
-    and (amount == 0 or any ends, other in @links { @widening(name, link, ends, other) == amount })
 }
 
 // The hop has the fit, the stated delay and the doubt of a link that's current.
@@ -112,7 +90,7 @@ spec fn Registry.may_use(self, hop: Hop, needs_bound: Bool) -> Bool {
     @is_current(name, link)
       and link.model_with(@delays.get(name), needs_bound) == hop.model
       and any amount: Uncertainty {
-        @is_widened_by(name, link, amount) and hop.doubt == link.doubt(amount)
+        is_widened_by(self, name, link, amount) and hop.doubt == link.doubt(amount)
       }
   }
 }
@@ -469,74 +447,6 @@ fn Registry.timeline_of(self, name: Str) -> Timeline {
   clock.timeline else fail Refusal.no_route
 }
 
-// If the link is current and late, both of its clocks have its lateness.
-spec fn Registry.is_listed(
-  self,
-  name: LinkName,
-  link: Link,
-  lateness: Map<Text, List<Widening>>,
-) -> Bool {
-  if @is_current(name, link) and link.widening() is some(late) {
-    lateness.get(name.source) is some(at_source)
-      and at_source.has(late)
-      and lateness.get(name.target) is some(at_target)
-      and at_target.has(late)
-  }
-}
-
-// Each lateness is that of one of the clock's current links.
-spec fn Registry.are_real(self, lateness: Map<Text, List<Widening>>) -> Bool {
-  every clock, all in lateness {
-    every late in all {
-      any name, link in @links {
-        name.has(clock) and @is_current(name, link) and link.widening() == late
-      }
-    }
-  }
-}
-
-// The lateness of each clock's links. It's worked out for each route, so it can't outlast its
-// cause.
-fn Registry.lateness_by_clock(self) -> Map<Text, List<Widening>> {
-  claim every name, link in @links { @is_listed(name, link, result) }
-  claim @are_real(result)
-
-  var found = Map<Text, List<Widening>>()
-  for name, link in @links {
-    invariant every ends, other in @links { _rest.has(ends) or @is_listed(ends, other, found) }
-    invariant @are_real(found)
-
-    late = link.widening() else continue
-    if not link.is_between(@clocks[name.source].epoch, @clocks[name.target].epoch) { continue }
-    found.get_or_insert(name.source, []).push(late)
-    found.get_or_insert(name.target, []).push(late)
-  }
-
-  found
-}
-
-// The largest lateness at the clock that the link hasn't been spared.
-fn lateness_at(lateness: Map<Text, List<Widening>>, clock: Str, link: Link) -> Uncertainty {
-  claim if lateness.get(clock) is some(all) {
-    (every late in all {
-      link.confirmed_at > late.since + link.window.max_delay or late.size <= result
-    })
-      and (result == 0 or any late in all {
-        link.confirmed_at <= late.since + link.window.max_delay and late.size == result
-      })
-  } else {
-    result == 0
-  }
-
-  if lateness.is_empty() { return 0 }  // It usually is, and then the name needn't be hashed.
-  var largest: Uncertainty = 0
-  for late in lateness.get(clock) else return 0 {
-    if not link.is_spared(late) { largest = max(largest, late.size) }
-  }
-
-  largest
-}
-
 // What a hop adds to the error of a tick from the present, in microseconds.
 fn cost_of(hop: Hop, source: DeviceClock, now: Nanos) -> u32? {
   error = hop.doubt + hop.model.error_at(try (try source.timeline).expected(now))
@@ -576,7 +486,7 @@ fn Registry.route(self, from: Str, to: Str, now: Nanos, only_bounded: Bool) -> R
   start = @timeline_of(from)
   end = @timeline_of(to)
 
-  lateness = @lateness_by_clock()
+  widenings = Spread(self)
   var edges = List<(Int, Int)>(), costs = List<u32>(), hops_forward = List<Hop>()
   var off_rate_edges = List<(Int, Int)>()
   for name, link in @links {
@@ -599,8 +509,8 @@ fn Registry.route(self, from: Str, to: Str, now: Nanos, only_bounded: Bool) -> R
       continue
     }
 
-    nearby = max(lateness_at(lateness, name.source, link), lateness_at(lateness, name.target, link))
-    prove @is_widened_by(name, link, nearby)
+    nearby = widenings.reaching(name, link)
+    prove is_widened_by(self, name, link, nearby)
     model = link.model_with(@delay_of(name), only_bounded) else continue
     hop = Hop { model, doubt: link.doubt(nearby), is_forward: true }
     costs.push(cost_of(hop, @clocks.value_at(source), now) else continue)
