@@ -1,7 +1,8 @@
 // Turns one datagram into its reply. README.md describes the requests.
 import ./counter { Counter, Hertz, Width }
 import ./device_clock { Verdict }
-import ./registry { Receipt, Refusal, Registry, Stamp, Translation }
+import ./registry { Receipt, Refusal, Registry, Stamp }
+import ./translation { Translation, translate }
 import ./units { Nanos }
 
 pub const max_request_size = 512
@@ -89,7 +90,7 @@ fn run(edit registry: Registry, request: Request, now: Nanos) -> Text fails Refu
       "ok"
     }
     :translate(stamp, wraps, to, needs_bound) =>
-      translation_text(registry.translate(stamp, wraps, to, now, needs_bound))
+      translation_text(translate(registry, stamp, wraps, to, now, needs_bound))
     :reset(name) => {
       registry.announce_reset(name, now)
       "ok"

@@ -267,7 +267,7 @@ test "every word of a reply is the registry's" {
   var bench = learned_bench()
   expect bench.ask("clock rig 1000 32") == "ok"
   expect bench.ask("sample rig 70 host 9000900").starts_with("ok sample=kept")
-  found = bench.registry.translate(Stamp { clock: "cam", tick: 3464 }, none, "rig", 9000 * ms)
+  found = translate(bench.registry, Stamp { clock: "cam", tick: 3464 }, none, "rig", 9000 * ms)
   expect bench.ask("translate cam 3464 rig")
     == "ok tick=70 wraps=0 error={found.error} hops=2 model={found.model.hex(16)}"
 

@@ -1,15 +1,11 @@
-// All that the server knows, and what clients can do with it.
-part proofs/reply_order, proofs/sample_replies
+// All that the server knows, and the requests that change it.
+part proofs/sample_replies
 
-import graph { Network }
-import ./counter { Count, Counter }
+import ./counter { Counter }
 import ./device_clock { DeviceClock, Verdict }
 import ./link { Link, Outcome }
 import ./model { Uncertainty, max_uncertainty }
 import ./observation { Observation }
-import ./route { Hop, Route }
-import ./spread { Spread, is_widened_by }
-import ./timeline { Timeline }
 import ./units { MaxDelay, Nanos, StatedDelay }
 import ./waits { Waits }
 
@@ -37,9 +33,6 @@ pub data Stamp { clock: Str, tick: u64 }
 // There's no outcome if either reading was set aside.
 pub data Receipt { source: Verdict, target: Verdict, outcome: Outcome? }
 
-// `error` is in ticks. `wraps` is none only for a tick on its own clock, if they can't be counted.
-pub data Translation { tick: u64, wraps: i128?, error: i128, hops: Int, model: u64 }
-
 pub data LinkName { source: Text, target: Text }
 
 pub fn LinkName.has(self, clock: Str) -> Bool { @source == clock or @target == clock }
@@ -53,7 +46,7 @@ pub type Registry {
   pub readonly max_delay: MaxDelay,
   pub readonly clocks: Map<Text, DeviceClock> = Map(),
   pub readonly links: Map<LinkName, Link> = Map(),
-  delays: Map<LinkName, StatedDelay> = Map(),
+  pub readonly delays: Map<LinkName, StatedDelay> = Map(),
 }
   claim @clocks.size <= max_clocks and @links.size <= max_links
   claim every _name, link in @links { link.window.max_delay == @max_delay }
@@ -82,22 +75,6 @@ pub spec fn Registry.is_current(self, name: LinkName, link: Link) -> Bool {
     and @clocks.get(name.target) is some(target)
     and link.window.source_epoch == source.epoch
     and link.window.target_epoch == target.epoch
-}
-
-// The hop has the fit, the stated delay and the doubt of a link that's current.
-spec fn Registry.may_use(self, hop: Hop, needs_bound: Bool) -> Bool {
-  any name, link in @links {
-    @is_current(name, link)
-      and link.model_with(@delays.get(name), needs_bound) == hop.model
-      and any amount: Uncertainty {
-        is_widened_by(self, name, link, amount) and hop.doubt == link.doubt(amount)
-      }
-  }
-}
-
-// This is the clock's present run, and nothing suggests that it has ended.
-spec fn Registry.is_running(self, name: Str, timeline: Timeline) -> Bool {
-  @clocks.get(name) is some(clock) and clock.timeline == timeline and not clock.may_have_reset()
 }
 
 pub fn Registry.new(max_delay: MaxDelay) -> Registry { Registry { max_delay } }
@@ -184,12 +161,12 @@ pub fn Registry.state_delay(edit self, source: Str, target: Str, nanos: u64) {
   @delays[name] = Int(nanos)
 }
 
-fn Registry.delay_of(self, name: LinkName) -> StatedDelay? {
+pub fn Registry.stated_delay(self, name: LinkName) -> StatedDelay? {
   if @delays.is_empty() { return none }  // Then the name needn't be hashed.
   @delays.get(name)
 }
 
-fn Registry.clock_of(self, stamp: Stamp) -> read DeviceClock {
+pub fn Registry.clock_of(self, stamp: Stamp) -> read DeviceClock {
   clock = @clocks.get(stamp.clock) else fail Refusal.unknown_clock
   if not clock.counter.can_show(stamp.tick) { fail Refusal.out_of_range }
   clock
@@ -371,191 +348,4 @@ fn warn_neighbors(
   for name, edit link in links {
     if name.is_next_to(jumped) { link.warn(size, now) }
   }
-}
-
-// Translates a tick to the clock `to`. `wraps` says which lap of its counter the tick is from, and
-// without that, it's the lap that puts it nearest to the present. With `needs_bound`, the answer
-// can only come from bounded links.
-pub fn Registry.translate(
-  self,
-  stamp: Stamp,
-  wraps: Int?,
-  to: Str,
-  now: Nanos,
-  needs_bound: Bool = false,
-) -> Translation {
-  // A tick translates to its own clock exactly, whatever has or hasn't been learned.
-  claim if stamp.clock == to and @clocks.get(to) is some(own) and stamp.tick < own.counter.period {
-    succeeds
-      and result.tick == stamp.tick
-      and result.error == 0
-      and if wraps is some(given) { result.wraps == i128(given) }
-  }
-
-  // Any other answer is the route's, under that route's fingerprint.
-  claim if succeeds and stamp.clock != to {
-    @route_for(stamp.clock, to, now, needs_bound) returns path
-      and (path.is_bounded() or not needs_bound)
-      and path.translate(count_of(path.from, stamp.tick, wraps, now)) is some(estimate)
-      and result.wraps is some(laps)
-      and laps * path.to.counter.period + result.tick == estimate.count
-      and result.tick < path.to.counter.period
-      and result.error == estimate.error
-      and result.hops == path.hops.size
-      and result.model == path.fingerprint()
-  }
-
-  clock = @clock_of(stamp)
-  if stamp.clock == to {
-    own_wraps = if wraps is some(given) {
-      i128(given)
-    } else {
-      current_wraps(clock, stamp.tick, now)
-    }
-
-    return Translation { tick: stamp.tick, wraps: own_wraps, error: 0, hops: 0, model: 0 }
-  }
-
-  path = @route_for(stamp.clock, to, now, needs_bound)
-  estimate =
-    path.translate(count_of(path.from, stamp.tick, wraps, now)) else fail Refusal.out_of_range
-  if needs_bound and not path.is_bounded() { fail Refusal.unbounded }
-  Translation {
-    tick: path.to.counter.tick_of(estimate.count),
-    wraps: path.to.counter.wraps_of(estimate.count),
-    error: estimate.error,
-    hops: path.hops.size,
-    model: path.fingerprint(),
-  }
-}
-
-fn current_wraps(clock: DeviceClock, tick: u64, now: Nanos) -> i128? {
-  if clock.may_have_reset() { return none }
-  clock.counter.wraps_of(try (try clock.timeline).unwrap(tick, now))
-}
-
-fn count_of(timeline: Timeline, tick: u64, wraps: Int?, now: Nanos) -> Count {
-  claim if succeeds and wraps is some(laps) { result == laps * timeline.counter.period + tick }
-
-  given = wraps else return (timeline.unwrap(tick, now) else fail Refusal.wraps_unknown)
-  timeline.counter.count_of(tick, given) else fail Refusal.out_of_range
-}
-
-fn Registry.timeline_of(self, name: Str) -> Timeline {
-  clock = @clocks.get(name) else fail Refusal.unknown_clock
-  if clock.may_have_reset() { fail Refusal.reset_suspected }
-  clock.timeline else fail Refusal.no_route
-}
-
-// What a hop adds to the error of a tick from the present, in microseconds.
-fn cost_of(hop: Hop, source: DeviceClock, now: Nanos) -> u32? {
-  error = hop.doubt + hop.model.error_at(try (try source.timeline).expected(now))
-
-  // Links that are over an hour wrong needn't be ranked among themselves.
-  u32(min(error / 1000 + 1, u32.max_value()))
-}
-
-fn Registry.node_of(self, name: Str) -> Size {
-  proved require @clocks.has(name)
-
-  @clocks.position(name) else panic("the clock is declared")
-}
-
-// If a bound is needed and no chain has one, this is the plain request's route, since that
-// request's refusals come before `unbounded`.
-fn Registry.route_for(self, from: Str, to: Str, now: Nanos, needs_bound: Bool) -> Route {
-  if not needs_bound { return @route(from, to, now, only_bounded: false) }
-  @route(from, to, now, only_bounded: true) catch _ { @route(from, to, now, only_bounded: false) }
-}
-
-// Finds the chain of links with the least error. The choice doesn't depend on the tick that's being
-// translated, or a later tick could take another chain and come out earlier.
-fn Registry.route(self, from: Str, to: Str, now: Nanos, only_bounded: Bool) -> Route {
-  // A route never rests on samples from before a reset, or ends at a clock that may have had one.
-  claim if succeeds {
-    @is_running(from, result.from) and @is_running(to, result.to)
-  }
-
-  claim if succeeds {
-    every hop in result.hops { @may_use(hop, only_bounded) and not hop.model.is_off_rate }
-  }
-
-  claim never panics
-
-  if not @clocks.has(to) { fail Refusal.unknown_clock }
-  start = @timeline_of(from)
-  end = @timeline_of(to)
-
-  widenings = Spread(self)
-  var edges = List<(Int, Int)>(), costs = List<u32>(), hops_forward = List<Hop>()
-  var off_rate_edges = List<(Int, Int)>()
-  for name, link in @links {
-    invariant every hop in hops_forward {
-      @may_use(hop, only_bounded) and not hop.model.is_off_rate
-    }
-
-    // No link is in both lists, so together they're small enough to search.
-    invariant edges.size + off_rate_edges.size + _rest.size() <= @links.size
-
-    if only_bounded and link.bounded is none { continue }
-    source = @node_of(name.source)
-    target = @node_of(name.target)
-    if not link.is_between(@clocks.value_at(source).epoch, @clocks.value_at(target).epoch) {
-      continue
-    }
-
-    if link.window.model.is_off_rate {
-      off_rate_edges.push((source, target))
-      continue
-    }
-
-    nearby = widenings.reaching(name, link)
-    prove is_widened_by(self, name, link, nearby)
-    model = link.model_with(@delay_of(name), only_bounded) else continue
-    hop = Hop { model, doubt: link.doubt(nearby), is_forward: true }
-    costs.push(cost_of(hop, @clocks.value_at(source), now) else continue)
-    edges.push((source, target))
-    hops_forward.push(hop)
-  }
-
-  path = cheapest_path(@clocks.size, edges, costs, @node_of(from), @node_of(to)) else {
-    if off_rate_edges.is_empty() { fail Refusal.no_route }
-    edges.append(off_rate_edges)
-    costs.grow_to(edges.size, 1)
-    detour = cheapest_path(@clocks.size, edges, costs, @node_of(from), @node_of(to))
-    fail if detour is none { Refusal.no_route } else { Refusal.off_rate }
-  }
-
-  var hops = List<Hop>(), node: Int = @node_of(from)
-  for edge in path {
-    (source, target) = edges[edge]
-    hops.push(Hop { ..hops_forward[edge], is_forward: node == source })
-    node = if node == source { target } else { source }
-  }
-
-  Route { from: start, hops, to: end }
-}
-
-// Returns the edges to follow, each of which may be taken in either direction.
-fn cheapest_path(
-  nodes: Size,
-  edges: [(Int, Int)],
-  costs: [u32],
-  from: Size,
-  to: Size,
-) -> List<u32>? {
-  require from < nodes,
-    to < nodes,
-    nodes <= max_clocks,
-    costs.size == edges.size,
-    edges.size <= max_links
-  proved require every edge in edges { 0 <= edge.0 < nodes and 0 <= edge.1 < nodes }
-  claim if result is some(path) {
-    every edge in path { edge < edges.size }
-  }
-
-  claim never panics
-
-  network = Network.undirected(nodes, edges) else panic("every edge is between two clocks")
-  network.shortest_path(from, to, costs)?.edges
 }

@@ -3,7 +3,7 @@ import ./line { Sample }
 
 const ms = second / 1000
 
-fn timeline_of(hertz: Int, bits: Int = 32, origin: u64 = 0) -> Timeline {
+fn timeline_with(hertz: Int, bits: Int = 32, origin: u64 = 0) -> Timeline {
   Timeline(Counter(hertz, bits), 250 * ms, origin, now: 0)
 }
 
@@ -15,7 +15,7 @@ fn hop_through(source: Nanos, target: Nanos, is_forward: Bool, doubt: Uncertaint
 
 // Both of its ends count milliseconds.
 fn route_of(hops: List<Hop>) -> Route {
-  Route { from: timeline_of(1000), hops, to: timeline_of(1000) }
+  Route { from: timeline_with(1000), hops, to: timeline_with(1000) }
 }
 
 test "a chain's error is the sum of its hops' errors and doubts" {
@@ -51,7 +51,7 @@ fn three_hops() -> Route {
 
 test "the fingerprint changes with either end's rate, width or origin" {
   var route = three_hops()
-  changed = each(timeline_of(1001), timeline_of(1000, bits: 31), timeline_of(1000, origin: 1))
+  changed = each(timeline_with(1001), timeline_with(1000, bits: 31), timeline_with(1000, origin: 1))
   if each(true, false) { route.from = changed } else { route.to = changed }
   expect route.fingerprint() != three_hops().fingerprint()
 }
@@ -74,7 +74,7 @@ test "the fingerprint changes with any hop's offset, drift or direction" {
 }
 
 test "the fingerprint changes with the order of the hops and of the ends" {
-  route = Route { ..three_hops(), to: timeline_of(30) }
+  route = Route { ..three_hops(), to: timeline_with(30) }
   changed = each(
     Route { ..route, hops: route.hops.reversed() },
     Route { ..route, from: route.to, to: route.from },

@@ -83,6 +83,7 @@ pub fn Spread.new(registry: Registry) -> Spread {
 
 // The largest lateness at either of the link's clocks that it hasn't been spared.
 pub fn Spread.reaching(self, name: LinkName, link: Link) -> Uncertainty {
+  if @by_clock.is_empty() { return 0 }  // It usually is, and then the names needn't be hashed.
   max(@largest_at(name.source, link), @largest_at(name.target, link))
 }
 
@@ -97,7 +98,6 @@ fn Spread.largest_at(self, clock: Str, link: Link) -> Uncertainty {
     result == 0
   }
 
-  if @by_clock.is_empty() { return 0 }  // It usually is, and then the name needn't be hashed.
   var largest: Uncertainty = 0
   for late in @by_clock.get(clock) else return 0 {
     if not link.is_spared(late) { largest = max(largest, late.size) }

@@ -3,6 +3,7 @@
 import /src/link { Link }
 import /src/registry { LinkName, Receipt, Refusal, Registry, Stamp }
 import /src/timeline { Timeline }
+import /src/translation { translate }
 import ./bench { Bench }
 import ./devices { Device, ms, usual_devices }
 
@@ -237,14 +238,14 @@ test "whatever has happened, the chain with the least error gives the true tick,
         chains = world.chains(a, b, hops: 3, needs_bound)
         least = chains.map(chain => chain.error).min() else {
           is_joined = not world.chains(a, b, hops: 3, needs_bound: false).is_empty()
-          expect world.registry.translate(
-            stamp, none, to.name, world.now, needs_bound,
+          expect translate(
+            world.registry, stamp, none, to.name, world.now, needs_bound,
           ) fails refusal
             and refusal == if is_joined { Refusal.unbounded } else { Refusal.no_route }
           continue
         }
 
-        found = world.registry.translate(stamp, none, to.name, world.now, needs_bound)
+        found = translate(world.registry, stamp, none, to.name, world.now, needs_bound)
 
         // Chains are ranked in whole microseconds, at the server's estimate of the present.
         margin = least / 100 + 3000 + to.counter().tick_length()
@@ -261,7 +262,7 @@ test "whatever has happened, the chain with the least error gives the true tick,
 
         // Replies that name one model agree, here on a tick that's the same throughout the test.
         probe =
-          world.registry.translate(usual_devices[a].stamp(0), 0, to.name, world.now, needs_bound)
+          translate(world.registry, usual_devices[a].stamp(0), 0, to.name, world.now, needs_bound)
         position = (probe.wraps, probe.tick)
         expect results.get_or_insert(probe.model, position) == position
       }
@@ -279,7 +280,7 @@ fn World.check_all(self, slack: i128 = 0, mixed: [(Node, Node)] = []) -> i128 {
   var largest = i128(0)
   for from in @devices {
     for to in @devices {
-      found = @registry.translate(from.stamp(@now), none, to.name, @now) catch refusal {
+      found = translate(@registry, from.stamp(@now), none, to.name, @now) catch refusal {
         expect refusal is :no_route or (refusal is :off_rate and not off_rate.is_empty())
         continue
       }

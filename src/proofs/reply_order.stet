@@ -1,5 +1,5 @@
 // Rule 1, for the replies that a client sees.
-part of registry
+part of translation
 
 // A request to translate, with the state and the time that it found.
 pub data Query {
@@ -21,18 +21,18 @@ pub proof fn replies_keep_their_order(a: Query, b: Query) {
   require a.stamp.clock != a.to, b.stamp.clock != b.to
   require is_in_order(a.wraps, a.stamp.tick, b.wraps, b.stamp.tick)
 
-  claim if a.registry.translate(a.stamp, a.wraps, a.to, a.now, a.needs_bound) returns earlier
-      and b.registry.translate(b.stamp, b.wraps, b.to, b.now, b.needs_bound) returns later
-      and a.registry.route_for(a.stamp.clock, a.to, a.now, a.needs_bound) returns one
-      and b.registry.route_for(b.stamp.clock, b.to, b.now, b.needs_bound) returns other
+  claim if translate(a.registry, a.stamp, a.wraps, a.to, a.now, a.needs_bound) returns earlier
+      and translate(b.registry, b.stamp, b.wraps, b.to, b.now, b.needs_bound) returns later
+      and route.find(a.registry, a.stamp.clock, a.to, a.now, a.needs_bound) returns one
+      and route.find(b.registry, b.stamp.clock, b.to, b.now, b.needs_bound) returns other
       and one.has_model_of(other) {
     earlier.wraps is some(laps)
       and later.wraps is some(later_laps)
       and is_in_order(laps, earlier.tick, later_laps, later.tick)
   }
 
-  if a.registry.route_for(a.stamp.clock, a.to, a.now, a.needs_bound) returns one
-      and b.registry.route_for(b.stamp.clock, b.to, b.now, b.needs_bound) returns other
+  if route.find(a.registry, a.stamp.clock, a.to, a.now, a.needs_bound) returns one
+      and route.find(b.registry, b.stamp.clock, b.to, b.now, b.needs_bound) returns other
       and one.has_model_of(other)
       and one.from.counter.count_of(a.stamp.tick, a.wraps) is some(earlier)
       and other.from.counter.count_of(b.stamp.tick, b.wraps) is some(later)
