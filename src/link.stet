@@ -41,24 +41,24 @@ pub type Link {
   claim @lateness.is_late_for(@window)
   claim @waits.max_delay == @window.max_delay
 
-pub fn Link.new(
-  first: Observation,
-  resolution: Resolution,
-  waiting: Waits,
-  sent: Nanos? = none,
-) -> Link {
-  claim result.waits == waiting
-  claim if waiting.upset_at is some(then) and first.arrival <= then + 2 * waiting.max_delay {
+// The link of a pair that has none. Returns none if its first sample may be from before an upset.
+pub fn Link.begin(first: Observation, resolution: Resolution, waits: Waits, sent: Nanos?) -> Link? {
+  if waits.bars_new_fit(first.arrival) { none } else { Link(first, resolution, waits, sent) }
+}
+
+fn Link.new(first: Observation, resolution: Resolution, waits: Waits, sent: Nanos? = none) -> Link {
+  claim result.waits == waits
+  claim if waits.upset_at is some(then) and first.arrival <= then + 2 * waits.max_delay {
     result.trips.best.is_empty()
   }
 
-  fitted = Window(first, resolution, waiting.max_delay)
+  window = Window(first, resolution, waits.max_delay)
   var trips = Trips()
-  if sent is some(time) and not waiting.bars_trip(first.arrival) {
-    _ = trips.keep(Trip(first, time), fitted.model.line)
+  if sent is some(time) and not waits.bars_trip(first.arrival) {
+    _ = trips.keep(Trip(first, time), window.model.line)
   }
 
-  Link { window: fitted, confirmed_at: first.arrival, trips, lateness: Lateness(), waits: waiting }
+  Link { window, confirmed_at: first.arrival, trips, lateness: Lateness(), waits }
 }
 
 pub fn Link.is_between(self, source_epoch: Int, target_epoch: Int) -> Bool {
@@ -152,12 +152,6 @@ fn Link.jump_to(edit self, seen: Observation) -> Outcome {
 fn Link.start_over(edit self, seen: Observation, sent: Nanos?) {
   @waits.note_sample(seen.arrival)
   self = Link(seen, @window.resolution, @waits, sent)
-}
-
-// The largest jump that could explain the sample, whose own delay may hide part of it.
-pub fn Link.largest_jump(self, seen: Observation) -> Uncertainty {
-  miss = @window.delay_of(seen).abs()
-  min(miss + @window.model.error_at(seen.source.time) + @window.max_delay, max_uncertainty)
 }
 
 // Says that one of the link's clocks may just have jumped, by up to `size`.

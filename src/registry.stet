@@ -1,10 +1,10 @@
 // All that the server knows, and the requests that change it.
-part proofs/sample_replies
+part proofs/sample_replies, proofs/submit_rules
 
 import ./counter { Counter }
 import ./device_clock { DeviceClock, Verdict }
 import ./link { Link, Outcome }
-import ./model { Uncertainty, max_uncertainty }
+import ./model { Model, Resolution, Uncertainty, max_uncertainty }
 import ./observation { Observation }
 import ./units { MaxDelay, Nanos, StatedDelay }
 import ./waits { Waits }
@@ -201,67 +201,36 @@ pub fn Registry.submit(
             > @max_delay * clock.counter.hertz)
   }
 
-  // A sample reaches its link just when both readings are taken, and does so under the epochs that
-  // they've left the clocks in. Only a late one can fail to begin a fit.
+  // proofs/submit_rules.stet says what a sample may do to its link, its clocks and their other
+  // links.
   spec ends = LinkName { source: source.clock, target: target.clock }
-  claim if succeeds {
-    (result.outcome is none) == (result.source.reading() is none or result.target.reading() is none)
+  claim fails or Change.of(old self, ends, now, result, self).reaches_its_link()
+  claim fails or Change.of(old self, ends, now, result, self).tells_both_clocks_of_a_jump()
+  claim fails or Change.of(old self, ends, now, result, self).begins_no_fit_with_a_straggler()
+  claim fails or Change.of(old self, ends, now, result, self).leaves_other_links_alone()
+  claim fails or Change.of(old self, ends, now, result, self).warns_its_neighbors()
+  claim fails or Change.of(old self, ends, now, result, self).warns_by_enough()
+
+  accepted = @accept(source, target, sent)
+  receipt = Receipt { source: @read(source, now), target: @read(target, now), outcome: none }
+  seen = Observation {
+    source: receipt.source.reading() else return receipt,
+    target: receipt.target.reading() else return receipt,
+    arrival: now,
   }
 
-  claim if succeeds and result.outcome is not none {
-    (@links.get(ends) is some(link) and @is_current(ends, link))
-      or (result.outcome is some(:late) and identical(@links, old @links))
-  } else {
-    identical(@links, old @links)
-  }
+  Receipt { ..receipt, outcome: @learn(accepted, seen) }
+}
 
-  // Both clocks remember a jump. A pair that has no fit begins none with a sample that may have
-  // been on its way at a reset or jump of either clock, and the fit that it does begin knows of
-  // those.
-  claim every name, clock in @clocks {
-    if succeeds and result.outcome is some(:jump) and ends.has(name) { clock.upset_at == now }
-  }
+// A sample or a trip that wasn't refused. A trip has a `length`, from its SENT to its RECEIVED.
+data Submission { name: LinkName, resolution: Resolution, length: Nanos? }
 
-  claim if succeeds
-      and result.outcome is some(:kept)
-      and not ((old @links).get(ends) is some(before) and @is_current(ends, before)) {
-    @links.get(ends) is some(link) and every name, clock in @clocks {
-      if ends.has(name) and clock.upset_at is some(then) {
-        now > then + @max_delay and link.waits.upset_at is some(told) and told >= then
-      }
-    }
-  }
-
-  // A jump puts the other links of both clocks in doubt. Otherwise a sample touches no other link.
-  claim every other: LinkName {
-    if succeeds and result.outcome is some(:jump) and other.is_next_to(ends) {
-      @links.has(other) == (old @links).has(other)
-        and if @links.get(other) is some(link) and (old @links).get(other) is some(before) {
-          link.window.model == before.window.model and link.doubt() >= @max_delay
-        }
-    } else {
-      other == ends or @links.get(other) == (old @links).get(other)
-    }
-  }
-
-  // That doubt covers how far the sample missed the old fit, and a delay that may have hidden more.
-  claim if succeeds and result.outcome is some(:jump) {
-    (old @links).get(ends) is some(jumped)
-      and result.source.reading() is some(shown)
-      and result.target.reading() is some(taken)
-      and every other: LinkName {
-        if other.is_next_to(ends) and @links.get(other) is some(link) {
-          link.doubt() >= min(
-            (taken.time - jumped.window.model.line.target_at(shown.time)).abs() + @max_delay,
-            max_uncertainty,
-          )
-        }
-      }
-  }
-
-  resolution = @clock_of(source).counter.tick_length() + @clock_of(target).counter.tick_length()
+// Fails with the first reason to refuse a sample or a trip.
+fn Registry.accept(self, source: Stamp, target: Stamp, sent: u64?) -> Submission {
+  (from, to) = (@clock_of(source).counter, @clock_of(target).counter)
   length = if sent is some(tick) {
-    @clock_of(Stamp { clock: target.clock, tick }).counter.time_between(tick, target.tick)
+    if not to.can_show(tick) { fail Refusal.out_of_range }
+    to.time_between(tick, target.tick)
   } else {
     none
   }
@@ -270,34 +239,42 @@ pub fn Registry.submit(
   name = LinkName { source: source.clock, target: target.clock }
   if @links.size >= max_links and not @links.has(name) { fail Refusal.full }
   if length is some(taken) and taken > @max_delay { fail Refusal.slow_trip }
+  resolution = from.tick_length() + to.tick_length()
+  Submission { name, resolution, length: length.map(taken => Int(taken)) }
+}
 
-  var receipt = Receipt { source: @read(source, now), target: @read(target, now), outcome: none }
-  seen = Observation {
-    source: receipt.source.reading() else return receipt,
-    target: receipt.target.reading() else return receipt,
-    arrival: now,
-  }
+// SENT isn't judged as a reading of its own, so its time comes from RECEIVED's. That's never
+// 73 years before the origin, so it's in range.
+fn Submission.sent_time(self, seen: Observation) -> Nanos? {
+  Nanos.of(seen.target.time - try @length)
+}
 
-  // SENT isn't judged as a reading of its own, so its time comes from RECEIVED's. That's never
-  // 73 years before the origin, so it's in range.
-  sent_time = if length is some(taken) { Nanos.of(seen.target.time - taken) } else { none }
+// Gives the sample to its pair's link, or begins one if that has none from these epochs.
+fn Registry.learn(edit self, take accepted: Submission, seen: Observation) -> Outcome {
+  proved require @clocks.get(accepted.name.source) is some(source)
+    and source.epoch == seen.source.epoch
+  proved require @clocks.get(accepted.name.target) is some(target)
+    and target.epoch == seen.target.epoch
+  proved require @links.size < max_links or @links.has(accepted.name)
+
+  sent = accepted.sent_time(seen)
+  Submission { name, resolution, .. } = take accepted
   if edit @links.get(name) is some(known)
       and known.is_between(seen.source.epoch, seen.target.epoch) {
-    size = known.largest_jump(seen)
-    receipt.outcome = known.add(seen, sent_time)
-    if receipt.outcome is some(:jump) {
-      warn_neighbors(edit @links, name, size, now)
-      note_jump(edit @clocks, name, now)
+    old_fit = known.window.model
+    outcome = known.add(seen, sent)
+    if outcome is :jump {
+      warn_neighbors(edit @links, name, largest_jump(old_fit, seen, @max_delay), seen.arrival)
+      note_jump(edit @clocks, name, seen.arrival)
     }
 
-    return receipt
+    return outcome
   }
 
-  // There's no fit to warn, so the clocks say whether this sample may be from before a jump.
-  waiting = Waits(@max_delay, @last_upset(name))
-  if waiting.bars_new_fit(now) { return Receipt { ..receipt, outcome: :late } }
-  @links[name] = Link(seen, resolution, waiting, sent_time)
-  Receipt { ..receipt, outcome: :kept }
+  // There's no link to warn, so the clocks say whether this sample may be from before a jump.
+  waits = Waits(@max_delay, @last_upset(name))
+  @links[name] = Link.begin(seen, resolution, waits, sent) else return :late
+  :kept
 }
 
 fn Registry.last_upset(self, name: LinkName) -> Nanos? {
@@ -305,6 +282,12 @@ fn Registry.last_upset(self, name: LinkName) -> Nanos? {
 
   (at_source, at_target) = (@clocks[name.source].upset_at, @clocks[name.target].upset_at)
   max(at_source else return at_target, at_target else return at_source)
+}
+
+// The largest jump that could explain the sample, whose own delay may hide part of it.
+fn largest_jump(fit: Model, seen: Observation, max_delay: MaxDelay) -> Uncertainty {
+  miss = fit.line.delay_of(seen.sample()).abs()
+  min(miss + fit.error_at(seen.source.time) + max_delay, max_uncertainty)
 }
 
 // The clocks remember a jump for the links that have yet to begin.
