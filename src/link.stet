@@ -72,7 +72,17 @@ pub fn Link.add(edit self, seen: Observation, sent: Nanos? = none) -> Outcome {
   claim @window.max_delay == old @window.max_delay
 
   // proofs/link_rules.stet says what a sample may do to the fit, the trips, the waits and lateness.
-  claim Change { before: old self, seen, sent, outcome: result, after: self }.keeps_the_rules()
+  claim Change.of(old self, seen, sent, result, self).fits_only_what_it_keeps()
+  claim Change.of(old self, seen, sent, result, self).keeps_only_better_samples()
+  claim Change.of(old self, seen, sent, result, self).jumps_at_an_impossible_trip()
+  claim Change.of(old self, seen, sent, result, self).counts_only_fitted_trips()
+  claim Change.of(old self, seen, sent, result, self).waits_out_old_trips()
+  claim Change.of(old self, seen, sent, result, self).waits_out_old_samples()
+  claim Change.of(old self, seen, sent, result, self).keeps_its_warning()
+  claim Change.of(old self, seen, sent, result, self).is_confirmed_in_line()
+  claim Change.of(old self, seen, sent, result, self).dates_its_lateness()
+  claim Change.of(old self, seen, sent, result, self).stays_late()
+  claim Change.of(old self, seen, sent, result, self).keeps_its_late_limit()
 
   match @judge(seen, sent) {
     :in_line => if @admit(seen, sent) { :kept } else { :skipped }

@@ -4,18 +4,14 @@ part of link
 // One call of `Link.add`.
 spec data Change { before: Link, seen: Observation, sent: Nanos?, outcome: Outcome, after: Link }
 
-spec fn Change.keeps_the_rules(self) -> Bool {
-  @fits_only_what_it_keeps()
-    and @keeps_only_better_samples()
-    and @jumps_at_an_impossible_trip()
-    and @counts_only_fitted_trips()
-    and @waits_out_old_trips()
-    and @waits_out_old_samples()
-    and @keeps_its_warning()
-    and @is_confirmed_in_line()
-    and @dates_its_lateness()
-    and @stays_late()
-    and @keeps_its_late_limit()
+spec fn Change.of(
+  before: Link,
+  seen: Observation,
+  sent: Nanos?,
+  outcome: Outcome,
+  after: Link,
+) -> Change {
+  Change { before, seen, sent, outcome, after }
 }
 
 // How late a sample is by the old fit.
