@@ -8,11 +8,15 @@ import ./units { Nanos, ppm, trillion }
 // Crystals that are 1,000 ppm off in opposite directions are a little over 2,002 ppm apart.
 const widest_drift = max_drift + 3 * ppm
 
+// At that drift, the slower clock counts just over 498 ticks for each one that the faster gains.
+// Rounding this down makes the stretch a little longer than it need be.
+const ticks_per_gain = (trillion - widest_drift) / widest_drift
+
 // The longest that a span of one clock's time can be on another, rounded up.
 pub fn stretch(span: i128) -> i128 {
   require 0 <= span <= 0x1000_0000_0000_0000_0000
 
-  span + (span + 497) / 498
+  span + (span + ticks_per_gain - 1) / ticks_per_gain
 }
 
 // Slopes and heights are in trillionths. A slope is negative if the readings have been flipped.

@@ -34,10 +34,10 @@ pub type Lateness {
 pub fn Lateness.new() -> Lateness { Lateness {} }
 
 // Only a settled fit has late samples. They're all over the limit, which leaves room for its ticks.
-pub spec fn Lateness.is_late_for(self, fitted: Window) -> Bool {
+pub spec fn Lateness.is_late_for(self, window: Window) -> Bool {
   (@by_slot.is_empty()
-      or (fitted.model.is_settled and @limit >= 2 * fitted.resolution + second / 1000))
-    and every seen in @by_slot { fitted.model.line.delay_of(seen.sample()) > @limit }
+      or (window.model.is_settled and @limit >= 2 * window.resolution + second / 1000))
+    and every seen in @by_slot { window.model.line.delay_of(seen.sample()) > @limit }
 }
 
 // Whether a sample with this delay is late, though it's within the usual limit. That grows while
@@ -46,11 +46,11 @@ pub fn Lateness.goes_on_at(self, delay: i128) -> Bool {
   @by_slot.size >= slots_to_widen and delay > @limit
 }
 
-pub fn Lateness.add(edit self, seen: Observation, fitted: Window, usual_limit: i128) {
-  proved require @is_late_for(fitted) and fitted.model.is_settled
-  proved require usual_limit >= fitted.least_limit()
-  proved require fitted.delay_of(seen) > usual_limit or @goes_on_at(fitted.delay_of(seen))
-  claim @is_late_for(fitted) and @limit < fitted.delay_of(seen)
+pub fn Lateness.add(edit self, seen: Observation, window: Window, usual_limit: i128) {
+  proved require @is_late_for(window) and window.model.is_settled
+  proved require usual_limit >= window.least_limit()
+  proved require window.delay_of(seen) > usual_limit or @goes_on_at(window.delay_of(seen))
+  claim @is_late_for(window) and @limit < window.delay_of(seen)
   claim if (old @by_slot).is_empty() {
     @since == seen.arrival
   } else {
@@ -59,26 +59,26 @@ pub fn Lateness.add(edit self, seen: Observation, fitted: Window, usual_limit: i
 
   // A sample that's nearer to the line than to this one may be prompt. Halving stops at the usual
   // limit, or a delay that dies away would leave no room for the model's error.
-  halfway = max(max(fitted.delay_of(seen), usual_limit) / 2, fitted.least_limit())
+  halfway = max(max(window.delay_of(seen), usual_limit) / 2, window.least_limit())
   if @by_slot.is_empty() {
     @since = seen.arrival
     @limit = halfway
   }
 
   @limit = min(@limit, halfway)
-  _ = keep_promptest(edit @by_slot, seen, fitted.model.line)
+  _ = keep_promptest(edit @by_slot, seen, window.model.line)
   if @by_slot.size > slots_to_jump { _ = @by_slot.remove(0) }
-  keep_by_arrival(edit @by_arrival, seen, fitted)
+  keep_by_arrival(edit @by_arrival, seen, window)
 }
 
 // Makes the sample's slot the newest. Samples overtake each other where two slots meet, but a
 // source that comes back to an older slot may have stepped back, so that slot begins again.
-fn keep_by_arrival(edit recent: List<LateSlot>, seen: Observation, fitted: Window) {
+fn keep_by_arrival(edit recent: List<LateSlot>, seen: Observation, window: Window) {
   var promptest = seen
   if recent.find_where(slot => slot.last.slot() == seen.slot()) is some(at) {
     is_open = at >= recent.size - 2
     earlier = recent.remove(at).promptest
-    if is_open and fitted.delay_of(earlier) < fitted.delay_of(seen) { promptest = earlier }
+    if is_open and window.delay_of(earlier) < window.delay_of(seen) { promptest = earlier }
   }
 
   recent.push(LateSlot { promptest, last: seen })
@@ -93,36 +93,36 @@ pub fn Lateness.end(edit self) {
 // The step that would explain why the latest samples are late, once enough of them are. Only the
 // newest slots give its size, since a sample from before the step would understate it. That can be
 // the newest in either order, so the larger figure counts.
-pub fn Lateness.widening(self, fitted: Window) -> Widening? {
-  proved require @is_late_for(fitted)
+pub fn Lateness.widening(self, window: Window) -> Widening? {
+  proved require @is_late_for(window)
   claim never panics
   claim (result is not none) == (@by_slot.size >= 3)
   claim if result is some(found) { found.since == @since }
 
   if @by_slot.size < slots_to_widen { return none }
   delay = max(
-    least_delay(@by_slot.last_items(slots_to_widen), fitted),
-    least_delay(@last_to_arrive(slots_to_widen, fitted), fitted),
+    least_delay(@by_slot.last_items(slots_to_widen), window),
+    least_delay(@last_to_arrive(slots_to_widen, window), window),
   )
   size = Uncertainty.of(delay) else panic("a late sample's delay is positive")
   Widening { size, since: @since }
 }
 
-pub fn Lateness.is_jump(self, fitted: Window, usual_limit: i128) -> Bool {
-  are_straight(@by_slot, fitted, usual_limit)
-    or are_straight(@last_to_arrive(slots_to_jump, fitted), fitted, usual_limit)
+pub fn Lateness.is_jump(self, window: Window, usual_limit: i128) -> Bool {
+  are_straight(@by_slot, window, usual_limit)
+    or are_straight(@last_to_arrive(slots_to_jump, window), window, usual_limit)
 }
 
 // The promptest sample of each of the last slots to be heard from, in order of slot. A step may
 // have come just before the oldest one's last sample, so none that arrived before that is used.
-fn Lateness.last_to_arrive(self, count: Size, fitted: Window) -> List<Observation> {
+fn Lateness.last_to_arrive(self, count: Size, window: Window) -> List<Observation> {
   claim is_in_slot_order(result)
 
   recent = @by_arrival.last_items(count)
   var found = List<Observation>()
   for slot in recent {
     seen = if slot.promptest.arrival > recent[0].last.arrival { slot.promptest } else { slot.last }
-    _ = keep_promptest(edit found, seen, fitted.model.line)
+    _ = keep_promptest(edit found, seen, window.model.line)
   }
 
   found
@@ -130,15 +130,15 @@ fn Lateness.last_to_arrive(self, count: Size, fitted: Window) -> List<Observatio
 
 // Congestion delays samples by varying amounts, but a step or a new rate leaves them on a straight
 // line. The model's own drift is tried too, since a few delays can tilt a line through so few.
-fn are_straight(late: [Observation], fitted: Window, usual_limit: i128) -> Bool {
+fn are_straight(late: [Observation], window: Window, usual_limit: i128) -> Bool {
   proved require is_in_slot_order(late)
 
   if late.size < slots_to_jump { return false }
   samples = late.map(seen => seen.sample())
 
   // The limit can outgrow the delays, and any congestion would then pass for a straight line.
-  allowed = min(usual_limit, least_delay(late, fitted)) / 2
-  scatter(samples, fitted.model.line) <= allowed or scatter(samples, line.fit(samples)) <= allowed
+  allowed = min(usual_limit, least_delay(late, window)) / 2
+  scatter(samples, window.model.line) <= allowed or scatter(samples, line.fit(samples)) <= allowed
 }
 
 // How much later the median sample is than the promptest, at the line's drift.
@@ -149,6 +149,11 @@ fn scatter(samples: [Sample], along: Line) -> i128 {
   delays[delays.size / 2] - delays[0]
 }
 
-fn least_delay(late: [Observation], fitted: Window) -> i128 {
-  late.map(seen => fitted.delay_of(seen)).min() else panic("there are late samples")
+fn least_delay(late: [Observation], window: Window) -> i128 {
+  require not late.is_empty()
+  claim any seen in late { result == window.delay_of(seen) }
+
+  var least = window.delay_of(late[0])
+  for seen in late[1..] { least = min(least, window.delay_of(seen)) }
+  least
 }

@@ -301,6 +301,7 @@ pub proof fn later_is_never_earlier(one: Route, other: Route, earlier: Count, la
 }
 
 // A hash of all that `has_model_of` compares, so a client can tell which replies share a model.
+// Records print with their names, so renaming Counter, Line, Sample or a field of one changes it.
 pub fn Route.fingerprint(self) -> u64 {
   var text = ""
   for end in [@from, @to] { text.add("{end.counter} {end.origin} ") }

@@ -45,7 +45,7 @@ pub fn Trips.drop_before(edit self, slot: Int) {
 }
 
 // What the trips make of the window's model, once there are enough of them.
-pub fn Trips.bound(self, fitted: Window) -> Model? {
+pub fn Trips.bound(self, window: Window) -> Model? {
   if @best.size < trips_to_bound { return none }
-  fitted.model.bounded_by(fitted.samples(), @best.map(trip => trip.floor()), fitted.resolution)
+  window.model.bounded_by(window.samples(), @best.map(trip => trip.floor()), window.resolution)
 }

@@ -3,7 +3,7 @@
 part of model
 
 // The truth takes `source` so near to `target` that the error has a tick of each clock to spare,
-// and then 0.2% more.
+// and then 0.2% more. That's 499 parts in 498, which is more than one clock can outrun another.
 spec fn Model.covers(self, truth: Relation, source: Nanos, target: Int, resolution: Int) -> Bool {
   miss = (truth.at(source) - target * truth.scale).abs()
   499 * (miss + resolution * truth.scale) <= 498 * @error_at(source) * truth.scale
