@@ -6,7 +6,7 @@ import ./device_clock { DeviceClock }
 import ./line
 import ./model { Model, Uncertainty, max_uncertainty }
 import ./registry { Refusal, Registry, max_clocks, max_links }
-import ./spread { Spread, is_widened_by }
+import ./spread { Spread, is_widened_by, spreads_exactly }
 import ./timeline { Timeline }
 import ./units { Nanos, second }
 
@@ -124,7 +124,7 @@ fn Graph.new(registry: Registry, now: Nanos, needs_bound: Bool) -> Graph {
     }
 
     nearby = spread.reaching(name, link)
-    prove is_widened_by(registry, name, link, nearby)
+    proof spreads_exactly(registry, name, link)
     model = link.model_with(registry.stated_delay(name), needs_bound) else continue
     hop = Hop { model, doubt: link.doubt(nearby), is_forward: true }
     cost = cost_of(hop, source_clock, now) else continue

@@ -87,6 +87,13 @@ pub fn Spread.reaching(self, name: LinkName, link: Link) -> Uncertainty {
   max(@largest_at(name.source, link), @largest_at(name.target, link))
 }
 
+// Rule 7: what reaches a link is just what its late neighbors widen it by.
+pub proof fn spreads_exactly(registry: Registry, name: LinkName, link: Link) {
+  require link.window.max_delay == registry.max_delay
+
+  claim is_widened_by(registry, name, link, Spread(registry).reaching(name, link))
+}
+
 fn Spread.largest_at(self, clock: Str, link: Link) -> Uncertainty {
   spec wait = link.window.max_delay
   claim if @by_clock.get(clock) is some(all) {
