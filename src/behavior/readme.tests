@@ -17,10 +17,6 @@ test "README.md's example gets the replies that it shows" {
   expect bench.ask("translate cam 1032704 imu")
     == "ok tick=65536 wraps=0 error=3 hops=2 model=8b90a0b3cc9b4ea3"
 
-  bench.tell("delay cam host 1000000")
-  expect bench.ask("translate cam 1032704 host")
-    == "ok tick=1999080000 wraps=0 error=4002 hops=1 model=32b65d2341115990"
-
   bench.tell("clock rig 1000000 40")
   bench.tell("reset host")
   start = bench.now + 600 * ms
@@ -31,4 +27,8 @@ test "README.md's example gets the replies that it shows" {
 
   expect bench.ask("translate rig 2250000 host bounded")
     == "ok tick=2251000000 wraps=0 error=1007026 hops=1 model=22ff0dd56503a370"
+
+  bench.tell("delay rig host 1500000")
+  expect bench.ask("translate rig 2250000 host")
+    == "ok tick=2250500000 wraps=0 error=1007026 hops=1 model=bb7d9e3700f223bd"
 }
