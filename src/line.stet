@@ -107,6 +107,8 @@ pub fn lower_hull(samples: [Sample]) -> List<Sample> {
   for at, sample in samples {
     // This is the hull of the samples so far.
     invariant is_under(hull, samples[..at])
+
+    // The newest of them is always a corner.
     invariant hull.last() == samples[..at].last()
 
     while hull.size >= 2 and not is_below(hull[hull.size - 2], hull[hull.size - 1], sample) {

@@ -90,6 +90,7 @@ pub proof fn a_wrap_is_not_a_reset(timeline: Timeline, count: Count, time: Nanos
   claim timeline.fits(counter.tick_of(count), now)
   claim timeline.time_of_tick(counter.tick_of(count), now) == time
 
+  // The count is within half a lap of the one that's due, so its tick gives it back.
   counter.near_times_are_near_counts(count, timeline.origin, due, allowance)
   wraps_lose_nothing(counter, count, timeline.count_at(due))
 }

@@ -176,6 +176,8 @@ proof fn rests_on(line: Line, left: Sample, right: Sample, sample: Sample) {
   claim line.delay_of(sample) <= 0
 
   rise = sample.target - line.through.target
+
+  // The line's drift is the nearest whole one to that from `left` to `right`.
   rounding = (right.target - left.target) * trillion - (trillion + line.drift) * run
   prove -run <= 2 * rounding <= run
 
